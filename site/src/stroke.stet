@@ -1,0 +1,60 @@
+// One mark of the pen, and what it touches.
+import ./color { Color }
+import ./geometry { Bounds, Point, Segment }
+
+// Marks that miss each other by no more than this were meant to touch.
+const slack = 3
+
+// A shape is an outline that's closed and filled in. Lamps are a wire with a light at each point.
+pub type Kind = line | shape | lamps
+
+pub type Radius = Int where 1 <= it <= 20
+pub type Points = List<Point> where it.size > 0
+
+pub data Stroke { kind: Kind, color: Color, radius: Radius, points: Points }
+
+// The rectangle that holds all of its ink.
+pub fn Stroke.bounds(self) -> Bounds { geometry.bounds_of(@points).grown(@radius) }
+
+pub fn bounds_of(strokes: [Stroke]) -> Bounds {
+  var bounds = geometry.bounds_of([])
+  for stroke in strokes { bounds = bounds.union(stroke.bounds()) }
+  bounds
+}
+
+// A dot is one segment, of no length.
+pub fn Stroke.segments(self) -> List<Segment> {
+  is_closed = @kind == :shape or @points.size == 1
+  count = if is_closed { @points.size } else { @points.size - 1 }
+  List.filled_by(count, i => Segment { from: @points[i], to: @points[(i + 1) % @points.size] })
+}
+
+fn Stroke.surrounds(self, point: Point) -> Bool {
+  @kind == :shape and geometry.encloses(@segments(), point)
+}
+
+// Whether its ink is at the point, or no further from it than `reach`.
+pub fn Stroke.is_near(self, point: Point, reach: Int) -> Bool {
+  if not @bounds().grown(reach).overlaps(geometry.bounds_of([point])) { return false }
+  @surrounds(point) or @segments().any(edge => edge.distance_to(point) <= F64(@radius + reach))
+}
+
+pub fn Stroke.touches(self, other: Stroke) -> Bool {
+  (mine, theirs) = (@bounds().grown(slack), other.bounds().grown(slack))
+  if not mine.overlaps(theirs) { return false }
+  if @surrounds(other.points[0]) or other.surrounds(@points[0]) { return true }
+
+  reach = @radius + other.radius + slack
+  their_edges = other.segments_within(mine.grown(other.radius))
+  @segments_within(theirs.grown(@radius)).any(edge => {
+    their_edges.any(their_edge => edge.gap_to(their_edge) <= F64(reach))
+  })
+}
+
+fn Stroke.segments_within(self, area: Bounds) -> List<Segment> {
+  @segments().filter(edge => edge.bounds().overlaps(area))
+}
+
+pub fn Stroke.shifted(self, dx: Int, dy: Int) -> Stroke {
+  Stroke { ..self, points: @points.map(point => geometry.point_near(point.x + dx, point.y + dy)) }
+}
