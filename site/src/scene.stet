@@ -1,0 +1,172 @@
+// All that the traveler has made: strokes, the objects that they belong to, the waterlines that
+// were set by hand, and the land. Only this file can change a scene, so its claims hold whatever
+// the page does.
+import ./geometry { Level }
+import ./stroke { Stroke }
+
+// Each stroke is kept once, with the id of its one object. An object is just the strokes that have
+// its id, so it can't be empty or share one.
+pub data Mark { stroke: Stroke, owner: Int }
+
+pub type Scene {
+  pub readonly marks: List<Mark> = [],  // These are in the order that they were drawn.
+  pub readonly land: List<Stroke> = [],
+
+  // A guess is never stored, so it can't go stale or take the place of one of these.
+  pub readonly hand_lines: Map<Int, Level> = Map(),
+  names: Map<Int, Text> = Map(),
+  next_id: Int = 1,
+}
+  claim every mark in @marks { mark.owner < @next_id }
+  claim every id, _ in @hand_lines { id < @next_id }
+
+pub fn Scene.new() -> Scene { Scene {} }
+
+pub fn Scene.is_empty(self) -> Bool { @marks.is_empty() and @land.is_empty() }
+
+pub fn Scene.has(self, id: Int) -> Bool { @marks.any(mark => mark.owner == id) }
+
+pub fn Scene.strokes_of(self, id: Int) -> List<Stroke> {
+  @marks.filter(mark => mark.owner == id).map(mark => mark.stroke)
+}
+
+pub fn Scene.name_of(self, id: Int) -> Text { @names.get(id) else "Sketch {id}" }
+
+// The waterline that was set by hand for the object that this mark is in, if there is one.
+pub fn Scene.hand_line_at(self, index: Int) -> Level? { @hand_lines.get(@marks[index].owner) }
+
+// Every stroke is still in its place, and under any waterline that it had been given by hand.
+pub spec fn keeps_work(before: Scene, after: Scene) -> Bool {
+  before.marks.size <= after.marks.size and every i in 0..before.marks.size {
+    after.marks[i].stroke == before.marks[i].stroke
+      and (before.hand_line_at(i) is none or after.hand_line_at(i) == before.hand_line_at(i))
+  }
+}
+
+// Makes the stroke an object of its own, and returns that object's id.
+pub fn Scene.add(edit self, stroke: Stroke) -> Int {
+  claim @marks == old @marks + [Mark { stroke, owner: result }]
+  claim not (old self).has(result) and not @hand_lines.has(result)
+  claim keeps_work(old self, self)
+
+  id = @next_id
+  @next_id += 1
+  @marks.push(Mark { stroke, owner: id })
+  id
+}
+
+// One object has one waterline, so two that were given different ones by hand have to stay apart.
+pub fn Scene.can_join(self, a: Int, b: Int) -> Bool {
+  (line_a, line_b) = (@hand_lines.get(a), @hand_lines.get(b))
+  a != b and @has(a) and @has(b) and (line_a is none or line_b is none or line_a == line_b)
+}
+
+// Gives the other object's strokes to the keeper, if they can be joined.
+pub fn Scene.join(edit self, keeper: Int, other: Int) -> ignorable Bool {
+  claim result == (old self).can_join(keeper, other)
+  claim keeps_work(old self, self) and @marks.size == old @marks.size
+  claim every i, mark in old @marks {
+    @marks[i].owner == if result and mark.owner == other { keeper } else { mark.owner }
+  }
+
+  if not @can_join(keeper, other) { return false }
+  for edit mark in @marks {
+    if mark.owner == other { mark.owner = keeper }
+  }
+
+  if @hand_lines.swap_remove(other) is some(level) { @hand_lines[keeper] = level }
+  @names.swap_remove(other)
+  true
+}
+
+pub fn Scene.set_waterline(edit self, id: Int, level: Level) {
+  claim @marks == old @marks
+  claim every i, mark in @marks {
+    @hand_line_at(i) == if mark.owner == id { some(level) } else { (old self).hand_line_at(i) }
+  }
+
+  if @has(id) { @hand_lines[id] = level }
+}
+
+pub fn Scene.rename(edit self, id: Int, name: Str) {
+  claim @marks == old @marks and @hand_lines == old @hand_lines
+
+  @names[id] = name
+}
+
+// Moves an object as far toward (dx, dy) as the sheet allows. A waterline that was set by hand goes
+// along, and stays at the same place on the object.
+pub fn Scene.move(edit self, id: Int, dx: Int, dy: Int) {
+  spec shift = (old self).allowed_shift(id, dx, dy)
+  claim @marks.size == old @marks.size
+  claim every i, mark in old @marks {
+    stroke = if mark.owner == id { mark.stroke.shifted(shift.0, shift.1) } else { mark.stroke }
+    @marks[i] == Mark { stroke, owner: mark.owner }
+  }
+
+  claim every other, level in old @hand_lines {
+    @hand_lines.get(other) is some(now) and now == level + if other == id { shift.1 } else { 0 }
+  }
+
+  (across, down) = @allowed_shift(id, dx, dy)
+  for edit mark in @marks {
+    if mark.owner == id { mark.stroke = mark.stroke.shifted(across, down) }
+  }
+
+  if @hand_lines.get(id) is some(level) { @hand_lines[id] = level + down }
+}
+
+fn Scene.allowed_shift(self, id: Int, dx: Int, dy: Int) -> (Int, Int) {
+  bounds = geometry.bounds_of(@strokes_of(id).flat_map(stroke => stroke.points))
+  across = min(max(dx, -bounds.left), geometry.width - bounds.right)
+  down = min(max(dy, -bounds.top), geometry.height - bounds.bottom)
+  level = @hand_lines.get(id) else return (across, down)
+  (across, geometry.level_near(level + down) - level)
+}
+
+// Takes one stroke away. The rest of its object keeps any waterline that was set by hand.
+pub fn Scene.erase(edit self, index: Int) {
+  require 0 <= index < @marks.size
+  claim @marks == (old @marks)[..index] + (old @marks)[index + 1..]
+  claim @hand_lines == old @hand_lines
+
+  @marks.remove(index)
+}
+
+pub fn Scene.remove(edit self, id: Int) {
+  claim @marks == (old @marks).filter(mark => mark.owner != id)
+  claim every other, level in old @hand_lines { other == id or @hand_lines.get(other) == level }
+
+  @marks.retain(mark => mark.owner != id)
+  @hand_lines.swap_remove(id)
+  @names.swap_remove(id)
+}
+
+// Makes a new object of those of this one's marks whose indexes are listed. Both parts keep a
+// waterline that was set by hand.
+pub fn Scene.split(edit self, id: Int, indexes: [Int]) {
+  claim keeps_work(old self, self) and @marks.size == old @marks.size
+  claim every i, mark in old @marks {
+    @marks[i].owner == if mark.owner == id and indexes.has(i) { old @next_id } else { mark.owner }
+  }
+
+  part = @next_id
+  @next_id += 1
+  if @hand_lines.get(id) is some(level) { @hand_lines[part] = level }
+  for i, edit mark in @marks {
+    if mark.owner == id and indexes.has(i) { mark.owner = part }
+  }
+}
+
+pub fn Scene.add_land(edit self, patch: Stroke) {
+  claim identical(self, Scene { ..old self, land: old @land + [patch] })
+
+  @land.push(patch)
+}
+
+pub fn Scene.erase_land(edit self, index: Int) {
+  require 0 <= index < @land.size
+  claim identical(self, Scene { ..old self, land: @land })
+
+  @land.remove(index)
+}
