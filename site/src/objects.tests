@@ -1,0 +1,26 @@
+import ./helpers { block, line }
+
+fn pole_and_palace() -> Scene {
+  var scene = Scene()
+  _ = scene.add(line([(150, 300), (150, 700)]))
+  _ = scene.add(block(100, 200, 300, 400))
+  scene
+}
+
+test "a near pole and a far palace have their own waterlines, and the palace comes first" {
+  expect of(pole_and_palace()).map(object => (object.id, object.waterline)) == [(2, 402), (1, 702)]
+}
+
+test "a waterline that's set by hand decides which is nearer" {
+  var scene = pole_and_palace()
+  scene.set_waterline(1, 350)
+  expect of(scene).map(object => (object.id, object.is_set_by_hand)) == [(1, true), (2, false)]
+}
+
+test "a press finds what shows there, before something nearer that's only close" {
+  objects = of(pole_and_palace())
+  expect at(objects, helpers.at(150, 350), 10)?.id == 1
+  expect at(objects, helpers.at(156, 350), 10)?.id == 2
+  expect at(objects, helpers.at(156, 600), 10)?.id == 1
+  expect at(objects, helpers.at(170, 600), 10) is none
+}
