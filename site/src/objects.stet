@@ -54,6 +54,8 @@ pub fn Object.is_near(self, point: Point, reach: Int) -> Bool {
   @strokes.any(stroke => stroke.is_near(point, reach))
 }
 
+pub fn Object.touches(self, stroke: Stroke) -> Bool { @strokes.any(own => own.touches(stroke)) }
+
 // The object that shows at the point, or else the nearest one that's within `reach` of it.
 pub fn at(objects: [Object], point: Point, reach: Int) -> read Object? {
   margin = if objects.any(object => object.is_near(point, 0)) { 0 } else { reach }

@@ -1,0 +1,136 @@
+// Deciding which object a stroke belongs to. These are only judgments about what the traveler
+// meant, and `Scene` keeps its rules whichever way they go.
+import ./geometry { Point }
+import ./objects { Object }
+import ./scene { Scene, keeps_work }
+import ./stroke { Stroke }
+
+// A stroke that starts this far above an object's waterline, and ends this far below it, stands in
+// front of that object. Only an object that's at least as tall as the drop counts, since anything
+// flatter may be a roof or a deck that's getting its walls.
+const least_rise = 12
+const least_drop = 40
+
+// The traveler can overrule the page, and have a stroke join all that it touches, or nothing.
+pub type Linking = guessed | together | apart
+
+// Where a stroke went. `neighbor` is the object that it joined, or else one that it only touches.
+pub data Placement { id: Int, neighbor: Int? }
+
+pub fn place(edit scene: Scene, stroke: Stroke, linking: Linking) -> Placement {
+  claim scene.marks.size == old scene.marks.size + 1
+  claim scene.marks[old scene.marks.size].stroke == stroke
+  claim keeps_work(old scene, scene)
+
+  neighbors = neighbors_of(stroke, objects.of(scene))
+  hosts = match linking {
+    :guessed => apart_from_each_other(neighbors.filter(object => not is_in_front(stroke, object)))
+    :together => copy neighbors
+    :apart => []
+  }
+
+  var id = scene.add(stroke)
+  if hosts.first() is some(host) and scene.join(host.id, id) { id = host.id }
+  for host in hosts {
+    invariant scene.marks.size == old scene.marks.size + 1 and keeps_work(old scene, scene)
+    invariant scene.marks[old scene.marks.size].stroke == stroke
+
+    scene.join(id, host.id)
+  }
+
+  neighbor = hosts.first() else neighbors.first() else return Placement { id, neighbor: none }
+  Placement { id, neighbor: neighbor.id }
+}
+
+// The objects that the stroke touches, beginning with the one that has most of it. If there are
+// none, it may still be a window in an outline.
+fn neighbors_of(stroke: Stroke, objects: [Object]) -> List<Object> {
+  nearest_first = objects.reversed()
+  touched = nearest_first.filter(object => object.touches(stroke))
+  if touched.is_empty() {
+    return nearest_first.filter(object => walls_in(object, stroke))
+  }
+
+  if touched.size == 1 { return touched }
+  touched.sorted_by(object => -stroke.points.count(point => object.is_near(point, stroke.radius)))
+}
+
+fn is_in_front(stroke: Stroke, object: Object) -> Bool {
+  bounds = stroke.bounds()
+  object.waterline > geometry.horizon
+    and object.bounds().height() >= least_drop
+    and bounds.top <= object.waterline - least_rise
+    and bounds.bottom >= object.waterline + least_drop
+}
+
+// Objects that already overlap are at different depths, so a stroke across them joins only one.
+fn apart_from_each_other(objects: [Object]) -> List<Object> {
+  var chosen = List<Object>()
+  for object in objects {
+    overlaps = chosen.any(other => object.strokes.any(stroke => other.touches(stroke)))
+    if not overlaps { chosen.push(object) }
+  }
+
+  chosen
+}
+
+// Whether the object is on both sides of the stroke and over it. A sketched house often has no
+// floor, so this doesn't ask for one. A boat under an arch isn't walled in, since it's on the
+// water.
+fn walls_in(object: Object, stroke: Stroke) -> Bool {
+  bounds = stroke.bounds()
+  center = bounds.center()
+  edges = object.strokes.flat_map(it => it.segments())
+  ends = [Point { ..center, x: 0 }, Point { ..center, x: geometry.width }, Point { ..center, y: 0 }]
+  bounds.bottom <= object.waterline - least_rise
+    and ends.all(to => edges.any(edge => edge.gap_to(geometry.Segment { from: center, to }) == 0.0))
+}
+
+// Erases a stroke. If that was all that held its object together, the pieces become objects.
+pub fn erase(edit scene: Scene, index: Int) {
+  require 0 <= index < scene.marks.size
+  claim scene.marks.size == old scene.marks.size - 1
+  claim every i in 0..scene.marks.size {
+    was = if i < index { i } else { i + 1 }
+    line = (old scene).hand_line_at(was)
+    scene.marks[i].stroke == (old scene.marks)[was].stroke
+      and (line is none or scene.hand_line_at(i) == line)
+  }
+
+  erased = copy scene.marks[index]
+  scene.erase(index)
+  spec remainder = scene
+  for piece in loose_pieces(scene, erased.owner, erased.stroke) {
+    invariant keeps_work(remainder, scene) and scene.marks.size == remainder.marks.size
+
+    scene.split(erased.owner, piece)
+  }
+}
+
+// The marks of each piece of an object that the erased stroke touched, except for the largest.
+fn loose_pieces(scene: Scene, id: Int, erased: Stroke) -> List<List<Int>> {
+  var unsorted = List.filled_by(scene.marks.size, i => i).filter(i => scene.marks[i].owner == id)
+  var pieces = List<List<Int>>()
+  while unsorted.find_where(i => scene.marks[i].stroke.touches(erased)) is some(found) {
+    first = unsorted.remove(found)
+    pieces.push(gather(scene, first, edit unsorted))
+  }
+
+  pieces.sort_by(piece => piece.size)
+  pieces.pop()
+  pieces
+}
+
+// Takes every mark that's connected to the first one out of `unsorted`.
+fn gather(scene: Scene, first: Int, edit unsorted: List<Int>) -> List<Int> {
+  var piece: List<Int> = [first], visited = 0
+  while visited < piece.size {
+    stroke = scene.marks[piece[visited]].stroke
+    reached = unsorted.filter(i => scene.marks[i].stroke.touches(stroke))
+    unsorted.retain(i => not reached.has(i))
+    piece.extend(reached)
+    visited += 1
+  }
+
+  piece
+}

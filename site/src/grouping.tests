@@ -1,0 +1,82 @@
+import ./helpers { block, line }
+
+fn drawn(strokes: [Stroke]) -> Scene {
+  var scene = Scene()
+  for stroke in strokes { _ = place(edit scene, stroke, :guessed) }
+  scene
+}
+
+// How many strokes each object has, and its waterline, from far to near.
+fn summary(scene: Scene) -> List<(Int, Int)> {
+  objects.of(scene).map(object => (object.strokes.size, Int(object.waterline)))
+}
+
+const palace = block(100, 200, 400, 400)
+const pole = line([(250, 350), (250, 600)])
+const left_post = line([(100, 400), (100, 500)])
+const right_post = line([(300, 400), (300, 500)])
+const lintel = line([(100, 400), (300, 400)])
+
+test "marks that don't touch are separate objects, until a stroke connects them" {
+  expect summary(drawn([left_post, right_post])) == [(1, 502), (1, 502)]
+  expect summary(drawn([left_post, right_post, lintel])) == [(3, 502)]
+}
+
+test "a house can be drawn from the roof down" {
+  roof = line([(100, 400), (200, 330), (300, 400)])
+  expect summary(drawn([roof, left_post, right_post])) == [(3, 502)]
+}
+
+test "a pole in front of a palace keeps its own waterline, unless it's told to join" {
+  expect summary(drawn([palace, pole])) == [(1, 402), (1, 602)]
+
+  var scene = drawn([palace])
+  expect place(edit scene, pole, :together) == Placement { id: 1, neighbor: 1 }
+  expect summary(scene) == [(2, 602)]
+}
+
+test "a stroke can be kept apart from what it touches" {
+  var scene = drawn([palace])
+  expect place(edit scene, block(150, 300, 200, 350), :apart) == Placement { id: 2, neighbor: 1 }
+}
+
+test "a ledge on a palace doesn't tie it to the pole in front" {
+  ledge = line([(120, 370), (180, 370), (250, 370), (380, 370)])
+  expect summary(drawn([palace, pole, ledge])) == [(2, 402), (1, 602)]
+}
+
+test "a window belongs to the outline round it, but a boat under an arch doesn't" {
+  arch = [left_post, lintel, right_post]
+  expect summary(drawn(arch + [block(180, 430, 220, 460)])) == [(4, 502)]
+  expect summary(drawn(arch + [block(150, 485, 250, 495)])) == [(1, 497), (3, 502)]
+}
+
+test "a stroke between two waterlines that were set by hand leaves both as they are" {
+  var scene = drawn([left_post, right_post])
+  scene.set_waterline(1, 480)
+  scene.set_waterline(2, 490)
+  _ = place(edit scene, lintel, :guessed)
+  expect summary(scene) == [(1, 480), (2, 490)]
+}
+
+test "erasing the only link splits an object, and both halves keep a waterline set by hand" {
+  var scene = drawn([left_post, lintel, right_post])
+  scene.set_waterline(1, 480)
+  erase(edit scene, 1)
+  expect summary(scene) == [(1, 480), (1, 480)]
+}
+
+test "erasing one of two links leaves an object whole, with its window" {
+  floor = line([(100, 500), (300, 500)])
+  var scene = drawn([left_post, lintel, right_post, floor, block(180, 430, 220, 460)])
+  erase(edit scene, 3)
+  expect summary(scene) == [(4, 502)]
+}
+
+test "when told to, strokes are grouped with all that they touch" (strokes: List<Stroke>) {
+  var scene = Scene()
+  for stroke in strokes.first_items(6) { _ = place(edit scene, stroke, :together) }
+  for a in scene.marks {
+    for b in scene.marks { expect a.owner == b.owner or not a.stroke.touches(b.stroke) }
+  }
+}
