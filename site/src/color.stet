@@ -16,6 +16,23 @@ pub fn parse(text: Str) -> Color? {
 
 pub fn Color.hex(self) -> Text { "#{codec.hex([@red, @green, @blue])}" }
 
+// As CSS writes it, with an opacity from 0 to 1.
+pub fn Color.faded(self, opacity: F64) -> Text { "rgb({@red} {@green} {@blue} / {opacity})" }
+
+// The color that's `share` of the way from this one to the other.
+pub fn Color.mixed(self, other: Color, share: F64) -> Color {
+  Color {
+    red: between(@red, other.red, share),
+    green: between(@green, other.green, share),
+    blue: between(@blue, other.blue, share),
+  }
+}
+
+fn between(from: u8, to: u8, share: F64) -> u8 {
+  u8((F64(from) + (F64(to) - F64(from)) * share).round().to_int_clamped(0, 255))
+}
+
+expect rgb(0x000000).mixed(rgb(0xc86400), 0.25) == rgb(0x321900)
 expect rgb(0x0a80ff).hex() == "#0a80ff"
 expect parse("#fff") is none and parse("0a80ff") is none
 

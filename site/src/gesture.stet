@@ -1,0 +1,54 @@
+// What one press and drag of the pointer does to a scene. The page shows the outcome as the drag
+// goes on, but keeps it only at the end, so a gesture that's interrupted changes nothing.
+import ./geometry { Point }
+import ./grouping { Linking, Placement }
+import ./scene { Scene }
+import ./stroke { Kind, Stroke }
+import ./tools { Brush }
+
+// A line gets no point that's closer than this to the one before, which smooths out a shaky hand.
+const point_spacing = 4.0
+
+pub type Gesture = drawing(Stroke, Linking) | blocking(Stroke, Linking)
+
+pub fn begin(brush: Brush, at: Point, linking: Linking) -> Gesture {
+  match brush.tool {
+    :pen => :drawing(dab(brush, :line, at), linking)
+    :shape => :drawing(dab(brush, :shape, at), linking)
+    :block => :blocking(dab(brush, :shape, at), linking)
+  }
+}
+
+// A shape has a fine edge whatever the nib, so that its corners stay sharp.
+fn dab(brush: Brush, kind: Kind, at: Point) -> Stroke {
+  radius = if kind == :shape { 1 } else { brush.nib.radius }
+  Stroke { kind, color: brush.color, radius, points: [at] }
+}
+
+pub fn Gesture.reach(edit self, to: Point) {
+  match edit self {
+    :drawing(stroke, _) => extend(edit stroke, to)
+    :blocking(stroke, _) => stroke.points = corners(stroke.points[0], to)
+  }
+}
+
+fn extend(edit stroke: Stroke, to: Point) {
+  last = stroke.points[stroke.points.size - 1]
+  if last.distance_to(to) >= point_spacing { stroke.points.push(to) }
+}
+
+fn corners(from: Point, to: Point) -> List<Point> {
+  [from, Point { x: to.x, y: from.y }, to, Point { x: from.x, y: to.y }]
+}
+
+pub data Outcome { scene: Scene, placement: Placement? = none }
+
+pub fn Gesture.outcome(self, before: Scene) -> Outcome {
+  var scene = copy before
+  match self {
+    :drawing(stroke, linking) | :blocking(stroke, linking) => {
+      placement = grouping.place(edit scene, stroke, linking)
+      Outcome { scene, placement }
+    }
+  }
+}

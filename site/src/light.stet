@@ -1,0 +1,14 @@
+// The times of day, and the colors that each gives to the sky and the water.
+import ./color { Color, rgb }
+
+pub table Light | label: Str | zenith: Color | midsky: Color | haze: Color   | depths: Color {
+  morning       | "Morning"  | rgb(0x6fa8d6) | rgb(0xb4d6e6) | rgb(0xfbeed6) | rgb(0x1f6f78)
+  sunset        | "Sunset"   | rgb(0x3d4f8c) | rgb(0xd98a94) | rgb(0xffd29a) | rgb(0x173f56)
+  night         | "Night"    | rgb(0x070c24) | rgb(0x16234d) | rgb(0x3d4878) | rgb(0x050f1f)
+}
+
+// The sky's color at a height from 0, which is the horizon, to 1.
+pub fn Light.sky(self, height: F64) -> Color {
+  if height < 0.4 { return @haze.mixed(@midsky, height / 0.4) }
+  @midsky.mixed(@zenith, (height - 0.4) / 0.6)
+}

@@ -1,0 +1,19 @@
+// The parts of the picture that hold still: the sky behind the water, and what stands in front.
+import browser
+import ./geometry { height, horizon, width }
+import ./ink { Pen }
+import ./light { Light }
+import ./objects { Object }
+
+pub fn draw_sky(pen: Pen, light: Light) {
+  sky = pen.create_linear_gradient(0, horizon, 0, 0)
+  for share in [0.0, 0.4, 1.0] { sky.add_color_stop(share, light.sky(share).hex()) }
+  pen.fill_style = sky
+  pen.fill_rect(0, 0, width, height)
+}
+
+pub fn draw_objects(pen: Pen, objects: [Object]) {
+  for object in objects {
+    for stroke in object.strokes { ink.draw(pen, stroke) }
+  }
+}

@@ -1,0 +1,67 @@
+// The tools, paints and nibs, under the picture.
+import icons { Icon }
+import ./color { Color }
+import ./sketch
+import ./tools { Brush, Nib, Paint, Tool }
+
+table icon_of(tool: Tool) -> icons.Drawing {
+  :pen   => icons.pen_line
+  :shape => icons.pentagon
+  :block => icons.square
+}
+
+pub view Toolbar() {
+  <div class="toolbar">
+    <div class="tools" role="group" aria-label="Tool">
+      for tool in Tool.all {
+        <button
+          class="plain"
+          aria-pressed={sketch.brush.tool == tool}
+          on.click={sketch.set_brush(Brush { ..sketch.brush, tool })}
+        >
+          <Icon name={icon_of(tool)}/>
+          {tool.label}
+        </button>
+      }
+    </div>
+    <Paints/>
+    <Nibs/>
+  </div>
+}
+
+fn choose_color(color: Color) { sketch.set_brush(Brush { ..sketch.brush, color }) }
+
+view Paints() {
+  <div class="paints" role="group" aria-label="Color">
+    for paint in Paint.all {
+      <button
+        class="plain"
+        aria-label={paint.label}
+        aria-pressed={sketch.brush.color == paint.color}
+        style.background-color="rgb({paint.color.red} {paint.color.green} {paint.color.blue})"
+        on.click={choose_color(paint.color)}
+      ></button>
+    }
+    <input
+      type="color"
+      aria-label="Any color"
+      value={sketch.brush.color.hex()}
+      on.input={if color.parse(value) is some(chosen) { choose_color(chosen) }}
+    />
+  </div>
+}
+
+view Nibs() {
+  <div class="nibs" role="group" aria-label="Nib">
+    for nib in Nib.all {
+      <button
+        class="plain"
+        aria-label={nib.label}
+        aria-pressed={sketch.brush.nib == nib}
+        on.click={sketch.set_brush(Brush { ..sketch.brush, nib })}
+      >
+        <span style.width="{nib.radius * 2 + 2}px"></span>
+      </button>
+    }
+  </div>
+}

@@ -1,0 +1,40 @@
+// The steps that page tests take. Positions are on the sheet, whatever size it's shown at.
+import test_tabs { BrowserTab, css, open_tab, wait }
+import ./color { Color }
+import ./geometry
+
+pub fn open_empty_canal() -> BrowserTab {
+  tab = open_tab("/")
+  tab.set_frame_rate(10)
+  tab
+}
+
+pub fn point_at(tab: BrowserTab, x: Int, y: Int) { tab.point_at(css(".surface"), F64(x), F64(y)) }
+
+// Presses at the first point and drags through the rest, without letting go.
+pub fn hold(tab: BrowserTab, path: [(Int, Int)]) {
+  for i, (x, y) in path {
+    point_at(tab, x, y)
+    if i == 0 { tab.pointer_down() }
+  }
+}
+
+pub fn drag(tab: BrowserTab, tool: Str, path: [(Int, Int)]) {
+  tab.click(tool)
+  hold(tab, path)
+  tab.pointer_up()
+}
+
+pub fn draw_block(tab: BrowserTab, paint: Str, from: (Int, Int), to: (Int, Int)) {
+  tab.click(paint)
+  drag(tab, "Block", [from, to])
+}
+
+// Lets the page draw a frame.
+pub fn look() { wait(100ms) }
+
+pub fn color_at(tab: BrowserTab, x: Int, y: Int) -> Color {
+  scale = tab.bounding_box(css("canvas")).width / F64(geometry.width)
+  found = tab.color_at(css("canvas"), F64(x) * scale, F64(y) * scale)
+  Color { red: u8(found.r), green: u8(found.g), blue: u8(found.b) }
+}
