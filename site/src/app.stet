@@ -1,6 +1,9 @@
+import site
 import ./sketch
 import ./stage { Stage }
 import ./toolbar { Toolbar }
+
+const config = site.Config { base: "./", wasm: ["site/src/water"] }
 
 view Page() {
   <div class="studio dark">

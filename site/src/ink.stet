@@ -29,3 +29,12 @@ pub fn draw(pen: Pen, stroke: Stroke) {
   if stroke.kind == :shape { pen.fill(path, :nonzero) }
   pen.stroke(path)
 }
+
+// Four bytes for each pixel, which are red, green, blue and opacity.
+pub fn bytes_of(pen: Pen) -> List<u8> {
+  pen.get_image_data(0, 0, pen.canvas.width, pen.canvas.height).data.list()
+}
+
+pub fn put_bytes(pen: Pen, bytes: [u8]) {
+  pen.put_image_data(ImageData(Uint8ClampedArray(bytes), pen.canvas.width, pen.canvas.height), 0, 0)
+}

@@ -7,7 +7,7 @@ import ./stroke { Stroke }
 const rounding = 3.0
 
 pub fn of(stroke: Stroke) -> Text {
-  points = stroke.points
+  points = if stroke.kind == :shape { closed(stroke.points) } else { copy stroke.points }
   (first, last) = (points[0], points[points.size - 1])
   var path = "M{first.x} {first.y}"
   for i in 1..points.size - 1 {
@@ -21,6 +21,12 @@ pub fn of(stroke: Stroke) -> Text {
   path.add("L{last.x} {last.y}h0.01")
   if stroke.kind == :shape { path.add("Z") }
   path
+}
+
+// This starts and ends halfway along the closing edge, so that every corner is rounded alike.
+fn closed(points: [Point]) -> List<Point> {
+  middle = geometry.bounds_of([points[0], points[points.size - 1]]).center()
+  [middle] + points + [middle]
 }
 
 fn toward(corner: Point, neighbor: Point) -> Text {

@@ -1,9 +1,8 @@
 // The picture, and the surface over it that hears the pointer.
 import browser
-import ./geometry { Point, height, horizon, width }
+import ./geometry { Point, height, width }
 import ./ink
-import ./light { Light }
-import ./scenery
+import ./painter { Painter, Subject }
 import ./sketch
 
 pub view Stage() {
@@ -30,12 +29,23 @@ fn point_of(event: PointerEvent) -> Point {
 
 fn animate(canvas: HTMLCanvasElement) {
   pen = canvas.get_context("2d") else return
-  ink.start_sheet(pen, width)
+  var painter = Painter()
+  var last_frame = await Window.next_frame()
   loop {
-    scenery.draw_sky(pen, :sunset)
-    pen.fill_style = Light.sunset.depths.hex()
-    pen.fill_rect(0, horizon, width, height - horizon)
-    scenery.draw_objects(pen, sketch.shown_objects)
-    _ = await Window.next_frame()
+    pixels = sharp_width(canvas)
+    if canvas.width != pixels { ink.start_sheet(pen, pixels) }
+    painter.show(Subject { objects: sketch.shown_objects, light: :sunset, pixels })
+    painter.paint(pen)
+
+    // A hidden tab gets no frames, so a long gap counts as a short one.
+    now = await Window.next_frame()
+    painter.advance(min(now - last_frame, 100.0) / 1000.0, 1.0)
+    last_frame = now
   }
+}
+
+// The canvas has a pixel for each of the screen's, within reason.
+fn sharp_width(canvas: HTMLCanvasElement) -> Int {
+  (F64(canvas.client_width) * window.device_pixel_ratio).round()
+    .to_int_clamped(width / 2, width * 2)
 }

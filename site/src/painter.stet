@@ -1,0 +1,75 @@
+// Puts each frame together from three layers: the sky, the water, and what stands in front. A layer
+// is drawn again only when it has changed.
+import browser
+import ./geometry { height, horizon, width }
+import ./ink { Pen }
+import ./light { Light }
+import ./mirror { Image }
+import ./objects { Object }
+import ./scenery
+import ./water { Water }
+
+// All that the still layers depend on. `pixels` is the canvas's width.
+pub data Subject { objects: List<Object>, light: Light, pixels: Int }
+
+data Mirrored { object: Object, images: List<Image> }
+
+pub type Painter {
+  water: Water,
+  sky_pen: Pen,
+  water_pen: Pen,
+  front_pen: Pen,
+  mirror_pen: Pen,
+  subject: Subject? = none,
+  mirrored: Map<Int, Mirrored> = Map(),
+}
+
+pub fn Painter.new() -> Painter {
+  water_pen = ink.new_pen()
+  water_pen.canvas.width = width
+  water_pen.canvas.height = water.rows
+  Painter {
+    water: Water(),
+    sky_pen: ink.new_pen(),
+    water_pen,
+    front_pen: ink.new_pen(),
+    mirror_pen: ink.new_pen(is_read_back: true),
+  }
+}
+
+pub fn Painter.show(edit self, subject: Subject) {
+  if @subject == subject { return }
+  if @subject?.light != subject.light or @subject?.pixels != subject.pixels {
+    @water.set_light(subject.light)
+    @mirrored.clear()
+    ink.start_sheet(@sky_pen, subject.pixels)
+    scenery.draw_sky(@sky_pen, subject.light)
+  }
+
+  @mirror_objects(subject)
+  ink.start_sheet(@front_pen, subject.pixels)
+  scenery.draw_objects(@front_pen, subject.objects)
+  @subject = subject
+}
+
+fn Painter.mirror_objects(edit self, subject: Subject) {
+  @mirrored.retain((_, known) => subject.objects.has(known.object))
+  @water.clear_reflections()
+  for object in subject.objects {
+    if not @mirrored.has(object.id) {
+      images = mirror.images_of(@mirror_pen, object, subject.light)
+      @mirrored[object.id] = Mirrored { object, images }
+    }
+
+    for image in @mirrored[object.id].images { @water.add_reflection(image.frame, image.bytes) }
+  }
+}
+
+pub fn Painter.advance(edit self, seconds: F64, breeze: F64) { @water.advance(seconds, breeze) }
+
+pub fn Painter.paint(self, pen: Pen) {
+  ink.put_bytes(@water_pen, @water.picture())
+  pen.draw_image(@sky_pen.canvas, 0, 0, width, height)
+  pen.draw_image(@water_pen.canvas, 0, horizon, width, water.rows)
+  pen.draw_image(@front_pen.canvas, 0, 0, width, height)
+}

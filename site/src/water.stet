@@ -1,0 +1,82 @@
+// The picture of the water, which is painted a pixel at a time for every frame. It runs as Wasm.
+import ./geometry { Level, horizon, width }
+import ./light { Light }
+import ./pixel { Pixel }
+import ./reflection { Frame, Reflection, layered }
+import ./ripple { Ripple }
+import ./waves
+
+pub const rows: Int = geometry.height - horizon
+
+pub unique type Water {
+  reflections: List<Reflection> = [],  // These go from far to near.
+  tones: List<Pixel> = tones_for(:sunset),
+  time: F64 = 0.0,
+  breeze: F64 = 1.0,
+}
+
+export fn Water.new() -> Water { Water {} }
+
+export fn Water.set_light(edit self, light: Light) { @tones = tones_for(light) }
+
+// The color of calm, open water on each row. It mirrors the sky, but less so the more steeply one
+// looks down into it.
+fn tones_for(light: Light) -> List<Pixel> {
+  List.filled_by(rows, row => {
+    share = F64(row) / F64(rows)
+    pixel.of(light.sky(share).mixed(light.depths, 0.1 + 0.78 * share.pow(0.7)))
+  })
+}
+
+export fn Water.clear_reflections(edit self) { @reflections.clear() }
+
+// Adds a reflection in front of those that are there.
+export fn Water.add_reflection(edit self, frame: Frame, bytes: [u8]) {
+  @reflections.push(Reflection(frame, bytes))
+}
+
+export fn Water.advance(edit self, seconds: F64, breeze: F64) {
+  @time += seconds
+  @breeze = breeze
+}
+
+// All the pixels from the horizon down, as a canvas takes them.
+export fn Water.picture(self) -> List<u8> {
+  var bytes = List<u8>()
+  bytes.reserve(rows * width * 4)
+  for y in horizon..geometry.height { bytes.put_le32s(@row(y, @ripples(y)), shown => shown) }
+  bytes
+}
+
+fn Water.ripples(self, y: Level) -> List<Ripple> {
+  ripple.along(y, waves.slopes(y, @time, @breeze))
+}
+
+// Water that leans toward the viewer looks like water that's nearer, and the reverse.
+inline fn Water.tone(self, y: Level, ripple: Ripple) -> Pixel {
+  depth = y - horizon
+  @tones[(depth - ((Int(ripple.tilt) * (depth + 60)) >> 10)).clamp(0, rows - 1)]
+}
+
+fn Water.row(self, y: Level, ripples: [Ripple]) -> List<Pixel> {
+  require ripples.size == width
+  claim result.size == width
+  claim every x, ripple in ripples {
+    open = @tone(y, ripple)
+    result[x] == pixel.mixed(layered(@reflections, open, x, y, ripple), open, ripple.gap)
+  }
+
+  open = ripples.map(ripple => @tone(y, ripple))
+  var row = copy open
+  for done, reflection in @reflections {
+    invariant row.size == ripples.size
+    invariant every x, ripple in ripples {
+      row[x] == layered(@reflections[..done], open[x], x, y, ripple)
+    }
+
+    reflection.cast(edit row, y, ripples)
+  }
+
+  for x, edit shown in row { shown = pixel.mixed(shown, open[x], ripples[x].gap) }
+  row
+}

@@ -1,0 +1,56 @@
+import ./color { Color, rgb }
+
+const red = rgb(0xff0000)
+const green = rgb(0x00ff00)
+
+fn add_solid(edit water: Water, frame: Frame, color: Color) {
+  bytes = [color.red, color.green, color.blue, 255].repeat(frame.width * frame.height)
+  water.add_reflection(frame, bytes)
+}
+
+fn Water.shown(self, y: Level) -> List<Pixel> { @row(y, @ripples(y)) }
+
+fn is_red(shown: Pixel) -> Bool { shown & 255 > 200 and (shown >> 8) & 255 < 60 }
+fn is_green(shown: Pixel) -> Bool { (shown >> 8) & 255 > 200 and shown & 255 < 60 }
+
+test "calm water shows a reflection just where its frame is" {
+  var water = Water()
+  water.advance(1.0, 0.0)
+  add_solid(edit water, Frame { waterline: 400, left: 100, width: 50, height: 30 }, red)
+  expect [399, 400, 429, 430].map(y => water.shown(y).count(is_red)) == [0, 50, 50, 0]
+  expect water.shown(410).find_where(is_red) == 100
+}
+
+test "a nearer reflection covers a farther one" {
+  var water = Water()
+  water.advance(1.0, 0.0)
+  add_solid(edit water, Frame { waterline: 350, left: 100, width: 100, height: 200 }, red)
+  add_solid(edit water, Frame { waterline: 450, left: 150, width: 100, height: 50 }, green)
+  expect (water.shown(470).count(is_red), water.shown(470).count(is_green)) == (50, 100)
+}
+
+test "no ripple lifts a reflection above its waterline" (seconds: u16) {
+  var water = Water()
+  water.advance(F64(seconds), 2.0)
+  open = water.shown(699)
+  add_solid(edit water, Frame { waterline: 700, left: 0, width: 1200, height: 2 }, red)
+  expect water.shown(699) == open
+}
+
+// How many pixels of a band's reflection are not where calm water would have them.
+fn disturbance(waterline: Level) -> Int {
+  var water = Water()
+  add_solid(edit water, Frame { waterline, left: 500, width: 200, height: 100 }, red)
+  var wrong = 0
+  for y in waterline + 60..waterline + 80 {
+    for x, shown in water.shown(y) {
+      if is_red(shown) != (500 <= x < 700) { wrong += 1 }
+    }
+  }
+
+  wrong
+}
+
+test "the same reflection breaks up more in the foreground" {
+  expect 0 < disturbance(320) < disturbance(480) < disturbance(650)
+}
