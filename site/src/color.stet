@@ -2,6 +2,8 @@ import codec
 
 pub data Color { red: u8, green: u8, blue: u8 }
 
+pub const white = rgb(0xffffff)
+
 // The color that's written as a number such as 0xffaa00.
 pub fn rgb(hex: u32) -> Color {
   Color { red: u8.wrap(hex >> 16), green: u8.wrap(hex >> 8), blue: u8.wrap(hex) }
@@ -25,6 +27,16 @@ pub fn Color.mixed(self, other: Color, share: F64) -> Color {
     red: between(@red, other.red, share),
     green: between(@green, other.green, share),
     blue: between(@blue, other.blue, share),
+  }
+}
+
+// The same hue, as bright as a screen can show it.
+pub fn Color.brightest(self) -> Color {
+  peak = max(1, Int(max(@red, max(@green, @blue))))
+  Color {
+    red: u8(Int(@red) * 255 / peak),
+    green: u8(Int(@green) * 255 / peak),
+    blue: u8(Int(@blue) * 255 / peak),
   }
 }
 

@@ -8,6 +8,7 @@ import ./tools { Brush }
 
 // A line gets no point that's closer than this to the one before, which smooths out a shaky hand.
 const point_spacing = 4.0
+const lamp_spacing = 36.0
 
 pub type Gesture = drawing(Stroke, Linking) | blocking(Stroke, Linking)
 
@@ -16,17 +17,24 @@ pub fn begin(brush: Brush, at: Point, linking: Linking) -> Gesture {
     :pen => :drawing(dab(brush, :line, at), linking)
     :shape => :drawing(dab(brush, :shape, at), linking)
     :block => :blocking(dab(brush, :shape, at), linking)
+    :lamp => :drawing(dab(brush, :lamps, at), linking)
   }
 }
 
 // A shape has a fine edge whatever the nib, so that its corners stay sharp.
 fn dab(brush: Brush, kind: Kind, at: Point) -> Stroke {
-  radius = if kind == :shape { 1 } else { brush.nib.radius }
+  radius = match kind {
+    :line => brush.nib.radius
+    :shape => 1
+    :lamps => brush.nib.radius + 3
+  }
+
   Stroke { kind, color: brush.color, radius, points: [at] }
 }
 
 pub fn Gesture.reach(edit self, to: Point) {
   match edit self {
+    :drawing(stroke, _) if stroke.kind == :lamps => string_lamps(edit stroke, to)
     :drawing(stroke, _) => extend(edit stroke, to)
     :blocking(stroke, _) => stroke.points = corners(stroke.points[0], to)
   }
@@ -35,6 +43,18 @@ pub fn Gesture.reach(edit self, to: Point) {
 fn extend(edit stroke: Stroke, to: Point) {
   last = stroke.points[stroke.points.size - 1]
   if last.distance_to(to) >= point_spacing { stroke.points.push(to) }
+}
+
+// Lamps are evenly spaced, however fast the pointer goes.
+fn string_lamps(edit stroke: Stroke, to: Point) {
+  var last = stroke.points[stroke.points.size - 1]
+  while last.distance_to(to) >= lamp_spacing {
+    share = lamp_spacing / last.distance_to(to)
+    dx = (share * F64(to.x - last.x)).round().to_int_clamped()
+    dy = (share * F64(to.y - last.y)).round().to_int_clamped()
+    last = geometry.point_near(last.x + dx, last.y + dy)
+    stroke.points.push(last)
+  }
 }
 
 fn corners(from: Point, to: Point) -> List<Point> {

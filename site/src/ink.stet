@@ -1,8 +1,13 @@
 // Drawing strokes on a canvas.
 import browser
-import ./geometry
+import math { tau }
+import ./color { Color }
+import ./geometry { Bounds }
+import ./lamp { Lamp }
 import ./outline
 import ./stroke { Stroke }
+
+const wire = color.rgb(0x2a2530)
 
 pub type Pen = CanvasRenderingContext2D
 
@@ -20,6 +25,12 @@ pub fn start_sheet(pen: Pen, pixels: Int) {
 }
 
 pub fn draw(pen: Pen, stroke: Stroke) {
+  if stroke.kind != :lamps { return trace_path(pen, stroke) }
+  trace_path(pen, Stroke { ..stroke, color: wire, radius: 1 })
+  for lamp in lamp.of(stroke) { draw_lamp(pen, lamp) }
+}
+
+fn trace_path(pen: Pen, stroke: Stroke) {
   path = Path2D(outline.of(stroke))
   pen.fill_style = stroke.color.hex()
   pen.stroke_style = stroke.color.hex()
@@ -28,6 +39,30 @@ pub fn draw(pen: Pen, stroke: Stroke) {
   pen.line_join = :round
   if stroke.kind == :shape { pen.fill(path, :nonzero) }
   pen.stroke(path)
+}
+
+fn draw_lamp(pen: Pen, lamp: Lamp) {
+  bulb = geometry.bounds_of([lamp.at]).grown(lamp.radius)
+  draw_glow(pen, bulb.grown(4 * lamp.radius), lamp.color, 0.55)
+  pen.fill_style = lamp.color.mixed(color.white, 0.55).hex()
+  pen.begin_path()
+  pen.arc(lamp.at.x, lamp.at.y, lamp.radius, 0, tau)
+  pen.fill()
+}
+
+// An oval of light that fills the area, and fades toward its edge.
+pub fn draw_glow(pen: Pen, area: Bounds, color: Color, strength: F64) {
+  glow = pen.create_radial_gradient(0, 0, 0, 0, 0, 1)
+  for (distance, opacity) in [(0.0, 1.0), (0.3, 0.7), (0.65, 0.2), (1.0, 0.0)] {
+    glow.add_color_stop(distance, color.faded(opacity * strength))
+  }
+
+  pen.save()
+  pen.translate(F64(area.left + area.right) / 2.0, F64(area.top + area.bottom) / 2.0)
+  pen.scale(F64(area.width()) / 2.0, F64(area.height()) / 2.0)
+  pen.fill_style = glow
+  pen.fill_rect(-1, -1, 2, 2)
+  pen.restore()
 }
 
 // Four bytes for each pixel, which are red, green, blue and opacity.

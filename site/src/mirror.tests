@@ -1,6 +1,6 @@
-import test_tabs
+import test_tabs { BrowserTab }
 import ./color { Color }
-import ./traveler { color_at, draw_block, look, open_empty_canal }
+import ./traveler { color_at, drag, draw_block, look, open_empty_canal }
 
 with test_tabs
 
@@ -15,4 +15,24 @@ test "far and near objects are each mirrored upside down, in their own waterline
   expect not is_green(color_at(tab, 200, 380)) and is_green(color_at(tab, 200, 450))
   expect not is_green(color_at(tab, 200, 510))
   expect is_green(color_at(tab, 800, 495)) and not is_green(color_at(tab, 800, 550))
+}
+
+fn brightness(color: Color) -> Int { Int(color.red) + color.green + color.blue }
+
+// How much brighter the water is under x than well to its side, on average over these rows.
+fn shine(tab: BrowserTab, x: Int, from: Int, to: Int) -> Int {
+  rows = List.filled_by(8, i => from + i * (to - from) / 8)
+  rows.sum(y => brightness(color_at(tab, x, y)) - brightness(color_at(tab, x + 60, y))) / 8
+}
+
+test "a lamp's streak runs far past its mirror image, where a dot of paint shows nothing" {
+  tab = open_empty_canal()
+  tab.click("Broad")
+  tab.click("Ivory")
+  drag(tab, "Pen", [(300, 400), (300, 430)])
+  drag(tab, "Pen", [(800, 400), (800, 430)])
+  drag(tab, "Lamp", [(800, 400)])
+  look()
+  expect shine(tab, 800, 490, 560) > 100
+  expect shine(tab, 300, 490, 560) < 30
 }

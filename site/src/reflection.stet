@@ -9,8 +9,14 @@ const loosening = 64
 // A reflection's place and size are within this, since it's of something on the sheet.
 pub type Extent = Int where -2000 <= it <= 2000
 
-// An object as it would look in a perfect mirror. Its first row is at the waterline.
-pub data Frame { waterline: Level, left: Extent, width: Extent, height: Extent }
+// Where a reflection lies on calm water. Its first row is at the waterline.
+pub data Frame {
+  waterline: Level,
+  left: Extent,
+  width: Extent,
+  height: Extent,
+  is_light: Bool = false,  // Lamplight glints on the waves that face it, and is dim between them.
+}
 
 pub type Reflection { frame: Frame, pixels: List<Pixel> }
   claim @pixels.size == @frame.width * @frame.height
@@ -47,7 +53,12 @@ pub inline fn Reflection.seen_at(self, x: Column, y: Level, ripple: Ripple) -> P
   (rightward, downward) = (u32(across & 15) * 16, u32(down & 15) * 16)
   upper = pixel.mixed(@pixel(column, row), @pixel(column + 1, row), rightward)
   lower = pixel.mixed(@pixel(column, row + 1), @pixel(column + 1, row + 1), rightward)
-  pixel.mixed(upper, lower, downward)
+  seen = pixel.mixed(upper, lower, downward)
+  if @frame.is_light {
+    pixel.faded(seen, u32((200 - 2 * ripple.tilt).clamp(50, 256)))
+  } else {
+    seen
+  }
 }
 
 // Lays it over one row of the water.

@@ -8,6 +8,7 @@ table icon_of(tool: Tool) -> icons.Drawing {
   :pen   => icons.pen_line
   :shape => icons.pentagon
   :block => icons.square
+  :lamp  => icons.lightbulb
 }
 
 pub view Toolbar() {

@@ -6,6 +6,7 @@ pub table Tool | label: Str | hint: Str {
   pen          | "Pen"      | "Draw a line. Marks that touch become one object."
   shape        | "Shape"    | "Draw round a hull, a dome or an arch, and it's filled in."
   block        | "Block"    | "Drag from corner to corner for a wall, a door or a window."
+  lamp         | "Lamp"     | "Click to hang a lamp on something, or drag for a string of them."
 }
 
 pub table Nib | label: Str | radius: Radius {
