@@ -36,6 +36,10 @@ main { min-width: 0; }
 }
 .stage canvas { display: block; width: 100%; aspect-ratio: 8 / 5; }
 .surface { position: absolute; inset: 0; width: 100%; height: 100%; touch-action: none; cursor: crosshair; }
+.using-move { cursor: grab; }
+.using-move:active { cursor: grabbing; }
+.surface * { pointer-events: none; }
+.outline { fill: none; stroke: #fffa; stroke-width: 1.5; stroke-dasharray: 3 6; stroke-linecap: round; }
 
 .hint {
   display: flex;

@@ -48,3 +48,17 @@ test "a second finger neither draws nor ends the first one's stroke" {
   look()
   expect color_at(tab, 200, 100) == Paint.red.color and color_at(tab, 200, 200) != Paint.red.color
 }
+
+test "dragging moves the nearest object under the pointer, which is then in front or behind" {
+  tab = open_empty_canal()
+  draw_block(tab, "Green", (100, 300), (300, 500))
+  draw_block(tab, "Blue", (500, 400), (600, 450))
+  drag(tab, "Move", [(550, 425), (200, 525)])
+  drag(tab, "Move", [(200, 525), (200, 495)])
+  look()
+  expect color_at(tab, 200, 480) == Paint.blue.color and color_at(tab, 550, 425) != Paint.blue.color
+  drag(tab, "Move", [(200, 480), (300, 430)])
+  look()
+  expect color_at(tab, 280, 440) == Paint.green.color
+    and color_at(tab, 320, 440) == Paint.blue.color
+}

@@ -1,7 +1,8 @@
 // What one press and drag of the pointer does to a scene. The page shows the outcome as the drag
 // goes on, but keeps it only at the end, so a gesture that's interrupted changes nothing.
 import ./geometry { Point }
-import ./grouping { Linking, Placement }
+import ./grouping { Linking }
+import ./objects { Object }
 import ./scene { Scene }
 import ./stroke { Kind, Stroke }
 import ./tools { Brush }
@@ -10,14 +11,22 @@ import ./tools { Brush }
 const point_spacing = 4.0
 const lamp_spacing = 36.0
 
-pub type Gesture = drawing(Stroke, Linking) | blocking(Stroke, Linking)
+// A press this close to an object counts as on it.
+const grasp = 12
 
-pub fn begin(brush: Brush, at: Point, linking: Linking) -> Gesture {
+pub type Gesture =
+  | drawing(Stroke, Linking)
+  | blocking(Stroke, Linking)
+  | moving(id: Int, from: Point, to: Point)
+
+// There's no gesture if the tool needs an object, and none was pressed.
+pub fn begin(brush: Brush, at: Point, linking: Linking, shown: [Object]) -> Gesture? {
   match brush.tool {
     :pen => :drawing(dab(brush, :line, at), linking)
     :shape => :drawing(dab(brush, :shape, at), linking)
     :block => :blocking(dab(brush, :shape, at), linking)
     :lamp => :drawing(dab(brush, :lamps, at), linking)
+    :move => :moving((try objects.at(shown, at, grasp)).id, at, at)
   }
 }
 
@@ -37,6 +46,7 @@ pub fn Gesture.reach(edit self, to: Point) {
     :drawing(stroke, _) if stroke.kind == :lamps => string_lamps(edit stroke, to)
     :drawing(stroke, _) => extend(edit stroke, to)
     :blocking(stroke, _) => stroke.points = corners(stroke.points[0], to)
+    :moving(_, _, end) => end = to
   }
 }
 
@@ -61,14 +71,19 @@ fn corners(from: Point, to: Point) -> List<Point> {
   [from, Point { x: to.x, y: from.y }, to, Point { x: from.x, y: to.y }]
 }
 
-pub data Outcome { scene: Scene, placement: Placement? = none }
+// `subject` is the object that the gesture was about.
+pub data Outcome { scene: Scene, subject: Int? = none }
 
 pub fn Gesture.outcome(self, before: Scene) -> Outcome {
   var scene = copy before
   match self {
     :drawing(stroke, linking) | :blocking(stroke, linking) => {
       placement = grouping.place(edit scene, stroke, linking)
-      Outcome { scene, placement }
+      Outcome { scene, subject: placement.id }
+    }
+    :moving(id, from, to) => {
+      scene.move(id, to.x - from.x, to.y - from.y)
+      Outcome { scene, subject: id }
     }
   }
 }

@@ -3,6 +3,7 @@
 import ./geometry { Bounds, Level, Point }
 import ./scene { Scene }
 import ./stroke { Stroke }
+import ./wake { Hull }
 import ./waterline
 
 pub data Object { key id: Int, strokes: List<Stroke>, waterline: Level, is_set_by_hand: Bool }
@@ -55,6 +56,13 @@ pub fn Object.is_near(self, point: Point, reach: Int) -> Bool {
 }
 
 pub fn Object.touches(self, stroke: Stroke) -> Bool { @strokes.any(own => own.touches(stroke)) }
+
+// Something in the sky has no hull.
+pub fn Object.hull(self) -> Hull? {
+  bounds = @bounds()
+  if bounds.bottom < geometry.horizon { return none }
+  Hull { id: @id, x: bounds.center().x, waterline: @waterline, length: bounds.width() }
+}
 
 // The object that shows at the point, or else the nearest one that's within `reach` of it.
 pub fn at(objects: [Object], point: Point, reach: Int) -> read Object? {

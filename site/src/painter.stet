@@ -7,6 +7,7 @@ import ./light { Light }
 import ./mirror { Image }
 import ./objects { Object }
 import ./scenery
+import ./wake { Hull }
 import ./water { Water }
 
 // All that the still layers depend on. `pixels` is the canvas's width.
@@ -65,7 +66,9 @@ fn Painter.mirror_objects(edit self, subject: Subject) {
   }
 }
 
-pub fn Painter.advance(edit self, seconds: F64, breeze: F64) { @water.advance(seconds, breeze) }
+pub fn Painter.advance(edit self, seconds: F64, breeze: F64, hull: Hull?) {
+  @water.advance(seconds, breeze, hull: hull)
+}
 
 pub fn Painter.paint(self, pen: Pen) {
   ink.put_bytes(@water_pen, @water.picture())

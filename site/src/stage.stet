@@ -1,6 +1,6 @@
 // The picture, and the surface over it that hears the pointer.
 import browser
-import ./geometry { Point, height, width }
+import ./geometry { Bounds, Point, height, width }
 import ./ink
 import ./painter { Painter, Subject }
 import ./sketch
@@ -9,15 +9,30 @@ pub view Stage() {
   <div class="stage">
     <canvas role="img" aria-label="The canal" on.mount={await animate(element)}></canvas>
     <svg
-      class="surface"
+      class="surface using-{sketch.brush.tool.name}"
       viewBox="0 0 {width} {height}"
       aria-hidden="true"
       on.pointerdown={if event.button == 0 { sketch.begin(event.id, point_of(event), event.shift) }}
       on.pointermove={sketch.reach(event.id, point_of(event))}
       on.pointerup={sketch.finish(event.id)}
       on.pointercancel={sketch.interrupt(event.id)}
-    ></svg>
+    >
+      if sketch.brush.tool == :move and sketch.selected is some(object) {
+        <Outline bounds={object.bounds().grown(6)}/>
+      }
+    </svg>
   </div>
+}
+
+view Outline(bounds: Bounds) {
+  <rect
+    class="outline"
+    x={bounds.left}
+    y={bounds.top}
+    width={bounds.width()}
+    height={bounds.height()}
+    rx="6"
+  />
 }
 
 // The event gives pixels on the screen, and the sheet may be shown at any size.
@@ -39,7 +54,7 @@ fn animate(canvas: HTMLCanvasElement) {
 
     // A hidden tab gets no frames, so a long gap counts as a short one.
     now = await Window.next_frame()
-    painter.advance(min(now - last_frame, 100.0) / 1000.0, 1.0)
+    painter.advance(min(now - last_frame, 100.0) / 1000.0, 1.0, sketch.hull)
     last_frame = now
   }
 }

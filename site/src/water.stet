@@ -4,6 +4,7 @@ import ./light { Light }
 import ./pixel { Pixel }
 import ./reflection { Frame, Reflection, layered }
 import ./ripple { Ripple }
+import ./wake { Hull, Wake }
 import ./waves
 
 pub const rows: Int = geometry.height - horizon
@@ -11,6 +12,7 @@ pub const rows: Int = geometry.height - horizon
 pub unique type Water {
   reflections: List<Reflection> = [],  // These go from far to near.
   tones: List<Pixel> = tones_for(:sunset),
+  wake: Wake = Wake(),
   time: F64 = 0.0,
   breeze: F64 = 1.0,
 }
@@ -35,7 +37,8 @@ export fn Water.add_reflection(edit self, frame: Frame, bytes: [u8]) {
   @reflections.push(Reflection(frame, bytes))
 }
 
-export fn Water.advance(edit self, seconds: F64, breeze: F64) {
+export fn Water.advance(edit self, seconds: F64, breeze: F64, hull: Hull? = none) {
+  @wake.advance(seconds, hull)
   @time += seconds
   @breeze = breeze
 }
@@ -49,7 +52,9 @@ export fn Water.picture(self) -> List<u8> {
 }
 
 fn Water.ripples(self, y: Level) -> List<Ripple> {
-  ripple.along(y, waves.slopes(y, @time, @breeze))
+  var slopes = waves.slopes(y, @time, @breeze)
+  @wake.tilt(edit slopes, y)
+  ripple.along(y, slopes)
 }
 
 // Water that leans toward the viewer looks like water that's nearer, and the reverse.
