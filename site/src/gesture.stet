@@ -11,12 +11,16 @@ import ./tools { Brush }
 const point_spacing = 4.0
 const lamp_spacing = 36.0
 
+// Land has a broad edge, so that even a straight line makes a jetty.
+const land_radius = 6
+
 // A press this close to an object counts as on it.
 const grasp = 12
 
 pub type Gesture =
   | drawing(Stroke, Linking)
   | blocking(Stroke, Linking)
+  | marking_land(Stroke)
   | moving(id: Int, from: Point, to: Point)
 
 // There's no gesture if the tool needs an object, and none was pressed.
@@ -26,6 +30,7 @@ pub fn begin(brush: Brush, at: Point, linking: Linking, shown: [Object]) -> Gest
     :shape => :drawing(dab(brush, :shape, at), linking)
     :block => :blocking(dab(brush, :shape, at), linking)
     :lamp => :drawing(dab(brush, :lamps, at), linking)
+    :land => :marking_land(Stroke { ..dab(brush, :shape, at), radius: land_radius })
     :move => :moving((try objects.at(shown, at, grasp)).id, at, at)
   }
 }
@@ -44,7 +49,7 @@ fn dab(brush: Brush, kind: Kind, at: Point) -> Stroke {
 pub fn Gesture.reach(edit self, to: Point) {
   match edit self {
     :drawing(stroke, _) if stroke.kind == :lamps => string_lamps(edit stroke, to)
-    :drawing(stroke, _) => extend(edit stroke, to)
+    :drawing(stroke, _) | :marking_land(stroke) => extend(edit stroke, to)
     :blocking(stroke, _) => stroke.points = corners(stroke.points[0], to)
     :moving(_, _, end) => end = to
   }
@@ -80,6 +85,10 @@ pub fn Gesture.outcome(self, before: Scene) -> Outcome {
     :drawing(stroke, linking) | :blocking(stroke, linking) => {
       placement = grouping.place(edit scene, stroke, linking)
       Outcome { scene, subject: placement.id }
+    }
+    :marking_land(patch) => {
+      scene.add_land(patch)
+      Outcome { scene }
     }
     :moving(id, from, to) => {
       scene.move(id, to.x - from.x, to.y - from.y)

@@ -36,3 +36,18 @@ test "a lamp's streak runs far past its mirror image, where a dot of paint shows
   expect shine(tab, 800, 490, 560) > 100
   expect shine(tab, 300, 490, 560) < 30
 }
+
+test "no reflection or streak falls on land, and the water beyond it still shows them" {
+  tab = open_empty_canal()
+  drag(tab, "Land", [(50, 400), (450, 400), (450, 460), (50, 460)])
+  look()
+  spots = [(120, 430), (200, 425), (200, 440), (200, 460), (280, 450)]
+  bare = spots.map(((x, y)) => color_at(tab, x, y))
+  expect not is_green(color_at(tab, 150, 490))
+
+  draw_block(tab, "Green", (100, 200), (300, 380))
+  drag(tab, "Lamp", [(200, 300)])
+  look()
+  expect spots.map(((x, y)) => color_at(tab, x, y)) == bare
+  expect is_green(color_at(tab, 150, 490))
+}

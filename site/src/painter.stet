@@ -6,12 +6,14 @@ import ./ink { Pen }
 import ./light { Light }
 import ./mirror { Image }
 import ./objects { Object }
+import ./quay
 import ./scenery
+import ./stroke { Stroke }
 import ./wake { Hull }
 import ./water { Water }
 
 // All that the still layers depend on. `pixels` is the canvas's width.
-pub data Subject { objects: List<Object>, light: Light, pixels: Int }
+pub data Subject { objects: List<Object>, land: List<Stroke>, light: Light, pixels: Int }
 
 data Mirrored { object: Object, images: List<Image> }
 
@@ -47,8 +49,10 @@ pub fn Painter.show(edit self, subject: Subject) {
     scenery.draw_sky(@sky_pen, subject.light)
   }
 
+  if @subject?.land != subject.land { @water.set_land(quay.mask(@mirror_pen, subject.land)) }
   @mirror_objects(subject)
   ink.start_sheet(@front_pen, subject.pixels)
+  quay.draw(@front_pen, subject.land)
   scenery.draw_objects(@front_pen, subject.objects)
   @subject = subject
 }

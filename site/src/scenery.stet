@@ -9,7 +9,11 @@ pub fn draw_sky(pen: Pen, light: Light) {
   sky = pen.create_linear_gradient(0, horizon, 0, 0)
   for share in [0.0, 0.4, 1.0] { sky.add_color_stop(share, light.sky(share).hex()) }
   pen.fill_style = sky
-  pen.fill_rect(0, 0, width, height)
+  pen.fill_rect(0, 0, width, horizon)
+
+  // This shows only as a dark line round the land, where the water is left clear.
+  pen.fill_style = light.depths.hex()
+  pen.fill_rect(0, horizon, width, height - horizon)
 }
 
 pub fn draw_objects(pen: Pen, objects: [Object]) {

@@ -26,6 +26,8 @@ pub live shown_objects = if @outcome is some(outcome) {
   @kept_objects
 }
 
+pub live shown_land = @outcome?.scene.land else @scene.land
+
 live subject_id = if @outcome is some(outcome) { outcome.subject } else { @selected_id }
 pub live selected: Object? = @shown_objects.first_where(object => object.id == @subject_id)
 

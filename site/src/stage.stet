@@ -49,7 +49,13 @@ fn animate(canvas: HTMLCanvasElement) {
   loop {
     pixels = sharp_width(canvas)
     if canvas.width != pixels { ink.start_sheet(pen, pixels) }
-    painter.show(Subject { objects: sketch.shown_objects, light: :sunset, pixels })
+    painter.show(Subject {
+      objects: sketch.shown_objects,
+      land: sketch.shown_land,
+      light: :sunset,
+      pixels,
+    })
+
     painter.paint(pen)
 
     // A hidden tab gets no frames, so a long gap counts as a short one.

@@ -9,6 +9,7 @@ table icon_of(tool: Tool) -> icons.Drawing {
   :shape => icons.pentagon
   :block => icons.square
   :lamp  => icons.lightbulb
+  :land  => icons.brick_wall
   :move  => icons.hand
 }
 

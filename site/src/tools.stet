@@ -7,6 +7,7 @@ pub table Tool | label: Str | hint: Str {
   shape        | "Shape"    | "Draw round a hull, a dome or an arch, and it's filled in."
   block        | "Block"    | "Drag from corner to corner for a wall, a door or a window."
   lamp         | "Lamp"     | "Click to hang a lamp on something, or drag for a string of them."
+  land         | "Land"     | "Draw round a quay or a bank. Nothing is ever reflected on it."
   move         | "Move"     | "Drag a gondola through the water, and watch its wake spread."
 }
 

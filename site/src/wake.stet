@@ -10,6 +10,9 @@ const step_seconds = 1.0 / 60.0
 // A boat that's under way raises this many crests a second.
 const crest_rate = 3.2
 
+// How much of its speed the water keeps at each step. Land keeps none, so waves bounce off it.
+const water_momentum: F32 = 0.992
+
 // By this long after the last push, nothing can be seen of it.
 const seconds_to_settle = 24.0
 
@@ -19,6 +22,7 @@ pub data Hull { id: Int, x: Column, waterline: Level, length: Int }
 pub type Wake {
   heights: List<F32> = flat(),
   speeds: List<F32> = flat(),
+  momentum: List<F32> = List.filled(cell_count * grid_rows, water_momentum),
   hull: Hull? = none,
   churn: F64 = 0.0,  // How hard the hull is pushing, which fades once it has stopped.
   time: F64 = 0.0,
@@ -29,6 +33,15 @@ pub type Wake {
 fn flat() -> List<F32> { List.filled(cell_count * grid_rows, F32(0.0)) }
 
 pub fn Wake.new() -> Wake { Wake {} }
+
+pub fn Wake.set_shores(edit self, is_land: fn(Int, Level) -> Bool) {
+  for at, edit kept in @momentum {
+    x = min(at % cell_count * cell_width, geometry.width - 1)
+    y = min(horizon + at / cell_count * cell_height, geometry.height - 1)
+    kept = if is_land(x, y) { 0.0 } else { water_momentum }
+    if kept == 0.0 { @heights[at] = 0.0 }
+  }
+}
 
 // Lets time pass. The hull pushes the water if it has moved since the last call.
 pub fn Wake.advance(edit self, seconds: F64, hull: Hull?) {
@@ -88,7 +101,7 @@ fn Wake.spread(edit self) {
       twice = 2.0 * @heights[at]
       pull = across * (@heights[at - 1] + @heights[at + 1] - twice)
         + toward * (@heights[at - cell_count] + @heights[at + cell_count] - twice)
-      @speeds[at] = (@speeds[at] + pull) * 0.992
+      @speeds[at] = (@speeds[at] + pull) * @momentum[at]
     }
   }
 

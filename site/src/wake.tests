@@ -38,3 +38,10 @@ test "a boat at rest makes no wake, and nor does choosing another or drawing on 
   wake.run(1, Hull { ..gondola, id: 2, x: 720, length: 240 })
   expect wake.is_settled()
 }
+
+test "a wake doesn't cross land" {
+  var wake = after_a_tow()
+  wake.set_shores((x, _) => 560 <= x < 600)
+  wake.run(4, gondola)
+  expect wake.steepness_near(700, 600) == 0.0 and wake.steepness_near(480, 600) > 0.1
+}

@@ -11,11 +11,13 @@ pub const rows: Int = geometry.height - horizon
 
 pub unique type Water {
   reflections: List<Reflection> = [],  // These go from far to near.
+  land: List<Bool> = List.filled(rows * width, false),
   tones: List<Pixel> = tones_for(:sunset),
   wake: Wake = Wake(),
   time: F64 = 0.0,
   breeze: F64 = 1.0,
 }
+  claim @land.size == rows * width
 
 export fn Water.new() -> Water { Water {} }
 
@@ -28,6 +30,15 @@ fn tones_for(light: Light) -> List<Pixel> {
     share = F64(row) / F64(rows)
     pixel.of(light.sky(share).mixed(light.depths, 0.1 + 0.78 * share.pow(0.7)))
   })
+}
+
+// A pixel is land if the mask has any ink there at all.
+export fn Water.set_land(edit self, mask: [u8]) {
+  claim every at, is_land in @land { is_land == (mask[at * 4 + 3] > 0) }
+
+  @land = List.filled_by(rows * width, at => mask[at * 4 + 3] > 0)
+  land = @land[..]
+  @wake.set_shores((x, y) => land[(y - horizon) * width + x])
 }
 
 export fn Water.clear_reflections(edit self) { @reflections.clear() }
@@ -45,9 +56,22 @@ export fn Water.advance(edit self, seconds: F64, breeze: F64, hull: Hull? = none
 
 // All the pixels from the horizon down, as a canvas takes them.
 export fn Water.picture(self) -> List<u8> {
+  claim result.size == rows * width * 4
+
+  // Land is left clear, whatever the reflections, the breeze and the wake may be.
+  claim every at in 0..rows * width { not @land[at] or result.le32(at * 4) == pixel.clear }
+
   var bytes = List<u8>()
   bytes.reserve(rows * width * 4)
-  for y in horizon..geometry.height { bytes.put_le32s(@row(y, @ripples(y)), shown => shown) }
+  for y in horizon..geometry.height {
+    invariant bytes.size == (y - horizon) * width * 4
+    invariant every at in 0..(y - horizon) * width {
+      not @land[at] or bytes.le32(at * 4) == pixel.clear
+    }
+
+    bytes.put_le32s(@row(y, @ripples(y)), shown => shown)
+  }
+
   bytes
 }
 
@@ -68,7 +92,8 @@ fn Water.row(self, y: Level, ripples: [Ripple]) -> List<Pixel> {
   claim result.size == width
   claim every x, ripple in ripples {
     open = @tone(y, ripple)
-    result[x] == pixel.mixed(layered(@reflections, open, x, y, ripple), open, ripple.gap)
+    on_water = pixel.mixed(layered(@reflections, open, x, y, ripple), open, ripple.gap)
+    result[x] == if @land[(y - horizon) * width + x] { pixel.clear } else { on_water }
   }
 
   open = ripples.map(ripple => @tone(y, ripple))
@@ -82,6 +107,10 @@ fn Water.row(self, y: Level, ripples: [Ripple]) -> List<Pixel> {
     reflection.cast(edit row, y, ripples)
   }
 
-  for x, edit shown in row { shown = pixel.mixed(shown, open[x], ripples[x].gap) }
+  for x, edit shown in row {
+    is_land = @land[(y - horizon) * width + x]
+    shown = if is_land { pixel.clear } else { pixel.mixed(shown, open[x], ripples[x].gap) }
+  }
+
   row
 }

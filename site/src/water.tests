@@ -54,3 +54,16 @@ fn disturbance(waterline: Level) -> Int {
 test "the same reflection breaks up more in the foreground" {
   expect 0 < disturbance(320) < disturbance(480) < disturbance(650)
 }
+
+test "land is left clear, and the reflection goes on beyond it" {
+  var water = Water()
+  water.advance(1.0, 0.0)
+  add_solid(edit water, Frame { waterline: 400, left: 100, width: 50, height: 30 }, red)
+  var mask = List.filled(rows * width * 4, u8(0))
+  at = ((410 - horizon) * width + 120) * 4
+  mask[at + 3] = 1
+  water.set_land(mask)
+  picture = water.picture()
+  expect picture[at..at + 4] == [0, 0, 0, 0]
+  expect is_red(picture.le32(at + 4) else 0) and is_red(picture.le32(at + width * 4) else 0)
+}

@@ -1,0 +1,64 @@
+// Drawing land, as a paved quay with a wall down to the water.
+import browser
+import ./color
+import ./geometry { Point, height, horizon, width }
+import ./ink { Pen }
+import ./stroke { Stroke }
+import ./water
+import ./waves
+
+const wall = color.rgb(0x6d5a55)
+const paving = color.rgb(0xc4ab93)
+
+// The pen's canvas has to be empty, since the paving is kept to what's already on it.
+pub fn draw(pen: Pen, land: [Stroke]) {
+  for patch in land { ink.draw(pen, Stroke { ..patch, color: wall }) }
+  pen.save()
+  pen.global_composite_operation = :source_atop
+  for patch in land {
+    ink.draw(pen, Stroke { ..patch, color: paving, points: patch.points.map(raised) })
+  }
+
+  draw_joints(pen)
+  pen.restore()
+}
+
+// Land that runs off the bottom of the sheet has no wall there.
+fn raised(point: Point) -> Point {
+  if point.y == height { return point }
+  rise = 4.0 + 12.0 * waves.nearness(geometry.level_near(point.y))
+  geometry.point_near(point.x, point.y - rise.to_int_clamped())
+}
+
+// The stones are laid in courses, which grow toward the viewer.
+fn draw_joints(pen: Pen) {
+  pen.begin_path()
+  var top = horizon, is_staggered = false
+  while top < height {
+    depth = (26.0 * waves.nearness(geometry.level_near(top))).to_int_clamped(4, 26)
+    pen.move_to(0, top)
+    pen.line_to(width, top)
+    var x = if is_staggered { 2 * depth } else { 0 }
+    while x < width {
+      pen.move_to(x, top)
+      pen.line_to(x + (x - width / 2) / 20, top + depth)
+      x += 4 * depth
+    }
+
+    top += depth
+    is_staggered = not is_staggered
+  }
+
+  pen.line_width = 1
+  pen.stroke_style = wall.faded(0.3)
+  pen.stroke()
+}
+
+// The land from the horizon down, as a canvas's bytes. It's clear wherever there's water.
+pub fn mask(pen: Pen, land: [Stroke]) -> List<u8> {
+  pen.canvas.width = width
+  pen.canvas.height = water.rows
+  pen.translate(0, -horizon)
+  for patch in land { ink.draw(pen, patch) }
+  ink.bytes_of(pen)
+}
