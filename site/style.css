@@ -3,7 +3,7 @@
 @palette { color: #e9b35a; gray: cool }
 
 :root { --font-heading: "Iowan Old Style", "Palatino Linotype", Palatino, Georgia, serif; }
-body { background: #10161f; }
+html, body, .studio { background: #10161f; }
 
 /* The picture is as wide as it can be while the tools under it stay in the window. */
 .studio {
@@ -11,7 +11,7 @@ body { background: #10161f; }
   --chosen: #e9b35a;
   --picture-width: max(36rem, (100dvh - 11.5rem) * 1.6);
   display: grid;
-  grid-template-columns: minmax(0, var(--picture-width));
+  grid-template-columns: minmax(0, var(--picture-width)) 15rem;
   gap: 0 1rem;
   justify-content: center;
   padding: 0 1rem 0.5rem;
@@ -40,6 +40,14 @@ main { min-width: 0; }
 .using-move:active { cursor: grabbing; }
 .surface * { pointer-events: none; }
 .outline { fill: none; stroke: #fffa; stroke-width: 1.5; stroke-dasharray: 3 6; stroke-linecap: round; }
+.using-waterline { cursor: ns-resize; }
+.waterline { color: #fff; filter: drop-shadow(0 1px 1px #000a); }
+.waterline line { stroke: currentColor; stroke-width: 2; stroke-dasharray: 8 6; }
+.waterline circle { fill: currentColor; }
+.waterline.by-hand { color: #ffc861; }
+.waterline.by-hand line { stroke-dasharray: none; stroke-width: 3; }
+.waterline.faint { opacity: 0.55; }
+.waterline.faint circle { display: none; }
 
 .hint {
   display: flex;
@@ -88,3 +96,25 @@ main { min-width: 0; }
 .paints input::-webkit-color-swatch-wrapper { padding: 0; }
 .paints input::-webkit-color-swatch { border: 0; border-radius: 50%; }
 .paints input::-moz-color-swatch { border: 0; border-radius: 50%; }
+
+/* The side is as tall as the picture and its tools, and the list scrolls within that. */
+aside { display: flex; flex-direction: column; gap: 0.6rem; height: 0; min-height: 100%; }
+aside section { padding: 0.7rem; background: var(--panel); border-radius: 10px; }
+aside h2 { display: flex; justify-content: space-between; align-items: baseline; margin: 0 0 0.5rem; font-size: 1.05rem; }
+aside h2 small { font: 0.75rem var(--font-sans); color: var(--muted-foreground); }
+aside label { display: flex; flex: 1; align-items: center; gap: 0.6rem; min-width: 0; font-size: 0.8rem; }
+aside input { flex: 1; min-width: 0; }
+
+.objects { display: flex; flex: 1; flex-direction: column; min-height: 0; }
+.objects ul { margin: 0 -0.3rem; padding: 0; overflow-y: auto; list-style: none; scrollbar-width: thin; }
+.objects li { margin: 0; border-radius: 8px; }
+.objects li:hover { background: #ffffff0d; }
+.objects li.selected { background: #ffffff14; box-shadow: inset 0 0 0 1px var(--chosen); }
+.objects li > button { display: flex; align-items: center; gap: 0.6rem; width: 100%; padding: 0.3rem; text-align: start; }
+.objects li > button svg { flex: none; width: 3rem; height: 2.4rem; padding: 2px; background: #9fb1c4; border-radius: 5px; }
+.objects li > button path { fill: none; stroke: currentColor; stroke-linecap: round; stroke-linejoin: round; }
+.objects li > button path.filled { fill: currentColor; }
+.objects b { display: block; font-weight: 500; }
+.objects small { color: var(--muted-foreground); }
+.objects em { font-style: normal; color: var(--chosen); }
+.controls { display: flex; align-items: center; gap: 0.3rem; padding: 0 0.3rem 0.3rem 0.5rem; }

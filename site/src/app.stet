@@ -1,4 +1,6 @@
 import site
+import widgets/tooltips { Tooltips }
+import ./object_list { ObjectList }
 import ./sketch
 import ./stage { Stage }
 import ./toolbar { Toolbar }
@@ -15,5 +17,7 @@ view Page() {
       <p class="hint">{sketch.brush.tool.hint}</p>
       <Toolbar/>
     </main>
+    <aside><ObjectList/></aside>
+    <Tooltips/>
   </div>
 }

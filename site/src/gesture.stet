@@ -1,6 +1,6 @@
 // What one press and drag of the pointer does to a scene. The page shows the outcome as the drag
 // goes on, but keeps it only at the end, so a gesture that's interrupted changes nothing.
-import ./geometry { Point }
+import ./geometry { Bounds, Level, Point }
 import ./grouping { Linking }
 import ./objects { Object }
 import ./scene { Scene }
@@ -22,6 +22,7 @@ pub type Gesture =
   | blocking(Stroke, Linking)
   | marking_land(Stroke)
   | moving(id: Int, from: Point, to: Point)
+  | leveling(id: Int, from: Point, to: Point, waterline: Level)
 
 // There's no gesture if the tool needs an object, and none was pressed.
 pub fn begin(brush: Brush, at: Point, linking: Linking, shown: [Object]) -> Gesture? {
@@ -32,7 +33,26 @@ pub fn begin(brush: Brush, at: Point, linking: Linking, shown: [Object]) -> Gest
     :lamp => :drawing(dab(brush, :lamps, at), linking)
     :land => :marking_land(Stroke { ..dab(brush, :shape, at), radius: land_radius })
     :move => :moving((try objects.at(shown, at, grasp)).id, at, at)
+    :waterline => {
+      object = try with_waterline_at(shown, at)
+      :leveling(object.id, at, at, object.waterline)
+    }
   }
+}
+
+// The line that stands for an object's waterline, which sticks out a little at each end.
+pub fn handle_of(object: Object) -> Bounds {
+  Bounds { ..object.bounds().grown(18), top: object.waterline, bottom: object.waterline }
+}
+
+// The object whose line is closest to the point. Away from any line, pressing the object will do.
+fn with_waterline_at(shown: [Object], at: Point) -> read Object? {
+  point = geometry.bounds_of([at]).grown(grasp)
+  if not shown.any(object => handle_of(object).overlaps(point)) {
+    return objects.at(shown, at, grasp)
+  }
+
+  shown.min_by(object => (not handle_of(object).overlaps(point), (object.waterline - at.y).abs()))
 }
 
 // A shape has a fine edge whatever the nib, so that its corners stay sharp.
@@ -51,7 +71,7 @@ pub fn Gesture.reach(edit self, to: Point) {
     :drawing(stroke, _) if stroke.kind == :lamps => string_lamps(edit stroke, to)
     :drawing(stroke, _) | :marking_land(stroke) => extend(edit stroke, to)
     :blocking(stroke, _) => stroke.points = corners(stroke.points[0], to)
-    :moving(_, _, end) => end = to
+    :moving(_, _, end) | :leveling(_, _, end, _) => end = to
   }
 }
 
@@ -92,6 +112,14 @@ pub fn Gesture.outcome(self, before: Scene) -> Outcome {
     }
     :moving(id, from, to) => {
       scene.move(id, to.x - from.x, to.y - from.y)
+      Outcome { scene, subject: id }
+    }
+    :leveling(id, from, to, waterline) => {
+      // A click only selects the object, and leaves its waterline to be guessed.
+      if to.y != from.y {
+        scene.set_waterline(id, geometry.level_near(waterline + to.y - from.y))
+      }
+
       Outcome { scene, subject: id }
     }
   }

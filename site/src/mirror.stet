@@ -12,6 +12,9 @@ import ./ripple
 // How much of a reflection's color comes from the water.
 const water_tint = 0.3
 
+// Whatever is below its waterline shows faintly through the water.
+const sunken_opacity = 0.25
+
 pub data Image { frame: Frame, bytes: List<u8> }
 
 // An object's reflection, and then the streaks of any lamps that it has.
@@ -24,8 +27,12 @@ pub fn images_of(pen: Pen, object: Object, light: Light) -> List<Image> {
 
 fn upside_down(pen: Pen, object: Object, light: Light) -> Image {
   bounds = object.bounds().grown(1)
-  area = Bounds { ..bounds, bottom: 2 * object.waterline - bounds.top }
+  area = Bounds { ..bounds, bottom: max(bounds.bottom, 2 * object.waterline - bounds.top) }
   frame = start(pen, object.waterline, area)
+
+  pen.global_alpha = sunken_opacity
+  for stroke in object.strokes { ink.draw(pen, stroke) }
+  pen.global_alpha = 1
 
   pen.save()
   pen.transform(1, 0, 0, -1, 0, 2 * object.waterline)

@@ -1,5 +1,6 @@
 import test_tabs { BrowserTab }
 import ./color { Color }
+import ./tools { Paint }
 import ./traveler { color_at, drag, draw_block, look, open_empty_canal }
 
 with test_tabs
@@ -50,4 +51,16 @@ test "no reflection or streak falls on land, and the water beyond it still shows
   look()
   expect spots.map(((x, y)) => color_at(tab, x, y)) == bare
   expect is_green(color_at(tab, 150, 490))
+}
+
+test "a reflection follows a waterline that's set by hand, and what's under it is sunken" {
+  tab = open_empty_canal()
+  draw_block(tab, "Green", (100, 300), (300, 360))
+  tab.type("Waterline's height", "400")
+  look()
+  expect not is_green(color_at(tab, 200, 380)) and is_green(color_at(tab, 200, 470))
+  expect color_at(tab, 200, 350) == Paint.green.color
+  tab.type("Waterline's height", "330")
+  look()
+  expect not is_green(color_at(tab, 200, 470)) and color_at(tab, 200, 350) != Paint.green.color
 }

@@ -16,8 +16,25 @@ pub fn draw_sky(pen: Pen, light: Light) {
   pen.fill_rect(0, horizon, width, height - horizon)
 }
 
+// The objects go from far to near, so that each covers the ones before it.
 pub fn draw_objects(pen: Pen, objects: [Object]) {
   for object in objects {
-    for stroke in object.strokes { ink.draw(pen, stroke) }
+    draw_rows(pen, object, 0, object.waterline)
+
+    // What's below its waterline is under open water, but it still shows on land.
+    if object.bounds().bottom > object.waterline {
+      pen.global_composite_operation = :source_atop
+      draw_rows(pen, object, object.waterline - 1, height)
+      pen.global_composite_operation = :source_over
+    }
   }
+}
+
+fn draw_rows(pen: Pen, object: Object, top: Int, bottom: Int) {
+  pen.save()
+  pen.begin_path()
+  pen.rect(0, top, width, bottom - top)
+  pen.clip()
+  for stroke in object.strokes { ink.draw(pen, stroke) }
+  pen.restore()
 }

@@ -1,5 +1,5 @@
 // The sketch that's being worked on, and the pointer's work on it.
-import ./geometry { Point }
+import ./geometry { Level, Point }
 import ./gesture { Gesture, Outcome }
 import ./grouping
 import ./objects { Object }
@@ -13,7 +13,7 @@ data Press { pointer: Int, gesture: Gesture }
 pub var scene = Scene()
 pub var brush = Brush {}
 var press: Press? = none
-var selected_id: Int? = none
+pub var selected_id: Int? = none
 
 pub live kept_objects = objects.of(@scene)
 
@@ -35,6 +35,12 @@ pub live selected: Object? = @shown_objects.first_where(object => object.id == @
 pub live hull: Hull? = @selected?.hull()
 
 pub fn set_brush(brush: Brush) { @brush = brush }
+
+pub fn select(id: Int?) { @selected_id = id }
+
+pub fn set_waterline(id: Int, level: Level) { @scene.set_waterline(id, level) }
+
+pub fn remove(id: Int) { @scene.remove(id) }
 
 pub fn begin(pointer: Int, at: Point, keeps_apart: Bool) {
   if @press is not none { return }

@@ -1,6 +1,7 @@
 // The picture, and the surface over it that hears the pointer.
 import browser
-import ./geometry { Bounds, Point, height, width }
+import ./geometry { Point, height, width }
+import ./guides { Guides }
 import ./ink
 import ./painter { Painter, Subject }
 import ./sketch
@@ -17,22 +18,9 @@ pub view Stage() {
       on.pointerup={sketch.finish(event.id)}
       on.pointercancel={sketch.interrupt(event.id)}
     >
-      if sketch.brush.tool == :move and sketch.selected is some(object) {
-        <Outline bounds={object.bounds().grown(6)}/>
-      }
+      <Guides/>
     </svg>
   </div>
-}
-
-view Outline(bounds: Bounds) {
-  <rect
-    class="outline"
-    x={bounds.left}
-    y={bounds.top}
-    width={bounds.width()}
-    height={bounds.height()}
-    rx="6"
-  />
 }
 
 // The event gives pixels on the screen, and the sheet may be shown at any size.

@@ -5,12 +5,13 @@ import ./sketch
 import ./tools { Brush, Nib, Paint, Tool }
 
 table icon_of(tool: Tool) -> icons.Drawing {
-  :pen   => icons.pen_line
-  :shape => icons.pentagon
-  :block => icons.square
-  :lamp  => icons.lightbulb
-  :land  => icons.brick_wall
-  :move  => icons.hand
+  :pen       => icons.pen_line
+  :shape     => icons.pentagon
+  :block     => icons.square
+  :lamp      => icons.lightbulb
+  :land      => icons.brick_wall
+  :move      => icons.hand
+  :waterline => icons.waves
 }
 
 pub view Toolbar() {

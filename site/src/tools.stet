@@ -2,13 +2,14 @@
 import ./color { Color, rgb }
 import ./stroke { Radius }
 
-pub table Tool | label: Str | hint: Str {
-  pen          | "Pen"      | "Draw a line. Marks that touch become one object."
-  shape        | "Shape"    | "Draw round a hull, a dome or an arch, and it's filled in."
-  block        | "Block"    | "Drag from corner to corner for a wall, a door or a window."
-  lamp         | "Lamp"     | "Click to hang a lamp on something, or drag for a string of them."
-  land         | "Land"     | "Draw round a quay or a bank. Nothing is ever reflected on it."
-  move         | "Move"     | "Drag a gondola through the water, and watch its wake spread."
+pub table Tool | label: Str  | hint: Str {
+  pen          | "Pen"       | "Draw a line. Marks that touch become one object."
+  shape        | "Shape"     | "Draw round a hull, a dome or an arch, and it's filled in."
+  block        | "Block"     | "Drag from corner to corner for a wall, a door or a window."
+  lamp         | "Lamp"      | "Click to hang a lamp on something, or drag for a string of them."
+  land         | "Land"      | "Draw round a quay or a bank. Nothing is ever reflected on it."
+  move         | "Move"      | "Drag a gondola through the water, and watch its wake spread."
+  waterline    | "Waterline" | "Drag a line to where its object meets the water. It's never guessed again."
 }
 
 pub table Nib | label: Str | radius: Radius {

@@ -38,3 +38,11 @@ pub fn color_at(tab: BrowserTab, x: Int, y: Int) -> Color {
   found = tab.color_at(css("canvas"), F64(x) * scale, F64(y) * scale)
   Color { red: u8(found.r), green: u8(found.g), blue: u8(found.b) }
 }
+
+// The rows of the list of objects, nearest first.
+pub fn listed(tab: BrowserTab) -> List<Text> { tab.texts(css(".objects li > button")) }
+
+// The selected object's waterline.
+pub fn waterline(tab: BrowserTab) -> Int {
+  tab.value("Waterline's height").to_int() else panic("the slider has no number")
+}

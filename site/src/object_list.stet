@@ -1,0 +1,81 @@
+// The list of the objects that the page has found, with the controls for the selected one.
+import icons { Icon }
+import ./geometry
+import ./objects { Object }
+import ./outline
+import ./sketch
+
+pub view ObjectList() {
+  <section class="objects" aria-label="Objects">
+    <h2>"Objects" <small>"nearest first"</small></h2>
+    if sketch.kept_objects.is_empty() {
+      <p class="muted">"Nothing yet. Whatever you draw is listed here, with its waterline."</p>
+    }
+    <ul tabindex="-1">
+      for object in sketch.kept_objects.reversed() { <Row object={object}/> }
+    </ul>
+  </section>
+}
+
+view Row(object: Object) {
+  live name = sketch.scene.name_of(object.id)
+  live is_selected = sketch.selected_id == object.id
+
+  <li class.selected={@is_selected}>
+    <button
+      class="plain"
+      aria-label={@name}
+      aria-pressed={@is_selected}
+      on.click={sketch.select(if @is_selected { none } else { object.id })}
+    >
+      <Thumbnail object={object}/>
+      <span>
+        <b>{@name}</b>
+        <small>
+          "{object.strokes.size.with_noun("stroke", "strokes")} · "
+          if object.is_set_by_hand { <em>"set by hand"</em> } else { "guessed" }
+        </small>
+      </span>
+    </button>
+    if @is_selected { <Controls object={object}/> }
+  </li>
+}
+
+view Controls(object: Object) {
+  <div class="controls">
+    <label>
+      "Waterline"
+      <input
+        type="range"
+        aria-label="Waterline's height"
+        min={geometry.horizon}
+        max={geometry.height}
+        value={Int(object.waterline)}
+        on.input={sketch.set_waterline(object.id, geometry.level_near(value))}
+      />
+    </label>
+    <button
+      class="ghost icon small"
+      aria-label="Remove"
+      data-tip="Remove"
+      on.click={sketch.remove(object.id)}
+    >
+      <Icon name={icons.trash_2}/>
+    </button>
+  </div>
+}
+
+view Thumbnail(object: Object) {
+  live box = object.bounds().grown(4)
+
+  <svg viewBox="{@box.left} {@box.top} {@box.width()} {@box.height()}" aria-hidden="true">
+    for i, stroke in object.strokes key i {
+      <path
+        class.filled={stroke.kind == :shape}
+        d={outline.of(stroke)}
+        stroke-width={stroke.radius * 2}
+        style.color="rgb({stroke.color.red} {stroke.color.green} {stroke.color.blue})"
+      />
+    }
+  </svg>
+}
