@@ -40,6 +40,7 @@ main { min-width: 0; }
 .using-move:active { cursor: grabbing; }
 .surface * { pointer-events: none; }
 .outline { fill: none; stroke: #fffa; stroke-width: 1.5; stroke-dasharray: 3 6; stroke-linecap: round; }
+.using-eraser { cursor: cell; }
 .using-waterline { cursor: ns-resize; }
 .waterline { color: #fff; filter: drop-shadow(0 1px 1px #000a); }
 .waterline line { stroke: currentColor; stroke-width: 2; stroke-dasharray: 8 6; }

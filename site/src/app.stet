@@ -1,5 +1,7 @@
+import icons { Icon }
 import site
 import widgets/tooltips { Tooltips }
+import ./commands
 import ./object_list { ObjectList }
 import ./sketch
 import ./stage { Stage }
@@ -8,9 +10,27 @@ import ./toolbar { Toolbar }
 const config = site.Config { base: "./", wasm: ["site/src/water"] }
 
 view Page() {
-  <div class="studio dark">
+  <div class="studio dark" on.keydown={commands.hear(event)}>
     <header>
       <h1>"Canal Reflection Pen"</h1>
+      <button
+        class="ghost icon"
+        aria-label="Undo"
+        data-tip="Undo"
+        disabled={not sketch.history.can_undo()}
+        on.click={sketch.undo()}
+      >
+        <Icon name={icons.undo_2}/>
+      </button>
+      <button
+        class="ghost icon"
+        aria-label="Redo"
+        data-tip="Redo"
+        disabled={not sketch.history.can_redo()}
+        on.click={sketch.redo()}
+      >
+        <Icon name={icons.redo_2}/>
+      </button>
     </header>
     <main>
       <Stage/>

@@ -1,5 +1,6 @@
 // What one press and drag of the pointer does to a scene. The page shows the outcome as the drag
 // goes on, but keeps it only at the end, so a gesture that's interrupted changes nothing.
+import ./eraser { Sweep }
 import ./geometry { Bounds, Level, Point }
 import ./grouping { Linking }
 import ./objects { Object }
@@ -23,9 +24,10 @@ pub type Gesture =
   | marking_land(Stroke)
   | moving(id: Int, from: Point, to: Point)
   | leveling(id: Int, from: Point, to: Point, waterline: Level)
+  | erasing(Sweep)
 
 // There's no gesture if the tool needs an object, and none was pressed.
-pub fn begin(brush: Brush, at: Point, linking: Linking, shown: [Object]) -> Gesture? {
+pub fn begin(brush: Brush, at: Point, linking: Linking, scene: Scene, shown: [Object]) -> Gesture? {
   match brush.tool {
     :pen => :drawing(dab(brush, :line, at), linking)
     :shape => :drawing(dab(brush, :shape, at), linking)
@@ -37,6 +39,7 @@ pub fn begin(brush: Brush, at: Point, linking: Linking, shown: [Object]) -> Gest
       object = try with_waterline_at(shown, at)
       :leveling(object.id, at, at, object.waterline)
     }
+    :eraser => :erasing(Sweep(at, scene, shown))
   }
 }
 
@@ -66,12 +69,13 @@ fn dab(brush: Brush, kind: Kind, at: Point) -> Stroke {
   Stroke { kind, color: brush.color, radius, points: [at] }
 }
 
-pub fn Gesture.reach(edit self, to: Point) {
+pub fn Gesture.reach(edit self, to: Point, scene: Scene, shown: [Object]) {
   match edit self {
     :drawing(stroke, _) if stroke.kind == :lamps => string_lamps(edit stroke, to)
     :drawing(stroke, _) | :marking_land(stroke) => extend(edit stroke, to)
     :blocking(stroke, _) => stroke.points = corners(stroke.points[0], to)
     :moving(_, _, end) | :leveling(_, _, end, _) => end = to
+    :erasing(sweep) => sweep.go_to(to, scene, shown)
   }
 }
 
@@ -105,6 +109,10 @@ pub fn Gesture.outcome(self, before: Scene) -> Outcome {
     :drawing(stroke, linking) | :blocking(stroke, linking) => {
       placement = grouping.place(edit scene, stroke, linking)
       Outcome { scene, subject: placement.id }
+    }
+    :erasing(sweep) => {
+      sweep.erase(edit scene)
+      Outcome { scene }
     }
     :marking_land(patch) => {
       scene.add_land(patch)

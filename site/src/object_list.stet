@@ -1,5 +1,6 @@
 // The list of the objects that the page has found, with the controls for the selected one.
 import icons { Icon }
+import ./commands
 import ./geometry
 import ./objects { Object }
 import ./outline
@@ -51,6 +52,7 @@ view Controls(object: Object) {
         min={geometry.horizon}
         max={geometry.height}
         value={Int(object.waterline)}
+        on.keydown={commands.keep_arrows(event)}
         on.input={sketch.set_waterline(object.id, geometry.level_near(value))}
       />
     </label>
@@ -58,7 +60,7 @@ view Controls(object: Object) {
       class="ghost icon small"
       aria-label="Remove"
       data-tip="Remove"
-      on.click={sketch.remove(object.id)}
+      on.click={sketch.remove_selected()}
     >
       <Icon name={icons.trash_2}/>
     </button>

@@ -1,4 +1,5 @@
 // The sketch that's being worked on, and the pointer's work on it.
+import extra/undo { History }
 import ./geometry { Level, Point }
 import ./gesture { Gesture, Outcome }
 import ./grouping
@@ -14,6 +15,11 @@ pub var scene = Scene()
 pub var brush = Brush {}
 var press: Press? = none
 pub var selected_id: Int? = none
+pub var history = History<Scene>.new(max_steps: 200)
+
+// Changes that come one after another in the same burst, as from a slider, are one step to undo.
+type Burst = sliding(id: Int) | nudging(id: Int)
+var burst: Burst? = none
 
 pub live kept_objects = objects.of(@scene)
 
@@ -38,14 +44,61 @@ pub fn set_brush(brush: Brush) { @brush = brush }
 
 pub fn select(id: Int?) { @selected_id = id }
 
-pub fn set_waterline(id: Int, level: Level) { @scene.set_waterline(id, level) }
+fn commit(next: Scene, burst: Burst? = none) {
+  @press = none
+  if next == @scene { return }
+  if burst is none or burst != @burst { @history.record(@scene) }
+  show(next)
+  @burst = burst
+}
 
-pub fn remove(id: Int) { @scene.remove(id) }
+// A gesture can't go on once the scene has changed under it.
+fn show(next: Scene) {
+  @scene = next
+  @press = none
+  @burst = none
+}
+
+pub fn undo() {
+  if @press is not none { return let_go() }
+  var earlier = copy @scene
+  if @history.undo(edit earlier) { show(earlier) }
+}
+
+pub fn redo() {
+  var later = copy @scene
+  if @history.redo(edit later) { show(later) }
+}
+
+// Gives up the gesture, or else the selection.
+pub fn let_go() {
+  if @press is none { @selected_id = none }
+  @press = none
+}
+
+pub fn set_waterline(id: Int, level: Level) {
+  var next = copy @scene
+  next.set_waterline(id, level)
+  commit(next, burst: :sliding(id))
+}
+
+pub fn move_selected(dx: Int, dy: Int) {
+  id = @selected_id else return
+  var next = copy @scene
+  next.move(id, dx, dy)
+  commit(next, burst: :nudging(id))
+}
+
+pub fn remove_selected() {
+  var next = copy @scene
+  next.remove(@selected_id else return)
+  commit(next)
+}
 
 pub fn begin(pointer: Int, at: Point, keeps_apart: Bool) {
-  if @press is not none { return }
+  if @press is some(press) and press.pointer != pointer { return }
   linking: grouping.Linking = if keeps_apart { :apart } else { :guessed }
-  match gesture.begin(@brush, at, linking, @kept_objects) {
+  match gesture.begin(@brush, at, linking, @scene, @kept_objects) {
     some(gesture) => @press = Press { pointer, gesture }
     none => @selected_id = none
   }
@@ -53,14 +106,13 @@ pub fn begin(pointer: Int, at: Point, keeps_apart: Bool) {
 
 pub fn reach(pointer: Int, to: Point) {
   if @press?.pointer != pointer { return }
-  if edit @press is some(press) { press.gesture.reach(to) }
+  if edit @press is some(press) { press.gesture.reach(to, @scene, @kept_objects) }
 }
 
 pub fn finish(pointer: Int) {
   if @press?.pointer != pointer { return }
   done = @outcome else return
-  @press = none
-  @scene = done.scene
+  commit(done.scene)
   @selected_id = done.subject
 }
 

@@ -12,6 +12,7 @@ table icon_of(tool: Tool) -> icons.Drawing {
   :land      => icons.brick_wall
   :move      => icons.hand
   :waterline => icons.waves
+  :eraser    => icons.eraser
 }
 
 pub view Toolbar() {
@@ -21,6 +22,9 @@ pub view Toolbar() {
         <button
           class="plain"
           aria-pressed={sketch.brush.tool == tool}
+          data-tip={tool.hint}
+          data-tip-keys={tool.keys.upper_ascii()}
+          data-tip-side="top"
           on.click={sketch.set_brush(Brush { ..sketch.brush, tool })}
         >
           <Icon name={icon_of(tool)}/>

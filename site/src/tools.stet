@@ -2,14 +2,15 @@
 import ./color { Color, rgb }
 import ./stroke { Radius }
 
-pub table Tool | label: Str  | hint: Str {
-  pen          | "Pen"       | "Draw a line. Marks that touch become one object."
-  shape        | "Shape"     | "Draw round a hull, a dome or an arch, and it's filled in."
-  block        | "Block"     | "Drag from corner to corner for a wall, a door or a window."
-  lamp         | "Lamp"      | "Click to hang a lamp on something, or drag for a string of them."
-  land         | "Land"      | "Draw round a quay or a bank. Nothing is ever reflected on it."
-  move         | "Move"      | "Drag a gondola through the water, and watch its wake spread."
-  waterline    | "Waterline" | "Drag a line to where its object meets the water. It's never guessed again."
+pub table Tool | label: Str  | keys: Str | hint: Str {
+  pen          | "Pen"       | "p"       | "Draw a line. Marks that touch become one object."
+  shape        | "Shape"     | "s"       | "Draw round a hull, a dome or an arch to fill it in."
+  block        | "Block"     | "b"       | "Drag from corner to corner for a wall or a window."
+  lamp         | "Lamp"      | "l"       | "Click to hang a lamp, or drag for a string of them."
+  land         | "Land"      | "q"       | "Draw round a quay. Nothing is ever reflected on it."
+  move         | "Move"      | "m"       | "Drag a gondola, and watch its wake spread."
+  waterline    | "Waterline" | "w"       | "Drag a line to where its object meets the water."
+  eraser       | "Erase"     | "e"       | "Click or sweep over strokes or land to erase them."
 }
 
 pub table Nib | label: Str | radius: Radius {

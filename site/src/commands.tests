@@ -1,0 +1,59 @@
+import test_tabs { css }
+import ./traveler { drag, draw_block, hold, listed, open_empty_canal, point_at, waterline }
+
+with test_tabs
+
+test "erasing a link splits an object, and Undo and Redo go back and forth" {
+  tab = open_empty_canal()
+  drag(tab, "Pen", [(100, 400), (100, 500)])
+  drag(tab, "Pen", [(300, 400), (300, 550)])
+  drag(tab, "Pen", [(100, 400), (300, 400)])
+  expect listed(tab) == ["Sketch 2 3 strokes · guessed"]
+  drag(tab, "Erase", [(200, 350), (200, 450)])
+  expect listed(tab).size == 2
+  tab.click("Undo")
+  expect listed(tab) == ["Sketch 2 3 strokes · guessed"]
+  tab.press("ctrl+shift+z")
+  expect listed(tab).size == 2 and tab.is_disabled("Redo")
+}
+
+test "Escape or Undo in the middle of a stroke gives up just that stroke" {
+  tab = open_empty_canal()
+  drag(tab, "Pen", [(100, 400), (100, 500)])
+  hold(tab, [(300, 400), (300, 500)])
+  tab.press(each("escape", "ctrl+z"))
+  point_at(tab, 400, 500)
+  tab.pointer_up()
+  expect listed(tab) == ["Sketch 1 1 stroke · guessed"]
+}
+
+test "the arrow keys move the selected object, as one step to undo, and Delete removes it" {
+  tab = open_empty_canal()
+  draw_block(tab, "Black", (100, 400), (300, 440))
+  for key in ["down", "down", "down", "up"] { tab.press(key) }
+  expect waterline(tab) == 461
+  tab.press("ctrl+z")
+  expect waterline(tab) == 441
+  tab.press("delete")
+  expect listed(tab) == []
+}
+
+test "the arrow keys in the slider move only the waterline, and one Undo takes it all back" {
+  tab = open_empty_canal()
+  draw_block(tab, "Black", (100, 400), (300, 440))
+  for _ in 0..3 { tab.press_in("Waterline's height", "right") }
+  expect waterline(tab) == 444
+  tab.click("Undo")
+  expect listed(tab) == ["Sketch 1 1 stroke · guessed"] and waterline(tab) == 441
+}
+
+test "a key chooses a tool, and a press that changes nothing leaves nothing to undo" {
+  tab = open_empty_canal()
+  draw_block(tab, "Black", (100, 400), (300, 440))
+  tab.press("e")
+  expect tab.texts(css(".tools [aria-pressed=true]")) == ["Erase"]
+  drag(tab, "Erase", [(700, 600)])
+  drag(tab, "Move", [(200, 420)])
+  tab.click("Undo")
+  expect listed(tab) == []
+}
