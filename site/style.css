@@ -60,6 +60,8 @@ main { min-width: 0; }
   text-align: center;
   color: var(--muted-foreground);
 }
+.hint p { margin: 0; }
+.hint button { flex: none; }
 
 .toolbar {
   display: flex;

@@ -2,6 +2,7 @@ import icons { Icon }
 import site
 import widgets/tooltips { Tooltips }
 import ./commands
+import ./hint { Hint }
 import ./object_list { ObjectList }
 import ./sketch
 import ./stage { Stage }
@@ -34,7 +35,7 @@ view Page() {
     </header>
     <main>
       <Stage/>
-      <p class="hint">{sketch.brush.tool.hint}</p>
+      <Hint/>
       <Toolbar/>
     </main>
     <aside><ObjectList/></aside>

@@ -101,14 +101,25 @@ fn corners(from: Point, to: Point) -> List<Point> {
 }
 
 // `subject` is the object that the gesture was about.
-pub data Outcome { scene: Scene, subject: Int? = none }
+pub data Outcome { scene: Scene, subject: Int? = none, meeting: Meeting? = none }
+
+// A new stroke met an object. The page may have misjudged that, so it keeps the means to try again.
+pub data Meeting { before: Scene, stroke: Stroke, neighbor: Int, has_joined: Bool }
+
+pub fn Meeting.overruled(self) -> Outcome {
+  Gesture.drawing(@stroke, if @has_joined { :apart } else { :together }).outcome(@before)
+}
 
 pub fn Gesture.outcome(self, before: Scene) -> Outcome {
   var scene = copy before
   match self {
     :drawing(stroke, linking) | :blocking(stroke, linking) => {
       placement = grouping.place(edit scene, stroke, linking)
-      Outcome { scene, subject: placement.id }
+      meeting = placement.neighbor.map(neighbor => {
+        Meeting { before, stroke, neighbor, has_joined: neighbor == placement.id }
+      })
+
+      Outcome { scene, subject: placement.id, meeting }
     }
     :erasing(sweep) => {
       sweep.erase(edit scene)

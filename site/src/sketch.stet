@@ -1,7 +1,7 @@
 // The sketch that's being worked on, and the pointer's work on it.
 import extra/undo { History }
 import ./geometry { Level, Point }
-import ./gesture { Gesture, Outcome }
+import ./gesture { Gesture, Meeting, Outcome }
 import ./grouping
 import ./objects { Object }
 import ./scene { Scene }
@@ -15,6 +15,7 @@ pub var scene = Scene()
 pub var brush = Brush {}
 var press: Press? = none
 pub var selected_id: Int? = none
+pub var meeting: Meeting? = none
 pub var history = History<Scene>.new(max_steps: 200)
 
 // Changes that come one after another in the same burst, as from a slider, are one step to undo.
@@ -40,7 +41,10 @@ pub live selected: Object? = @shown_objects.first_where(object => object.id == @
 // The water follows the selected object, and makes a wake whenever that moves.
 pub live hull: Hull? = @selected?.hull()
 
-pub fn set_brush(brush: Brush) { @brush = brush }
+pub fn set_brush(brush: Brush) {
+  if brush.tool != @brush.tool { @meeting = none }
+  @brush = brush
+}
 
 pub fn select(id: Int?) { @selected_id = id }
 
@@ -57,6 +61,7 @@ fn show(next: Scene) {
   @scene = next
   @press = none
   @burst = none
+  @meeting = none
 }
 
 pub fn undo() {
@@ -111,9 +116,16 @@ pub fn reach(pointer: Int, to: Point) {
 
 pub fn finish(pointer: Int) {
   if @press?.pointer != pointer { return }
-  done = @outcome else return
-  commit(done.scene)
-  @selected_id = done.subject
+  accept(copy @outcome else return)
+}
+
+// Joins the last stroke to what it met if it stood apart, and the reverse.
+pub fn overrule() { accept((@meeting else return).overruled()) }
+
+fn accept(outcome: Outcome) {
+  commit(outcome.scene)
+  @selected_id = outcome.subject
+  @meeting = outcome.meeting
 }
 
 pub fn interrupt(pointer: Int) {
