@@ -108,6 +108,10 @@ aside h2 small { font: 0.75rem var(--font-sans); color: var(--muted-foreground);
 aside label { display: flex; flex: 1; align-items: center; gap: 0.6rem; min-width: 0; font-size: 0.8rem; }
 aside input { flex: 1; min-width: 0; }
 
+.weather .segmented { display: flex; width: 100%; }
+.weather .segmented button { flex: 1; padding-inline: 0.3rem; }
+.weather .controls { padding: 0.5rem 0 0 0.2rem; }
+
 .objects { display: flex; flex: 1; flex-direction: column; min-height: 0; }
 .objects ul { margin: 0 -0.3rem; padding: 0; overflow-y: auto; list-style: none; scrollbar-width: thin; }
 .objects li { margin: 0; border-radius: 8px; }

@@ -7,6 +7,7 @@ import ./object_list { ObjectList }
 import ./sketch
 import ./stage { Stage }
 import ./toolbar { Toolbar }
+import ./weather { WeatherPanel }
 
 const config = site.Config { base: "./", wasm: ["site/src/water"] }
 
@@ -38,7 +39,10 @@ view Page() {
       <Hint/>
       <Toolbar/>
     </main>
-    <aside><ObjectList/></aside>
+    <aside>
+      <WeatherPanel/>
+      <ObjectList/>
+    </aside>
     <Tooltips/>
   </div>
 }

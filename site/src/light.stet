@@ -1,5 +1,7 @@
 // The times of day, and the colors that each gives to the sky and the water.
 import ./color { Color, rgb }
+import ./stroke { Stroke }
+import ./tools { Paint }
 
 pub table Light | label: Str | zenith: Color | midsky: Color | haze: Color   | depths: Color {
   morning       | "Morning"  | rgb(0x6fa8d6) | rgb(0xb4d6e6) | rgb(0xfbeed6) | rgb(0x1f6f78)
@@ -11,4 +13,18 @@ pub table Light | label: Str | zenith: Color | midsky: Color | haze: Color   | d
 pub fn Light.sky(self, height: F64) -> Color {
   if height < 0.4 { return @haze.mixed(@midsky, height / 0.4) }
   @midsky.mixed(@zenith, (height - 0.4) / 0.6)
+}
+
+// How a paint looks in this light. Gold stays lit at night, so that it can be used for windows.
+pub fn Light.shade(self, paint: Color) -> Color {
+  if self != :night or paint == Paint.gold.color { return paint }
+  paint.mixed(@midsky, 0.4).mixed(@zenith, 0.35)
+}
+
+// Lamps give their own light.
+pub fn Light.on(self, stroke: Stroke) -> Stroke {
+  Stroke {
+    ..stroke,
+    color: if stroke.kind == :lamps { stroke.color } else { @shade(stroke.color) },
+  }
 }

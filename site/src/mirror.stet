@@ -31,13 +31,13 @@ fn upside_down(pen: Pen, object: Object, light: Light) -> Image {
   frame = start(pen, object.waterline, area)
 
   pen.global_alpha = sunken_opacity
-  for stroke in object.strokes { ink.draw(pen, stroke) }
+  for stroke in object.strokes { ink.draw(pen, light.on(stroke)) }
   pen.global_alpha = 1
 
   pen.save()
   pen.transform(1, 0, 0, -1, 0, 2 * object.waterline)
   for stroke in object.strokes {
-    if stroke.kind != :lamps { ink.draw(pen, stroke) }
+    if stroke.kind != :lamps { ink.draw(pen, light.on(stroke)) }
   }
 
   pen.restore()

@@ -8,6 +8,7 @@ import ./mirror { Image }
 import ./objects { Object }
 import ./quay
 import ./scenery
+import ./sky
 import ./stroke { Stroke }
 import ./wake { Hull }
 import ./water { Water }
@@ -25,6 +26,8 @@ pub type Painter {
   mirror_pen: Pen,
   subject: Subject? = none,
   mirrored: Map<Int, Mirrored> = Map(),
+  breeze: F64 = 0.0,
+  is_stale: Bool = true,
 }
 
 pub fn Painter.new() -> Painter {
@@ -46,15 +49,16 @@ pub fn Painter.show(edit self, subject: Subject) {
     @water.set_light(subject.light)
     @mirrored.clear()
     ink.start_sheet(@sky_pen, subject.pixels)
-    scenery.draw_sky(@sky_pen, subject.light)
+    sky.draw(@sky_pen, subject.light)
   }
 
   if @subject?.land != subject.land { @water.set_land(quay.mask(@mirror_pen, subject.land)) }
   @mirror_objects(subject)
   ink.start_sheet(@front_pen, subject.pixels)
-  quay.draw(@front_pen, subject.land)
-  scenery.draw_objects(@front_pen, subject.objects)
+  quay.draw(@front_pen, subject.land, subject.light)
+  scenery.draw_objects(@front_pen, subject.objects, subject.light)
   @subject = subject
+  @is_stale = true
 }
 
 fn Painter.mirror_objects(edit self, subject: Subject) {
@@ -71,10 +75,15 @@ fn Painter.mirror_objects(edit self, subject: Subject) {
 }
 
 pub fn Painter.advance(edit self, seconds: F64, breeze: F64, hull: Hull?) {
+  if seconds == 0.0 and breeze == @breeze { return }
+  @breeze = breeze
+  @is_stale = true
   @water.advance(seconds, breeze, hull: hull)
 }
 
-pub fn Painter.paint(self, pen: Pen) {
+// Water that's held still costs nothing, since the last frame is left on the canvas.
+pub fn Painter.paint(edit self, pen: Pen) {
+  if not replace(edit @is_stale, false) { return }
   ink.put_bytes(@water_pen, @water.picture())
   pen.draw_image(@sky_pen.canvas, 0, 0, width, height)
   pen.draw_image(@water_pen.canvas, 0, horizon, width, water.rows)

@@ -3,6 +3,7 @@ import browser
 import ./color
 import ./geometry { Point, height, horizon, width }
 import ./ink { Pen }
+import ./light { Light }
 import ./stroke { Stroke }
 import ./water
 import ./waves
@@ -11,15 +12,15 @@ const wall = color.rgb(0x6d5a55)
 const paving = color.rgb(0xc4ab93)
 
 // The pen's canvas has to be empty, since the paving is kept to what's already on it.
-pub fn draw(pen: Pen, land: [Stroke]) {
-  for patch in land { ink.draw(pen, Stroke { ..patch, color: wall }) }
+pub fn draw(pen: Pen, land: [Stroke], light: Light) {
+  for patch in land { ink.draw(pen, Stroke { ..patch, color: light.shade(wall) }) }
   pen.save()
   pen.global_composite_operation = :source_atop
   for patch in land {
-    ink.draw(pen, Stroke { ..patch, color: paving, points: patch.points.map(raised) })
+    ink.draw(pen, Stroke { ..patch, color: light.shade(paving), points: patch.points.map(raised) })
   }
 
-  draw_joints(pen)
+  draw_joints(pen, light)
   pen.restore()
 }
 
@@ -31,7 +32,7 @@ fn raised(point: Point) -> Point {
 }
 
 // The stones are laid in courses, which grow toward the viewer.
-fn draw_joints(pen: Pen) {
+fn draw_joints(pen: Pen, light: Light) {
   pen.begin_path()
   var top = horizon, is_staggered = false
   while top < height {
@@ -50,7 +51,7 @@ fn draw_joints(pen: Pen) {
   }
 
   pen.line_width = 1
-  pen.stroke_style = wall.faded(0.3)
+  pen.stroke_style = light.shade(wall).faded(0.3)
   pen.stroke()
 }
 

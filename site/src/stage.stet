@@ -5,6 +5,7 @@ import ./guides { Guides }
 import ./ink
 import ./painter { Painter, Subject }
 import ./sketch
+import ./weather
 
 pub view Stage() {
   <div class="stage">
@@ -35,21 +36,19 @@ fn animate(canvas: HTMLCanvasElement) {
   var painter = Painter()
   var last_frame = await Window.next_frame()
   loop {
+    now = await Window.next_frame()
+
+    // A very fast screen gets every other frame, and a hidden tab's long gap counts as a short one.
+    if now - last_frame < 10.0 { continue }
+    seconds = if weather.is_paused { 0.0 } else { min(now - last_frame, 100.0) / 1000.0 }
+    last_frame = now
+
     pixels = sharp_width(canvas)
     if canvas.width != pixels { ink.start_sheet(pen, pixels) }
-    painter.show(Subject {
-      objects: sketch.shown_objects,
-      land: sketch.shown_land,
-      light: :sunset,
-      pixels,
-    })
-
+    (objects, land) = (sketch.shown_objects, sketch.shown_land)
+    painter.show(Subject { objects, land, light: weather.light, pixels })
+    painter.advance(seconds, weather.breeze, sketch.hull)
     painter.paint(pen)
-
-    // A hidden tab gets no frames, so a long gap counts as a short one.
-    now = await Window.next_frame()
-    painter.advance(min(now - last_frame, 100.0) / 1000.0, 1.0, sketch.hull)
-    last_frame = now
   }
 }
 

@@ -1,0 +1,55 @@
+import test_tabs { BrowserTab, open_blank_tab, wait }
+import ./color { Color }
+import ./tools { Paint }
+import ./traveler { color_at, drag, draw_block, look, open_empty_canal }
+
+with test_tabs
+
+fn some_water(tab: BrowserTab) -> List<Color> { [500, 560, 620].map(y => color_at(tab, 600, y)) }
+
+fn is_moving(tab: BrowserTab) -> Bool {
+  look()
+  before = some_water(tab)
+  wait(500ms)
+  some_water(tab) != before
+}
+
+test "the water ripples until it's held still, and drawing still shows then" {
+  tab = open_empty_canal()
+  expect is_moving(tab)
+  tab.click("Hold the water still")
+  expect not is_moving(tab)
+  draw_block(tab, "Green", (100, 200), (300, 380))
+  look()
+  expect color_at(tab, 200, 300) == Paint.green.color
+  tab.click("Let the water move")
+  expect is_moving(tab)
+}
+
+test "the water starts still for someone who has asked for less motion" {
+  tab = open_blank_tab()
+  tab.set_reduced_motion(true)
+  tab.visit("/")
+  expect tab.is_visible("Let the water move") and not is_moving(tab)
+}
+
+test "with no breeze the water is glass, until a boat is dragged and its wake arrives" {
+  tab = open_empty_canal()
+  tab.type("Breeze", "0")
+  draw_block(tab, "Black", (100, 540), (260, 570))
+  expect not is_moving(tab)
+  drag(tab, "Move", [(180, 555), (220, 555), (260, 555), (300, 555)])
+  wait(1500ms)
+  expect is_moving(tab)
+}
+
+test "night darkens the sky and the paint, but gold stays lit" {
+  tab = open_empty_canal()
+  draw_block(tab, "Ivory", (100, 200), (300, 380))
+  draw_block(tab, "Gold", (150, 250), (200, 300))
+  tab.click("Night")
+  look()
+  expect color_at(tab, 600, 100).red < 60 and color_at(tab, 250, 300).red < 128
+  expect color_at(tab, 250, 420).red < 128
+  expect color_at(tab, 175, 275) == Paint.gold.color
+}
