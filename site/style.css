@@ -117,7 +117,7 @@ aside input { flex: 1; min-width: 0; }
 .objects li { margin: 0; border-radius: 8px; }
 .objects li:hover { background: #ffffff0d; }
 .objects li.selected { background: #ffffff14; box-shadow: inset 0 0 0 1px var(--chosen); }
-.objects li > button { display: flex; align-items: center; gap: 0.6rem; width: 100%; padding: 0.3rem; text-align: start; }
+.objects li > button { display: flex; justify-content: start; align-items: center; gap: 0.6rem; width: 100%; padding: 0.3rem; text-align: start; }
 .objects li > button svg { flex: none; width: 3rem; height: 2.4rem; padding: 2px; background: #9fb1c4; border-radius: 5px; }
 .objects li > button path { fill: none; stroke: currentColor; stroke-linecap: round; stroke-linejoin: round; }
 .objects li > button path.filled { fill: currentColor; }

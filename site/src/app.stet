@@ -4,6 +4,8 @@ import widgets/tooltips { Tooltips }
 import ./commands
 import ./hint { Hint }
 import ./object_list { ObjectList }
+import ./sample
+import ./scene { Scene }
 import ./sketch
 import ./stage { Stage }
 import ./toolbar { Toolbar }
@@ -33,6 +35,15 @@ view Page() {
       >
         <Icon name={icons.redo_2}/>
       </button>
+      if sketch.scene.is_empty() {
+        <button on.click={sketch.start_over(sample.venice())}>
+          <Icon name={icons.landmark}/>"Show the sample"
+        </button>
+      } else {
+        <button on.click={sketch.start_over(Scene())}>
+          <Icon name={icons.file}/>"Empty canal"
+        </button>
+      }
     </header>
     <main>
       <Stage/>

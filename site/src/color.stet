@@ -30,6 +30,15 @@ pub fn Color.mixed(self, other: Color, share: F64) -> Color {
   }
 }
 
+// How it looks by a light of another color.
+pub fn Color.filtered(self, light: Color) -> Color {
+  Color {
+    red: between(0, @red, F64(light.red) / 255.0),
+    green: between(0, @green, F64(light.green) / 255.0),
+    blue: between(0, @blue, F64(light.blue) / 255.0),
+  }
+}
+
 // The same hue, as bright as a screen can show it.
 pub fn Color.brightest(self) -> Color {
   peak = max(1, Int(max(@red, max(@green, @blue))))

@@ -1,7 +1,11 @@
 // The line under the picture. It says how to use the tool, or where the last stroke went.
+import ./sample
 import ./sketch
 
 pub view Hint() {
+  live is_first_look =
+    sketch.brush.tool == :pen and not sketch.history.can_undo() and sketch.scene == sample.venice()
+
   <div class="hint">
     <p role="status">
       if sketch.meeting is some(meeting) {
@@ -11,6 +15,8 @@ pub view Hint() {
         } else {
           "That mark stands apart from {name}."
         }
+      } else if @is_first_look {
+        "Draw anything on the water. Or choose Move, and drag the gondola."
       } else {
         {sketch.brush.tool.hint}
       }

@@ -3,10 +3,12 @@ import ./color { Color, rgb }
 import ./stroke { Stroke }
 import ./tools { Paint }
 
+const moonlight = rgb(0x6f78b0)
+
 pub table Light | label: Str | zenith: Color | midsky: Color | haze: Color   | depths: Color {
   morning       | "Morning"  | rgb(0x6fa8d6) | rgb(0xb4d6e6) | rgb(0xfbeed6) | rgb(0x1f6f78)
   sunset        | "Sunset"   | rgb(0x3d4f8c) | rgb(0xd98a94) | rgb(0xffd29a) | rgb(0x173f56)
-  night         | "Night"    | rgb(0x070c24) | rgb(0x16234d) | rgb(0x3d4878) | rgb(0x050f1f)
+  night         | "Night"    | rgb(0x0a1233) | rgb(0x24386f) | rgb(0x5a64a0) | rgb(0x112548)
 }
 
 // The sky's color at a height from 0, which is the horizon, to 1.
@@ -18,7 +20,7 @@ pub fn Light.sky(self, height: F64) -> Color {
 // How a paint looks in this light. Gold stays lit at night, so that it can be used for windows.
 pub fn Light.shade(self, paint: Color) -> Color {
   if self != :night or paint == Paint.gold.color { return paint }
-  paint.mixed(@midsky, 0.4).mixed(@zenith, 0.35)
+  paint.filtered(moonlight)
 }
 
 // Lamps give their own light.

@@ -10,7 +10,7 @@ import ./reflection { Frame }
 import ./ripple
 
 // How much of a reflection's color comes from the water.
-const water_tint = 0.3
+const water_tint = 0.26
 
 // Whatever is below its waterline shows faintly through the water.
 const sunken_opacity = 0.25
@@ -43,7 +43,7 @@ fn upside_down(pen: Pen, object: Object, light: Light) -> Image {
   pen.restore()
 
   pen.global_composite_operation = :source_atop
-  pen.fill_style = light.depths.faded(water_tint)
+  pen.fill_style = light.depths.mixed(light.zenith, 0.4).faded(water_tint)
   pen.fill_rect(frame.left, frame.waterline, frame.width, frame.height)
   Image { frame, bytes: ink.bytes_of(pen) }
 }

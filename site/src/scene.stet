@@ -76,6 +76,9 @@ pub fn Scene.join(edit self, keeper: Int, other: Int) -> ignorable Bool {
 
   if @hand_lines.swap_remove(other) is some(level) { @hand_lines[keeper] = level }
   @names.swap_remove(other)
+
+  // Most strokes join an object at once. Their ids are used again, so that names count up by ones.
+  if other == @next_id - 1 { @next_id = other }
   true
 }
 

@@ -4,6 +4,7 @@ import ./geometry { Level, Point }
 import ./gesture { Gesture, Meeting, Outcome }
 import ./grouping
 import ./objects { Object }
+import ./sample
 import ./scene { Scene }
 import ./tools { Brush }
 import ./wake { Hull }
@@ -11,7 +12,7 @@ import ./wake { Hull }
 // Only the pointer that began a gesture can go on with it, so a second finger does nothing.
 data Press { pointer: Int, gesture: Gesture }
 
-pub var scene = Scene()
+pub var scene = sample.venice()
 pub var brush = Brush {}
 var press: Press? = none
 pub var selected_id: Int? = none
@@ -62,6 +63,12 @@ fn show(next: Scene) {
   @press = none
   @burst = none
   @meeting = none
+}
+
+// Undo brings back the scene that this replaces.
+pub fn start_over(scene: Scene) {
+  commit(scene)
+  @selected_id = none
 }
 
 pub fn undo() {

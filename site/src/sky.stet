@@ -10,13 +10,13 @@ pub fn draw(pen: Pen, light: Light) {
   gradient = pen.create_linear_gradient(0, horizon, 0, 0)
   for share in [0.0, 0.4, 1.0] { gradient.add_color_stop(share, light.sky(share).hex()) }
   pen.fill_style = gradient
-  pen.fill_rect(0, 0, width, horizon)
+  pen.fill_rect(0, 0, width, height)
   if light == :night { draw_stars(pen) }
   draw_clouds(pen, light)
 
   // This shows only as a dark line round the land, where the water is left clear.
   pen.fill_style = light.depths.hex()
-  pen.fill_rect(0, horizon, width, height - horizon)
+  pen.fill_rect(0, horizon + 3, width, height)
 }
 
 fn draw_stars(pen: Pen) {

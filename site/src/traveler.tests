@@ -6,6 +6,7 @@ import ./geometry
 pub fn open_empty_canal() -> BrowserTab {
   tab = open_tab("/")
   tab.set_frame_rate(10)
+  tab.click("Empty canal")
   tab
 }
 
