@@ -26,7 +26,6 @@ pub inline fn faded(pixel: Pixel, share: Share) -> Pixel {
 
 // The pixel that's `share` of the way from one to the other.
 pub inline fn mixed(from: Pixel, to: Pixel, share: Share) -> Pixel {
-  if from == to { return from }
   rest = 256 - share
   even = (from & alternate_bytes) *% rest +% (to & alternate_bytes) *% share
   odd = ((from >> 8) & alternate_bytes) *% rest +% ((to >> 8) & alternate_bytes) *% share

@@ -1,10 +1,7 @@
 // One object's reflection, and how reflections cover each other.
 import ./geometry { Column, Level }
 import ./pixel { Pixel }
-import ./ripple { Ripple, widest_shift }
-
-// A reflection is still where it meets its object, and is fully loose this far from there.
-const loosening = 64
+import ./ripple { Ripple, Ripples }
 
 // A reflection's place and size are within this, since it's of something on the sheet.
 pub type Extent = Int where -2000 <= it <= 2000
@@ -35,25 +32,40 @@ inline fn Reflection.pixel(self, column: Int, row: Int) -> Pixel {
   if is_inside { @pixels[row * @frame.width + column] } else { pixel.clear }
 }
 
-// Whether any ripple could bring it to this row.
-fn Reflection.reaches(self, y: Level) -> Bool {
-  0 <= y - @frame.waterline < @frame.height + widest_shift
+// The place (across, down) is in sixteenths of a pixel. The four pixels round it are mixed, so that
+// edges glide.
+inline fn Reflection.sample(self, across: Int, down: Int) -> Pixel {
+  (column, row) = (across >> 4, down >> 4)
+  (rightward, downward) = (u32(across & 15) * 16, u32(down & 15) * 16)
+  (a, b, c, d) = @square_at(column, row)
+  if (a ^ b) | (a ^ c) | (a ^ d) == 0 { return a }
+  pixel.mixed(pixel.mixed(a, b, rightward), pixel.mixed(c, d, rightward), downward)
+}
+
+inline fn Reflection.square_at(self, column: Int, row: Int) -> (Pixel, Pixel, Pixel, Pixel) {
+  if 0 <= column < @frame.width - 1 and 0 <= row < @frame.height - 1 {
+    (at, below) = (row * @frame.width + column, (row + 1) * @frame.width + column)
+    return (@pixels[at], @pixels[at + 1], @pixels[below], @pixels[below + 1])
+  }
+
+  (
+    @pixel(column, row),
+    @pixel(column + 1, row),
+    @pixel(column, row + 1),
+    @pixel(column + 1, row + 1),
+  )
 }
 
 // What the water at (x, y) shows of it.
 pub inline fn Reflection.seen_at(self, x: Column, y: Level, ripple: Ripple) -> Pixel {
-  if not @reaches(y) { return pixel.clear }
   depth = y - @frame.waterline
-  looseness = min(depth + 6, loosening)
-  across = (x - @frame.left) * 16 + Int(ripple.sway) * looseness / loosening
-  down = max(0, depth * 16 + Int(ripple.lift) * looseness / loosening)
+  if depth < 0 { return pixel.clear }
 
-  // The place is between four pixels, which are mixed so that edges glide.
-  (column, row) = (across >> 4, down >> 4)
-  (rightward, downward) = (u32(across & 15) * 16, u32(down & 15) * 16)
-  upper = pixel.mixed(@pixel(column, row), @pixel(column + 1, row), rightward)
-  lower = pixel.mixed(@pixel(column, row + 1), @pixel(column + 1, row + 1), rightward)
-  seen = pixel.mixed(upper, lower, downward)
+  // A reflection is nearly still where it meets its object, and is fully loose 58 rows from there.
+  looseness = i32(min(depth + 6, 64))
+  across = (x - @frame.left) * 16 + ((ripple.sway * looseness) >> 6)
+  down = max(0, depth * 16 + ((ripple.lift * looseness) >> 6))
+  seen = @sample(across, down)
   if @frame.is_light {
     pixel.faded(seen, u32((200 - 2 * ripple.tilt).clamp(50, 256)))
   } else {
@@ -61,19 +73,17 @@ pub inline fn Reflection.seen_at(self, x: Column, y: Level, ripple: Ripple) -> P
   }
 }
 
-// Lays it over one row of the water.
-pub fn Reflection.cast(self, edit row: [Pixel], y: Level, ripples: [Ripple]) {
-  require ripples.size == row.size <= geometry.width
+// Lays it over one row of the water. Pixels that no ripple could bring it to are skipped.
+pub fn Reflection.cast(self, edit row: [Pixel], y: Level, ripples: Ripples) {
+  require row.size == geometry.width
   claim every x in 0..row.size {
-    row[x] == pixel.over(@seen_at(x, y, ripples[x]), (old row)[x])
+    row[x] == pixel.over(@seen_at(x, y, ripples.at[x]), (old row)[x])
   }
 
-  if not @reaches(y) { return }
-  for x in max(0, @frame.left - widest_shift - 1)..min(
-    row.size,
-    @frame.left + @frame.width + widest_shift,
-  ) {
-    row[x] = pixel.over(@seen_at(x, y, ripples[x]), row[x])
+  if y < @frame.waterline or y >= @frame.waterline + @frame.height + ripples.reach { return }
+  (first, end) = (@frame.left - ripples.reach - 1, @frame.left + @frame.width + ripples.reach)
+  for x in max(0, first)..min(row.size, end) {
+    row[x] = pixel.over(@seen_at(x, y, ripples.at[x]), row[x])
   }
 }
 

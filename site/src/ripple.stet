@@ -26,21 +26,25 @@ pub proof fn is_rougher_in_the_foreground(far: Level, near: Level) {
   claim if far + 2 <= near { 0 < roughness(far) < roughness(near) }
 }
 
-// One ripple for each pixel of the row. They're worked out at the cells, and blended in between.
-pub fn along(y: Level, slopes: [Slope]) -> List<Ripple> {
-  claim result.size == width
+// One ripple for each pixel of a row. None of them shifts anything by more than `reach` pixels.
+pub type Ripples { pub readonly at: List<Ripple>, pub readonly reach: Int }
+  claim @at.size == width and 0 <= @reach <= widest_shift + 1
+  claim every ripple in @at { ripple.shift() <= 16 * @reach }
 
+inline fn Ripple.shift(self) -> u32 { max(@sway.abs(), @lift.abs()) }
+
+// The ripples are worked out at the cells, and blended in between.
+pub fn along(y: Level, slopes: [Slope]) -> Ripples {
   rough = i32(roughness(y))
   at_cells = slopes.map(slope => ripple_for(slope, rough))
-  var ripples = List.filled(width, Ripple {})
+  var at = List.filled(width, Ripple {})
   for cell in 0..width / cell_width {
     (from, to) = (at_cells[cell], at_cells[cell + 1])
-    for step in 0..cell_width {
-      ripples[cell * cell_width + step] = blended(from, to, i32(step))
-    }
+    for step in 0..cell_width { at[cell * cell_width + step] = blended(from, to, i32(step)) }
   }
 
-  ripples
+  widest = at.map(ripple => ripple.shift()).max() else 0
+  Ripples { at, reach: Int(widest) / 16 + 1 }
 }
 
 inline fn ripple_for(slope: Slope, rough: i32) -> Ripple {
@@ -68,4 +72,4 @@ inline fn blended(from: Ripple, to: Ripple, step: i32) -> Ripple {
   }
 }
 
-inline fn between(from: i32, to: i32, step: i32) -> i32 { from + (to - from) * step / cell_width }
+inline fn between(from: i32, to: i32, step: i32) -> i32 { from + (((to - from) * step) >> 2) }

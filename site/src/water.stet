@@ -3,7 +3,7 @@ import ./geometry { Level, horizon, width }
 import ./light { Light }
 import ./pixel { Pixel }
 import ./reflection { Frame, Reflection, layered }
-import ./ripple { Ripple }
+import ./ripple { Ripple, Ripples }
 import ./wake { Hull, Wake }
 import ./waves
 
@@ -75,7 +75,7 @@ export fn Water.picture(self) -> List<u8> {
   bytes
 }
 
-fn Water.ripples(self, y: Level) -> List<Ripple> {
+fn Water.ripples(self, y: Level) -> Ripples {
   var slopes = waves.slopes(y, @time, @breeze)
   @wake.tilt(edit slopes, y)
   ripple.along(y, slopes)
@@ -87,20 +87,19 @@ inline fn Water.tone(self, y: Level, ripple: Ripple) -> Pixel {
   @tones[(depth - ((Int(ripple.tilt) * (depth + 60)) >> 10)).clamp(0, rows - 1)]
 }
 
-fn Water.row(self, y: Level, ripples: [Ripple]) -> List<Pixel> {
-  require ripples.size == width
+fn Water.row(self, y: Level, ripples: Ripples) -> List<Pixel> {
   claim result.size == width
-  claim every x, ripple in ripples {
+  claim every x, ripple in ripples.at {
     open = @tone(y, ripple)
     on_water = pixel.mixed(layered(@reflections, open, x, y, ripple), open, ripple.gap)
     result[x] == if @land[(y - horizon) * width + x] { pixel.clear } else { on_water }
   }
 
-  open = ripples.map(ripple => @tone(y, ripple))
+  open = ripples.at.map(ripple => @tone(y, ripple))
   var row = copy open
   for done, reflection in @reflections {
-    invariant row.size == ripples.size
-    invariant every x, ripple in ripples {
+    invariant row.size == width
+    invariant every x, ripple in ripples.at {
       row[x] == layered(@reflections[..done], open[x], x, y, ripple)
     }
 
@@ -109,7 +108,7 @@ fn Water.row(self, y: Level, ripples: [Ripple]) -> List<Pixel> {
 
   for x, edit shown in row {
     is_land = @land[(y - horizon) * width + x]
-    shown = if is_land { pixel.clear } else { pixel.mixed(shown, open[x], ripples[x].gap) }
+    shown = if is_land { pixel.clear } else { pixel.mixed(shown, open[x], ripples.at[x].gap) }
   }
 
   row
