@@ -125,3 +125,19 @@ aside input { flex: 1; min-width: 0; }
 .objects small { color: var(--muted-foreground); }
 .objects em { font-style: normal; color: var(--chosen); }
 .controls { display: flex; align-items: center; gap: 0.3rem; padding: 0 0.3rem 0.3rem 0.5rem; }
+
+/* On a narrow screen the side goes under the tools, and the page scrolls. */
+@media (max-width: 56rem) {
+  .studio { grid-template-columns: minmax(0, 1fr); gap: 0.5rem; padding-inline: 0.5rem; }
+  .studio > header { gap: 0.2rem; min-height: 3rem; padding-top: 0.4rem; }
+  h1 { font-size: 1.15rem; }
+  aside { height: auto; min-height: 0; }
+  .hint { min-height: 3.2rem; font-size: 0.85rem; }
+  .tools { display: grid; grid-template-columns: repeat(auto-fit, minmax(4.5rem, 1fr)); width: 100%; }
+  .paints { flex-wrap: wrap; justify-content: center; padding-block: 0.3rem; }
+}
+
+/* A phone on its side fits the whole picture in the window. */
+@media (max-width: 56rem) and (orientation: landscape) {
+  .stage { max-width: calc((100dvh - 1rem) * 1.6); margin-inline: auto; }
+}

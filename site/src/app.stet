@@ -1,5 +1,6 @@
 import icons { Icon }
 import site
+import widgets/toasts { ToastList }
 import widgets/tooltips { Tooltips }
 import ./commands
 import ./hint { Hint }
@@ -8,6 +9,7 @@ import ./sample
 import ./scene { Scene }
 import ./sketch
 import ./stage { Stage }
+import ./still
 import ./toolbar { Toolbar }
 import ./weather { WeatherPanel }
 
@@ -15,36 +17,7 @@ const config = site.Config { base: "./", wasm: ["site/src/water"] }
 
 view Page() {
   <div class="studio dark" on.keydown={commands.hear(event)}>
-    <header>
-      <h1>"Canal Reflection Pen"</h1>
-      <button
-        class="ghost icon"
-        aria-label="Undo"
-        data-tip="Undo"
-        disabled={not sketch.history.can_undo()}
-        on.click={sketch.undo()}
-      >
-        <Icon name={icons.undo_2}/>
-      </button>
-      <button
-        class="ghost icon"
-        aria-label="Redo"
-        data-tip="Redo"
-        disabled={not sketch.history.can_redo()}
-        on.click={sketch.redo()}
-      >
-        <Icon name={icons.redo_2}/>
-      </button>
-      if sketch.scene.is_empty() {
-        <button on.click={sketch.start_over(sample.venice())}>
-          <Icon name={icons.landmark}/>"Show the sample"
-        </button>
-      } else {
-        <button on.click={sketch.start_over(Scene())}>
-          <Icon name={icons.file}/>"Empty canal"
-        </button>
-      }
-    </header>
+    <Header/>
     <main>
       <Stage/>
       <Hint/>
@@ -55,5 +28,49 @@ view Page() {
       <ObjectList/>
     </aside>
     <Tooltips/>
+    <ToastList/>
   </div>
+}
+
+view Header() {
+  <header>
+    <h1>"Canal Reflection Pen"</h1>
+    <HeaderButton
+      label="Undo"
+      icon={icons.undo_2}
+      class="ghost"
+      disabled={not sketch.history.can_undo()}
+      on.click={sketch.undo()}
+    />
+    <HeaderButton
+      label="Redo"
+      icon={icons.redo_2}
+      class="ghost"
+      disabled={not sketch.history.can_redo()}
+      on.click={sketch.redo()}
+    />
+    if sketch.scene.is_empty() {
+      <HeaderButton
+        label="Show the sample"
+        icon={icons.landmark}
+        on.click={sketch.start_over(sample.venice())}
+      />
+    } else {
+      <HeaderButton label="Empty canal" icon={icons.file} on.click={sketch.start_over(Scene())}/>
+    }
+    <HeaderButton
+      label="Save picture"
+      icon={icons.download}
+      class="primary"
+      on.click={still.request()}
+    />
+  </header>
+}
+
+// On a phone only the icon shows.
+view HeaderButton(label: Str, icon: icons.Drawing, ...button) {
+  <button aria-label={label} ...>
+    <Icon name={icon}/>
+    <span class="wide-only">{label}</span>
+  </button>
 }

@@ -62,3 +62,15 @@ test "dragging moves the nearest object under the pointer, which is then in fron
   expect color_at(tab, 280, 440) == Paint.green.color
     and color_at(tab, 320, 440) == Paint.blue.color
 }
+
+test "the page fits a phone, and a finger draws in the right place there" {
+  tab = open_empty_canal()
+  tab.resize(360, 740)
+  expect not tab.overflows_horizontally(css("html"))
+  tab.click("Block")
+  tab.finger_down(css(".surface"), 900.0, 100.0)
+  tab.finger_move(css(".surface"), 1100.0, 200.0)
+  tab.finger_up()
+  look()
+  expect color_at(tab, 1080, 180) == Paint.red.color and color_at(tab, 880, 180) != Paint.red.color
+}

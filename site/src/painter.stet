@@ -54,9 +54,7 @@ pub fn Painter.show(edit self, subject: Subject) {
 
   if @subject?.land != subject.land { @water.set_land(quay.mask(@mirror_pen, subject.land)) }
   @mirror_objects(subject)
-  ink.start_sheet(@front_pen, subject.pixels)
-  quay.draw(@front_pen, subject.land, subject.light)
-  scenery.draw_objects(@front_pen, subject.objects, subject.light)
+  draw_front(@front_pen, subject)
   @subject = subject
   @is_stale = true
 }
@@ -88,4 +86,24 @@ pub fn Painter.paint(edit self, pen: Pen) {
   pen.draw_image(@sky_pen.canvas, 0, 0, width, height)
   pen.draw_image(@water_pen.canvas, 0, horizon, width, water.rows)
   pen.draw_image(@front_pen.canvas, 0, 0, width, height)
+}
+
+// The last frame on a new canvas of this width, with the sky and the strokes drawn again to be
+// sharp.
+pub fn Painter.still(self, pixels: Int) -> HTMLCanvasElement {
+  subject = @subject else panic("a frame is painted before a still is made")
+  (pen, front_pen) = (ink.new_pen(), ink.new_pen())
+  ink.start_sheet(pen, pixels)
+  sky.draw(pen, subject.light)
+  pen.image_smoothing_quality = :high
+  pen.draw_image(@water_pen.canvas, 0, horizon, width, water.rows)
+  draw_front(front_pen, Subject { ..subject, pixels })
+  pen.draw_image(front_pen.canvas, 0, 0, width, height)
+  pen.canvas
+}
+
+fn draw_front(pen: Pen, subject: Subject) {
+  ink.start_sheet(pen, subject.pixels)
+  quay.draw(pen, subject.land, subject.light)
+  scenery.draw_objects(pen, subject.objects, subject.light)
 }

@@ -5,6 +5,7 @@ import ./guides { Guides }
 import ./ink
 import ./painter { Painter, Subject }
 import ./sketch
+import ./still
 import ./weather
 
 pub view Stage() {
@@ -49,6 +50,7 @@ fn animate(canvas: HTMLCanvasElement) {
     painter.show(Subject { objects, land, light: weather.light, pixels })
     painter.advance(seconds, weather.breeze, sketch.hull)
     painter.paint(pen)
+    still.save_if_wanted(painter)
   }
 }
 
