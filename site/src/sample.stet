@@ -90,19 +90,20 @@ fn bell_tower() -> List<Stroke> {
 }
 
 fn bridge() -> List<Stroke> {
+  rail: u32 = 0xa97f6c
   deck = [(762, 352), (850, 312), (892, 306), (934, 312), (1022, 352)]
   var strokes: List<Stroke> = [
-    shape(0xdcc0a4, deck + [(1022, 388)] + arc(892, 388, 94, 60).reversed() + [(762, 388)]),
+    shape(0xc49a7c, deck + [(1022, 388)] + arc(892, 388, 94, 60).reversed() + [(762, 388)]),
     line(stone, 3, arc(892, 386, 96, 60)),
     line(stone, 2, deck),
-    line(stone, 2, deck.map(((x, y)) => (x, y - 20))),
+    line(rail, 2, deck.map(((x, y)) => (x, y - 20))),
   ]
 
   for i in 1..deck.size {
     ((left, left_y), (right, right_y)) = (deck[i - 1], deck[i])
     for x in left..right by 11 {
       y = left_y + (right_y - left_y) * (x - left) / (right - left)
-      strokes.push(line(stone, 1, [(x, y), (x, y - 20)]))
+      strokes.push(line(rail, 1, [(x, y), (x, y - 20)]))
     }
   }
 

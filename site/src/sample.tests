@@ -9,11 +9,11 @@ test "each of the sample's waterlines is guessed where the object was drawn to s
     "Basilica 323",
     "Bell tower 327",
     "Ochre house 373",
-    "Bridge 375",
+    "Bridge 389",
     "Far gondola 405",
     "Rose palace 409",
     "Red palace 415",
-    "Gondola 571",
+    "Gondola 572",
     "Street lamp 579",
     "Blue pole 591",
     "Red pole 641",

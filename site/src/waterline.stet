@@ -6,7 +6,7 @@ import ./stroke { Stroke }
 const deepest_dip = 18
 
 // The base of an object is the lowest row that this share of its width reaches down to.
-const base_percent = 30
+const base_percent = 15
 
 // An object rests on its base, if that's close to its lowest ink. Otherwise it stands on legs, as a
 // bridge or a lamp post does, and meets the water at their feet. Whatever is in the sky is as far
