@@ -1,6 +1,7 @@
 // All that the traveler has made: strokes, the objects that they belong to, the waterlines that
 // were set by hand, and the land. Only this file can change a scene, so its claims hold whatever
 // the page does.
+import json { Json }
 import ./geometry { Level }
 import ./stroke { Stroke }
 
@@ -19,6 +20,8 @@ pub type Scene {
 }
   claim every mark in @marks { mark.owner < @next_id }
   claim every id, _ in @hand_lines { id < @next_id }
+
+pub Scene is Json
 
 pub fn Scene.new() -> Scene { Scene {} }
 

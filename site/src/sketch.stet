@@ -1,4 +1,5 @@
 // The sketch that's being worked on, and the pointer's work on it.
+import storage
 import extra/undo { History }
 import ./geometry { Level, Point }
 import ./gesture { Gesture, Meeting, Outcome }
@@ -12,7 +13,11 @@ import ./wake { Hull }
 // Only the pointer that began a gesture can go on with it, so a second finger does nothing.
 data Press { pointer: Int, gesture: Gesture }
 
-pub var scene = sample.venice()
+// The scene is kept in the browser. If another tab changes it, Undo here would erase that tab's
+// work.
+live saved = storage.slot("scene", sample.venice(), on.outside_change: forget_history())
+pub live scene = @saved.value
+
 pub var brush = Brush {}
 var press: Press? = none
 pub var selected_id: Int? = none
@@ -57,9 +62,18 @@ fn commit(next: Scene, burst: Burst? = none) {
   @burst = burst
 }
 
-// A gesture can't go on once the scene has changed under it.
 fn show(next: Scene) {
-  @scene = next
+  @saved.set(next)
+  drop_work_in_hand()
+}
+
+fn forget_history() {
+  @history.clear()
+  drop_work_in_hand()
+}
+
+// A gesture can't go on once the scene has changed under it.
+fn drop_work_in_hand() {
   @press = none
   @burst = none
   @meeting = none
@@ -118,7 +132,8 @@ pub fn begin(pointer: Int, at: Point, keeps_apart: Bool) {
 
 pub fn reach(pointer: Int, to: Point) {
   if @press?.pointer != pointer { return }
-  if edit @press is some(press) { press.gesture.reach(to, @scene, @kept_objects) }
+  (before, shown) = (@scene, @kept_objects)
+  if edit @press is some(press) { press.gesture.reach(to, before, shown) }
 }
 
 pub fn finish(pointer: Int) {

@@ -1,19 +1,29 @@
 // The time of day and the breeze, with their controls.
 import icons { Icon }
+import json { Json }
+import storage
 import ./commands
 import ./light { Light }
 
-pub var light = Light.sunset
-var breeze_percent = 45
+type Percent = Int where 0 <= it <= 100
+
+data Weather { light: Light = :sunset, breeze: Percent = 45 }
+Weather is Json
+
+live saved = storage.slot("weather", Weather {})
 pub var is_paused = Window.matches_media("(prefers-reduced-motion: reduce)")
 
-pub live breeze = F64(@breeze_percent) / 55.0
+pub live light = @saved.value.light
+pub live breeze = F64(@saved.value.breeze) / 55.0
+
+fn set_light(light: Light) { @saved.change(it => it.light = light) }
+fn set_breeze(percent: Percent) { @saved.change(it => it.breeze = percent) }
 
 pub view WeatherPanel() {
   <section class="weather" aria-label="Weather">
     <div class="segmented" role="group" aria-label="Light">
       for choice in Light.all {
-        <button class="small" aria-pressed={@light == choice} on.click={@light = choice}>
+        <button class="small" aria-pressed={@light == choice} on.click={set_light(choice)}>
           {choice.label}
         </button>
       }
@@ -25,7 +35,8 @@ pub view WeatherPanel() {
           type="range"
           min="0"
           max="100"
-          value={edit @breeze_percent}
+          value={@saved.value.breeze}
+          on.input={set_breeze(value)}
           on.keydown={commands.keep_arrows(event)}
         />
       </label>

@@ -1,0 +1,45 @@
+import test_tabs { css, open_blank_tab, open_tab }
+import ./traveler { drag, draw_block, hold, listed, open_empty_canal, waterline }
+
+with test_tabs
+
+test "the sketch, a waterline that was set by hand and the weather are there after a reload" {
+  tab = open_empty_canal()
+  draw_block(tab, "Rose", (100, 200), (400, 380))
+  tab.type("Waterline's height", "420")
+  tab.click("Night")
+  tab.type("Breeze", "10")
+  tab.reload()
+  expect listed(tab) == ["Sketch 1 1 stroke · set by hand"]
+  tab.click("Sketch 1")
+  expect waterline(tab) == 420 and tab.value("Breeze") == "10"
+  expect tab.attribute("Night", "aria-pressed") == "true"
+}
+
+test "a change in another tab ends a sweep here, and can't be undone from here" {
+  tab = open_empty_canal()
+  draw_block(tab, "Rose", (100, 200), (400, 380))
+  other = open_tab("/")
+  other.set_frame_rate(1)
+  tab.click("Erase")
+  hold(tab, [(200, 300)])
+  other.click("Empty canal")
+  other.click("Undo")
+  tab.pointer_up()
+  expect listed(tab) == ["Sketch 1 1 stroke · guessed"] and tab.is_disabled("Undo")
+}
+
+test "drawing goes on when the browser's storage is full" {
+  tab = open_empty_canal()
+  tab.set_storage_full(true)
+  draw_block(tab, "Rose", (100, 200), (400, 380))
+  draw_block(tab, "Rose", (600, 200), (700, 400))
+  expect listed(tab).size == 2
+}
+
+test "a saved scene that breaks the rules is passed over for the sample" {
+  tab = open_blank_tab()
+  tab.store(:local, "scene", `{"hand_lines": [[1, 400]], "next_id": 1}`)
+  tab.visit("/")
+  expect listed(tab).size == 11
+}
