@@ -5,15 +5,15 @@ import widgets/tooltips { Tooltips }
 import ./commands
 import ./hint { Hint }
 import ./object_list { ObjectList }
-import ./sample
-import ./scene { Scene }
+import ./sample/sample
+import ./rules/scene { Scene }
 import ./sketch
 import ./stage { Stage }
 import ./still
 import ./toolbar { Toolbar }
 import ./weather { WeatherPanel }
 
-const config = site.Config { base: "./", wasm: ["site/src/water"] }
+const config = site.Config { base: "./", wasm: ["site/src/water/water"] }
 
 view Page() {
   <div class="studio dark" on.keydown={commands.hear(event)}>

@@ -1,6 +1,6 @@
 import test_tabs { css }
-import ./color
-import ./tools { Paint }
+import ./rules/color
+import ./rules/tools { Paint }
 import ./traveler { color_at, drag, draw_block, hold, look, open_empty_canal }
 
 with test_tabs

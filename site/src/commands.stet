@@ -1,7 +1,7 @@
 // What the keyboard can do.
 import widgets/shortcuts { Command }
 import ./sketch
-import ./tools { Brush, Tool }
+import ./rules/tools { Brush, Tool }
 
 // An arrow key moves the selected object this far.
 const nudge = 10

@@ -1,7 +1,7 @@
 // The lines that are shown over the picture while it's worked on. They aren't part of it.
-import ./geometry { Bounds }
-import ./gesture
-import ./objects { Object }
+import ./rules/geometry { Bounds }
+import ./rules/gesture
+import ./rules/objects { Object }
 import ./sketch
 
 pub view Guides() {

@@ -1,5 +1,5 @@
 // The line under the picture. It says how to use the tool, or where the last stroke went.
-import ./sample
+import ./sample/sample
 import ./sketch
 
 pub view Hint() {

@@ -1,9 +1,9 @@
 // The list of the objects that the page has found, with the controls for the selected one.
 import icons { Icon }
 import ./commands
-import ./geometry
-import ./objects { Object }
-import ./outline
+import ./rules/geometry
+import ./rules/objects { Object }
+import ./paint/outline
 import ./sketch
 
 pub view ObjectList() {

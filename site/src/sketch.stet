@@ -1,14 +1,14 @@
 // The sketch that's being worked on, and the pointer's work on it.
 import storage
 import extra/undo { History }
-import ./geometry { Level, Point }
-import ./gesture { Gesture, Meeting, Outcome }
-import ./grouping
-import ./objects { Object }
-import ./sample
-import ./scene { Scene }
-import ./tools { Brush }
-import ./wake { Hull }
+import ./rules/geometry { Level, Point }
+import ./rules/gesture { Gesture, Meeting, Outcome }
+import ./rules/grouping
+import ./rules/objects { Object }
+import ./sample/sample
+import ./rules/scene { Scene }
+import ./rules/tools { Brush }
+import ./water/wake { Hull }
 
 // Only the pointer that began a gesture can go on with it, so a second finger does nothing.
 data Press { pointer: Int, gesture: Gesture }

@@ -1,9 +1,9 @@
 // The picture, and the surface over it that hears the pointer.
 import browser
-import ./geometry { Point, height, width }
+import ./rules/geometry { Point, height, width }
 import ./guides { Guides }
-import ./ink
-import ./painter { Painter, Subject }
+import ./paint/ink
+import ./paint/painter { Painter, Subject }
 import ./sketch
 import ./still
 import ./weather

@@ -1,8 +1,8 @@
 // The tools, paints and nibs, under the picture.
 import icons { Icon }
-import ./color { Color }
+import ./rules/color { Color }
 import ./sketch
-import ./tools { Brush, Nib, Paint, Tool }
+import ./rules/tools { Brush, Nib, Paint, Tool }
 
 table icon_of(tool: Tool) -> icons.Drawing {
   :pen       => icons.pen_line

@@ -1,7 +1,7 @@
 // The steps that page tests take. Positions are on the sheet, whatever size it's shown at.
 import test_tabs { BrowserTab, css, open_tab, wait }
-import ./color { Color }
-import ./geometry
+import ./rules/color { Color }
+import ./rules/geometry
 
 pub fn open_empty_canal() -> BrowserTab {
   tab = open_tab("/")

@@ -3,7 +3,7 @@ import icons { Icon }
 import json { Json }
 import storage
 import ./commands
-import ./light { Light }
+import ./water/light { Light }
 
 type Percent = Int where 0 <= it <= 100
 

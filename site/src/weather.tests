@@ -1,6 +1,6 @@
 import test_tabs { BrowserTab, open_blank_tab, wait }
-import ./color { Color }
-import ./tools { Paint }
+import ./rules/color { Color }
+import ./rules/tools { Paint }
 import ./traveler { color_at, drag, draw_block, look, open_empty_canal }
 
 with test_tabs

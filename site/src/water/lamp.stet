@@ -1,7 +1,7 @@
 // The light of a lamp, and the streak that it makes on the water.
-import ./color { Color }
-import ./geometry { Bounds, Level, Point }
-import ./stroke { Stroke }
+import ../rules/color { Color }
+import ../rules/geometry { Bounds, Level, Point }
+import ../rules/stroke { Stroke }
 
 const flame = color.rgb(0xffd58a)
 

@@ -1,7 +1,7 @@
 // The times of day, and the colors that each gives to the sky and the water.
-import ./color { Color, rgb }
-import ./stroke { Stroke }
-import ./tools { Paint }
+import ../rules/color { Color, rgb }
+import ../rules/stroke { Stroke }
+import ../rules/tools { Paint }
 
 const moonlight = rgb(0x6f78b0)
 

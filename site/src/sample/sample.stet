@@ -1,10 +1,10 @@
 // The scene that a first visit opens on.
-import ./geometry { Bounds }
+import ../rules/geometry { Bounds }
 import ./motifs {
   arc, block, disk, lamps, lancet, line, palace, placed, pole, shadow, shape, stone,
 }
-import ./scene { Scene }
-import ./stroke { Stroke }
+import ../rules/scene { Scene }
+import ../rules/stroke { Stroke }
 
 const black = 0x1d1a24
 

@@ -1,6 +1,6 @@
 // The waves that a moving boat leaves behind. They spread over a grid by the wave equation.
 import math { tau }
-import ./geometry { Column, Level, horizon }
+import ../rules/geometry { Column, Level, horizon }
 import ./waves { Slope, cell_count, cell_width }
 
 const cell_height = 2

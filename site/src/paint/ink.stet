@@ -1,11 +1,11 @@
 // Drawing strokes on a canvas.
 import browser
 import math { tau }
-import ./color { Color }
-import ./geometry { Bounds }
-import ./lamp { Lamp }
+import ../rules/color { Color }
+import ../rules/geometry { Bounds }
+import ../water/lamp { Lamp }
 import ./outline
-import ./stroke { Stroke }
+import ../rules/stroke { Stroke }
 
 const wire = color.rgb(0x2a2530)
 

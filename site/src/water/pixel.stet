@@ -1,6 +1,6 @@
 // A pixel as a canvas stores it: red in the lowest byte, then green, blue and opacity. Here the
 // three colors have already been multiplied by the opacity, which makes mixing simple.
-import ./color { Color }
+import ../rules/color { Color }
 
 pub type Pixel = u32
 

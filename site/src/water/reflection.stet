@@ -1,5 +1,5 @@
 // One object's reflection, and how reflections cover each other.
-import ./geometry { Column, Level }
+import ../rules/geometry { Column, Level }
 import ./pixel { Pixel }
 import ./ripple { Ripple, Ripples }
 

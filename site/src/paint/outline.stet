@@ -1,6 +1,6 @@
 // A stroke as an SVG path, which a canvas can draw too.
-import ./geometry { Point }
-import ./stroke { Stroke }
+import ../rules/geometry { Point }
+import ../rules/stroke { Stroke }
 
 // A corner is rounded over this length at most. That makes a freehand line's short steps into a
 // curve, and leaves a wall's long edges straight.

@@ -1,6 +1,6 @@
 // The small waves that the breeze raises, in perspective.
 import math { tau }
-import ./geometry { Level, horizon, width }
+import ../rules/geometry { Level, horizon, width }
 
 // The water is measured at every fourth column, since waves are much wider than they're tall.
 pub const cell_width = 4

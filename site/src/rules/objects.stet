@@ -3,7 +3,7 @@
 import ./geometry { Bounds, Level, Point }
 import ./scene { Scene }
 import ./stroke { Stroke }
-import ./wake { Hull }
+import ../water/wake { Hull }
 import ./waterline
 
 pub data Object { key id: Int, strokes: List<Stroke>, waterline: Level, is_set_by_hand: Bool }

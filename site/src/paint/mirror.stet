@@ -1,13 +1,13 @@
 // Turning objects upside down about their waterlines, ready for the water to ripple them.
 import browser
-import ./color
-import ./geometry { Bounds, Level }
+import ../rules/color
+import ../rules/geometry { Bounds, Level }
 import ./ink { Pen }
-import ./lamp { Lamp }
-import ./light { Light }
-import ./objects { Object }
-import ./reflection { Frame }
-import ./ripple
+import ../water/lamp { Lamp }
+import ../water/light { Light }
+import ../rules/objects { Object }
+import ../water/reflection { Frame }
+import ../water/ripple
 
 // How much of a reflection's color comes from the water.
 const water_tint = 0.26

@@ -1,10 +1,10 @@
 // The sky, with its clouds and stars. They're scattered by a fixed seed, so they never jump about.
 import browser
 import random
-import ./color
-import ./geometry { Bounds, height, horizon, width }
+import ../rules/color
+import ../rules/geometry { Bounds, height, horizon, width }
 import ./ink { Pen }
-import ./light { Light }
+import ../water/light { Light }
 
 pub fn draw(pen: Pen, light: Light) {
   gradient = pen.create_linear_gradient(0, horizon, 0, 0)

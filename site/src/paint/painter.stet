@@ -1,17 +1,17 @@
 // Puts each frame together from three layers: the sky, the water, and what stands in front. A layer
 // is drawn again only when it has changed.
 import browser
-import ./geometry { height, horizon, width }
+import ../rules/geometry { height, horizon, width }
 import ./ink { Pen }
-import ./light { Light }
+import ../water/light { Light }
 import ./mirror { Image }
-import ./objects { Object }
+import ../rules/objects { Object }
 import ./quay
 import ./scenery
 import ./sky
-import ./stroke { Stroke }
-import ./wake { Hull }
-import ./water { Water }
+import ../rules/stroke { Stroke }
+import ../water/wake { Hull }
+import ../water/water { Water }
 
 // All that the still layers depend on. `pixels` is the canvas's width.
 pub data Subject { objects: List<Object>, land: List<Stroke>, light: Light, pixels: Int }

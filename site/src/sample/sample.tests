@@ -1,6 +1,6 @@
 import test_tabs { css, open_tab }
-import ./objects
-import ./traveler { listed }
+import ../rules/objects
+import ../traveler { listed }
 
 test "each of the sample's waterlines is guessed where the object was drawn to stand" {
   scene = venice()

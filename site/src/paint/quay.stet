@@ -1,12 +1,12 @@
 // Drawing land, as a paved quay with a wall down to the water.
 import browser
-import ./color
-import ./geometry { Point, height, horizon, width }
+import ../rules/color
+import ../rules/geometry { Point, height, horizon, width }
 import ./ink { Pen }
-import ./light { Light }
-import ./stroke { Stroke }
-import ./water
-import ./waves
+import ../water/light { Light }
+import ../rules/stroke { Stroke }
+import ../water/water
+import ../water/waves
 
 const wall = color.rgb(0x6d5a55)
 const paving = color.rgb(0xc4ab93)

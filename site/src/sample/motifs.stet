@@ -1,9 +1,9 @@
 // The strokes that the sample scene is made of. They're ordinary ones, with a little hand shake.
 import math { pi }
-import ./color
-import ./geometry { Bounds, Point }
-import ./stroke { Radius, Stroke }
-import ./tools { Paint }
+import ../rules/color
+import ../rules/geometry { Bounds, Point }
+import ../rules/stroke { Radius, Stroke }
+import ../rules/tools { Paint }
 
 pub type Corner = (Int, Int)
 

@@ -1,5 +1,5 @@
 // The picture of the water, which is painted a pixel at a time for every frame. It runs as Wasm.
-import ./geometry { Level, horizon, width }
+import ../rules/geometry { Level, horizon, width }
 import ./light { Light }
 import ./pixel { Pixel }
 import ./reflection { Frame, Reflection, layered }

@@ -1,5 +1,5 @@
 // What the slope of the water does to the light at each pixel.
-import ./geometry { Level, horizon, width }
+import ../rules/geometry { Level, horizon, width }
 import ./pixel { Share }
 import ./waves { Slope, cell_width }
 

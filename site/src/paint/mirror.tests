@@ -1,7 +1,7 @@
 import test_tabs { BrowserTab }
-import ./color { Color }
-import ./tools { Paint }
-import ./traveler { color_at, drag, draw_block, look, open_empty_canal }
+import ../rules/color { Color }
+import ../rules/tools { Paint }
+import ../traveler { color_at, drag, draw_block, look, open_empty_canal }
 
 with test_tabs
 

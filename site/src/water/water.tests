@@ -1,4 +1,4 @@
-import ./color { Color, rgb }
+import ../rules/color { Color, rgb }
 
 const red = rgb(0xff0000)
 const green = rgb(0x00ff00)
