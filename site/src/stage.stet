@@ -16,13 +16,30 @@ pub view Stage() {
       viewBox="0 0 {width} {height}"
       aria-hidden="true"
       on.pointerdown={if event.button == 0 { sketch.begin(event.id, point_of(event), event.shift) }}
-      on.pointermove={sketch.reach(event.id, point_of(event))}
+      on.pointermove={follow(event)}
       on.pointerup={sketch.finish(event.id)}
       on.pointercancel={sketch.interrupt(event.id)}
     >
       <Guides/>
     </svg>
   </div>
+}
+
+// A browser sends one move for each frame, with the ones in between folded into it. Without those,
+// a quick curve would have corners.
+fn follow(event: PointerEvent) {
+  for step in folded_into(event) {
+    (x, y) = (event.x + step.client_x - event.client_x, event.y + step.client_y - event.client_y)
+    sketch.reach(event.id, point_of(PointerEvent { ..event, x, y }))
+  }
+
+  sketch.reach(event.id, point_of(event))
+}
+
+// Some browsers don't offer these, and nor does a page that's served without HTTPS.
+fn folded_into(event: PointerEvent) -> List<browser.PointerEvent> {
+  move = browser.event_of(event.handle)?.as<browser.PointerEvent>() else return []
+  move.get_coalesced_events() catch _ { [] }
 }
 
 // The event gives pixels on the screen, and the sheet may be shown at any size.

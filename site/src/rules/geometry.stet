@@ -27,12 +27,13 @@ pub fn Point.distance_to(self, other: Point) -> F64 { F64(@x - other.x).hypot(F6
 pub data Bounds { left: Int, top: Int, right: Int, bottom: Int }
 
 pub fn bounds_of(points: [Point]) -> Bounds {
-  var bounds = Bounds { left: width, top: height, right: 0, bottom: 0 }
+  var left: Int = width, top: Int = height, right = 0, bottom = 0
   for point in points {
-    bounds = bounds.union(Bounds { left: point.x, top: point.y, right: point.x, bottom: point.y })
+    (left, right) = (min(left, point.x), max(right, point.x))
+    (top, bottom) = (min(top, point.y), max(bottom, point.y))
   }
 
-  bounds
+  Bounds { left, top, right, bottom }
 }
 
 pub fn Bounds.width(self) -> Int { @right - @left }

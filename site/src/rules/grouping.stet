@@ -52,7 +52,10 @@ fn neighbors_of(stroke: Stroke, objects: [Object]) -> List<Object> {
   }
 
   if touched.size == 1 { return touched }
-  touched.sorted_by(object => -stroke.points.count(point => object.is_near(point, stroke.radius)))
+
+  // A few of a long stroke's points are enough to tell.
+  samples = stroke.points.chunks(stroke.points.size.ceil_div(16)).list().map(chunk => chunk[0])
+  touched.sorted_by(object => -samples.count(point => object.is_near(point, stroke.radius)))
 }
 
 fn is_in_front(stroke: Stroke, object: Object) -> Bool {

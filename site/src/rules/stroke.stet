@@ -45,9 +45,12 @@ pub fn Stroke.touches(self, other: Stroke) -> Bool {
   if @surrounds(other.points[0]) or other.surrounds(@points[0]) { return true }
 
   reach = @radius + other.radius + slack
-  their_edges = other.segments_within(mine.grown(other.radius))
+  their_edges = other.segments_within(mine.grown(other.radius)).map(edge => (edge, edge.bounds()))
   @segments_within(theirs.grown(@radius)).any(edge => {
-    their_edges.any(their_edge => edge.gap_to(their_edge) <= F64(reach))
+    area = edge.bounds().grown(reach)
+    their_edges.any(((their_edge, their_area)) => {
+      area.overlaps(their_area) and edge.gap_to(their_edge) <= F64(reach)
+    })
   })
 }
 
