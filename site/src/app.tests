@@ -74,3 +74,12 @@ test "the page fits a phone, and a finger draws in the right place there" {
   look()
   expect color_at(tab, 1080, 180) == Paint.red.color and color_at(tab, 880, 180) != Paint.red.color
 }
+
+test "random clicks, keys and reloads never break the page" {
+  set_time_limit(3m)
+  tab = open_empty_canal()
+  tab.click("Hold the water still")
+  tab.click("Show the sample")
+  tab.run_random_steps(30)
+  expect tab.is_visible("Canal Reflection Pen")
+}

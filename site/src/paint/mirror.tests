@@ -64,3 +64,15 @@ test "a reflection follows a waterline that's set by hand, and what's under it i
   look()
   expect not is_green(color_at(tab, 200, 470)) and color_at(tab, 200, 350) != Paint.green.color
 }
+
+test "a nearer reflection covers a farther one, whichever was drawn first" {
+  tab = open_empty_canal()
+  tab.type("Breeze", "0")
+  draw_block(tab, "Green", (150, 400), (250, 440))
+  draw_block(tab, "Red", (100, 150), (400, 350))
+  look()
+  expect is_green(color_at(tab, 200, 460))
+  for (x, y) in [(300, 460), (200, 500)] {
+    expect color_at(tab, x, y).red > 2 * Int(color_at(tab, x, y).green)
+  }
+}

@@ -4,7 +4,7 @@ import ./eraser { Sweep }
 import ./geometry { Bounds, Level, Point }
 import ./grouping { Linking }
 import ./objects { Object }
-import ./scene { Scene }
+import ./scene { Scene, keeps_work }
 import ./stroke { Kind, Stroke }
 import ./tools { Brush }
 
@@ -111,6 +111,11 @@ pub fn Meeting.overruled(self) -> Outcome {
 }
 
 pub fn Gesture.outcome(self, before: Scene) -> Outcome {
+  // Drawing never costs a stroke, or a waterline that was set by hand.
+  claim if self is :drawing(_, _) | :blocking(_, _) | :marking_land(_) {
+    keeps_work(before, result.scene)
+  }
+
   var scene = copy before
   match self {
     :drawing(stroke, linking) | :blocking(stroke, linking) => {

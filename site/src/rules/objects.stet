@@ -28,6 +28,8 @@ pub fn of(scene: Scene) -> List<Object> {
     scene.hand_lines.get(object.id) is none or scene.hand_lines.get(object.id) == object.waterline
   }
 
+  claim every object in result { object.is_set_by_hand == scene.hand_lines.has(object.id) }
+
   // The lower its waterline is on the sheet, the nearer an object is, and the later it comes.
   claim every j in 0..result.size {
     every i in 0..j { result[i].waterline <= result[j].waterline }

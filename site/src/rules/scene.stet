@@ -27,9 +27,16 @@ pub fn Scene.new() -> Scene { Scene {} }
 
 pub fn Scene.is_empty(self) -> Bool { @marks.is_empty() and @land.is_empty() }
 
-pub fn Scene.has(self, id: Int) -> Bool { @marks.any(mark => mark.owner == id) }
+pub fn Scene.has(self, id: Int) -> Bool {
+  claim result == any mark in @marks { mark.owner == id }
+
+  @marks.any(mark => mark.owner == id)
+}
 
 pub fn Scene.strokes_of(self, id: Int) -> List<Stroke> {
+  claim result.size == @marks.count(mark => mark.owner == id)
+  claim every mark in @marks { mark.owner != id or result.has(mark.stroke) }
+
   @marks.filter(mark => mark.owner == id).map(mark => mark.stroke)
 }
 
