@@ -9,7 +9,7 @@ html, body, .studio { background: #10161f; }
 .studio {
   --panel: #19222e;
   --chosen: #e9b35a;
-  --picture-width: max(36rem, (100dvh - 11.5rem) * 1.6);
+  --picture-width: max(40rem, (100dvh - 11.5rem) * 1.6);
   display: grid;
   grid-template-columns: minmax(0, var(--picture-width)) 15rem;
   gap: 0 1rem;
@@ -51,6 +51,7 @@ main { min-width: 0; }
 .waterline.faint circle { display: none; }
 
 .hint {
+  position: relative;
   display: flex;
   align-items: center;
   justify-content: center;
@@ -64,6 +65,7 @@ main { min-width: 0; }
 .hint button { flex: none; }
 
 .toolbar {
+  grid-area: 3 / 1 / auto / -1;
   display: flex;
   flex-wrap: wrap;
   align-items: center;
@@ -100,8 +102,8 @@ main { min-width: 0; }
 .paints input::-webkit-color-swatch { border: 0; border-radius: 50%; }
 .paints input::-moz-color-swatch { border: 0; border-radius: 50%; }
 
-/* The side is as tall as the picture and its tools, and the list scrolls within that. */
-aside { display: flex; flex-direction: column; gap: 0.6rem; height: 0; min-height: 100%; }
+/* The side is as tall as the picture, and the list scrolls within that. */
+aside { grid-area: 2 / 2; padding-bottom: 0.6rem; display: flex; flex-direction: column; gap: 0.6rem; height: 0; min-height: 100%; }
 aside section { padding: 0.7rem; background: var(--panel); border-radius: 10px; }
 aside h2 { display: flex; justify-content: space-between; align-items: baseline; margin: 0 0 0.5rem; font-size: 1.05rem; }
 aside h2 small { font: 0.75rem var(--font-sans); color: var(--muted-foreground); }
@@ -131,7 +133,7 @@ aside input { flex: 1; min-width: 0; }
   .studio { grid-template-columns: minmax(0, 1fr); gap: 0.5rem; padding-inline: 0.5rem; }
   .studio > header { gap: 0.2rem; min-height: 3rem; padding-top: 0.4rem; }
   h1 { font-size: 1.15rem; }
-  aside { height: auto; min-height: 0; }
+  aside { grid-area: auto; height: auto; min-height: 0; }
   .hint { min-height: 3.2rem; font-size: 0.85rem; }
   .tools { display: grid; grid-template-columns: repeat(auto-fit, minmax(4.5rem, 1fr)); width: 100%; }
   .paints { flex-wrap: wrap; justify-content: center; padding-block: 0.3rem; }

@@ -21,8 +21,8 @@ view Page() {
     <main>
       <Stage/>
       <Hint/>
-      <Toolbar/>
     </main>
+    <Toolbar/>
     <aside>
       <WeatherPanel/>
       <ObjectList/>

@@ -83,3 +83,10 @@ test "random clicks, keys and reloads never break the page" {
   tab.run_random_steps(30)
   expect tab.is_visible("Canal Reflection Pen")
 }
+
+test "the tools are in the window on a small laptop" {
+  tab = open_empty_canal()
+  tab.resize(1366, 650)
+  tools = tab.bounding_box(css(".toolbar"))
+  expect tools.y + tools.height <= 650.0
+}
