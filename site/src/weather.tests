@@ -43,10 +43,23 @@ test "with no breeze the water is glass, until a boat is dragged and its wake ar
   expect is_moving(tab)
 }
 
+test "a wake doesn't reach water that land has cut off" {
+  tab = open_empty_canal()
+  tab.type("Breeze", "0")
+  drag(tab, "Land", [(470, 280), (520, 280), (520, 760), (470, 760)])
+  draw_block(tab, "Black", (100, 540), (260, 570))
+  look()
+  drag(tab, "Move", [(180, 555), (220, 555), (260, 555), (300, 555)])
+  wait(1500ms)
+  expect not is_moving(tab)
+}
+
 test "night darkens the sky and the paint, but gold stays lit" {
   tab = open_empty_canal()
   draw_block(tab, "Ivory", (100, 200), (300, 380))
   draw_block(tab, "Gold", (150, 250), (200, 300))
+  look()
+  expect color_at(tab, 250, 420).red > 128
   tab.click("Night")
   look()
   expect color_at(tab, 600, 100).red < 60 and color_at(tab, 250, 300).red < 128

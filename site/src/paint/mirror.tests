@@ -65,6 +65,16 @@ test "a reflection follows a waterline that's set by hand, and what's under it i
   expect not is_green(color_at(tab, 200, 470)) and color_at(tab, 200, 350) != Paint.green.color
 }
 
+test "what's below its waterline still shows where it stands on land" {
+  tab = open_empty_canal()
+  drag(tab, "Land", [(200, 380), (400, 380), (400, 480), (200, 480)])
+  draw_block(tab, "Green", (100, 350), (300, 450))
+  tab.type("Waterline's height", "400")
+  look()
+  expect color_at(tab, 250, 430) == Paint.green.color
+    and color_at(tab, 150, 430) != Paint.green.color
+}
+
 test "a nearer reflection covers a farther one, whichever was drawn first" {
   tab = open_empty_canal()
   tab.type("Breeze", "0")
