@@ -57,3 +57,17 @@ test "a key chooses a tool, and a press that changes nothing leaves nothing to u
   tab.click("Undo")
   expect listed(tab) == []
 }
+
+test "keys that are pressed in the middle of a drag leave the object that was selected before" {
+  tab = open_empty_canal()
+  draw_block(tab, "Black", (100, 400), (300, 440))
+  draw_block(tab, "Black", (600, 500), (800, 540))
+  tab.click("Move")
+  hold(tab, [(200, 420), (250, 450)])
+  tab.press("down")
+  tab.press("delete")
+  tab.pointer_up()
+  expect waterline(tab) == 471
+  tab.click("Sketch 2")
+  expect waterline(tab) == 541
+}

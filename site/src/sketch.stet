@@ -108,7 +108,10 @@ pub fn set_waterline(id: Int, level: Level) {
   commit(next, burst: :sliding(id))
 }
 
+// In the middle of a gesture the picture marks another object than the one that was selected, so
+// these two wait until it's over.
 pub fn move_selected(dx: Int, dy: Int) {
+  if @press is not none { return }
   id = @selected_id else return
   var next = copy @scene
   next.move(id, dx, dy)
@@ -116,6 +119,7 @@ pub fn move_selected(dx: Int, dy: Int) {
 }
 
 pub fn remove_selected() {
+  if @press is not none { return }
   var next = copy @scene
   next.remove(@selected_id else return)
   commit(next)
