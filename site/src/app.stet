@@ -2,11 +2,11 @@ import icons { Icon }
 import site
 import widgets/toasts { ToastList }
 import widgets/tooltips { Tooltips }
+import ./rules/scene { Scene }
+import ./sample/sample
 import ./commands
 import ./hint { Hint }
 import ./object_list { ObjectList }
-import ./sample/sample
-import ./rules/scene { Scene }
 import ./sketch
 import ./stage { Stage }
 import ./still

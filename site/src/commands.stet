@@ -1,7 +1,7 @@
 // What the keyboard can do.
 import widgets/shortcuts { Command }
-import ./sketch
 import ./rules/tools { Brush, Tool }
+import ./sketch
 
 // An arrow key moves the selected object this far.
 const nudge = 10

@@ -1,9 +1,9 @@
 // The list of the objects that the page has found, with the controls for the selected one.
 import icons { Icon }
-import ./commands
+import ./paint/outline
 import ./rules/geometry
 import ./rules/objects { Object }
-import ./paint/outline
+import ./commands
 import ./sketch
 
 pub view ObjectList() {

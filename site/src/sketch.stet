@@ -5,9 +5,9 @@ import ./rules/geometry { Level, Point }
 import ./rules/gesture { Gesture, Meeting, Outcome }
 import ./rules/grouping
 import ./rules/objects { Object }
-import ./sample/sample
 import ./rules/scene { Scene }
 import ./rules/tools { Brush }
+import ./sample/sample
 import ./water/wake { Hull }
 
 // Only the pointer that began a gesture can go on with it, so a second finger does nothing.

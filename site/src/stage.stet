@@ -1,9 +1,9 @@
 // The picture, and the surface over it that hears the pointer.
 import browser
-import ./rules/geometry { Point, height, width }
-import ./guides { Guides }
 import ./paint/ink
 import ./paint/painter { Painter, Subject }
+import ./rules/geometry { Point, height, width }
+import ./guides { Guides }
 import ./sketch
 import ./still
 import ./weather

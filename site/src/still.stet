@@ -1,8 +1,8 @@
 // Saving the scene as a still picture.
 import browser
 import widgets/toasts
-import ./rules/geometry
 import ./paint/painter { Painter }
+import ./rules/geometry
 
 // The picture is this wide, whatever the size of the screen.
 const pixels: Int = geometry.width * 2

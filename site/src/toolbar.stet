@@ -1,8 +1,8 @@
 // The tools, paints and nibs, under the picture.
 import icons { Icon }
 import ./rules/color { Color }
-import ./sketch
 import ./rules/tools { Brush, Nib, Paint, Tool }
+import ./sketch
 
 table icon_of(tool: Tool) -> icons.Drawing {
   :pen       => icons.pen_line

@@ -2,8 +2,8 @@
 import icons { Icon }
 import json { Json }
 import storage
-import ./commands
 import ./water/light { Light }
+import ./commands
 
 type Percent = Int where 0 <= it <= 100
 

@@ -3,9 +3,9 @@ import browser
 import math { tau }
 import ../rules/color { Color }
 import ../rules/geometry { Bounds }
+import ../rules/stroke { Stroke }
 import ../water/lamp { Lamp }
 import ./outline
-import ../rules/stroke { Stroke }
 
 const wire = color.rgb(0x2a2530)
 

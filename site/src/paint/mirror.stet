@@ -2,12 +2,12 @@
 import browser
 import ../rules/color
 import ../rules/geometry { Bounds, Level }
-import ./ink { Pen }
+import ../rules/objects { Object }
 import ../water/lamp { Lamp }
 import ../water/light { Light }
-import ../rules/objects { Object }
 import ../water/reflection { Frame }
 import ../water/ripple
+import ./ink { Pen }
 
 // How much of a reflection's color comes from the water.
 const water_tint = 0.26

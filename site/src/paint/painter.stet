@@ -2,16 +2,16 @@
 // is drawn again only when it has changed.
 import browser
 import ../rules/geometry { height, horizon, width }
-import ./ink { Pen }
-import ../water/light { Light }
-import ./mirror { Image }
 import ../rules/objects { Object }
+import ../rules/stroke { Stroke }
+import ../water/light { Light }
+import ../water/wake { Hull }
+import ../water/water { Water }
+import ./ink { Pen }
+import ./mirror { Image }
 import ./quay
 import ./scenery
 import ./sky
-import ../rules/stroke { Stroke }
-import ../water/wake { Hull }
-import ../water/water { Water }
 
 // All that the still layers depend on. `pixels` is the canvas's width.
 pub data Subject { objects: List<Object>, land: List<Stroke>, light: Light, pixels: Int }

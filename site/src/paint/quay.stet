@@ -2,11 +2,11 @@
 import browser
 import ../rules/color
 import ../rules/geometry { Point, height, horizon, width }
-import ./ink { Pen }
-import ../water/light { Light }
 import ../rules/stroke { Stroke }
+import ../water/light { Light }
 import ../water/water
 import ../water/waves
+import ./ink { Pen }
 
 const wall = color.rgb(0x6d5a55)
 const paving = color.rgb(0xc4ab93)

@@ -1,9 +1,9 @@
 // Drawing the objects themselves, in front of the water.
 import browser
 import ../rules/geometry { height, width }
-import ./ink { Pen }
-import ../water/light { Light }
 import ../rules/objects { Object }
+import ../water/light { Light }
+import ./ink { Pen }
 
 // The objects go from far to near, so that each covers the ones before it.
 pub fn draw_objects(pen: Pen, objects: [Object], light: Light) {

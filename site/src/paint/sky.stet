@@ -3,8 +3,8 @@ import browser
 import random
 import ../rules/color
 import ../rules/geometry { Bounds, height, horizon, width }
-import ./ink { Pen }
 import ../water/light { Light }
+import ./ink { Pen }
 
 pub fn draw(pen: Pen, light: Light) {
   gradient = pen.create_linear_gradient(0, horizon, 0, 0)

@@ -1,9 +1,9 @@
 // A scene's objects as the page shows them, each with its waterline, from the farthest to the
 // nearest.
+import ../water/wake { Hull }
 import ./geometry { Bounds, Level, Point }
 import ./scene { Scene }
 import ./stroke { Stroke }
-import ../water/wake { Hull }
 import ./waterline
 
 pub data Object { key id: Int, strokes: List<Stroke>, waterline: Level, is_set_by_hand: Bool }

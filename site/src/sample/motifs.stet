@@ -9,6 +9,7 @@ pub type Corner = (Int, Int)
 
 pub const stone = 0xf6e6cf
 pub const shadow = 0x3a2c3c
+const lit = 0xf2b84b  // This is the Gold paint, which stays bright at night.
 
 pub fn shape(paint: u32, corners: [Corner]) -> Stroke {
   Stroke { kind: :shape, color: color.rgb(paint), radius: 1, points: by_hand(corners) }
@@ -25,6 +26,10 @@ pub fn block(paint: u32, left: Int, top: Int, right: Int, bottom: Int) -> Stroke
 pub fn lamps(radius: Radius, places: [Corner]) -> Stroke {
   points = places.map(((x, y)) => geometry.point_near(x, y))
   Stroke { kind: :lamps, color: Paint.gold.color, radius, points }
+}
+
+pub fn land(radius: Radius, corners: [Corner]) -> Stroke {
+  Stroke { ..shape(stone, corners), radius }
 }
 
 // A long edge strays by a pixel here and there.
@@ -70,42 +75,34 @@ pub fn lancet(paint: u32, x: Int, y: Int, half_width: Int, height: Int) -> Strok
 // A house of three floors, with so many windows across each.
 pub fn palace(paint: u32, walls: Bounds, bays: Int) -> List<Stroke> {
   Bounds { left, top, right, bottom } = walls
-  floor = walls.height() / 3
-  var strokes: List<Stroke> = [
-    block(paint, left + 26, top - 40, left + 34, top),
-    shape(paint, [
-      (left + 25, top - 38),
-      (left + 19, top - 52),
-      (left + 41, top - 52),
-      (left + 35, top - 38),
-    ]),
+  roof = [(left - 6, top), (left + 16, top - 20), (right - 16, top - 20), (right + 6, top)]
+  var strokes = chimney(paint, left + 30, top) + [
     block(paint, left, top, right, bottom),
-    shape(0x8f4638, [
-      (left - 6, top),
-      (left + 16, top - 20),
-      (right - 16, top - 20),
-      (right + 6, top),
-    ]),
+    shape(0x8f4638, roof),
     block(0x5d5a4c, left, bottom - 9, right, bottom),
   ]
 
-  for level in 0..3 {
-    ledge = top + level * floor
-    strokes.push(line(stone, 2, [(left, ledge + 2), (right, ledge + 2)]))
-    for bay in 0..bays {
-      x = left + walls.width() * (2 * bay + 2) / (2 * bays + 2)
-      is_lit = (bay * 2 + level + left) % 3 == 0
-      strokes += if level == 2 and bay == bays / 2 {
-        window(shadow, x, bottom - 2, floor / 7, floor * 4 / 5)
-      } else {
-        window(
-          if is_lit { 0xf2b84b } else { shadow },
-          x,
-          ledge + floor * 3 / 4,
-          floor / 11,
-          floor / 2,
-        )
-      }
+  for level in 0..3 { strokes += story(walls, level, bays) }
+  strokes
+}
+
+fn chimney(paint: u32, x: Int, y: Int) -> List<Stroke> {
+  pot = [(x - 5, y - 38), (x - 11, y - 52), (x + 11, y - 52), (x + 5, y - 38)]
+  [block(paint, x - 4, y - 40, x + 4, y), shape(paint, pot)]
+}
+
+// Levels count down from the top, and the last has a door on the water.
+fn story(walls: Bounds, level: Int, bays: Int) -> List<Stroke> {
+  height = walls.height() / 3
+  ledge = walls.top + level * height
+  var strokes: List<Stroke> = [line(stone, 2, [(walls.left, ledge + 2), (walls.right, ledge + 2)])]
+  for bay in 0..bays {
+    x = walls.left + walls.width() * (bay + 1) / (bays + 1)
+    glass: u32 = if (bay * 2 + level + walls.left) % 3 == 0 { lit } else { shadow }
+    strokes += if level == 2 and bay == bays / 2 {
+      window(shadow, x, walls.bottom - 2, height / 7, height * 4 / 5)
+    } else {
+      window(glass, x, ledge + height * 3 / 4, height / 11, height / 2)
     }
   }
 

@@ -1,10 +1,10 @@
 // The scene that a first visit opens on.
 import ../rules/geometry { Bounds }
-import ./motifs {
-  arc, block, disk, lamps, lancet, line, palace, placed, pole, shadow, shape, stone,
-}
 import ../rules/scene { Scene }
 import ../rules/stroke { Stroke }
+import ./motifs {
+  arc, block, disk, lamps, lancet, land, line, palace, placed, pole, shadow, shape, stone,
+}
 
 const black = 0x1d1a24
 
@@ -13,38 +13,16 @@ pub fn venice() -> Scene {
   add(edit scene, "Basilica", basilica())
   add(edit scene, "Bell tower", bell_tower())
   add(edit scene, "Bridge", bridge())
-  add(
-    edit scene,
-    "Ochre house",
-    palace(0xe0a058, Bounds { left: 232, top: 186, right: 372, bottom: 372 }, 3),
-  )
-  add(
-    edit scene,
-    "Rose palace",
-    palace(0xe08f86, Bounds { left: 0, top: 126, right: 236, bottom: 408 }, 5)
-      + [lamps(4, [(79, 352)]), lamps(4, [(158, 352)])],
-  )
-  add(
-    edit scene,
-    "Red palace",
-    palace(0xb9523f, Bounds { left: 1010, top: 144, right: 1200, bottom: 414 }, 3)
-      + [lamps(4, [(1081, 356)])],
-  )
+  add(edit scene, "Ochre house", ochre_house())
+  add(edit scene, "Rose palace", rose_palace())
+  add(edit scene, "Red palace", red_palace())
   add(edit scene, "Far gondola", placed(gondola(), 650, 404, -36))
   add(edit scene, "Street lamp", street_lamp())
   add(edit scene, "Blue pole", pole(0x2c5fa8, 278, 590, 150))
   add(edit scene, "Red pole", pole(0xc2372e, 196, 640, 190))
   add(edit scene, "Gondola", placed(gondola(), 590, 570, 100))
-  scene.add_land(Stroke {
-    ..shape(stone, [(1200, 552), (940, 552), (968, 606), (1200, 606)]),
-    radius: 6,
-  })
-
-  scene.add_land(Stroke {
-    ..shape(stone, [(790, 372), (742, 372), (738, 390), (790, 390)]),
-    radius: 3,
-  })
-
+  scene.add_land(land(6, [(1200, 552), (940, 552), (968, 606), (1200, 606)]))
+  scene.add_land(land(3, [(790, 372), (742, 372), (738, 390), (790, 390)]))
   scene
 }
 
@@ -52,6 +30,20 @@ fn add(edit scene: Scene, name: Str, strokes: [Stroke]) {
   id = scene.add(strokes[0])
   for stroke in strokes[1..] { scene.join(id, scene.add(stroke)) }
   scene.rename(id, name)
+}
+
+fn ochre_house() -> List<Stroke> {
+  palace(0xe0a058, Bounds { left: 232, top: 186, right: 372, bottom: 372 }, 3)
+}
+
+fn rose_palace() -> List<Stroke> {
+  palace(0xe08f86, Bounds { left: 0, top: 126, right: 236, bottom: 408 }, 5)
+    + [lamps(4, [(79, 352)]), lamps(4, [(158, 352)])]
+}
+
+fn red_palace() -> List<Stroke> {
+  palace(0xb9523f, Bounds { left: 1010, top: 144, right: 1200, bottom: 414 }, 3)
+    + [lamps(4, [(1081, 356)])]
 }
 
 fn basilica() -> List<Stroke> {
