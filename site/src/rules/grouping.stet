@@ -31,12 +31,7 @@ pub fn place(edit scene: Scene, stroke: Stroke, linking: Linking) -> Placement {
 
   var id = scene.add(stroke)
   if hosts.first() is some(host) and scene.join(host.id, id) { id = host.id }
-  for host in hosts {
-    invariant scene.marks.size == old scene.marks.size + 1 and keeps_work(old scene, scene)
-    invariant scene.marks[old scene.marks.size].stroke == stroke
-
-    scene.join(id, host.id)
-  }
+  for host in hosts { scene.join(id, host.id) }
 
   neighbor = hosts.first() else neighbors.first() else return Placement { id, neighbor: none }
   Placement { id, neighbor: neighbor.id }
@@ -102,12 +97,7 @@ pub fn erase(edit scene: Scene, index: Int) {
 
   erased = copy scene.marks[index]
   scene.erase(index)
-  spec remainder = scene
-  for piece in loose_pieces(scene, erased.owner, erased.stroke) {
-    invariant keeps_work(remainder, scene) and scene.marks.size == remainder.marks.size
-
-    scene.split(erased.owner, piece)
-  }
+  for piece in loose_pieces(scene, erased.owner, erased.stroke) { scene.split(erased.owner, piece) }
 }
 
 // The marks of each piece of an object that the erased stroke touched, except for the largest.

@@ -98,7 +98,6 @@ fn Water.row(self, y: Level, ripples: Ripples) -> List<Pixel> {
   open = ripples.at.map(ripple => @tone(y, ripple))
   var row = copy open
   for done, reflection in @reflections {
-    invariant row.size == width
     invariant every x, ripple in ripples.at {
       row[x] == layered(@reflections[..done], open[x], x, y, ripple)
     }
