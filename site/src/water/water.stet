@@ -34,6 +34,7 @@ fn tones_for(light: Light) -> List<Pixel> {
 
 // A pixel is land if the mask has any ink there at all.
 export fn Water.set_land(edit self, mask: [u8]) {
+  require mask.size == rows * width * 4
   claim every at, is_land in @land { is_land == (mask[at * 4 + 3] > 0) }
 
   @land = List.filled_by(rows * width, at => mask[at * 4 + 3] > 0)
@@ -45,6 +46,8 @@ export fn Water.clear_reflections(edit self) { @reflections.clear() }
 
 // Adds a reflection in front of those that are there.
 export fn Water.add_reflection(edit self, frame: Frame, bytes: [u8]) {
+  require bytes.size == frame.width * frame.height * 4
+
   @reflections.push(Reflection(frame, bytes))
 }
 

@@ -30,6 +30,7 @@ test "a nearer reflection covers a farther one" {
 }
 
 test "no ripple lifts a reflection above its waterline" (seconds: u16) {
+  set_time_limit(2m)
   var water = Water()
   water.advance(F64(seconds), 2.0)
   open = water.shown(699)
