@@ -1,5 +1,6 @@
 // Saving the scene as a still picture.
 import browser
+import codec
 import widgets/toasts
 import ./paint/painter { Painter }
 import ./rules/geometry
@@ -18,11 +19,15 @@ pub fn save_if_wanted(painter: Painter) {
   download(painter.still(pixels))
 }
 
-action download(canvas: HTMLCanvasElement) {
-  overlap if running
-
-  picture = await canvas.blob("image/png")
-    else return toasts.show("This browser couldn't make the picture.", kind: :error)
-  Files.download(File([picture], "canal.png", type: "image/png"))
+fn download(canvas: HTMLCanvasElement) {
+  bytes =
+    png_of(canvas) else return toasts.show("This browser couldn't make the picture.", kind: :error)
+  Files.download(Files.from_bytes("canal.png", "image/png", bytes))
   toasts.show("Your picture is canal.png, in your downloads.", kind: :success)
+}
+
+// A canvas's `blob` waits for the browser to be idle, which can take seconds. This doesn't wait.
+fn png_of(canvas: HTMLCanvasElement) -> List<u8>? {
+  address = try canvas.to_data_url(type: "image/png").as_text()
+  codec.from_base64(try address.strip_prefix("data:image/png;base64,"))
 }
