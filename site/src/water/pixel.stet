@@ -16,7 +16,11 @@ pub fn of(color: Color) -> Pixel {
   0xff000000 | (u32(color.blue) << 16) | (u32(color.green) << 8) | u32(color.red)
 }
 
-pub fn is_solid(pixel: Pixel) -> Bool { pixel >> 24 == 255 }
+pub fn is_solid(pixel: Pixel) -> Bool {
+  claim result == (pixel >= 0xff000000)
+
+  pixel >> 24 == 255
+}
 
 pub inline fn faded(pixel: Pixel, share: Share) -> Pixel {
   even = (((pixel & alternate_bytes) *% share) >> 8) & alternate_bytes
