@@ -6,15 +6,19 @@ const window = block(150, 350, 200, 400)
 const post = line([(600, 550), (600, 650)])
 const bank = block(500, 600, 900, 700)
 
-fn after_sweep(path: [Point]) -> Scene {
-  var scene = Scene()
-  for stroke in [wall, window, post] { _ = grouping.place(edit scene, stroke, :guessed) }
-  scene.add_land(bank)
+fn swept(take scene: Scene, path: [Point]) -> Scene {
   shown = objects.of(scene)
   var sweep = Sweep(path[0], scene, shown)
   for point in path[1..] { sweep.go_to(point, scene, shown) }
   sweep.erase(edit scene)
   scene
+}
+
+fn after_sweep(path: [Point]) -> Scene {
+  var scene = Scene()
+  for stroke in [wall, window, post] { _ = grouping.place(edit scene, stroke, :guessed) }
+  scene.add_land(bank)
+  swept(scene, path)
 }
 
 fn strokes_after(path: [Point]) -> List<Stroke> { after_sweep(path).marks.map(mark => mark.stroke) }
@@ -30,4 +34,23 @@ test "a quick sweep takes everything that it crosses" {
 test "land is erased only by a sweep that takes no stroke" {
   expect after_sweep([at(700, 620), at(550, 620)]).land == [bank]
   expect after_sweep([at(700, 620)]).land == []
+}
+
+const quays = [block(100, 600, 200, 700), block(300, 600, 400, 700), block(500, 600, 600, 700)]
+
+fn land_after(land: [Stroke], path: [Point]) -> List<Stroke> {
+  var scene = Scene()
+  for patch in land { scene.add_land(patch) }
+  swept(scene, path).land
+}
+
+test "a sweep takes the quays that it crosses, in either direction, and no others" {
+  expect land_after(quays, [at(350, 650)]) == [quays[0], quays[2]]
+  expect land_after(quays, [at(350, 650), at(550, 650)]) == [quays[0]]
+  expect land_after(quays, [at(350, 650), at(150, 650), at(350, 650)]) == [quays[2]]
+  expect land_after(quays, [at(250, 650), at(250, 500)]) == quays
+}
+
+test "where two quays overlap, a click takes only the later one" {
+  expect land_after([bank, quays[2]], [at(550, 650)]) == [bank]
 }

@@ -20,7 +20,7 @@ pub data Placement { id: Int, neighbor: Int? }
 pub fn place(edit scene: Scene, stroke: Stroke, linking: Linking) -> Placement {
   claim scene.marks.size == old scene.marks.size + 1
   claim scene.marks[old scene.marks.size].stroke == stroke
-  claim keeps_work(old scene, scene)
+  claim keeps_work(old scene, scene) and scene.land == old scene.land
 
   neighbors = neighbors_of(stroke, objects.of(scene))
   hosts = match linking {
@@ -87,7 +87,7 @@ fn walls_in(object: Object, stroke: Stroke) -> Bool {
 // Erases a stroke. If that was all that held its object together, the pieces become objects.
 pub fn erase(edit scene: Scene, index: Int) {
   require 0 <= index < scene.marks.size
-  claim scene.marks.size == old scene.marks.size - 1
+  claim scene.marks.size == old scene.marks.size - 1 and scene.land == old scene.land
   claim every i in 0..scene.marks.size {
     was = if i < index { i } else { i + 1 }
     line = (old scene).hand_line_at(was)

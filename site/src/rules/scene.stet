@@ -57,7 +57,7 @@ pub spec fn keeps_work(before: Scene, after: Scene) -> Bool {
 pub fn Scene.add(edit self, stroke: Stroke) -> Int {
   claim @marks == old @marks + [Mark { stroke, owner: result }]
   claim not (old self).has(result) and not @hand_lines.has(result)
-  claim keeps_work(old self, self)
+  claim keeps_work(old self, self) and @land == old @land
 
   id = @next_id
   @next_id += 1
@@ -74,7 +74,7 @@ pub fn Scene.can_join(self, a: Int, b: Int) -> Bool {
 // Gives the other object's strokes to the keeper, if they can be joined.
 pub fn Scene.join(edit self, keeper: Int, other: Int) -> ignorable Bool {
   claim result == (old self).can_join(keeper, other)
-  claim keeps_work(old self, self) and @marks.size == old @marks.size
+  claim keeps_work(old self, self) and @marks.size == old @marks.size and @land == old @land
   claim every i, mark in old @marks {
     @marks[i].owner == if result and mark.owner == other { keeper } else { mark.owner }
   }
@@ -93,7 +93,7 @@ pub fn Scene.join(edit self, keeper: Int, other: Int) -> ignorable Bool {
 }
 
 pub fn Scene.set_waterline(edit self, id: Int, level: Level) {
-  claim @marks == old @marks
+  claim @marks == old @marks and @land == old @land
   claim every i, mark in @marks {
     @hand_line_at(i) == if mark.owner == id { some(level) } else { (old self).hand_line_at(i) }
   }
@@ -102,7 +102,7 @@ pub fn Scene.set_waterline(edit self, id: Int, level: Level) {
 }
 
 pub fn Scene.rename(edit self, id: Int, name: Str) {
-  claim @marks == old @marks and @hand_lines == old @hand_lines
+  claim @marks == old @marks and @hand_lines == old @hand_lines and @land == old @land
 
   @names[id] = name
 }
@@ -111,7 +111,7 @@ pub fn Scene.rename(edit self, id: Int, name: Str) {
 // along, and stays at the same place on the object.
 pub fn Scene.move(edit self, id: Int, dx: Int, dy: Int) {
   spec shift = (old self).allowed_shift(id, dx, dy)
-  claim @marks.size == old @marks.size
+  claim @marks.size == old @marks.size and @land == old @land
   claim every i, mark in old @marks {
     stroke = if mark.owner == id { mark.stroke.shifted(shift.0, shift.1) } else { mark.stroke }
     @marks[i] == Mark { stroke, owner: mark.owner }
@@ -141,13 +141,13 @@ fn Scene.allowed_shift(self, id: Int, dx: Int, dy: Int) -> (Int, Int) {
 pub fn Scene.erase(edit self, index: Int) {
   require 0 <= index < @marks.size
   claim @marks == (old @marks)[..index] + (old @marks)[index + 1..]
-  claim @hand_lines == old @hand_lines
+  claim @hand_lines == old @hand_lines and @land == old @land
 
   @marks.remove(index)
 }
 
 pub fn Scene.remove(edit self, id: Int) {
-  claim @marks == (old @marks).filter(mark => mark.owner != id)
+  claim @marks == (old @marks).filter(mark => mark.owner != id) and @land == old @land
   claim every other, level in old @hand_lines { other == id or @hand_lines.get(other) == level }
 
   @marks.retain(mark => mark.owner != id)
@@ -158,7 +158,7 @@ pub fn Scene.remove(edit self, id: Int) {
 // Makes a new object of those of this one's marks whose indexes are listed. Both parts keep a
 // waterline that was set by hand.
 pub fn Scene.split(edit self, id: Int, indexes: [Int]) {
-  claim keeps_work(old self, self) and @marks.size == old @marks.size
+  claim keeps_work(old self, self) and @marks.size == old @marks.size and @land == old @land
   claim every i, mark in old @marks {
     @marks[i].owner == if mark.owner == id and indexes.has(i) { old @next_id } else { mark.owner }
   }
@@ -180,6 +180,7 @@ pub fn Scene.add_land(edit self, patch: Stroke) {
 pub fn Scene.erase_land(edit self, index: Int) {
   require 0 <= index < @land.size
   claim identical(self, Scene { ..old self, land: @land })
+  claim @land == (old @land)[..index] + (old @land)[index + 1..]
 
   @land.remove(index)
 }
