@@ -27,6 +27,18 @@ pub fn Point.distance_to(self, other: Point) -> F64 { F64(@x - other.x).hypot(F6
 pub data Bounds { left: Int, top: Int, right: Int, bottom: Int }
 
 pub fn bounds_of(points: [Point]) -> Bounds {
+  claim every point in points {
+    result.left <= point.x <= result.right and result.top <= point.y <= result.bottom
+  }
+
+  // Each edge has a point on it.
+  claim if not points.is_empty() {
+    (any point in points { point.x == result.left })
+      and (any point in points { point.x == result.right })
+      and (any point in points { point.y == result.top })
+      and (any point in points { point.y == result.bottom })
+  }
+
   var left: Int = width, top: Int = height, right = 0, bottom = 0
   for point in points {
     (left, right) = (min(left, point.x), max(right, point.x))

@@ -107,6 +107,31 @@ pub fn Scene.rename(edit self, id: Int, name: Str) {
   @names[id] = name
 }
 
+// The object's strokes, and any waterline that it was given by hand, have all gone by just
+// (dx, dy). Every other stroke, waterline and quay is as it was.
+pub spec fn is_carried(before: Scene, after: Scene, id: Int, dx: Int, dy: Int) -> Bool {
+  after.land == before.land
+    and after.marks.size == before.marks.size
+    and every i, mark in before.marks {
+      (across, down) = if mark.owner == id { (dx, dy) } else { (0, 0) }
+      after.marks[i].owner == mark.owner
+        and stroke.is_translated(mark.stroke, after.marks[i].stroke, across, down)
+        and match before.hand_line_at(i) {
+          some(level) => after.hand_line_at(i) is some(now) and now == level + down
+          none => after.hand_line_at(i) is none
+        }
+    }
+}
+
+// Going by (dx, dy) would leave the object on the sheet, and its waterline on the water.
+pub spec fn has_room(scene: Scene, id: Int, dx: Int, dy: Int) -> Bool {
+  scene.has(id)
+    and (every mark in scene.marks { mark.owner != id or mark.stroke.has_room(dx, dy) })
+    and if scene.hand_lines.get(id) is some(level) {
+      geometry.horizon <= level + dy <= geometry.height
+    }
+}
+
 // Moves an object as far toward (dx, dy) as the sheet allows. A waterline that was set by hand goes
 // along, and stays at the same place on the object.
 pub fn Scene.move(edit self, id: Int, dx: Int, dy: Int) {
@@ -121,6 +146,10 @@ pub fn Scene.move(edit self, id: Int, dx: Int, dy: Int) {
     @hand_lines.get(other) is some(now) and now == level + if other == id { shift.1 } else { 0 }
   }
 
+  // Nothing is bent, even at the edge of the sheet, and only an edge cuts a move short.
+  claim is_carried(old self, self, id, shift.0, shift.1)
+  claim if has_room(old self, id, dx, dy) { shift == (dx, dy) }
+
   (across, down) = @allowed_shift(id, dx, dy)
   for edit mark in @marks {
     if mark.owner == id { mark.stroke = mark.stroke.shifted(across, down) }
@@ -130,6 +159,10 @@ pub fn Scene.move(edit self, id: Int, dx: Int, dy: Int) {
 }
 
 fn Scene.allowed_shift(self, id: Int, dx: Int, dy: Int) -> (Int, Int) {
+  claim if @has(id) { has_room(self, id, result.0, result.1) }
+  claim if has_room(self, id, dx, dy) { result == (dx, dy) }
+  claim min(0, dx) <= result.0 <= max(0, dx) and min(0, dy) <= result.1 <= max(0, dy)
+
   bounds = geometry.bounds_of(@strokes_of(id).flat_map(stroke => stroke.points))
   across = min(max(dx, -bounds.left), geometry.width - bounds.right)
   down = min(max(dy, -bounds.top), geometry.height - bounds.bottom)

@@ -58,6 +58,24 @@ fn Stroke.segments_within(self, area: Bounds) -> List<Segment> {
   @segments().filter(edge => edge.bounds().overlaps(area))
 }
 
+// Going by (dx, dy) would leave all of its points on the sheet.
+pub spec fn Stroke.has_room(self, dx: Int, dy: Int) -> Bool {
+  every point in @points {
+    0 <= point.x + dx <= geometry.width and 0 <= point.y + dy <= geometry.height
+  }
+}
+
+// It's the same stroke, with every point just (dx, dy) from where it was.
+pub spec fn is_translated(before: Stroke, after: Stroke, dx: Int, dy: Int) -> Bool {
+  (after.kind, after.color, after.radius) == (before.kind, before.color, before.radius)
+    and after.points.size == before.points.size
+    and every i, point in before.points {
+      after.points[i].x == point.x + dx and after.points[i].y == point.y + dy
+    }
+}
+
 pub fn Stroke.shifted(self, dx: Int, dy: Int) -> Stroke {
+  claim if @has_room(dx, dy) { is_translated(self, result, dx, dy) }
+
   Stroke { ..self, points: @points.map(point => geometry.point_near(point.x + dx, point.y + dy)) }
 }
