@@ -9,6 +9,14 @@ const reach = 6
 // What a sweep has passed over, by its indexes in the scene that the sweep began on. Only what was
 // on top then is taken, so a hand that trembles over a window doesn't take the wall behind it too.
 pub type Sweep { at: Point, marks: List<Int> = [], patches: List<Int> = [] }
+  // An index that was listed twice would take its neighbor too.
+  claim has_no_repeats(@marks) and has_no_repeats(@patches)
+
+spec fn has_no_repeats(indexes: [Int]) -> Bool {
+  every j in 0..indexes.size {
+    every i in 0..j { indexes[i] != indexes[j] }
+  }
+}
 
 pub fn Sweep.new(at: Point, scene: Scene, shown: [Object]) -> Sweep {
   var sweep = Sweep { at }
@@ -37,10 +45,92 @@ fn Sweep.rub(edit self, at: Point, scene: Scene, shown: [Object]) {
   }
 }
 
-// A sweep that took any stroke leaves the land, which it was only crossing. The highest index goes
-// first, so that the others don't shift.
+// Where an item of a list ends up, once those at the indexes in `taken` have gone.
+spec fn place_after(taken: [Int], index: Int) -> Int { index - taken.count(it => it < index) }
+
+// Just these marks have gone. The rest are in order, and under any waterlines that were set by
+// hand.
+spec fn lost_marks(before: Scene, after: Scene, taken: [Int]) -> Bool {
+  after.marks.size == before.marks.size - taken.size and every was in 0..before.marks.size {
+    now = place_after(taken, was)
+    taken.has(was)
+      or (0 <= now < after.marks.size
+        and after.marks[now].stroke == before.marks[was].stroke
+        and (before.hand_line_at(was) is none
+          or after.hand_line_at(now) == before.hand_line_at(was)))
+  }
+}
+
+spec fn lost_land(before: Scene, after: Scene, taken: [Int]) -> Bool {
+  after.land.size == before.land.size - taken.size and every was in 0..before.land.size {
+    now = place_after(taken, was)
+    taken.has(was) or (0 <= now < after.land.size and after.land[now] == before.land[was])
+  }
+}
+
+// A sweep that took any stroke leaves the land, which it was only crossing.
+pub spec fn Sweep.has_erased(self, before: Scene, after: Scene) -> Bool {
+  lost_marks(before, after, @marks)
+    and if @marks.is_empty() {
+      lost_land(before, after, @patches)
+    } else {
+      after.land == before.land
+    }
+}
+
 pub fn Sweep.erase(self, edit scene: Scene) {
-  for index in reverse @marks.sorted() { grouping.erase(edit scene, index) }
-  if not @marks.is_empty() { return }
-  for index in reverse @patches.sorted() { scene.erase_land(index) }
+  claim @has_erased(old scene, scene)
+
+  if @marks.is_empty() { erase_land(edit scene, @patches) } else { erase_marks(edit scene, @marks) }
+}
+
+// The highest index goes first, so that the others don't shift.
+fn erase_marks(edit scene: Scene, taken: [Int]) {
+  proved require has_no_repeats(taken)
+  claim lost_marks(old scene, scene, taken) and scene.land == old scene.land
+
+  in_order = taken.sorted()
+  for at, index in reverse in_order {
+    invariant lost_marks(old scene, scene, in_order[at..])
+
+    proof takes_one_more(in_order[at..], (old scene).marks.size)
+    grouping.erase(edit scene, index)
+  }
+}
+
+fn erase_land(edit scene: Scene, taken: [Int]) {
+  proved require has_no_repeats(taken)
+  claim lost_land(old scene, scene, taken)
+    and identical(scene.marks, old scene.marks)
+    and scene.hand_lines == old scene.hand_lines
+
+  in_order = taken.sorted()
+  for at, index in reverse in_order {
+    invariant lost_land(old scene, scene, in_order[at..])
+
+    proof takes_one_more(in_order[at..], (old scene).land.size)
+    scene.erase_land(index)
+  }
+}
+
+// When the lowest index is taken last, what's before it has never moved, and what's after it is
+// still after it.
+proof fn takes_one_more(taken: [Int], size: Int) {
+  require not taken.is_empty() and is_rising(taken)
+  claim every was in 0..size {
+    so_far = place_after(taken[1..], was)
+    if was <= taken[0] {
+      so_far == was and place_after(taken, was) == was
+    } else {
+      so_far > taken[0] and place_after(taken, was) == so_far - 1
+    }
+  }
+
+  if taken.size > 1 { takes_one_more(taken[1..], size) }
+}
+
+spec fn is_rising(indexes: [Int]) -> Bool {
+  every j in 0..indexes.size {
+    every i in 0..j { indexes[i] < indexes[j] }
+  }
 }

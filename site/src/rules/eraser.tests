@@ -31,6 +31,17 @@ test "a quick sweep takes everything that it crosses" {
   expect strokes_after([at(700, 590), at(300, 480)]) == [window]
 }
 
+test "a click takes the nearer object's stroke, though the one behind it was drawn later" {
+  var scene = Scene()
+  for stroke in [line([(250, 350), (250, 600)]), wall] { _ = scene.add(stroke) }
+  expect swept(scene, [at(250, 400)]).marks.map(mark => mark.stroke) == [wall]
+}
+
+test "a click takes a stroke that it misses by 6, but not by 7" {
+  expect strokes_after([at(608, 570)]) == [wall, window]
+  expect strokes_after([at(609, 570)]) == [wall, window, post]
+}
+
 test "land is erased only by a sweep that takes no stroke" {
   expect after_sweep([at(700, 620), at(550, 620)]).land == [bank]
   expect after_sweep([at(700, 620)]).land == []
