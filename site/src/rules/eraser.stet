@@ -56,8 +56,7 @@ spec fn lost_marks(before: Scene, after: Scene, taken: [Int]) -> Bool {
     taken.has(was)
       or (0 <= now < after.marks.size
         and after.marks[now].stroke == before.marks[was].stroke
-        and (before.hand_line_at(was) is none
-          or after.hand_line_at(now) == before.hand_line_at(was)))
+        and after.hand_line_at(now) == before.hand_line_at(was))
   }
 }
 

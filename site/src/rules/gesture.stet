@@ -4,7 +4,7 @@ import ./eraser { Sweep }
 import ./geometry { Bounds, Level, Point }
 import ./grouping { Linking }
 import ./objects { Object }
-import ./scene { Scene, keeps_work }
+import ./scene { Scene, has_room, is_carried, is_leveled, keeps_work }
 import ./stroke { Kind, Stroke }
 import ./tools { Brush }
 
@@ -107,14 +107,63 @@ pub data Outcome { scene: Scene, subject: Int? = none, meeting: Meeting? = none 
 pub data Meeting { before: Scene, stroke: Stroke, neighbor: Int, has_joined: Bool }
 
 pub fn Meeting.overruled(self) -> Outcome {
+  claim is_drawn(@before, result.scene, @stroke)
+
   Gesture.drawing(@stroke, if @has_joined { :apart } else { :together }).outcome(@before)
 }
 
-pub fn Gesture.outcome(self, before: Scene) -> Outcome {
-  // Drawing never costs a stroke, or a waterline that was set by hand.
-  claim if self is :drawing(_, _) | :blocking(_, _) | :marking_land(_) {
-    keeps_work(before, result.scene)
+// The scene has gained this one stroke, and lost nothing.
+spec fn is_drawn(before: Scene, after: Scene, stroke: Stroke) -> Bool {
+  keeps_work(before, after)
+    and after.land == before.land
+    and after.marks.size == before.marks.size + 1
+    and after.marks[before.marks.size].stroke == stroke
+}
+
+// The gesture has done what it was for, and nothing else.
+spec fn Gesture.is_done(self, before: Scene, after: Scene) -> Bool {
+  match self {
+    :drawing(stroke, _) | :blocking(stroke, _) => is_drawn(before, after, stroke)
+    :erasing(sweep) => sweep.has_erased(before, after)
+    :marking_land(patch) => {
+      after.land == before.land + [patch]
+        and after.marks == before.marks
+        and after.hand_lines == before.hand_lines
+    }
+    :moving(id, from, to) => {
+      (dx, dy) = (to.x - from.x, to.y - from.y)
+      if has_room(before, id, dx, dy) { return is_carried(before, after, id, dx, dy) }
+      any across: Int {
+        any down: Int { is_carried(before, after, id, across, down) }
+      }
+    }
+    :leveling(id, from, to, waterline) => {
+      level = min(max(waterline + to.y - from.y, geometry.horizon), geometry.height)
+      if to.y == from.y { identical(after, before) } else { is_leveled(before, after, id, level) }
+    }
   }
+}
+
+pub fn Gesture.outcome(self, before: Scene) -> Outcome {
+  spec after = result.scene
+  claim @is_done(before, after)
+
+  // Only the eraser costs a stroke or a quay, and nothing hands a waterline back to be guessed.
+  claim if self is not :erasing(_) {
+    after.land.starts_with(before.land)
+      and after.marks.size >= before.marks.size
+      and every i in 0..before.marks.size {
+        before.hand_line_at(i) is none or after.hand_line_at(i) is not none
+      }
+  }
+
+  // Overruling starts again from this same scene and stroke.
+  claim if result.meeting is some(meeting) {
+    identical(meeting.before, before) and is_drawn(before, after, meeting.stroke)
+  }
+
+  // Drawing never costs a stroke, or a waterline that was set by hand.
+  claim if self is :drawing(_, _) | :blocking(_, _) | :marking_land(_) { keeps_work(before, after) }
 
   var scene = copy before
   match self {

@@ -90,9 +90,8 @@ pub fn erase(edit scene: Scene, index: Int) {
   claim scene.marks.size == old scene.marks.size - 1 and scene.land == old scene.land
   claim every i in 0..scene.marks.size {
     was = if i < index { i } else { i + 1 }
-    line = (old scene).hand_line_at(was)
     scene.marks[i].stroke == (old scene.marks)[was].stroke
-      and (line is none or scene.hand_line_at(i) == line)
+      and scene.hand_line_at(i) == (old scene).hand_line_at(was)
   }
 
   erased = copy scene.marks[index]

@@ -37,6 +37,19 @@ pub fn Scene.strokes_of(self, id: Int) -> List<Stroke> {
   claim result.size == @marks.count(mark => mark.owner == id)
   claim every mark in @marks { mark.owner != id or result.has(mark.stroke) }
 
+  // They're in the order that they were drawn, so a window stays on top of its wall.
+  claim every i, mark in @marks {
+    mark.owner != id or result.get(@marks[..i].count(it => it.owner == id)) == mark.stroke
+  }
+
+  prove every i, mark in @marks {
+    mark.owner != id
+      or @marks.filter(it => it.owner == id).get(@marks[..i].count(it => it.owner == id)) == mark
+  } by {
+    prove @marks == @marks[..i] + @marks[i..]
+    filter_join(@marks[..i], @marks[i..], it => it.owner == id)
+  }
+
   @marks.filter(mark => mark.owner == id).map(mark => mark.stroke)
 }
 
@@ -92,11 +105,16 @@ pub fn Scene.join(edit self, keeper: Int, other: Int) -> ignorable Bool {
   true
 }
 
-pub fn Scene.set_waterline(edit self, id: Int, level: Level) {
-  claim @marks == old @marks and @land == old @land
-  claim every i, mark in @marks {
-    @hand_line_at(i) == if mark.owner == id { some(level) } else { (old self).hand_line_at(i) }
+// The object has been given this waterline by hand. Every stroke and quay, and every other
+// waterline, is as it was.
+pub spec fn is_leveled(before: Scene, after: Scene, id: Int, level: Level) -> Bool {
+  after.marks == before.marks and after.land == before.land and every i, mark in before.marks {
+    after.hand_line_at(i) == if mark.owner == id { some(level) } else { before.hand_line_at(i) }
   }
+}
+
+pub fn Scene.set_waterline(edit self, id: Int, level: Level) {
+  claim is_leveled(old self, self, id, level)
 
   if @has(id) { @hand_lines[id] = level }
 }
@@ -192,6 +210,7 @@ pub fn Scene.remove(edit self, id: Int) {
 // waterline that was set by hand.
 pub fn Scene.split(edit self, id: Int, indexes: [Int]) {
   claim keeps_work(old self, self) and @marks.size == old @marks.size and @land == old @land
+  claim every i in 0..@marks.size { @hand_line_at(i) == (old self).hand_line_at(i) }
   claim every i, mark in old @marks {
     @marks[i].owner == if mark.owner == id and indexes.has(i) { old @next_id } else { mark.owner }
   }
