@@ -15,7 +15,7 @@ pub data Frame {
   is_light: Bool = false,  // Lamplight glints on the waves that face it, and is dim between them.
 }
 
-pub type Reflection { frame: Frame, pixels: List<Pixel> }
+pub type Reflection { pub readonly frame: Frame, pixels: List<Pixel> }
   claim @pixels.size == @frame.width * @frame.height
 
 // `bytes` are as a canvas gives them.
