@@ -30,10 +30,26 @@ pub inline fn faded(pixel: Pixel, share: Share) -> Pixel {
 
 // The pixel that's `share` of the way from one to the other.
 pub inline fn mixed(from: Pixel, to: Pixel, share: Share) -> Pixel {
+  claim if share == 0 or from == to { result == from }
+  claim if is_solid(from) and is_solid(to) { is_solid(result) }
+
   rest = 256 - share
   even = (from & alternate_bytes) *% rest +% (to & alternate_bytes) *% share
   odd = ((from >> 8) & alternate_bytes) *% rest +% ((to >> 8) & alternate_bytes) *% share
+  prove if is_solid(from) and is_solid(to) { odd >= 0xff000000 } by {
+    keeps_opacity((from >> 8) & alternate_bytes, (to >> 8) & alternate_bytes, share)
+  }
+
   ((even >> 8) & alternate_bytes) | (odd & ~alternate_bytes)
+}
+
+// Two full opacities mix to a full one, whatever the greens beside them.
+proof fn keeps_opacity(from: u32, to: u32, share: Share) {
+  require 0xff0000 <= from <= 0xff00ff and 0xff0000 <= to <= 0xff00ff
+  claim from *% (256 - share) +% to *% share >= 0xff000000
+
+  prove 0xff0000 * (256 - share) <= from * (256 - share) <= 0xff00ff * (256 - share)
+  prove 0xff0000 * share <= to * share <= 0xff00ff * share
 }
 
 pub inline fn over(top: Pixel, under: Pixel) -> Pixel {
@@ -47,6 +63,9 @@ pub inline fn over(top: Pixel, under: Pixel) -> Pixel {
 
 // A canvas hands over its pixels with the opacity not yet multiplied in.
 pub fn from_canvas(word: u32) -> Pixel {
+  claim if is_solid(word) { result == word }
+  claim if word >> 24 == 0 { result == clear }
+
   opacity = word >> 24
   (faded(word, opacity + 1) & 0x00ffffff) | (opacity << 24)
 }

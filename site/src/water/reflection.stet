@@ -20,6 +20,11 @@ pub type Reflection { pub readonly frame: Frame, pixels: List<Pixel> }
 
 // `bytes` are as a canvas gives them.
 pub fn Reflection.new(frame: Frame, bytes: [u8]) -> Reflection {
+  claim result.frame == frame
+  claim every i, stored in result.pixels {
+    bytes.le32(i * 4) is some(word) and stored == pixel.from_canvas(word)
+  }
+
   pixels = List.filled_by(frame.width * frame.height, i => {
     pixel.from_canvas(bytes.le32(i * 4) else panic("the bytes don't fill the frame"))
   })
@@ -35,6 +40,13 @@ inline fn Reflection.pixel(self, column: Int, row: Int) -> Pixel {
 // The place (across, down) is in sixteenths of a pixel. The four pixels round it are mixed, so that
 // edges glide.
 inline fn Reflection.sample(self, across: Int, down: Int) -> Pixel {
+  // Mixing doesn't make the inside of a solid reflection see-through.
+  claim if every dx in 0..=1 {
+    every dy in 0..=1 { pixel.is_solid(@pixel((across >> 4) + dx, (down >> 4) + dy)) }
+  } {
+    pixel.is_solid(result)
+  }
+
   (column, row) = (across >> 4, down >> 4)
   (rightward, downward) = (u32(across & 15) * 16, u32(down & 15) * 16)
   (a, b, c, d) = @square_at(column, row)
@@ -58,6 +70,14 @@ inline fn Reflection.square_at(self, column: Int, row: Int) -> (Pixel, Pixel, Pi
 
 // What the water at (x, y) shows of it.
 pub inline fn Reflection.seen_at(self, x: Column, y: Level, ripple: Ripple) -> Pixel {
+  // No ripple lifts it above its waterline, and calm water shows it just where its frame is.
+  claim if y < @frame.waterline { result == pixel.clear }
+  claim if ripple.sway == 0 and ripple.lift == 0 and not @frame.is_light {
+    (column, row) = (x - @frame.left, y - @frame.waterline)
+    is_inside = 0 <= column < @frame.width and 0 <= row < @frame.height
+    result == if is_inside { @pixels[row * @frame.width + column] } else { pixel.clear }
+  }
+
   depth = y - @frame.waterline
   if depth < 0 { return pixel.clear }
 
