@@ -68,3 +68,55 @@ test "land is left clear, and the reflection goes on beyond it" {
   expect picture[at..at + 4] == [0, 0, 0, 0]
   expect is_red(picture.le32(at + 4) else 0) and is_red(picture.le32(at + width * 4) else 0)
 }
+
+// The first column that has the color, on each of these rows.
+fn Water.first_columns(
+  self,
+  from: Level,
+  to: Level,
+  is_its_color: fn(Pixel) -> Bool,
+) -> List<Int?> {
+  List.filled_by(to - from, row => @shown(from + row).find_where(is_its_color))
+}
+
+test "a wake bends both a near and a far reflection, in water that was calm" {
+  set_time_limit(2m)
+  var water = Water()
+  water.advance(1.0, 0.0)
+  add_solid(edit water, Frame { waterline: 400, left: 500, width: 100, height: 120 }, red)
+  add_solid(edit water, Frame { waterline: 620, left: 200, width: 100, height: 120 }, green)
+  expect water.first_columns(470, 500, is_red).all(x => x == 500)
+  expect water.first_columns(690, 720, is_green).all(x => x == 200)
+
+  for step in 0..=200 {
+    hull = Hull { id: 1, x: 150 + 5 * min(step, 60), waterline: 600, length: 200 }
+    water.advance(1.0 / 60.0, 0.0, hull: hull)
+  }
+
+  expect water.first_columns(470, 500, is_red).any(first => first is some(x) and x != 500)
+  expect water.first_columns(690, 720, is_green).any(first => first is some(x) and x != 200)
+}
+
+// A row of the foreground that's all reflection, in a fresh breeze.
+fn rough_row(is_light: Bool) -> List<Pixel> {
+  var water = Water()
+  add_solid(
+    edit water,
+    Frame { waterline: 600, left: -50, width: 1300, height: 150, is_light },
+    red,
+  )
+  water.shown(680)
+}
+
+test "lamplight glints on fewer waves than a reflection shows on" {
+  expect 0 < rough_row(true).count(is_red) < rough_row(false).count(is_red)
+}
+
+fn is_open_water(shown: Pixel) -> Bool { shown & 255 < 128 }
+
+test "the foreground tears a reflection open, and the distance doesn't" {
+  var water = Water()
+  add_solid(edit water, Frame { waterline: 310, left: -50, width: 1300, height: 480 }, red)
+  expect water.first_columns(320, 350, is_open_water).all(x => x is none)
+  expect water.first_columns(700, 730, is_open_water).any(x => x is not none)
+}
