@@ -1,16 +1,12 @@
-import test_tabs { BrowserTab, becomes_true }
-import ./traveler { draw_block, open_empty_canal }
+import test_tabs
+import ./png { Picture }
+import ./rules/color { Color }
+import ./rules/tools { Paint }
+import ./traveler {
+  color_at, drag, draw_block, draw_quay, is_green, look, open_empty_canal, saved_picture,
+}
 
 with test_tabs
-
-fn saved_picture(tab: BrowserTab) -> List<u8> {
-  count = tab.downloads().size
-  tab.click("Save picture")
-  expect becomes_true(5s, () => tab.downloads().size == count + 1)
-  file = tab.downloads()[count]
-  expect file.name == "canal.png"
-  file.body
-}
 
 test "the still is a large PNG of the scene and its water, without the guides" {
   set_time_limit(3m)
@@ -26,4 +22,47 @@ test "the still is a large PNG of the scene and its water, without the guides" {
   expect saved_picture(tab) == drawn
   tab.type("Breeze", "100")
   expect saved_picture(tab) != drawn
+}
+
+// The still has two pixels for each of the sheet's.
+fn color_in(picture: Picture, x: Int, y: Int) -> Color { picture.color_at(2 * x, 2 * y) }
+
+// Water is scaled up by another method in the still, so it may be a shade off.
+fn is_like(a: Color, b: Color) -> Bool {
+  [(a.red, b.red), (a.green, b.green), (a.blue, b.blue)].all(((p, q)) => (Int(p) - q).abs() <= 3)
+}
+
+test "the still has every object, quay and reflection, as the screen shows them" {
+  set_time_limit(3m)
+  tab = open_empty_canal()
+  tab.click("Hold the water still")
+  tab.type("Breeze", "0")
+  draw_quay(tab, (50, 400), (450, 460))
+  draw_quay(tab, (900, 600), (1150, 700))
+  draw_block(tab, "Blue", (240, 280), (280, 600))
+  draw_block(tab, "Gold", (700, 440), (900, 480))
+  tab.key_down("shift")
+  draw_block(tab, "Green", (100, 200), (300, 380))
+  tab.key_up("shift")
+  light = each("Morning", "Night")
+  tab.click(light)
+  look()
+
+  picture = png.decode(saved_picture(tab))
+  expect picture.is_opaque() and color_in(picture, 800, 460) == Paint.gold.color
+  if light == "Morning" {
+    expect color_in(picture, 150, 300) == Paint.green.color
+    expect color_in(picture, 260, 300) == Paint.blue.color
+    expect is_green(color_in(picture, 150, 490))
+  }
+
+  // Both quays have a bare wall, though a reflection crosses the first.
+  expect color_in(picture, 150, 460) == color_in(picture, 1000, 700)
+
+  objects = [(150, 300), (260, 300), (260, 430), (800, 460)]
+  reflections = [(150, 490), (260, 650), (800, 500)]
+  the_rest = [(150, 460), (1000, 700), (600, 20), (600, 305), (600, 330), (600, 740)]
+  for (x, y) in objects[..] + reflections + the_rest {
+    expect is_like(color_in(picture, x, y), color_at(tab, x, y))
+  }
 }

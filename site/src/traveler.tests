@@ -1,5 +1,5 @@
 // The steps that page tests take. Positions are on the sheet, whatever size it's shown at.
-import test_tabs { BrowserTab, css, open_tab, wait }
+import test_tabs { BrowserTab, becomes_true, css, open_tab, wait }
 import ./rules/color { Color }
 import ./rules/geometry
 
@@ -31,6 +31,10 @@ pub fn draw_block(tab: BrowserTab, paint: Str, from: (Int, Int), to: (Int, Int))
   drag(tab, "Block", [from, to])
 }
 
+pub fn draw_quay(tab: BrowserTab, from: (Int, Int), to: (Int, Int)) {
+  drag(tab, "Land", [from, (to.0, from.1), to, (from.0, to.1)])
+}
+
 // Lets the page draw a frame.
 pub fn look() { wait(100ms) }
 
@@ -38,6 +42,17 @@ pub fn color_at(tab: BrowserTab, x: Int, y: Int) -> Color {
   scale = tab.bounding_box(css("canvas")).width / F64(geometry.width)
   found = tab.color_at(css("canvas"), F64(x) * scale, F64(y) * scale)
   Color { red: u8(found.r), green: u8(found.g), blue: u8(found.b) }
+}
+
+pub fn is_green(color: Color) -> Bool { color.green > color.red and color.green > color.blue }
+
+pub fn saved_picture(tab: BrowserTab) -> List<u8> {
+  count = tab.downloads().size
+  tab.click("Save picture")
+  expect becomes_true(5s, () => tab.downloads().size == count + 1)
+  file = tab.downloads()[count]
+  expect file.name == "canal.png"
+  file.body
 }
 
 // The rows of the list of objects, nearest first.

@@ -1,11 +1,9 @@
 import test_tabs { BrowserTab }
 import ../rules/color { Color }
 import ../rules/tools { Paint }
-import ../traveler { color_at, drag, draw_block, look, open_empty_canal }
+import ../traveler { color_at, drag, draw_block, is_green, look, open_empty_canal }
 
 with test_tabs
-
-fn is_green(color: Color) -> Bool { color.green > color.red and color.green > color.blue }
 
 test "far and near objects are each mirrored upside down, in their own waterlines" {
   tab = open_empty_canal()
