@@ -1,7 +1,7 @@
 import test_tabs { BrowserTab }
 import ../rules/color { Color }
 import ../rules/tools { Paint }
-import ../traveler { color_at, drag, draw_block, is_green, look, open_empty_canal }
+import ../traveler { color_at, drag, draw_block, is_green, listed, look, open_empty_canal }
 
 with test_tabs
 
@@ -34,6 +34,36 @@ test "a lamp's streak runs far past its mirror image, where a dot of paint shows
   look()
   expect shine(tab, 800, 490, 560) > 100
   expect shine(tab, 300, 490, 560) < 30
+}
+
+test "every lamp of an object makes a streak, whether it's on a string or hung by itself" {
+  tab = open_empty_canal()
+  tab.type("Breeze", "0")
+  draw_block(tab, "Black", (100, 380), (1000, 430))
+  tab.click("Ivory")
+  drag(tab, "Lamp", [(900, 400)])
+  drag(tab, "Lamp", [(200, 400)])
+  drag(tab, "Lamp", [(500, 400), (572, 400)])
+  expect listed(tab) == ["Sketch 1 4 strokes · guessed"]
+  look()
+
+  // These rows are past the block's own reflection.
+  for x in [900, 200, 500, 536, 572] { expect shine(tab, x, 490, 520) > 100 }
+  expect shine(tab, 350, 490, 520) < 30
+}
+
+test "a streak starts at its own object's waterline, and a nearer reflection covers it" {
+  tab = open_empty_canal()
+  tab.type("Breeze", "0")
+  draw_block(tab, "Green", (180, 450), (300, 470))
+  look()
+  (open, reflected) = (color_at(tab, 200, 385), color_at(tab, 200, 482))
+  tab.click("Ivory")
+  drag(tab, "Lamp", [(200, 340)])
+  tab.type("Waterline's height", "400")
+  look()
+  expect color_at(tab, 200, 385) == open and color_at(tab, 200, 482) == reflected
+  expect shine(tab, 200, 405, 440) > 100 and shine(tab, 200, 500, 540) > 100
 }
 
 test "no reflection or streak falls on land, and the water beyond it still shows them" {

@@ -8,11 +8,25 @@ const flame = color.rgb(0xffd58a)
 pub data Lamp { at: Point, radius: Int, color: Color }
 
 pub fn all_in(strokes: [Stroke]) -> List<Lamp> {
+  // There's a lamp at each point of each string, and nowhere else.
+  claim every stroke in strokes {
+    stroke.kind != :lamps or every point in stroke.points {
+      any lamp in result { lamp.at == point }
+    }
+  }
+
+  claim every lamp in result {
+    any stroke in strokes { stroke.kind == :lamps and stroke.points.has(lamp.at) }
+  }
+
   strokes.filter(stroke => stroke.kind == :lamps).flat_map(of)
 }
 
 // The paint is the lamp's glass, so even a black one gives a warm light.
 pub fn of(stroke: Stroke) -> List<Lamp> {
+  claim result.size == stroke.points.size
+    and every i, lamp in result { lamp.at == stroke.points[i] }
+
   color = stroke.color.mixed(flame, 0.45).brightest()
   stroke.points.map(at => Lamp { at, radius: stroke.radius, color })
 }
