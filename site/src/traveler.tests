@@ -1,11 +1,26 @@
 // The steps that page tests take. Positions are on the sheet, whatever size it's shown at.
-import test_tabs { BrowserTab, becomes_true, css, open_tab, wait }
+import test_tabs { BrowserTab, becomes_true, css, open_blank_tab, open_tab, wait }
 import ./rules/color { Color }
 import ./rules/geometry
 
 pub fn open_empty_canal() -> BrowserTab {
   tab = open_tab("/")
   tab.set_frame_rate(10)
+  tab.click("Empty canal")
+  tab
+}
+
+// The water has never moved here, so the same scene always gives the same picture.
+pub fn open_still_tab() -> BrowserTab {
+  tab = open_blank_tab()
+  tab.set_reduced_motion(true)
+  tab.visit("/")
+  tab.set_frame_rate(10)
+  tab
+}
+
+pub fn open_still_canal() -> BrowserTab {
+  tab = open_still_tab()
   tab.click("Empty canal")
   tab
 }

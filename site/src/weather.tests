@@ -1,7 +1,7 @@
 import test_tabs { BrowserTab, open_blank_tab, wait }
 import ./rules/color { Color }
 import ./rules/tools { Paint }
-import ./traveler { color_at, drag, draw_block, look, open_empty_canal }
+import ./traveler { color_at, drag, draw_block, draw_quay, look, open_empty_canal }
 
 with test_tabs
 
@@ -46,7 +46,9 @@ test "with no breeze the water is glass, until a boat is dragged and its wake ar
 test "a wake doesn't reach water that land has cut off" {
   tab = open_empty_canal()
   tab.type("Breeze", "0")
+  draw_quay(tab, (1000, 350), (1100, 380))
   drag(tab, "Land", [(470, 280), (520, 280), (520, 760), (470, 760)])
+  draw_quay(tab, (1000, 700), (1100, 730))
   draw_block(tab, "Black", (100, 540), (260, 570))
   look()
   drag(tab, "Move", [(180, 555), (220, 555), (260, 555), (300, 555)])

@@ -1,0 +1,56 @@
+import test_tabs { BrowserTab }
+import ../traveler { drag, draw_block, draw_quay, open_still_canal, open_still_tab, saved_picture }
+
+with test_tabs
+
+type Change =
+  | add_to_object
+  | move_in_front
+  | set_waterline
+  | erase_stroke
+  | remove_object
+  | mark_land
+  | erase_land
+  | undo_land
+  | change_light
+
+fn make(tab: BrowserTab, change: Change) {
+  match change {
+    :add_to_object => draw_block(tab, "Ivory", (120, 220), (160, 260))
+    :move_in_front => drag(tab, "Move", [(250, 300), (450, 420)])
+    :set_waterline => drag(tab, "Waterline", [(450, 440), (450, 560)])
+    :erase_stroke => drag(tab, "Erase", [(340, 360)])
+    :remove_object => {
+      tab.click("Sketch 2")
+      tab.click("Remove")
+    }
+    :mark_land => draw_quay(tab, (300, 540), (500, 580))
+    :erase_land => drag(tab, "Erase", [(400, 560)])
+    :undo_land => tab.click("Undo")
+    :change_light => tab.click("Night")
+  }
+}
+
+// The painter keeps its layers, each object's reflection and the land's mask from frame to frame.
+test "after each kind of change, the picture is the one that a newly opened page paints" {
+  set_time_limit(5m)
+  tab = open_still_canal()
+  draw_block(tab, "Green", (100, 200), (300, 380))
+  draw_block(tab, "Red", (400, 340), (600, 440))
+  draw_quay(tab, (700, 600), (800, 650))
+  var before = saved_picture(tab)
+  for change in Change.all {
+    make(tab, change)
+    after = saved_picture(tab)
+    expect (change, after == before) == (change, false)
+    expect (change, after == as_newly_opened()) == (change, true)
+    before = after
+  }
+}
+
+fn as_newly_opened() -> List<u8> {
+  tab = open_still_tab()
+  picture = saved_picture(tab)
+  tab.close()
+  picture
+}
