@@ -2,6 +2,8 @@ import icons { Icon }
 import site
 import widgets/toasts { ToastList }
 import widgets/tooltips { Tooltips }
+import ./rules/eraser { Sweep }
+import ./rules/gesture { Gesture }
 import ./rules/scene { Scene }
 import ./sample/sample
 import ./commands
@@ -14,6 +16,11 @@ import ./toolbar { Toolbar }
 import ./weather { WeatherPanel }
 
 const config = site.Config { base: "./", wasm: ["site/src/water/water"] }
+
+// Whatever handlers are added, only the traveler's hand stores a waterline, and only the eraser
+// unmarks a quay.
+claim never uses Scene.set_waterline except [Gesture.outcome, sketch.set_waterline]
+claim never uses Scene.erase_land except [Sweep.erase]
 
 view Page() {
   <div class="studio dark" on.keydown={commands.hear(event)}>

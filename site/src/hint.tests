@@ -26,3 +26,24 @@ test "Shift keeps a mark apart, and the offer goes once the scene has changed" {
   tab.click("Undo")
   expect not tab.is_visible("Join them")
 }
+
+// Overruling starts again from the scene before the stroke, which doesn't have that waterline.
+test "the offer goes once a waterline has been set, so that taking it can't undo that" {
+  tab = open_empty_canal()
+  draw_block(tab, "Rose", (100, 200), (400, 380))
+  draw_block(tab, "Black", (150, 250), (200, 300))
+  expect tab.is_visible("Keep it apart")
+  tab.type("Waterline's height", "420")
+  expect not tab.is_visible("Keep it apart")
+}
+
+test "overruling leaves a waterline that was set by hand before the stroke" {
+  tab = open_empty_canal()
+  draw_block(tab, "Rose", (100, 200), (400, 380))
+  tab.type("Waterline's height", "370")
+  drag(tab, "Pen", [(200, 330), (200, 600)])
+  tab.click("Join them")
+  expect listed(tab) == ["Sketch 1 2 strokes · set by hand"] and waterline(tab) == 370
+  tab.click("Keep it apart")
+  expect listed(tab) == ["Sketch 2 1 stroke · guessed", "Sketch 1 1 stroke · set by hand"]
+}

@@ -43,3 +43,18 @@ test "a saved scene that breaks the rules is passed over for the sample" {
   tab.visit("/")
   expect listed(tab).size == 11
 }
+
+test "a waterline that's set in another tab outlasts a stroke here, begun before it or after" {
+  tab = open_empty_canal()
+  draw_block(tab, "Rose", (100, 200), (400, 380))
+  draw_block(tab, "Black", (150, 250), (200, 300))
+  other = open_tab("/")
+  other.set_frame_rate(1)
+  other.click("Sketch 1")
+  hold(tab, [(250, 250), (300, 300)])
+  other.type("Waterline's height", "420")
+  tab.pointer_up()
+  expect listed(tab) == ["Sketch 1 2 strokes · set by hand"] and not tab.is_visible("Keep it apart")
+  draw_block(tab, "Black", (250, 250), (300, 300))
+  expect listed(other) == ["Sketch 1 3 strokes · set by hand"] and waterline(other) == 420
+}

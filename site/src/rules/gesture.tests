@@ -1,3 +1,4 @@
+import json
 import ./helpers { at }
 import ./tools { Tool }
 
@@ -45,4 +46,10 @@ test "whatever is done, every stroke is shown once, and a move bends nothing" (s
 
     scene = next
   }
+}
+
+test "whatever is done, the scene that's saved reads back the same" (steps: List<Step>) {
+  var scene = Scene()
+  for step in steps.first_items(20) { scene = after(step, scene) }
+  expect json.try_decode<Scene>(json.encode(scene)) == scene
 }
