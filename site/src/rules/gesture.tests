@@ -1,5 +1,5 @@
 import json
-import ./helpers { at }
+import ./helpers { at, block }
 import ./tools { Tool }
 
 test "a quick drag strings lamps as evenly as a slow one" {
@@ -8,6 +8,33 @@ test "a quick drag strings lamps as evenly as a slow one" {
   gesture.reach(at(220, 200), Scene(), [])
   stroke = gesture.outcome(Scene()).scene.marks[0].stroke
   expect stroke.points == [at(100, 200), at(136, 200), at(172, 200), at(208, 200)]
+}
+
+test "a line keeps each point that's 4 or more from the last that it kept" {
+  var gesture = try begin(Brush {}, at(100, 200), :guessed, Scene(), [])
+  for x in [103, 104, 107, 110] { gesture.reach(at(x, 200), Scene(), []) }
+  expect gesture.outcome(Scene()).scene.marks[0].stroke.points.map(it => it.x) == [100, 104, 110]
+}
+
+// Three boats, whose waterlines are guessed at 502, 510 and 505. The third is off to the side.
+fn hand_lines_after_pulling(from: Point) -> List<Level?> {
+  var scene = Scene()
+  for hull in [block(100, 400, 300, 500), block(100, 480, 300, 508), block(600, 450, 700, 503)] {
+    _ = scene.add(hull)
+  }
+
+  shown = objects.of(scene)
+  var gesture = begin(Brush { tool: :waterline }, from, :guessed, scene, shown) else return []
+  gesture.reach(at(from.x, from.y + 30), scene, shown)
+  pulled = gesture.outcome(scene).scene
+  List.filled_by(3, i => pulled.hand_line_at(i))
+}
+
+test "the Waterline tool pulls the closest line under the pointer, from where that line was" {
+  expect hand_lines_after_pulling(at(200, 505)) == [some(532), none, none]
+  expect hand_lines_after_pulling(at(200, 507)) == [none, some(540), none]
+  expect hand_lines_after_pulling(at(650, 460)) == [none, none, some(535)]
+  expect hand_lines_after_pulling(at(450, 505)) == []
 }
 
 // Places are on a coarse grid round the horizon, so that gestures often meet.

@@ -66,6 +66,14 @@ test "erasing the only link splits an object, and both halves keep a waterline s
   expect summary(scene) == [(1, 480), (1, 480)]
 }
 
+test "a rail joins all the posts that it touches, and erasing it frees them all" {
+  posts = [100, 150, 200, 300].map(x => line([(x, 400), (x, 400 + x)]))
+  var scene = drawn(posts + [lintel])
+  expect summary(scene) == [(5, 702)]
+  erase(edit scene, 4)
+  expect summary(scene) == [(1, 502), (1, 552), (1, 602), (1, 702)]
+}
+
 test "erasing one of two links leaves an object whole, with its window" {
   floor = line([(100, 500), (300, 500)])
   var scene = drawn([left_post, lintel, right_post, floor, block(180, 430, 220, 460)])

@@ -17,6 +17,12 @@ test "a waterline that's set by hand decides which is nearer" {
   expect of(scene).map(object => (object.id, object.is_set_by_hand)) == [(1, true), (2, false)]
 }
 
+test "of two objects with the same waterline, the one that was begun later is in front" {
+  var scene = pole_and_palace()
+  scene.set_waterline(1, 402)
+  expect of(scene).map(object => object.id) == [1, 2]
+}
+
 test "a press finds what shows there, before something nearer that's only close" {
   objects = of(pole_and_palace())
   expect at(objects, helpers.at(150, 350), 10)?.id == 1

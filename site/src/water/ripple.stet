@@ -26,6 +26,16 @@ pub proof fn is_rougher_in_the_foreground(far: Level, near: Level) {
   claim if far + 2 <= near { 0 < roughness(far) < roughness(near) }
 }
 
+// The same slope never shifts or tears a reflection less when it's nearer.
+pub proof fn breaks_up_no_less_in_the_foreground(slope: Slope, far: Level, near: Level) {
+  require far <= near
+
+  spec there = ripple_for(slope, i32(roughness(far)))
+  spec here = ripple_for(slope, i32(roughness(near)))
+  claim there.sway.abs() <= here.sway.abs() and there.lift.abs() <= here.lift.abs()
+  claim there.gap <= here.gap
+}
+
 // One ripple for each pixel of a row. None of them shifts anything by more than `reach` pixels.
 pub type Ripples { pub readonly at: List<Ripple>, pub readonly reach: Int }
   claim @at.size == width and 0 <= @reach <= widest_shift + 1
@@ -73,3 +83,11 @@ inline fn blended(from: Ripple, to: Ripple, step: i32) -> Ripple {
 }
 
 inline fn between(from: i32, to: i32, step: i32) -> i32 { from + (((to - from) * step) >> 2) }
+
+test "the same slope shifts and tears a reflection more at each step toward the viewer" {
+  slopes = List.filled(waves.cell_count, Slope { across: 0.5, toward: 0.75 })
+  [far, middle, near] =
+    [320, 530, 740].map(y => along(y, slopes).at[600]) else panic("there are three")
+  expect 0 < far.sway < middle.sway < near.sway and 0 < far.lift < middle.lift < near.lift
+  expect far.gap < middle.gap < near.gap
+}

@@ -39,6 +39,16 @@ test "a boat at rest makes no wake, and nor does choosing another or drawing on 
   expect wake.is_settled()
 }
 
+test "a boat that comes straight nearer makes a wake, however long the page has been open" {
+  var wake = Wake()
+  wake.run(60, gondola)
+  for step in 1..=30 {
+    wake.advance(1.0 / 60.0, Hull { ..gondola, waterline: 600 + 2 * step })
+  }
+
+  expect wake.steepness_near(300, 660) > 0.5
+}
+
 test "a wake doesn't cross land" {
   var wake = after_a_tow()
   wake.set_shores((x, _) => 560 <= x < 600)
