@@ -1,9 +1,11 @@
 import test_tabs { css }
 import ./rules/color
 import ./rules/tools { Paint }
-import ./traveler { color_at, drag, draw_block, hold, look, open_empty_canal }
+import ./traveler { color_at, drag, draw_block, hold, look, open_empty_canal, open_still_canal }
 
 with test_tabs
+
+const quay_wall = color.rgb(0x6d5a55)
 
 test "a line, a shape and a block are drawn where the pointer went, in the chosen color" {
   tab = open_empty_canal()
@@ -35,6 +37,22 @@ test "a stroke shows while it's drawn, and goes if the touch is interrupted" {
   tab.cancel_touch()
   look()
   expect color_at(tab, 200, 100) != Paint.red.color
+}
+
+test "a quay shows while it's drawn and once it's finished, and goes when it's erased" {
+  tab = open_still_canal()
+  look()
+  water = color_at(tab, 200, 600)
+  tab.click("Land")
+  hold(tab, [(100, 500), (300, 500), (300, 600), (100, 600)])
+  look()
+  expect color_at(tab, 200, 600) == quay_wall
+  tab.pointer_up()
+  look()
+  expect color_at(tab, 200, 600) == quay_wall
+  drag(tab, "Erase", [(200, 550)])
+  look()
+  expect color_at(tab, 200, 600) == water
 }
 
 test "a second finger neither draws nor ends the first one's stroke" {

@@ -38,6 +38,23 @@ test "the arrow keys move the selected object, as one step to undo, and Delete r
   expect listed(tab) == []
 }
 
+test "the keys act on the selected object alone, and each object's moves are a step to undo" {
+  tab = open_empty_canal()
+  for top in [400, 500, 600] { draw_block(tab, "Black", (100, top), (300, top + 40)) }
+  tab.press("down")
+  tab.click("Sketch 2")
+  for key in ["right", "right", "left"] { tab.press(key) }
+
+  // A waterline's guide starts 19 to the left of its block.
+  expect tab.attribute(css(".waterline line"), "x1") == "91"
+  tab.press("delete")
+  expect listed(tab) == ["Sketch 3 1 stroke · guessed", "Sketch 1 1 stroke · guessed"]
+  for _ in 0..2 { tab.press("ctrl+z") }
+  expect tab.attribute(css(".waterline line"), "x1") == "81"
+  tab.click("Sketch 3")
+  expect waterline(tab) == 651
+}
+
 test "the arrow keys in the slider move only the waterline, and one Undo takes it all back" {
   tab = open_empty_canal()
   draw_block(tab, "Black", (100, 400), (300, 440))

@@ -1,7 +1,7 @@
 import test_tabs { BrowserTab, open_blank_tab, wait }
 import ./rules/color { Color }
 import ./rules/tools { Paint }
-import ./traveler { color_at, drag, draw_block, draw_quay, look, open_empty_canal }
+import ./traveler { color_at, drag, draw_block, draw_quay, hold, look, open_empty_canal, point_at }
 
 with test_tabs
 
@@ -39,6 +39,18 @@ test "with no breeze the water is glass, until a boat is dragged and its wake ar
   draw_block(tab, "Black", (100, 540), (260, 570))
   expect not is_moving(tab)
   drag(tab, "Move", [(180, 555), (220, 555), (260, 555), (300, 555)])
+  wait(1500ms)
+  expect is_moving(tab)
+}
+
+test "the wake starts while the boat is still being dragged" {
+  tab = open_empty_canal()
+  tab.type("Breeze", "0")
+  draw_block(tab, "Black", (100, 540), (260, 570))
+  tab.click("Move")
+  hold(tab, [(180, 555)])
+  look()
+  point_at(tab, 300, 555)
   wait(1500ms)
   expect is_moving(tab)
 }

@@ -1,7 +1,9 @@
 import test_tabs { BrowserTab }
 import ../rules/color { Color }
 import ../rules/tools { Paint }
-import ../traveler { color_at, drag, draw_block, is_green, listed, look, open_empty_canal }
+import ../traveler {
+  color_at, drag, draw_block, is_green, listed, look, open_empty_canal, waterline,
+}
 
 with test_tabs
 
@@ -14,6 +16,21 @@ test "far and near objects are each mirrored upside down, in their own waterline
   expect not is_green(color_at(tab, 200, 380)) and is_green(color_at(tab, 200, 450))
   expect not is_green(color_at(tab, 200, 510))
   expect is_green(color_at(tab, 800, 495)) and not is_green(color_at(tab, 800, 550))
+}
+
+test "on calm water, a line's reflection is as far below its waterline as the line is above" {
+  tab = open_empty_canal()
+  tab.type("Breeze", "0")
+  tab.click("Green")
+  drag(tab, "Pen", [(200, 500), (200, 400), (400, 400)])
+  expect waterline(tab) == 503
+  look()
+
+  // The crossbar's ink is on rows 397 to 402, and goes to the right of the post.
+  expect [600, 605, 606, 611].map(y => is_green(color_at(tab, 300, y)))
+    == [false, true, true, false]
+  expect [194, 200, 206].map(x => is_green(color_at(tab, x, 550))) == [false, true, false]
+  expect not is_green(color_at(tab, 100, 605))
 }
 
 fn brightness(color: Color) -> Int { Int(color.red) + color.green + color.blue }
@@ -47,8 +64,11 @@ test "every lamp of an object makes a streak, whether it's on a string or hung b
   expect listed(tab) == ["Sketch 1 4 strokes · guessed"]
   look()
 
-  // These rows are past the block's own reflection.
-  for x in [900, 200, 500, 536, 572] { expect shine(tab, x, 490, 520) > 100 }
+  // Each is lit, and shines on the rows that are past the block's own reflection.
+  for x in [900, 200, 500, 536, 572] {
+    expect brightness(color_at(tab, x, 403)) > 600 and shine(tab, x, 490, 520) > 100
+  }
+
   expect shine(tab, 350, 490, 520) < 30
 }
 
@@ -91,6 +111,16 @@ test "a reflection follows a waterline that's set by hand, and what's under it i
   tab.type("Waterline's height", "330")
   look()
   expect not is_green(color_at(tab, 200, 470)) and color_at(tab, 200, 350) != Paint.green.color
+}
+
+test "what's below its waterline shows faintly through the water" {
+  tab = open_empty_canal()
+  tab.type("Breeze", "0")
+  draw_block(tab, "Black", (100, 390), (300, 500))
+  tab.type("Waterline's height", "400")
+  look()
+  (sunken, open) = (brightness(color_at(tab, 200, 460)), brightness(color_at(tab, 400, 460)))
+  expect open * 2 / 3 < sunken < open - 30
 }
 
 test "what's below its waterline still shows where it stands on land" {
