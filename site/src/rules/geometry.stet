@@ -31,6 +31,8 @@ pub fn bounds_of(points: [Point]) -> Bounds {
     result.left <= point.x <= result.right and result.top <= point.y <= result.bottom
   }
 
+  claim 0 <= result.left and result.right <= width and 0 <= result.top and result.bottom <= height
+
   // Each edge has a point on it.
   claim if not points.is_empty() {
     (any point in points { point.x == result.left })

@@ -181,7 +181,28 @@ fn Scene.allowed_shift(self, id: Int, dx: Int, dy: Int) -> (Int, Int) {
   claim if has_room(self, id, dx, dy) { result == (dx, dy) }
   claim min(0, dx) <= result.0 <= max(0, dx) and min(0, dy) <= result.1 <= max(0, dy)
 
-  bounds = geometry.bounds_of(@strokes_of(id).flat_map(stroke => stroke.points))
+  strokes = @strokes_of(id)
+  points = strokes.flat_map(stroke => stroke.points)
+  bounds = geometry.bounds_of(points)
+
+  prove every mark in @marks {
+    mark.owner != id or every point in mark.stroke.points { points.has(point) }
+  }
+
+  // If each stroke has room, so has the rectangle round them all.
+  prove if has_room(self, id, dx, dy) {
+    0 <= bounds.left + dx
+      and bounds.right + dx <= geometry.width
+      and 0 <= bounds.top + dy
+      and bounds.bottom + dy <= geometry.height
+  } by {
+    prove not points.is_empty()
+    prove every stroke in strokes { stroke.has_room(dx, dy) }
+    prove every point in points {
+      0 <= point.x + dx <= geometry.width and 0 <= point.y + dy <= geometry.height
+    }
+  }
+
   across = min(max(dx, -bounds.left), geometry.width - bounds.right)
   down = min(max(dy, -bounds.top), geometry.height - bounds.bottom)
   level = @hand_lines.get(id) else return (across, down)

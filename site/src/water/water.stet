@@ -100,6 +100,7 @@ spec fn Water.has_row(self, picture: [u8], y: Level) -> Bool {
   }
 }
 
+// Wherever a reflection is solid on row y, the picture shows none of those that come before it.
 spec fn Water.is_covered_on_row(self, picture: [u8], y: Level) -> Bool {
   every x, ripple in @ripples(y).at {
     every near, reflection in @reflections {
