@@ -47,9 +47,6 @@ pub inline fn mixed(from: Pixel, to: Pixel, share: Share) -> Pixel {
 proof fn keeps_opacity(from: u32, to: u32, share: Share) {
   require 0xff0000 <= from <= 0xff00ff and 0xff0000 <= to <= 0xff00ff
   claim from *% (256 - share) +% to *% share >= 0xff000000
-
-  prove 0xff0000 * (256 - share) <= from * (256 - share) <= 0xff00ff * (256 - share)
-  prove 0xff0000 * share <= to * share <= 0xff00ff * share
 }
 
 pub inline fn over(top: Pixel, under: Pixel) -> Pixel {
