@@ -4,7 +4,7 @@ import ./eraser { Sweep }
 import ./geometry { Bounds, Level, Point }
 import ./grouping { Linking }
 import ./objects { Object }
-import ./scene { Scene, has_room, is_carried, is_leveled, keeps_work }
+import ./scene { Scene, has_room, invents_no_waterline, is_carried, is_leveled, keeps_work }
 import ./stroke { Kind, Stroke }
 import ./tools { Brush }
 
@@ -115,6 +115,7 @@ pub fn Meeting.overruled(self) -> Outcome {
 // The scene has gained this one stroke, and lost nothing.
 spec fn is_drawn(before: Scene, after: Scene, stroke: Stroke) -> Bool {
   keeps_work(before, after)
+    and invents_no_waterline(before, after)
     and after.land == before.land
     and after.marks.size == before.marks.size + 1
     and after.marks[before.marks.size].stroke == stroke

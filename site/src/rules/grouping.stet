@@ -2,7 +2,7 @@
 // meant, and `Scene` keeps its rules whichever way they go.
 import ./geometry { Point }
 import ./objects { Object }
-import ./scene { Scene, keeps_work }
+import ./scene { Scene, invents_no_waterline, keeps_work }
 import ./stroke { Stroke }
 
 // A stroke that starts this far above an object's waterline, and ends this far below it, stands in
@@ -21,6 +21,7 @@ pub fn place(edit scene: Scene, stroke: Stroke, linking: Linking) -> Placement {
   claim scene.marks.size == old scene.marks.size + 1
   claim scene.marks[old scene.marks.size].stroke == stroke
   claim keeps_work(old scene, scene) and scene.land == old scene.land
+  claim invents_no_waterline(old scene, scene)
 
   neighbors = neighbors_of(stroke, objects.of(scene))
   hosts = match linking {

@@ -66,11 +66,18 @@ pub spec fn keeps_work(before: Scene, after: Scene) -> Bool {
   }
 }
 
+// No guess has been stored as if it were set by hand.
+pub spec fn invents_no_waterline(before: Scene, after: Scene) -> Bool {
+  every _, level in after.hand_lines {
+    any _, earlier in before.hand_lines { earlier == level }
+  }
+}
+
 // Makes the stroke an object of its own, and returns that object's id.
 pub fn Scene.add(edit self, stroke: Stroke) -> Int {
   claim @marks == old @marks + [Mark { stroke, owner: result }]
   claim not (old self).has(result) and not @hand_lines.has(result)
-  claim keeps_work(old self, self) and @land == old @land
+  claim keeps_work(old self, self) and @land == old @land and @hand_lines == old @hand_lines
 
   id = @next_id
   @next_id += 1
@@ -87,6 +94,7 @@ pub fn Scene.can_join(self, a: Int, b: Int) -> Bool {
 // Gives the other object's strokes to the keeper, if they can be joined.
 pub fn Scene.join(edit self, keeper: Int, other: Int) -> ignorable Bool {
   claim result == (old self).can_join(keeper, other)
+  claim invents_no_waterline(old self, self)
   claim keeps_work(old self, self) and @marks.size == old @marks.size and @land == old @land
   claim every i, mark in old @marks {
     @marks[i].owner == if result and mark.owner == other { keeper } else { mark.owner }
