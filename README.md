@@ -41,36 +41,66 @@ The brief leaves these open.
   a button that reverses it. Holding Shift keeps a stroke apart from the start.
 - **A waterline is guessed at an object's lowest ink,** leaving out a short, thin dip such as an oar.
   Things in the sky are mirrored in the horizon. What's under its waterline shows faintly.
-- **The lower its waterline, the nearer an object is.**
+- **The lower its waterline, the nearer an object is.** Of two with the same one, the one that was
+  begun later is in front.
 - **A waterline that's set by hand travels with its object,** and there's no "guess again". Only Undo
   takes it back. Two objects with different ones are never joined, and if erasing splits an object,
   each piece keeps it.
 
 ## The rules, and how they're checked
 
-**Every stroke belongs to exactly one object.** A stroke is stored once, with one owner. It's proved
-that the list of objects has every stroke's owner just once, each with its own strokes and no others,
-and that drawing, joining and splitting lose no stroke. Which object a stroke joins is only tested.
+The proofs about the scene go as far as `Gesture.outcome`, which the page calls for every drag, and
+the changes that the keys and the slider make. Those about the water go as far as `Water.picture`,
+whose bytes the page puts on a canvas. What the browser draws is only tested.
 
-**A waterline set by hand is never guessed again.** It's proved that drawing, joining, splitting and
-erasing a stroke leave every other stroke under the waterline that it had been given, that a move
-shifts that line by the same amount as it shifts the strokes, and that the list of objects uses it in
-place of a guess. The guess itself, and that a move stops at the edge of the sheet without bending
-anything, are only tested.
+**Every stroke belongs to exactly one object.** A stroke is stored once, with one owner. It's proved
+that the list of objects has every stroke's owner just once, each with its own strokes in the order
+they were drawn, and no others. It's proved that drawing adds just the one stroke, that no gesture
+but the eraser loses any, and that the eraser takes just the strokes that its sweep has listed.
+Which object a stroke joins, which pieces an erased one leaves, and which strokes a sweep lists are
+only tested.
+
+**A waterline set by hand is never guessed again.** It's proved that the list of objects uses it in
+place of a guess, and that no gesture takes it away from a stroke that remains:
+
+- Drawing, marking land and erasing leave it where it was, and never store a guess in its place.
+  Overruling is proved to keep those that were there before the stroke.
+- Dragging a waterline moves that one line as far as the pointer went, within the water.
+- A move shifts the line and every point of the object by the same amount, and nothing else. It
+  goes the whole way if there's room. Where it stops at an edge is only tested.
+
+The compiler checks that only a gesture and the slider can set one. Only tested are the guess
+itself, which object or line a press picks, and that the page keeps each outcome and never goes back
+to an older scene, except by Undo. That includes a change from another tab, and a reload.
 
 **Nearer objects and their reflections cover farther ones.** It's proved that objects are listed from
-far to near, that each row of water is its reflections laid over each other in the order given, and
-that where one is solid, nothing under it shows. That the page passes the reflections in that order,
-and draws the objects in it, is only tested.
+far to near, and that every pixel of the water's picture that isn't land is all the reflections, laid
+over each other from far to near, and then mixed with open water by the ripple there. Where a
+reflection is solid, the pixel is proved to be what it would be with no farther ones. That the page
+adds the reflections from far to near is checked at run time, on every call. That it adds all of
+them, that it draws the objects themselves in order, and how see-through pixels blend are only
+tested.
 
 **No reflection ever appears on land.** It's proved that the water's picture is empty at every pixel
-where the land's mask has any ink, whatever the reflections, the breeze and the wake are. The browser
-draws that mask and the quay on top of it, which is only tested.
+where the land's mask has any ink, whatever the reflections, the breeze and the wake are. It's proved
+that no change to an object alters the land, and that a sweep takes just the quays that it has
+listed, or none if it took a stroke. The compiler checks that nothing but the eraser takes one quay
+away, though Undo and Empty canal replace the whole scene. Which quays a sweep lists is only tested.
+So are the mask and the quay, which the browser draws: those tests compare saved pictures, pixel by
+pixel.
 
-Also only tested are the mirroring, that reflections break up more in the foreground (though it's
-proved that the roughness grows), the streaks, the wake, Undo, saving and the controls. The tests of
-the saved picture check its size and what changes it, but don't read its pixels. The proofs are about
-calls that return, so they don't rule out a panic.
+**Reflections and streaks.** It's proved that no ripple lifts a reflection above its waterline, that
+calm water shows an object's mirrored image unshifted, that the same slope never shifts or tears a
+reflection less when it's nearer, and that every lamp among an object's strokes is found. Only tested
+are the mirroring, that the foreground breaks up strictly more, that each lamp makes a streak, and
+the wake.
+
+**The saved picture** is only tested. The tests decode it, and compare its objects, quays and
+reflections with the screen's. They also check that after each kind of change it's the same file that
+a newly opened page saves, so that nothing stale is kept. Undo and the controls are only tested too.
+
+The proofs are about calls that return, so they don't rule out a panic. Nothing checks that the page
+marks a streak as light that glints, or that the sky is drawn sharp again when the window is resized.
 
 ## The code
 
@@ -83,6 +113,7 @@ All of it is in site/src, with each file's tests beside it.
 | paint/ | Drawing on the canvas |
 | sample/ | The scene of Venice |
 | sketch.stet | The page's state and its history |
+| traveler.tests, png.tests | The steps that page tests take, and a reader for the saved picture |
 | the rest | The views, starting at app.stet |
 
 It uses Stet's look, icons, tooltips, toasts, shortcuts, storage and extra/undo. It leaves out
