@@ -73,34 +73,36 @@ The compiler checks that only a gesture and the slider can set one. Only tested 
 itself, which object or line a press picks, and that the page keeps each outcome and never goes back
 to an older scene, except by Undo. That includes a change from another tab, and a reload.
 
-**Nearer objects and their reflections cover farther ones.** It's proved that objects are listed from
-far to near, and that every pixel of the water's picture that isn't land is all the reflections, laid
-over each other from far to near, and then mixed with open water by the ripple there. Where a
-reflection is solid, the pixel is proved to be what it would be with no farther ones. That the page
-adds the reflections from far to near is checked at run time, on every call. That it adds all of
-them, that it draws the objects themselves in order, and how see-through pixels blend are only
-tested.
+**Nearer objects and their reflections cover farther ones.** It's proved that objects are listed
+from far to near, and that every pixel of the water's picture that isn't land is all the
+reflections, laid over each other from far to near, and then mixed with open water by the ripple
+there. Where a reflection is solid, the pixel is proved to be what it would be with no farther ones.
+That the page adds the reflections from far to near is checked at run time, on every call. That it
+adds all of them, that it draws the objects themselves in order, and how see-through pixels blend
+are only tested.
 
 **No reflection ever appears on land.** It's proved that the water's picture is empty at every pixel
-where the land's mask has any ink, whatever the reflections, the breeze and the wake are. It's proved
-that no change to an object alters the land, and that a sweep takes just the quays that it has
-listed, or none if it took a stroke. The compiler checks that nothing but the eraser takes one quay
-away, though Undo and Empty canal replace the whole scene. Which quays a sweep lists is only tested.
-So are the mask and the quay, which the browser draws: those tests compare saved pictures, pixel by
-pixel.
+where the land's mask has any ink, whatever the reflections, the breeze and the wake are. It's
+proved that no change to an object alters the land, and that a sweep takes just the quays that it
+has listed, or none if it took a stroke. The compiler checks that nothing but the eraser takes one
+quay away, though Undo and Empty canal replace the whole scene. Which quays a sweep lists is only
+tested. So are the mask and the quay, which the browser draws: those tests compare saved pictures,
+pixel by pixel.
 
 **Reflections and streaks.** It's proved that no ripple lifts a reflection above its waterline, that
 calm water shows an object's mirrored image unshifted, that the same slope never shifts or tears a
-reflection less when it's nearer, and that every lamp among an object's strokes is found. Only tested
-are the mirroring, that the foreground breaks up strictly more, that each lamp makes a streak, and
-the wake.
+reflection less when it's nearer, and that every lamp among an object's strokes is found. Only
+tested are the mirroring, that the foreground breaks up strictly more, that each lamp makes a
+streak, and the wake.
 
 **The saved picture** is only tested. The tests decode it, and compare its objects, quays and
-reflections with the screen's. They also check that after each kind of change it's the same file that
-a newly opened page saves, so that nothing stale is kept. Undo and the controls are only tested too.
+reflections with the screen's. They also check that after each kind of change it's the same file
+that a newly opened page saves, so that nothing stale is kept. Undo and the controls are only tested
+too.
 
 The proofs are about calls that return, so they don't rule out a panic. Nothing checks that the page
-marks a streak as light that glints, or that the sky is drawn sharp again when the window is resized.
+marks a streak as light that glints, or that the sky is drawn sharp again when the window is
+resized.
 
 ## The code
 
