@@ -58,3 +58,12 @@ test "a waterline that's set in another tab outlasts a stroke here, begun before
   draw_block(tab, "Black", (250, 250), (300, 300))
   expect listed(other) == ["Sketch 1 3 strokes · set by hand"] and waterline(other) == 420
 }
+
+// No test can kill the browser, so this looks in the one area that Stet brings back after a crash.
+test "the sketch is kept where it outlasts a browser that's killed" {
+  tab = open_empty_canal()
+  draw_block(tab, "Rose", (100, 200), (400, 380))
+  restored = open_tab("/", browser: "restarted")
+  restored.store(:unsent, "scene", tab.stored(:unsent, "scene"))
+  expect listed(restored) == ["Sketch 1 1 stroke · guessed"]
+}
