@@ -13,9 +13,14 @@ import ./water/wake { Hull }
 // Only the pointer that began a gesture can go on with it, so a second finger does nothing.
 data Press { pointer: Int, gesture: Gesture }
 
-// The scene is kept in the browser. If another tab changes it, Undo here would erase that tab's
-// work.
-live saved = storage.slot("scene", sample.venice(), on.outside_change: forget_history())
+// Earlier versions of the page kept the scene here. It's only read, as the scene to start from.
+live inherited = storage.slot("scene", sample.venice())
+
+// The scene is kept in the browser, in the area that outlasts a crash. If another tab changes it,
+// Undo here would erase that tab's work.
+live saved =
+  storage.slot("scene", @inherited.value, area: :unsent, on.outside_change: forget_history())
+
 pub live scene = @saved.value
 
 pub var brush = Brush {}

@@ -1,4 +1,6 @@
+import json
 import test_tabs { css, open_blank_tab, open_tab }
+import ./rules/helpers
 import ./traveler { drag, draw_block, hold, listed, open_empty_canal, waterline }
 
 with test_tabs
@@ -38,9 +40,9 @@ test "drawing goes on when the browser's storage is full" {
 }
 
 test "a saved scene that breaks the rules is passed over for the sample" {
-  tab = open_blank_tab()
-  tab.store(:local, "scene", `{"hand_lines": [[1, 400]], "next_id": 1}`)
-  tab.visit("/")
+  tab = open_tab("/")
+  tab.store(each(:local, :unsent), "scene", `{"hand_lines": [[1, 400]], "next_id": 1}`)
+  tab.reload()
   expect listed(tab).size == 11
 }
 
@@ -66,4 +68,16 @@ test "the sketch is kept where it outlasts a browser that's killed" {
   restored = open_tab("/", browser: "restarted")
   restored.store(:unsent, "scene", tab.stored(:unsent, "scene"))
   expect listed(restored) == ["Sketch 1 1 stroke · guessed"]
+}
+
+test "a sketch that an earlier version of the page kept is opened, and can be changed for good" {
+  tab = open_blank_tab()
+  var kept = Scene()
+  kept.set_waterline(kept.add(helpers.block(100, 200, 400, 380)), 420)
+  tab.store(:local, "scene", json.encode(kept))
+  tab.visit("/")
+  expect listed(tab) == ["Sketch 1 1 stroke · set by hand"]
+  tab.click("Empty canal")
+  tab.reload()
+  expect listed(tab) == []
 }
