@@ -1,5 +1,5 @@
 import json
-import test_tabs { css, open_blank_tab, open_tab }
+import test_tabs { BrowserTab, css, open_blank_tab, open_tab }
 import ./rules/helpers
 import ./traveler { drag, draw_block, hold, listed, open_empty_canal, waterline }
 
@@ -80,4 +80,21 @@ test "a sketch that an earlier version of the page kept is opened, and can be ch
   tab.click("Empty canal")
   tab.reload()
   expect listed(tab) == []
+}
+
+// Another tab adds a barge while this one is frozen, and doesn't hear of it.
+fn miss_a_save(tab: BrowserTab) {
+  var kept = json.decode<Scene>(tab.stored(:unsent, "scene") else panic("nothing is saved"))
+  id = kept.add(helpers.block(900, 600, 1000, 680))
+  kept.rename(id, "Barge")
+  kept.set_waterline(id, 700)
+  tab.store(:unsent, "scene", json.encode(kept), is_heard: false)
+}
+
+test "a stroke in a tab that missed another's save adds to that, and doesn't replace it" {
+  tab = open_empty_canal()
+  miss_a_save(tab)
+  draw_block(tab, "Rose", (100, 200), (400, 380))
+  tab.reload()
+  expect listed(tab) == ["Barge 1 stroke · set by hand", "Sketch 2 1 stroke · guessed"]
 }
