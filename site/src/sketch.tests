@@ -98,3 +98,48 @@ test "a stroke in a tab that missed another's save adds to that, and doesn't rep
   tab.reload()
   expect listed(tab) == ["Barge 1 stroke · set by hand", "Sketch 2 1 stroke · guessed"]
 }
+
+// Every way of changing the scene, other than a gesture.
+type Control = slider | arrow | delete | overrule | undo | redo | empty_canal
+
+// A canal in which the control has something to do.
+fn open_canal_for(control: Control) -> BrowserTab {
+  tab = open_empty_canal()
+  draw_block(tab, "Rose", (100, 200), (400, 380))
+  draw_block(tab, "Black", (150, 250), (200, 300))
+  if control == :redo { tab.click("Undo") }
+  tab
+}
+
+// The pointer is left free, since this takes only a finger or a key.
+fn use(tab: BrowserTab, control: Control) {
+  match control {
+    :slider => tab.tap("Waterline's height")
+    :arrow => tab.press("down")
+    :delete => tab.press("delete")
+    :overrule => tab.tap("Keep it apart")
+    :undo => tab.press("ctrl+z")
+    :redo => tab.press("ctrl+y")
+    :empty_canal => tab.tap("Empty canal")
+  }
+}
+
+test "nothing that's done in this tab wipes out a save that it hasn't shown" {
+  set_time_limit(2m)
+  control = each(Control.all)
+  tab = open_canal_for(control)
+  miss_a_save(tab)
+  use(tab, control)
+  expect listed(tab).has("Barge 1 stroke · set by hand") and tab.is_disabled("Undo")
+  tab.reload()
+  expect listed(tab).has("Barge 1 stroke · set by hand")
+}
+
+test "nor does a stroke that was begun before that save" {
+  tab = open_empty_canal()
+  hold(tab, [(100, 400), (100, 500)])
+  miss_a_save(tab)
+  tab.pointer_up()
+  tab.reload()
+  expect listed(tab) == ["Barge 1 stroke · set by hand"]
+}
