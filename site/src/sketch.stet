@@ -67,8 +67,10 @@ fn commit(next: Scene, burst: Burst? = none) {
   @burst = burst
 }
 
+// If this tab has missed another's save, it shows that instead, and so wipes out nothing.
 fn show(next: Scene) {
-  @saved.set(next)
+  seen = copy @scene
+  @saved.change(newest => if newest == seen { newest = copy next })
   drop_work_in_hand()
 }
 
@@ -132,6 +134,9 @@ pub fn remove_selected() {
 
 pub fn begin(pointer: Int, at: Point, keeps_apart: Bool) {
   if @press is some(press) and press.pointer != pointer { return }
+
+  // A save that was missed is better taken in now than once the stroke has been drawn.
+  @saved.read_again()
   linking: grouping.Linking = if keeps_apart { :apart } else { :guessed }
   match gesture.begin(@brush, at, linking, @scene, @kept_objects) {
     some(gesture) => @press = Press { pointer, gesture }
@@ -155,6 +160,7 @@ pub fn overrule() { accept((@meeting else return).overruled()) }
 
 fn accept(outcome: Outcome) {
   commit(outcome.scene)
+  if @scene != outcome.scene { return }
   @selected_id = outcome.subject
   @meeting = outcome.meeting
 }

@@ -1,7 +1,7 @@
 import json
 import test_tabs { BrowserTab, css, open_blank_tab, open_tab }
 import ./rules/helpers
-import ./traveler { drag, draw_block, hold, listed, open_empty_canal, waterline }
+import ./traveler { drag, draw_block, hold, listed, open_empty_canal, open_still_canal, waterline }
 
 with test_tabs
 
@@ -31,12 +31,16 @@ test "a change in another tab ends a sweep here, and can't be undone from here" 
   expect listed(tab) == ["Sketch 1 1 stroke · guessed"] and tab.is_disabled("Undo")
 }
 
-test "drawing goes on when the browser's storage is full" {
+test "drawing goes on when the browser's storage is full, and is all saved once there's room" {
   tab = open_empty_canal()
   tab.set_storage_full(true)
   draw_block(tab, "Rose", (100, 200), (400, 380))
   draw_block(tab, "Rose", (600, 200), (700, 400))
   expect listed(tab).size == 2
+  tab.set_storage_full(false)
+  draw_block(tab, "Rose", (900, 200), (1000, 400))
+  tab.reload()
+  expect listed(tab).size == 3
 }
 
 test "a saved scene that breaks the rules is passed over for the sample" {
@@ -104,7 +108,7 @@ type Control = slider | arrow | delete | overrule | undo | redo | empty_canal
 
 // A canal in which the control has something to do.
 fn open_canal_for(control: Control) -> BrowserTab {
-  tab = open_empty_canal()
+  tab = open_still_canal()
   draw_block(tab, "Rose", (100, 200), (400, 380))
   draw_block(tab, "Black", (150, 250), (200, 300))
   if control == :redo { tab.click("Undo") }
@@ -114,7 +118,7 @@ fn open_canal_for(control: Control) -> BrowserTab {
 // The pointer is left free, since this takes only a finger or a key.
 fn use(tab: BrowserTab, control: Control) {
   match control {
-    :slider => tab.tap("Waterline's height")
+    :slider => tab.press_in("Waterline's height", "right")
     :arrow => tab.press("down")
     :delete => tab.press("delete")
     :overrule => tab.tap("Keep it apart")
@@ -135,11 +139,13 @@ test "nothing that's done in this tab wipes out a save that it hasn't shown" {
   expect listed(tab).has("Barge 1 stroke · set by hand")
 }
 
-test "nor does a stroke that was begun before that save" {
+test "a stroke that was begun before a missed save is given up, with the offer to overrule it" {
   tab = open_empty_canal()
-  hold(tab, [(100, 400), (100, 500)])
+  draw_block(tab, "Rose", (100, 200), (400, 380))
+  hold(tab, [(150, 250), (200, 300)])
   miss_a_save(tab)
   tab.pointer_up()
+  expect not tab.is_visible("Keep it apart") and tab.is_disabled("Undo")
   tab.reload()
-  expect listed(tab) == ["Barge 1 stroke · set by hand"]
+  expect listed(tab) == ["Barge 1 stroke · set by hand", "Sketch 1 1 stroke · guessed"]
 }
