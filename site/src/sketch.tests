@@ -149,3 +149,12 @@ test "a stroke that was begun before a missed save is given up, with the offer t
   tab.reload()
   expect listed(tab) == ["Barge 1 stroke · set by hand", "Sketch 1 1 stroke · guessed"]
 }
+
+test "a hand that brushes the slider doesn't cost the stroke that's being drawn" {
+  tab = open_still_canal()
+  draw_block(tab, "Rose", (100, 200), (400, 380))
+  hold(tab, [(600, 400), (700, 500)])
+  tab.tap("Waterline's height")
+  tab.pointer_up()
+  expect listed(tab) == ["Sketch 2 1 stroke · guessed", "Sketch 1 1 stroke · guessed"]
+}
