@@ -158,3 +158,16 @@ test "a hand that brushes the slider doesn't cost the stroke that's being drawn"
   tab.pointer_up()
   expect listed(tab) == ["Sketch 2 1 stroke · guessed", "Sketch 1 1 stroke · guessed"]
 }
+
+// Undo is left out, since it means to give up the gesture.
+test "in the middle of a stroke, no control changes the scene or costs that stroke" {
+  set_time_limit(2m)
+  control = each(Control.all.filter(it => it != :undo))
+  tab = open_canal_for(control)
+  (before, level) = (listed(tab), waterline(tab))
+  hold(tab, [(600, 400), (700, 500)])
+  use(tab, control)
+  expect listed(tab) == before and waterline(tab) == level
+  tab.pointer_up()
+  expect listed(tab) == ["Sketch 2 1 stroke · guessed"] + before
+}
