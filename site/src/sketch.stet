@@ -59,9 +59,9 @@ pub fn set_brush(brush: Brush) {
 
 pub fn select(id: Int?) { @selected_id = id }
 
+// A gesture can't outlive a change to the scene, so nothing else changes it while one is under way.
 fn commit(next: Scene, burst: Burst? = none) {
-  @press = none
-  if next == @scene { return }
+  if @press is not none or next == @scene { return }
   if burst is none or burst != @burst { @history.record(@scene) }
   show(next)
   @burst = burst
@@ -89,7 +89,7 @@ fn drop_work_in_hand() {
 // Undo brings back the scene that this replaces.
 pub fn start_over(scene: Scene) {
   commit(scene)
-  @selected_id = none
+  if @scene == scene { @selected_id = none }
 }
 
 pub fn undo() {
@@ -99,6 +99,7 @@ pub fn undo() {
 }
 
 pub fn redo() {
+  if @press is not none { return }
   var later = copy @scene
   if @history.redo(edit later) { show(later) }
 }
@@ -115,10 +116,7 @@ pub fn set_waterline(id: Int, level: Level) {
   commit(next, burst: :sliding(id))
 }
 
-// In the middle of a gesture the picture marks another object than the one that was selected, so
-// these two wait until it's over.
 pub fn move_selected(dx: Int, dy: Int) {
-  if @press is not none { return }
   id = @selected_id else return
   var next = copy @scene
   next.move(id, dx, dy)
@@ -126,7 +124,6 @@ pub fn move_selected(dx: Int, dy: Int) {
 }
 
 pub fn remove_selected() {
-  if @press is not none { return }
   var next = copy @scene
   next.remove(@selected_id else return)
   commit(next)
@@ -152,7 +149,9 @@ pub fn reach(pointer: Int, to: Point) {
 
 pub fn finish(pointer: Int) {
   if @press?.pointer != pointer { return }
-  accept(copy @outcome else return)
+  done = copy @outcome else return
+  @press = none
+  accept(done)
 }
 
 // Joins the last stroke to what it met if it stood apart, and the reverse.
