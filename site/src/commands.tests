@@ -1,5 +1,7 @@
-import test_tabs { css }
-import ./traveler { drag, draw_block, hold, listed, open_empty_canal, point_at, waterline }
+import test_tabs { css, wait }
+import ./traveler {
+  drag, draw_block, hold, listed, open_empty_canal, open_still_canal, point_at, waterline,
+}
 
 with test_tabs
 
@@ -87,4 +89,14 @@ test "keys that are pressed in the middle of a drag leave the object that was se
   expect waterline(tab) == 471
   tab.click("Sketch 2")
   expect waterline(tab) == 541
+}
+
+test "undoing a slip of the slider brings back the waterline that it had set earlier" {
+  tab = open_still_canal()
+  draw_block(tab, "Rose", (100, 200), (400, 380))
+  tab.type("Waterline's height", "420")
+  wait(20s)
+  tab.type("Waterline's height", "500")
+  tab.click("Undo")
+  expect listed(tab) == ["Sketch 1 1 stroke · set by hand"] and waterline(tab) == 420
 }
