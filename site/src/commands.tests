@@ -100,3 +100,24 @@ test "undoing a slip of the slider brings back the waterline that it had set ear
   tab.click("Undo")
   expect listed(tab) == ["Sketch 1 1 stroke · set by hand"] and waterline(tab) == 420
 }
+
+test "each place where the traveler stopped for a while is a step to undo, and no other is" {
+  tab = open_still_canal()
+  draw_block(tab, "Black", (100, 400), (300, 440))
+  control = each("Waterline's height", "Block")
+  var stops = List<Int>()
+  for presses in [1, 4, 2] {
+    stops.push(waterline(tab))
+    for _ in 0..presses {
+      tab.press_in(control, "down")
+      wait(500ms)
+    }
+
+    wait(1s)
+  }
+
+  for stop in reverse stops {
+    tab.click("Undo")
+    expect waterline(tab) == stop
+  }
+}
