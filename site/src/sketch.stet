@@ -30,8 +30,11 @@ pub var meeting: Meeting? = none
 pub var history = History<Scene>.new(max_steps: 200)
 
 // Changes that come one after another in the same burst, as from a slider, are one step to undo.
+// A pause ends the burst, so that Undo can come back to wherever things were left.
 type Burst = sliding(id: Int) | nudging(id: Int)
+const longest_pause = 1s
 var burst: Burst? = none
+var changed_at = Clock.monotonic()
 
 pub live kept_objects = objects.of(@scene)
 
@@ -62,9 +65,12 @@ pub fn select(id: Int?) { @selected_id = id }
 // A gesture can't outlive a change to the scene, so nothing else changes it while one is under way.
 fn commit(next: Scene, burst: Burst? = none) {
   if @press is not none or next == @scene { return }
-  if burst is none or burst != @burst { @history.record(@scene) }
+  now = Clock.monotonic()
+  goes_on = burst is not none and burst == @burst and now - @changed_at <= longest_pause
+  if not goes_on { @history.record(@scene) }
   show(next)
   @burst = burst
+  @changed_at = now
 }
 
 // If this tab has missed another's save, it shows that instead, and so wipes out nothing.
