@@ -1,7 +1,9 @@
 import test_tabs { BrowserTab, open_blank_tab, wait }
 import ./rules/color { Color }
 import ./rules/tools { Paint }
-import ./traveler { color_at, drag, draw_block, draw_quay, hold, look, open_empty_canal, point_at }
+import ./traveler {
+  color_at, drag, draw_block, draw_quay, hold, look, open_empty_canal, open_still_canal, point_at,
+}
 
 with test_tabs
 
@@ -79,4 +81,15 @@ test "night darkens the sky and the paint, but gold stays lit" {
   expect color_at(tab, 600, 100).red < 60 and color_at(tab, 250, 300).red < 128
   expect color_at(tab, 250, 420).red < 128
   expect color_at(tab, 175, 275) == Paint.gold.color
+}
+
+test "water that starts still has the breeze that was kept, even if that's none" {
+  tab = open_still_canal()
+  look()
+  tab.type("Breeze", "0")
+  look()
+  glass = some_water(tab)
+  tab.reload()
+  look()
+  expect some_water(tab) == glass
 }
