@@ -13,6 +13,8 @@ type Change =
   | erase_land
   | undo_land
   | change_light
+  | raise_breeze
+  | drop_breeze
 
 fn make(tab: BrowserTab, change: Change) {
   match change {
@@ -28,10 +30,13 @@ fn make(tab: BrowserTab, change: Change) {
     :erase_land => drag(tab, "Erase", [(400, 560)])
     :undo_land => tab.click("Undo")
     :change_light => tab.click("Night")
+    :raise_breeze => tab.type("Breeze", "100")
+    :drop_breeze => tab.type("Breeze", "0")
   }
 }
 
-// The painter keeps its layers, each object's reflection and the land's mask from frame to frame.
+// The painter keeps its layers, each object's reflection, the land's mask and the breeze from frame
+// to frame.
 test "after each kind of change, the picture is the one that a newly opened page paints" {
   set_time_limit(5m)
   tab = open_still_canal()
