@@ -26,7 +26,7 @@ pub type Painter {
   mirror_pen: Pen,
   subject: Subject? = none,
   mirrored: Map<Int, Mirrored> = Map(),
-  breeze: F64 = 0.0,
+  breeze: F64? = none,
   is_stale: Bool = true,
 }
 
@@ -73,7 +73,7 @@ fn Painter.mirror_objects(edit self, subject: Subject) {
 }
 
 pub fn Painter.advance(edit self, seconds: F64, breeze: F64, hull: Hull?) {
-  if seconds == 0.0 and breeze == @breeze { return }
+  if seconds == 0.0 and @breeze == breeze { return }
   @breeze = breeze
   @is_stale = true
   @water.advance(seconds, breeze, hull: hull)
