@@ -47,3 +47,14 @@ test "overruling leaves a waterline that was set by hand before the stroke" {
   tab.click("Keep it apart")
   expect listed(tab) == ["Sketch 2 1 stroke · guessed", "Sketch 1 1 stroke · set by hand"]
 }
+
+test "keeping a ledge apart and joining it again doesn't tie the palace to the pole in front" {
+  tab = open_empty_canal()
+  draw_block(tab, "Rose", (100, 200), (400, 380))
+  drag(tab, "Pen", [(250, 330), (250, 600)])
+  drag(tab, "Pen", [(120, 350), (180, 350), (250, 350), (380, 350)])
+  tab.click("Keep it apart")
+  expect tab.is_visible("That mark stands apart from Sketch 1.")
+  tab.click("Join them")
+  expect listed(tab) == ["Sketch 2 1 stroke · guessed", "Sketch 1 2 strokes · guessed"]
+}
