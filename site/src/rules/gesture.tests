@@ -1,5 +1,5 @@
 import json
-import ./helpers { at, block }
+import ./helpers { at, block, line }
 import ./tools { Tool }
 
 test "a quick drag strings lamps as evenly as a slow one" {
@@ -79,4 +79,34 @@ test "whatever is done, the scene that's saved reads back the same" (steps: List
   var scene = Scene()
   for step in steps.first_items(20) { scene = after(step, scene) }
   expect json.try_decode<Scene>(json.encode(scene)) == scene
+}
+
+// A line or a block between two places on the grid.
+data Sketch { is_block: Bool, from: (Cell, Cell), to: (Cell, Cell), is_kept_apart: Bool }
+
+fn Sketch.outcome(self, scene: Scene) -> Outcome {
+  (from, to) = (on_grid(@from), on_grid(@to))
+  stroke = if @is_block {
+    block(from.x, from.y, to.x, to.y)
+  } else {
+    line([(from.x, from.y), (to.x, to.y)])
+  }
+
+  Gesture.drawing(stroke, if @is_kept_apart { :apart } else { :guessed }).outcome(scene)
+}
+
+test "overruling does the opposite, about the same object, and overruling again reverses it" (
+  sketches: List<Sketch>,
+) {
+  var scene = Scene()
+  for sketch in sketches.first_items(12) {
+    drawn = sketch.outcome(scene)
+    if drawn.meeting is some(first) {
+      second = first.overruled().meeting else panic("the offer has gone")
+      expect second.has_joined != first.has_joined and second.neighbor == first.neighbor
+      expect second.overruled().scene == drawn.scene
+    }
+
+    scene = drawn.scene
+  }
 }
