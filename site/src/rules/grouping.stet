@@ -11,7 +11,8 @@ import ./stroke { Stroke }
 const least_rise = 12
 const least_drop = 40
 
-// The traveler can overrule the page, and have a stroke join all that it touches, or nothing.
+// The traveler can overrule the page, and have a stroke join what it stands in front of, or
+// nothing.
 pub type Linking = guessed | together | apart
 
 // Where a stroke went. `neighbor` is the object that it joined, or else one that it only touches.
@@ -24,9 +25,13 @@ pub fn place(edit scene: Scene, stroke: Stroke, linking: Linking) -> Placement {
   claim invents_no_waterline(old scene, scene)
 
   neighbors = neighbors_of(stroke, objects.of(scene))
+  likely = apart_from_each_other(neighbors.filter(object => not is_in_front(stroke, object)))
+
+  // The page names just one neighbor, so overruling adds no others to those that it would guess.
+  met = if likely.is_empty() { neighbors.first_items(1) } else { likely[..] }
   hosts = match linking {
-    :guessed => apart_from_each_other(neighbors.filter(object => not is_in_front(stroke, object)))
-    :together => copy neighbors
+    :guessed => likely[..]
+    :together => met
     :apart => []
   }
 
@@ -34,7 +39,7 @@ pub fn place(edit scene: Scene, stroke: Stroke, linking: Linking) -> Placement {
   if hosts.first() is some(host) and scene.join(host.id, id) { id = host.id }
   for host in hosts { scene.join(id, host.id) }
 
-  neighbor = hosts.first() else neighbors.first() else return Placement { id, neighbor: none }
+  neighbor = met.first() else return Placement { id, neighbor: none }
   Placement { id, neighbor: neighbor.id }
 }
 

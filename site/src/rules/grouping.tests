@@ -35,6 +35,12 @@ test "a pole in front of a palace keeps its own waterline, unless it's told to j
   expect summary(scene) == [(2, 602)]
 }
 
+test "a pole that's told to join one of two things that it stands in front of leaves the other" {
+  var scene = drawn([palace, block(200, 450, 300, 500)])
+  expect place(edit scene, line([(250, 350), (250, 380), (250, 600)]), :together).neighbor == 1
+  expect summary(scene) == [(1, 502), (2, 602)]
+}
+
 test "a stroke can be kept apart from what it touches" {
   var scene = drawn([palace])
   expect place(edit scene, block(150, 300, 200, 350), :apart) == Placement { id: 2, neighbor: 1 }
@@ -83,7 +89,12 @@ test "erasing one of two links leaves an object whole, with its window" {
 
 test "when told to, strokes are grouped with all that they touch" (strokes: List<Stroke>) {
   var scene = Scene()
-  for stroke in strokes.first_items(6) { _ = place(edit scene, stroke, :together) }
+  for stroke in strokes.first_items(6) {
+    touched = objects.of(scene).filter(object => object.touches(stroke))
+    is_before_one_of_several = touched.size > 1 and touched.any(it => is_in_front(stroke, it))
+    if not is_before_one_of_several { _ = place(edit scene, stroke, :together) }
+  }
+
   for a in scene.marks {
     for b in scene.marks { expect a.owner == b.owner or not a.stroke.touches(b.stroke) }
   }
