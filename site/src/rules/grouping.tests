@@ -99,3 +99,9 @@ test "when told to, strokes are grouped with all that they touch" (strokes: List
     for b in scene.marks { expect a.owner == b.owner or not a.stroke.touches(b.stroke) }
   }
 }
+
+test "a window in a far house doesn't tie it to the near arch that frames it" {
+  house = line([(300, 400), (300, 280), (450, 280), (450, 400)])
+  arch = line([(100, 650), (100, 150), (700, 150), (700, 650)])
+  expect summary(drawn([house, arch, block(350, 310, 390, 350)])) == [(2, 402), (1, 652)]
+}
