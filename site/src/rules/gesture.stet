@@ -116,6 +116,7 @@ pub fn Meeting.overruled(self) -> Outcome {
 spec fn is_drawn(before: Scene, after: Scene, stroke: Stroke) -> Bool {
   keeps_work(before, after)
     and invents_no_waterline(before, after)
+    and grouping.links_only_what_it_touches(before, after, stroke)
     and after.land == before.land
     and after.marks.size == before.marks.size + 1
     and after.marks[before.marks.size].stroke == stroke

@@ -18,11 +18,26 @@ pub type Linking = guessed | together | apart
 // Where a stroke went. `neighbor` is the object that it joined, or else one that it only touches.
 pub data Placement { id: Int, neighbor: Int? }
 
+spec fn is_touched(scene: Scene, id: Int, stroke: Stroke) -> Bool {
+  any mark in scene.marks { mark.owner == id and mark.stroke.touches(stroke) }
+}
+
+// Every earlier stroke is in the object that it was in, unless the new one touches both that object
+// and the one that it's in now.
+pub spec fn links_only_what_it_touches(before: Scene, after: Scene, stroke: Stroke) -> Bool {
+  before.marks.size <= after.marks.size and every i, mark in before.marks {
+    after.marks[i].owner == mark.owner
+      or (is_touched(before, mark.owner, stroke)
+        and is_touched(before, after.marks[i].owner, stroke))
+  }
+}
+
 pub fn place(edit scene: Scene, stroke: Stroke, linking: Linking) -> Placement {
   claim scene.marks.size == old scene.marks.size + 1
   claim scene.marks[old scene.marks.size].stroke == stroke
   claim keeps_work(old scene, scene) and scene.land == old scene.land
   claim invents_no_waterline(old scene, scene)
+  claim links_only_what_it_touches(old scene, scene, stroke)
 
   neighbors = neighbors_of(stroke, objects.of(scene))
   likely = apart_from_each_other(neighbors.filter(object => not is_in_front(stroke, object)))
