@@ -39,7 +39,7 @@ pub fn place(edit scene: Scene, stroke: Stroke, linking: Linking) -> Placement {
   claim invents_no_waterline(old scene, scene)
   claim links_only_what_it_touches(old scene, scene, stroke)
 
-  neighbors = neighbors_of(stroke, objects.of(scene))
+  neighbors = neighbors_of(stroke, scene)
   likely = apart_from_each_other(neighbors.filter(object => not is_in_front(stroke, object)))
 
   // The page names just one neighbor, so overruling adds no others to those that it would guess.
@@ -50,9 +50,17 @@ pub fn place(edit scene: Scene, stroke: Stroke, linking: Linking) -> Placement {
     :apart => []
   }
 
+  prove hosts.size <= 1 or every host in hosts { is_touched(scene, host.id, stroke) }
+
   var id = scene.add(stroke)
-  if hosts.first() is some(host) and scene.join(host.id, id) { id = host.id }
-  for host in hosts { scene.join(id, host.id) }
+  if hosts.first() is some(host) and scene.join(host.id, id) {
+    id = host.id
+    for other in hosts[1..] {
+      invariant links_only_what_it_touches(old scene, scene, stroke)
+
+      scene.join(id, other.id)
+    }
+  }
 
   neighbor = met.first() else return Placement { id, neighbor: none }
   Placement { id, neighbor: neighbor.id }
@@ -60,12 +68,22 @@ pub fn place(edit scene: Scene, stroke: Stroke, linking: Linking) -> Placement {
 
 // The objects that the stroke touches, beginning with the one that has most of it. If there are
 // none, it may still be a window in an outline.
-fn neighbors_of(stroke: Stroke, objects: [Object]) -> List<Object> {
-  nearest_first = objects.reversed()
-  touched = nearest_first.filter(object => object.touches(stroke))
-  if touched.is_empty() {
-    return nearest_first.filter(object => walls_in(object, stroke))
+fn neighbors_of(stroke: Stroke, scene: Scene) -> List<Object> {
+  claim result.size <= 1 or every object in result { is_touched(scene, object.id, stroke) }
+
+  shown = objects.of(scene)
+  prove every object in shown {
+    every own in object.strokes {
+      any mark in scene.marks { mark.owner == object.id and mark.stroke == own }
+    }
   }
+
+  prove every object in shown {
+    not object.touches(stroke) or is_touched(scene, object.id, stroke)
+  }
+
+  touched = shown.reversed().filter(object => object.touches(stroke))
+  if touched.is_empty() { return [outline_round(stroke, shown) else return []] }
 
   if touched.size == 1 { return touched }
 
@@ -84,6 +102,8 @@ fn is_in_front(stroke: Stroke, object: Object) -> Bool {
 
 // Objects that already overlap are at different depths, so a stroke across them joins only one.
 fn apart_from_each_other(objects: [Object]) -> List<Object> {
+  claim result.size <= objects.size and every object in result { objects.has(object) }
+
   var chosen = List<Object>()
   for object in objects {
     overlaps = chosen.any(other => object.strokes.any(stroke => other.touches(stroke)))
@@ -91,6 +111,11 @@ fn apart_from_each_other(objects: [Object]) -> List<Object> {
   }
 
   chosen
+}
+
+// The innermost object that walls the stroke in, since a house may itself be seen through an arch.
+fn outline_round(stroke: Stroke, objects: [Object]) -> Object? {
+  objects.reversed().filter(object => walls_in(object, stroke)).min_by(it => it.bounds().width())
 }
 
 // Whether the object is on both sides of the stroke and over it. A sketched house often has no
