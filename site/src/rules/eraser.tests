@@ -65,3 +65,11 @@ test "a sweep takes the quays that it crosses, in either direction, and no other
 test "where two quays overlap, a click takes only the later one" {
   expect land_after([bank, quays[2]], [at(550, 650)]) == [bank]
 }
+
+// The page works this out again each time that the pointer moves.
+test "erasing half of a large object takes a moment" {
+  set_time_limit(30s)
+  var scene = helpers.hatched_wall(6)
+  Sweep { at: at(0, 0), marks: List.filled_by(600, i => 601 + i) }.erase(edit scene)
+  expect objects.of(scene).map(object => object.strokes.size) == [601]
+}

@@ -1,6 +1,7 @@
 // Short ways for tests to write strokes.
 import ./color
 import ./geometry { Point }
+import ./scene { Scene }
 import ./stroke { Stroke }
 
 pub fn at(x: Int, y: Int) -> Point { Point { x, y } }
@@ -14,4 +15,16 @@ pub fn line(corners: [(Int, Int)]) -> Stroke {
 // A filled rectangle, whose ink reaches 2 beyond these edges.
 pub fn block(left: Int, top: Int, right: Int, bottom: Int) -> Stroke {
   Stroke { ..line([(left, top), (right, top), (right, bottom), (left, bottom)]), kind: :shape }
+}
+
+// One wall that's shaded with rows of 200 short, slanting strokes, each of which touches others.
+pub fn hatched_wall(rows: Int) -> Scene {
+  var scene = Scene()
+  wall = scene.add(line([(100, 100)]))
+  for i in 0..rows * 200 {
+    (x, y) = (100 + i % 200 * 5, 100 + i / 200 * 100)
+    scene.join(wall, scene.add(line(List.filled_by(40, step => (x + 2 * step, y + 3 * step)))))
+  }
+
+  scene
 }
