@@ -110,3 +110,16 @@ test "overruling does the opposite, about the same object, and overruling again 
     scene = drawn.scene
   }
 }
+
+// The page works out the outcome and its objects each time that the pointer moves.
+test "no tool takes long to cross a large object" {
+  set_time_limit(30s)
+  scene = helpers.hatched_wall(5)
+  shown = objects.of(scene)
+  for tool in Tool.all {
+    var gesture = try begin(Brush { tool }, at(100, 100), :guessed, scene, shown)
+    for to in [at(1100, 250), at(100, 450), at(1100, 550)] { gesture.reach(to, scene, shown) }
+    done = gesture.outcome(scene).scene
+    expect done != scene and not objects.of(done).is_empty()
+  }
+}
