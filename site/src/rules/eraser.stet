@@ -88,12 +88,13 @@ fn erase_marks(edit scene: Scene, taken: [Int]) {
   proved require has_no_repeats(taken)
   claim lost_marks(old scene, scene, taken) and scene.land == old scene.land
 
+  grouping.loosen(edit scene, taken)
   in_order = taken.sorted()
   for at, index in reverse in_order {
     invariant lost_marks(old scene, scene, in_order[at..])
 
     proof takes_one_more(in_order[at..], (old scene).marks.size)
-    grouping.erase(edit scene, index)
+    scene.erase(index)
   }
 }
 

@@ -1,6 +1,6 @@
 // Deciding which object a stroke belongs to. These are only judgments about what the traveler
 // meant, and `Scene` keeps its rules whichever way they go.
-import ./geometry { Point }
+import ./geometry { Bounds, Point }
 import ./objects { Object }
 import ./scene { Scene, invents_no_waterline, keeps_work }
 import ./stroke { Stroke }
@@ -130,45 +130,62 @@ fn walls_in(object: Object, stroke: Stroke) -> Bool {
     and ends.all(to => edges.any(edge => edge.gap_to(geometry.Segment { from: center, to }) == 0.0))
 }
 
-// Erases a stroke. If that was all that held its object together, the pieces become objects.
-pub fn erase(edit scene: Scene, index: Int) {
-  require 0 <= index < scene.marks.size
-  claim scene.marks.size == old scene.marks.size - 1 and scene.land == old scene.land
-  claim every i in 0..scene.marks.size {
-    was = if i < index { i } else { i + 1 }
-    scene.marks[i].stroke == (old scene.marks)[was].stroke
-      and scene.hand_line_at(i) == (old scene).hand_line_at(was)
+// Prepares for erasing the marks at these indexes. Where they're all that holds an object together,
+// its pieces become objects.
+pub fn loosen(edit scene: Scene, taken: [Int]) {
+  claim scene.marks.size == old scene.marks.size and scene.land == old scene.land
+  claim every i, mark in old scene.marks {
+    scene.marks[i].stroke == mark.stroke and scene.hand_line_at(i) == (old scene).hand_line_at(i)
   }
 
-  erased = copy scene.marks[index]
-  scene.erase(index)
-  for piece in loose_pieces(scene, erased.owner, erased.stroke) { scene.split(erased.owner, piece) }
+  for id in Set.of(taken.map(i => scene.marks[i].owner)) {
+    for piece in loose_pieces(scene, id, taken) { scene.split(id, piece) }
+  }
 }
 
-// The marks of each piece of an object that the erased stroke touched, except for the largest.
-fn loose_pieces(scene: Scene, id: Int, erased: Stroke) -> List<List<Int>> {
-  var unsorted = List.filled_by(scene.marks.size, i => i).filter(i => scene.marks[i].owner == id)
-  var pieces = List<List<Int>>()
-  while unsorted.find_where(i => scene.marks[i].stroke.touches(erased)) is some(found) {
-    first = unsorted.remove(found)
-    pieces.push(gather(scene, first, edit unsorted))
-  }
+// The marks of each piece of an object that would lose its link with a larger one.
+fn loose_pieces(scene: Scene, id: Int, taken: [Int]) -> List<List<Int>> {
+  own = List.filled_by(scene.marks.size, i => i).filter(i => scene.marks[i].owner == id)
+  var pieces = connected(scene, own.filter(i => not taken.has(i)))
+  if pieces.size <= 1 { return [] }
 
   pieces.sort_by(piece => piece.size)
-  pieces.pop()
-  pieces
+  var loose = List<List<Int>>()
+  for whole in connected(scene, own) {
+    var parts = pieces.filter(piece => whole.has(piece[0]))
+    parts.pop()
+    loose.append(parts)
+  }
+
+  loose
 }
 
-// Takes every mark that's connected to the first one out of `unsorted`.
-fn gather(scene: Scene, first: Int, edit unsorted: List<Int>) -> List<Int> {
-  var piece: List<Int> = [first], visited = 0
-  while visited < piece.size {
-    stroke = scene.marks[piece[visited]].stroke
-    reached = unsorted.filter(i => scene.marks[i].stroke.touches(stroke))
-    unsorted.retain(i => not reached.has(i))
-    piece.extend(reached)
+// Sorts marks into the groups that touch. Each group starts with its earliest mark, and they're in
+// the order of those.
+fn connected(scene: Scene, indexes: [Int]) -> List<List<Int>> {
+  var unsorted = indexes.map(i => (i, scene.marks[i].stroke.halo()))
+  var groups = List<List<Int>>()
+  while not unsorted.is_empty() {
+    first = unsorted.remove(0).0
+    groups.push(gather(scene, first, edit unsorted))
+  }
+
+  groups
+}
+
+// Takes every mark that's connected to the first one out of `unsorted`, which has their halos too.
+fn gather(scene: Scene, first: Int, edit unsorted: List<(Int, Bounds)>) -> List<Int> {
+  var group: List<Int> = [first], visited = 0
+  while visited < group.size {
+    stroke = scene.marks[group[visited]].stroke
+    halo = stroke.halo()
+    reached = unsorted
+      .filter(((i, its_halo)) => its_halo.overlaps(halo) and scene.marks[i].stroke.touches(stroke))
+      .map(it => it.0)
+    unsorted.retain(it => not reached.has(it.0))
+    group.extend(reached)
     visited += 1
   }
 
-  piece
+  group
 }

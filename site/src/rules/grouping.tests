@@ -6,6 +6,11 @@ fn drawn(strokes: [Stroke]) -> Scene {
   scene
 }
 
+fn erase(edit scene: Scene, index: Int) {
+  loosen(edit scene, [index])
+  scene.erase(index)
+}
+
 // How many strokes each object has, and its waterline, from far to near.
 fn summary(scene: Scene) -> List<(Int, Int)> {
   objects.of(scene).map(object => (object.strokes.size, Int(object.waterline)))

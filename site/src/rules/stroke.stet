@@ -39,8 +39,11 @@ pub fn Stroke.is_near(self, point: Point, reach: Int) -> Bool {
   @surrounds(point) or @segments().any(edge => edge.distance_to(point) <= F64(@radius + reach))
 }
 
+// Two strokes can touch only if these overlap.
+pub fn Stroke.halo(self) -> Bounds { @bounds().grown(slack) }
+
 pub fn Stroke.touches(self, other: Stroke) -> Bool {
-  (mine, theirs) = (@bounds().grown(slack), other.bounds().grown(slack))
+  (mine, theirs) = (@halo(), other.halo())
   if not mine.overlaps(theirs) { return false }
   if @surrounds(other.points[0]) or other.surrounds(@points[0]) { return true }
 
