@@ -110,3 +110,11 @@ test "a window in a far house doesn't tie it to the near arch that frames it" {
   arch = line([(100, 650), (100, 150), (700, 150), (700, 650)])
   expect summary(drawn([house, arch, block(350, 310, 390, 350)])) == [(2, 402), (1, 652)]
 }
+
+test "erasing the rope between two houses leaves each with its own window" {
+  far_house = [line([(100, 400), (100, 250), (250, 250), (250, 400)]), block(150, 290, 190, 330)]
+  near_house = [line([(500, 520), (500, 300), (650, 300), (650, 520)]), block(550, 420, 590, 470)]
+  var scene = drawn(far_house[..] + near_house + [line([(250, 320), (500, 320)])])
+  erase(edit scene, 4)
+  expect summary(scene) == [(2, 402), (2, 522)]
+}
