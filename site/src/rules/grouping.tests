@@ -118,3 +118,47 @@ test "erasing the rope between two houses leaves each with its own window" {
   erase(edit scene, 4)
   expect summary(scene) == [(2, 402), (2, 522)]
 }
+
+type Few = Int where 0 <= it <= 3
+data House { depth: Few, windows: Few, bars: Few }
+
+// An outline in the nth plot, with windows that have bars, none of which touch the walls.
+fn House.strokes(self, plot: Int) -> List<Stroke> {
+  (left, foot) = (100 + 250 * plot, 400 + 50 * @depth)
+  var strokes: List<Stroke> = [
+    line([(left, foot), (left, 200), (left + 200, 200), (left + 200, foot)]),
+  ]
+  for window in 0..@windows {
+    x = left + 20 + 60 * window
+    strokes.push(block(x, 250, x + 40, 300))
+    for bar in 0..@bars {
+      strokes.push(line([(x, 260 + 10 * bar), (x + 40, 260 + 10 * bar)]))
+    }
+  }
+
+  strokes
+}
+
+test "erasing the strokes that linked some houses gives each one back its own marks" (
+  houses: List<House>,
+  is_framed: Bool,
+) {
+  var strokes = List<Stroke>(), links = List<Stroke>()
+  for plot, house in houses.first_items(4) {
+    strokes += house.strokes(plot)
+    left = 100 + 250 * plot
+    if plot > 0 { links.push(line([(left - 50, 220), (left, 220)])) }
+  }
+
+  // An arch that's drawn round them all afterward doesn't make windows of them.
+  if is_framed and not strokes.is_empty() {
+    strokes.push(line([(20, 700), (20, 100), (1180, 100), (1180, 700)]))
+    links.push(line([(20, 220), (100, 220)]))
+  }
+
+  var scene = drawn(strokes + links)
+  expect objects.of(scene).size <= 1
+  loosen(edit scene, List.filled_by(links.size, i => strokes.size + i))
+  for _ in links { scene.erase(strokes.size) }
+  expect objects.of(scene).map(it => it.strokes) == objects.of(drawn(strokes)).map(it => it.strokes)
+}
