@@ -73,3 +73,14 @@ test "erasing half of a large object takes a moment" {
   Sweep { at: at(0, 0), marks: List.filled_by(600, i => 601 + i) }.erase(edit scene)
   expect objects.of(scene).map(object => object.strokes.size) == [601]
 }
+
+test "erasing a wall from behind a great many marks takes a moment" {
+  set_time_limit(30s)
+  var scene = Scene()
+  id = scene.add(block(50, 50, 1150, 700))
+  for i in 0..1000 {
+    scene.join(id, scene.add(line([(100 + i % 50 * 20, 600 - i / 50 * 20)])))
+  }
+
+  expect objects.of(swept(scene, [at(60, 60)])).size == 1000
+}

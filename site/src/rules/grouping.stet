@@ -4,6 +4,7 @@ import ./geometry { Bounds, Point }
 import ./objects { Object }
 import ./scene { Scene, invents_no_waterline, keeps_work }
 import ./stroke { Stroke }
+import ./waterline
 
 // A stroke that starts this far above an object's waterline, and ends this far below it, stands in
 // front of that object. Only an object that's at least as tall as the drop counts, since anything
@@ -124,10 +125,12 @@ fn outline_round(stroke: Stroke, objects: [Object]) -> Object? {
 fn walls_in(object: Object, stroke: Stroke) -> Bool {
   bounds = stroke.bounds()
   center = bounds.center()
+  if bounds.bottom > object.waterline - least_rise { return false }
+  if not object.bounds().overlaps(bounds) { return false }
+
   edges = object.strokes.flat_map(it => it.segments())
   ends = [Point { ..center, x: 0 }, Point { ..center, x: geometry.width }, Point { ..center, y: 0 }]
-  bounds.bottom <= object.waterline - least_rise
-    and ends.all(to => edges.any(edge => edge.gap_to(geometry.Segment { from: center, to }) == 0.0))
+  ends.all(to => edges.any(edge => edge.gap_to(geometry.Segment { from: center, to }) == 0.0))
 }
 
 // Prepares for erasing the marks at these indexes. Where they're all that holds an object together,
@@ -146,7 +149,7 @@ pub fn loosen(edit scene: Scene, taken: [Int]) {
 // The marks of each piece of an object that would lose its link with a larger one.
 fn loose_pieces(scene: Scene, id: Int, taken: [Int]) -> List<List<Int>> {
   own = List.filled_by(scene.marks.size, i => i).filter(i => scene.marks[i].owner == id)
-  var pieces = connected(scene, own.filter(i => not taken.has(i)))
+  var pieces = with_windows(scene, connected(scene, own.filter(i => not taken.has(i))))
   if pieces.size <= 1 { return [] }
 
   pieces.sort_by(piece => piece.size)
@@ -158,6 +161,23 @@ fn loose_pieces(scene: Scene, id: Int, taken: [Int]) -> List<List<Int>> {
   }
 
   loose
+}
+
+// A group that was begun inside an earlier one's outline is a window in it, as when it was drawn.
+fn with_windows(scene: Scene, groups: [List<Int>]) -> List<List<Int>> {
+  var pieces = List<List<Int>>(), outlines = List<Object>()
+  for group in groups {
+    strokes = group.map(i => scene.marks[i].stroke)
+    if outline_round(strokes[0], outlines) is some(outline) {
+      pieces[outline.id].extend(group)
+    } else {
+      level = waterline.guess(strokes)
+      outlines.push(Object { id: pieces.size, strokes, waterline: level, is_set_by_hand: false })
+      pieces.push(group)
+    }
+  }
+
+  pieces
 }
 
 // Sorts marks into the groups that touch. Each group starts with its earliest mark, and they're in
