@@ -84,3 +84,11 @@ test "erasing a wall from behind a great many marks takes a moment" {
 
   expect objects.of(swept(scene, [at(60, 60)])).size == 1000
 }
+
+fn fine(corners: [(Int, Int)]) -> Stroke { Stroke { ..line(corners), radius: 1 } }
+
+test "a quick sweep over a wall takes the fine pole in front of it too" {
+  var scene = Scene()
+  for stroke in [wall, fine([(255, 330), (255, 600)])] { _ = scene.add(stroke) }
+  expect swept(scene, [at(200, 350), at(300, 350)]).marks == []
+}
