@@ -92,3 +92,24 @@ test "a quick sweep over a wall takes the fine pole in front of it too" {
   for stroke in [wall, fine([(255, 330), (255, 600)])] { _ = scene.add(stroke) }
   expect swept(scene, [at(200, 350), at(300, 350)]).marks == []
 }
+
+type Gap = Int where 3 <= it <= 12
+type Slant = Int where -60 <= it <= 60
+
+test "one quick sweep takes every line that it crosses, however close, and whatever is behind" (
+  gaps: List<Gap>,
+  start: Slant,
+  end: Slant,
+  has_wall: Bool,
+) {
+  var scene = Scene(), x = 200
+  if has_wall { _ = scene.add(wall) }
+  for gap in gaps.first_items(10) {
+    x += gap
+    _ = scene.add(fine([(x, 320), (x, 600)]))
+  }
+
+  _ = scene.add(post)
+  left = swept(scene, [at(150, 400 + start), at(350, 400 + end)])
+  expect left.marks.map(mark => mark.stroke) == [post]
+}
