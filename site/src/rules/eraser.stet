@@ -1,5 +1,5 @@
 // Rubbing out whole strokes and patches of land.
-import ./geometry { Point }
+import ./geometry { Bounds, Point }
 import ./grouping
 import ./objects { Object }
 import ./scene { Scene }
@@ -20,26 +20,45 @@ spec fn has_no_repeats(indexes: [Int]) -> Bool {
 
 pub fn Sweep.new(at: Point, scene: Scene, shown: [Object]) -> Sweep {
   var sweep = Sweep { at }
-  sweep.rub(at, scene, shown)
+  sweep.go_to(at, scene, shown)
   sweep
 }
 
-// This rubs all along the way, so that a quick sweep doesn't jump over a thin line.
+// This rubs at every pixel along the way, so that a quick sweep doesn't jump over a thin line.
 pub fn Sweep.go_to(edit self, to: Point, scene: Scene, shown: [Object]) {
   from = replace(edit @at, to)
-  steps = from.distance_to(to).to_int_clamped() / reach + 1
+  nearby = targets_near(geometry.bounds_of([from, to]), scene, shown)
+  steps = max(1, max((to.x - from.x).abs(), (to.y - from.y).abs()))
   for step in 1..=steps {
     x = from.x + (to.x - from.x) * step / steps
     y = from.y + (to.y - from.y) * step / steps
-    @rub(geometry.point_near(x, y), scene, shown)
+    @rub(geometry.point_near(x, y), scene, nearby)
   }
 }
 
-fn Sweep.rub(edit self, at: Point, scene: Scene, shown: [Object]) {
-  if objects.at(shown, at, reach) is some(object) {
-    margin = if object.is_near(at, 0) { 0 } else { reach }
-    top = scene.marks.find_last_where(it => it.owner == object.id and it.stroke.is_near(at, margin))
-    if top is some(index) { @marks.push_unique(index) }
+// A mark's index, and the rectangle from which the eraser can reach it.
+data Target { index: Int, area: Bounds }
+
+// They're in the order that they're painted, so the last is on top.
+fn targets_near(area: Bounds, scene: Scene, shown: [Object]) -> List<Target> {
+  List
+    .filled_by(scene.marks.size, index => {
+      Target { index, area: scene.marks[index].stroke.bounds().grown(reach) }
+    })
+    .filter(target => target.area.overlaps(area))
+    .sorted_by(target => {
+      shown.find_where(object => object.id == scene.marks[target.index].owner)
+        else panic("every mark's object is shown")
+    })
+}
+
+fn Sweep.rub(edit self, at: Point, scene: Scene, nearby: [Target]) {
+  spot = geometry.bounds_of([at])
+  close = nearby.filter(target => target.area.overlaps(spot)).map(target => target.index)
+  top = close.last_where(i => scene.marks[i].stroke.is_near(at, 0))
+    else close.last_where(i => scene.marks[i].stroke.is_near(at, reach))
+  if top is some(index) {
+    @marks.push_unique(index)
   } else if scene.land.find_last_where(it => it.is_near(at, 0)) is some(index) {
     @patches.push_unique(index)
   }
