@@ -2,7 +2,7 @@ import test_tabs { BrowserTab }
 import ../rules/color { Color }
 import ../rules/tools { Paint }
 import ../traveler {
-  color_at, drag, draw_block, is_green, listed, look, open_empty_canal, waterline,
+  color_at, drag, draw_block, is_green, listed, look, open_empty_canal, open_still_canal, waterline,
 }
 
 with test_tabs
@@ -143,4 +143,25 @@ test "a nearer reflection covers a farther one, whichever was drawn first" {
   for (x, y) in [(300, 460), (200, 500)] {
     expect color_at(tab, x, y).red > 2 * Int(color_at(tab, x, y).green)
   }
+}
+
+// How much a streak's brightness changes from each row to the next, all told. It's in the distance,
+// where the water hardly shifts or tears it.
+fn flicker(tab: BrowserTab) -> Int {
+  look()
+  rows = List.filled_by(24, row => brightness(color_at(tab, 600, 330 + row)))
+  List.filled_by(23, i => (rows[i + 1] - rows[i]).abs()).sum()
+}
+
+test "a streak glints on the waves, and is smooth on calm water" {
+  tab = open_still_canal()
+  tab.click("Night")
+  tab.click("Broad")
+  drag(tab, "Lamp", [(600, 200)])
+  tab.type("Breeze", "100")
+
+  // Paint in the same place would flicker by about 450.
+  expect flicker(tab) > 750
+  tab.type("Breeze", "0")
+  expect flicker(tab) < 100
 }

@@ -1,5 +1,8 @@
 import test_tabs { BrowserTab }
-import ../traveler { drag, draw_block, draw_quay, open_still_canal, open_still_tab, saved_picture }
+import ../rules/color { Color }
+import ../traveler {
+  color_at, drag, draw_block, draw_quay, look, open_still_canal, open_still_tab, saved_picture,
+}
 
 with test_tabs
 
@@ -58,4 +61,21 @@ fn as_newly_opened() -> List<u8> {
   picture = saved_picture(tab)
   tab.close()
   picture
+}
+
+// One line across the clouds.
+fn some_sky(tab: BrowserTab) -> List<Color> {
+  look()
+  List.filled_by(30, i => color_at(tab, 20 + 40 * i, 20 + 9 * i))
+}
+
+test "a window that's made larger shows the sky as sharp as one that opened at that size" {
+  tab = open_still_canal()
+  tab.resize(400, 800)
+  tab.reload()
+  look()
+  tab.resize(1280, 800)
+  enlarged = some_sky(tab)
+  tab.reload()
+  expect enlarged == some_sky(tab)
 }
