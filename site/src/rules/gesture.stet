@@ -117,6 +117,7 @@ spec fn is_drawn(before: Scene, after: Scene, stroke: Stroke) -> Bool {
   keeps_work(before, after)
     and invents_no_waterline(before, after)
     and grouping.links_only_what_it_touches(before, after, stroke)
+    and grouping.levels_only_what_it_touches(before, after, stroke)
     and after.land == before.land
     and after.marks.size == before.marks.size + 1
     and after.marks[before.marks.size].stroke == stroke
@@ -135,8 +136,8 @@ spec fn Gesture.is_done(self, before: Scene, after: Scene) -> Bool {
     :moving(id, from, to) => {
       (dx, dy) = (to.x - from.x, to.y - from.y)
       if has_room(before, id, dx, dy) { return is_carried(before, after, id, dx, dy) }
-      any across: Int {
-        any down: Int { is_carried(before, after, id, across, down) }
+      any across in min(0, dx)..=max(0, dx) {
+        any down in min(0, dy)..=max(0, dy) { is_carried(before, after, id, across, down) }
       }
     }
     :leveling(id, from, to, waterline) => {

@@ -33,12 +33,20 @@ pub spec fn links_only_what_it_touches(before: Scene, after: Scene, stroke: Stro
   }
 }
 
+// An object that the stroke doesn't touch isn't given some other object's waterline.
+pub spec fn levels_only_what_it_touches(before: Scene, after: Scene, stroke: Stroke) -> Bool {
+  before.marks.size <= after.marks.size and every i, mark in before.marks {
+    after.hand_line_at(i) == before.hand_line_at(i) or is_touched(before, mark.owner, stroke)
+  }
+}
+
 pub fn place(edit scene: Scene, stroke: Stroke, linking: Linking) -> Placement {
   claim scene.marks.size == old scene.marks.size + 1
   claim scene.marks[old scene.marks.size].stroke == stroke
   claim keeps_work(old scene, scene) and scene.land == old scene.land
   claim invents_no_waterline(old scene, scene)
   claim links_only_what_it_touches(old scene, scene, stroke)
+  claim levels_only_what_it_touches(old scene, scene, stroke)
 
   neighbors = neighbors_of(stroke, scene)
   likely = apart_from_each_other(neighbors.filter(object => not is_in_front(stroke, object)))
@@ -58,6 +66,7 @@ pub fn place(edit scene: Scene, stroke: Stroke, linking: Linking) -> Placement {
     id = host.id
     for other in hosts[1..] {
       invariant links_only_what_it_touches(old scene, scene, stroke)
+      invariant levels_only_what_it_touches(old scene, scene, stroke)
 
       scene.join(id, other.id)
     }

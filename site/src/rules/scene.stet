@@ -95,6 +95,12 @@ pub fn Scene.can_join(self, a: Int, b: Int) -> Bool {
 pub fn Scene.join(edit self, keeper: Int, other: Int) -> ignorable Bool {
   claim result == (old self).can_join(keeper, other)
   claim invents_no_waterline(old self, self)
+  claim every i, mark in old @marks {
+    @hand_line_at(i) == (old self).hand_line_at(i)
+      or (mark.owner == keeper and (old @hand_lines).has(other))
+      or (mark.owner == other and (old @hand_lines).has(keeper))
+  }
+
   claim keeps_work(old self, self) and @marks.size == old @marks.size and @land == old @land
   claim every i, mark in old @marks {
     @marks[i].owner == if result and mark.owner == other { keeper } else { mark.owner }
