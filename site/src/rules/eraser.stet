@@ -79,6 +79,19 @@ spec fn lost_marks(before: Scene, after: Scene, taken: [Int]) -> Bool {
   }
 }
 
+// Of the strokes that remain, those that were in different objects still are.
+spec fn joined_nothing(before: Scene, after: Scene, taken: [Int]) -> Bool {
+  every i, a in before.marks {
+    every j, b in before.marks {
+      taken.has(i)
+        or taken.has(j)
+        or a.owner == b.owner
+        or after.marks.get(place_after(taken, i))?.owner
+          != after.marks.get(place_after(taken, j))?.owner
+    }
+  }
+}
+
 spec fn lost_land(before: Scene, after: Scene, taken: [Int]) -> Bool {
   after.land.size == before.land.size - taken.size and every was in 0..before.land.size {
     now = place_after(taken, was)
@@ -89,6 +102,7 @@ spec fn lost_land(before: Scene, after: Scene, taken: [Int]) -> Bool {
 // A sweep that took any stroke leaves the land, which it was only crossing.
 pub spec fn Sweep.has_erased(self, before: Scene, after: Scene) -> Bool {
   lost_marks(before, after, @marks)
+    and joined_nothing(before, after, @marks)
     and if @marks.is_empty() {
       lost_land(before, after, @patches)
     } else {
@@ -106,11 +120,16 @@ pub fn Sweep.erase(self, edit scene: Scene) {
 fn erase_marks(edit scene: Scene, taken: [Int]) {
   proved require has_no_repeats(taken)
   claim lost_marks(old scene, scene, taken) and scene.land == old scene.land
+  claim joined_nothing(old scene, scene, taken)
 
   grouping.loosen(edit scene, taken)
+  spec loosened = scene.marks
   in_order = taken.sorted()
   for at, index in reverse in_order {
     invariant lost_marks(old scene, scene, in_order[at..])
+    invariant every was, mark in loosened {
+      in_order[at..].has(was) or scene.marks[place_after(in_order[at..], was)].owner == mark.owner
+    }
 
     proof takes_one_more(in_order[at..], (old scene).marks.size)
     scene.erase(index)

@@ -142,6 +142,15 @@ fn walls_in(object: Object, stroke: Stroke) -> Bool {
   ends.all(to => edges.any(edge => edge.gap_to(geometry.Segment { from: center, to }) == 0.0))
 }
 
+// Strokes that were in different objects still are.
+spec fn joins_nothing(before: Scene, after: Scene) -> Bool {
+  before.marks.size == after.marks.size and every i, a in before.marks {
+    every j, b in before.marks {
+      a.owner == b.owner or after.marks[i].owner != after.marks[j].owner
+    }
+  }
+}
+
 // Prepares for erasing the marks at these indexes. Where they're all that holds an object together,
 // its pieces become objects.
 pub fn loosen(edit scene: Scene, taken: [Int]) {
@@ -149,6 +158,8 @@ pub fn loosen(edit scene: Scene, taken: [Int]) {
   claim every i, mark in old scene.marks {
     scene.marks[i].stroke == mark.stroke and scene.hand_line_at(i) == (old scene).hand_line_at(i)
   }
+
+  claim joins_nothing(old scene, scene)
 
   for id in Set.of(taken.map(i => scene.marks[i].owner)) {
     for piece in loose_pieces(scene, id, taken) { scene.split(id, piece) }
