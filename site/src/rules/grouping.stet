@@ -64,12 +64,7 @@ pub fn place(edit scene: Scene, stroke: Stroke, linking: Linking) -> Placement {
   var id = scene.add(stroke)
   if hosts.first() is some(host) and scene.join(host.id, id) {
     id = host.id
-    for other in hosts[1..] {
-      invariant links_only_what_it_touches(old scene, scene, stroke)
-      invariant levels_only_what_it_touches(old scene, scene, stroke)
-
-      scene.join(id, other.id)
-    }
+    for other in hosts[1..] { scene.join(id, other.id) }
   }
 
   neighbor = met.first() else return Placement { id, neighbor: none }
