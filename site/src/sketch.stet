@@ -69,7 +69,7 @@ fn commit(next: Scene, burst: Burst? = none) {
   goes_on = burst is not none and burst == @burst and now - @changed_at <= longest_pause
   if not goes_on { @history.record(@scene) }
   show(next)
-  @burst = burst
+  if @scene == next { @burst = burst }
   @changed_at = now
 }
 

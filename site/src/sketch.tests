@@ -139,6 +139,15 @@ test "nothing that's done in this tab wipes out a save that it hasn't shown" {
   expect listed(tab).has("Barge 1 stroke · set by hand")
 }
 
+test "a run of nudges that meets a missed save can be undone back to that save" {
+  tab = open_canal_for(:arrow)
+  miss_a_save(tab)
+  for _ in 0..3 { tab.press("down") }
+  expect waterline(tab) == 401
+  tab.click("Undo")
+  expect waterline(tab) == 381 and listed(tab).size == 2
+}
+
 test "a stroke that was begun before a missed save is given up, with the offer to overrule it" {
   tab = open_empty_canal()
   draw_block(tab, "Rose", (100, 200), (400, 380))
