@@ -11,6 +11,20 @@ It's a web page written in Stet, whose pages are experimental. It has been tried
     stet prove          # proves the claims
     stet release        # writes the site to site/dist
 
+## Questions for the owner
+
+1. **Should a cleared sketch outlast a reload?** There's one sketch, shared by all tabs, and Undo
+   lasts only until the page is reloaded or another tab changes it. So **Empty canal** and then a
+   reload loses the sketch for good. The page could ask first, or keep the last one that was cleared.
+2. **Should the keyboard be able to draw?** Without a pointer, nobody can draw, hang a lamp, mark or
+   erase land, erase one stroke, or move an object by less than 10 pixels. That would take a cursor
+   that the arrow keys steer.
+3. **Should grouping depend on the order of drawing?** A pole that's drawn across a palace stands
+   apart, but a palace that's drawn behind a pole joins it, and takes its waterline. So does a far
+   boat that's drawn under a near arch. A window that's drawn before its outline stays apart. Shift
+   and **Keep it apart** prevent the first two, but only at the time.
+4. **Should a touch that's interrupted keep its stroke?** It's now given up, as by Escape.
+
 ## Using it
 
 It opens on a sample of Venice. Draw on that, or press **Empty canal**.
@@ -25,20 +39,26 @@ It opens on a sample of Venice. Draw on that, or press **Empty canal**.
 | Erase | E | Takes whole strokes, or land if the sweep met no stroke |
 
 The arrow keys move the selected object, Delete removes it, Escape gives up a gesture, and Ctrl+Z
-undoes. Drawing itself needs a mouse, a pen or a finger. You can choose the time of day, where Gold
-paint stays lit at night, set the breeze, and hold the water still. **Save picture** downloads the
-moment as a PNG of 2400 by 1500. The sketch and the weather are kept in the browser.
+undoes. A run of slides or arrow keys is one step to undo, until a second's pause. Nothing else
+changes the scene while a gesture is under way. Drawing itself needs a mouse, a pen or a finger.
+
+You can choose the time of day, where Gold paint stays lit at night, set the breeze, and hold the
+water still. **Save picture** downloads the moment as a PNG of 2400 by 1500. The sketch and the
+weather are kept in the browser, and the sketch outlasts a crash. If another tab has changed the
+sketch, this one shows that, and gives up any change that it had in hand.
 
 ## What the page decides
 
 The brief leaves these open.
 
-- **Marks that touch, or miss by 3 pixels, become one object.** So does a window inside an outline.
+- **Marks that touch, or miss by 3 pixels, become one object.** A window that's drawn inside an
+  outline joins the innermost one, and stays with it if erasing splits the object.
 - **A stroke that crosses an object's waterline, and goes well on into the water, stands in front of
   it.** That's how a pole can overlap a palace. A stroke across objects that already overlap joins
   just one of them, and moving an object never joins it to another.
 - **The page can misjudge that,** so the line under the picture says where the last stroke went, with
-  a button that reverses it. Holding Shift keeps a stroke apart from the start.
+  a button that reverses it. **Join them** joins what the page would have guessed, or else just the
+  object that's named. Holding Shift keeps a stroke apart from the start.
 - **A waterline is guessed at an object's lowest ink,** leaving out a short, thin dip such as an oar.
   Things in the sky are mirrored in the horizon. What's under its waterline shows faintly.
 - **The lower its waterline, the nearer an object is.** Of two with the same one, the one that was
@@ -57,21 +77,25 @@ whose bytes the page puts on a canvas. What the browser draws is only tested.
 that the list of objects has every stroke's owner just once, each with its own strokes in the order
 they were drawn, and no others. It's proved that drawing adds just the one stroke, that no gesture
 but the eraser loses any, and that the eraser takes just the strokes that its sweep has listed.
-Which object a stroke joins, which pieces an erased one leaves, and which strokes a sweep lists are
-only tested.
+It's proved that a stroke merges no objects but those that it touches, and that erasing merges none.
+What counts as touching, which object a stroke joins, which pieces an erased one leaves, and which
+strokes a sweep lists are only tested.
 
 **A waterline set by hand is never guessed again.** It's proved that the list of objects uses it in
 place of a guess, and that no gesture takes it away from a stroke that remains:
 
 - Drawing, marking land and erasing leave it where it was, and never store a guess in its place.
-  Overruling is proved to keep those that were there before the stroke.
+  Drawing passes one on to no object that the stroke doesn't touch. Overruling is proved to keep
+  those that were there before the stroke.
 - Dragging a waterline moves that one line as far as the pointer went, within the water.
 - A move shifts the line and every point of the object by the same amount, and nothing else. It
-  goes the whole way if there's room. Where it stops at an edge is only tested.
+  goes the whole way if there's room, and never too far or backward. That it otherwise goes right up
+  to the edge is only tested.
 
 The compiler checks that only a gesture and the slider can set one. Only tested are the guess
 itself, which object or line a press picks, and that the page keeps each outcome and never goes back
-to an older scene, except by Undo. That includes a change from another tab, and a reload.
+to an older scene, except by Undo. That includes a change from another tab, and a reload. No test
+kills the browser, but one checks that the sketch is in the storage that Stet restores.
 
 **Nearer objects and their reflections cover farther ones.** It's proved that objects are listed
 from far to near, and that every pixel of the water's picture that isn't land is all the
@@ -93,16 +117,15 @@ pixel by pixel.
 calm water shows an object's mirrored image unshifted, that the same slope never shifts or tears a
 reflection less when it's nearer, and that every lamp among an object's strokes is found. Only
 tested are the mirroring, that the foreground breaks up strictly more, that each lamp makes a
-streak, and the wake.
+streak that glints, and the wake.
 
 **The saved picture** is only tested. The tests decode it, and compare its objects, quays and
 reflections with the screen's. They also check that after each kind of change it's the same file
 that a newly opened page saves, so that nothing stale is kept. Undo and the controls are only tested
 too.
 
-The proofs are about calls that return, so they don't rule out a panic. Nothing checks that the page
-marks a streak as light that glints, or that the sky is drawn sharp again when the window is
-resized.
+The proofs are about calls that return, so they don't rule out a panic, and they say nothing of
+speed. A test has each tool cross an object of 1,000 strokes within a time limit.
 
 ## The code
 
@@ -121,4 +144,4 @@ All of it is in site/src, with each file's tests beside it.
 It uses Stet's look, icons, tooltips, toasts, shortcuts, storage and extra/undo. It leaves out
 extra/zoomable and extra/gestures, since a drag here draws and can't also pan, and extra/sortable,
 since the objects' order comes from their waterlines. It has no dialog, since Undo brings back a
-scene that was cleared.
+scene that was cleared, within the limits of question 1.
