@@ -15,7 +15,7 @@ It's a web page written in Stet, whose pages are experimental. It has been tried
 
 1. **Should a cleared sketch outlast a reload?** There's one sketch, shared by all tabs, and Undo
    lasts only until the page is reloaded or another tab changes it. So **Empty canal** and then a
-   reload loses the sketch for good. The page could ask first, or keep the last one that was cleared.
+   reload loses the sketch for good. The page could ask first, or keep the last one cleared.
 2. **Should the keyboard be able to draw?** Without a pointer, nobody can draw, hang a lamp, mark or
    erase land, erase one stroke, or move an object by less than 10 pixels. That would take a cursor
    that the arrow keys steer.
