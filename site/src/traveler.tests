@@ -50,6 +50,15 @@ pub fn draw_quay(tab: BrowserTab, from: (Int, Int), to: (Int, Int)) {
   drag(tab, "Land", [from, (to.0, from.1), to, (from.0, to.1)])
 }
 
+// Its waterline is guessed at 421.
+pub fn draw_palace(tab: BrowserTab) { draw_block(tab, "Rose", (100, 150), (450, 420)) }
+
+// It crosses the palace, and its waterline is guessed at 603.
+pub fn draw_pole(tab: BrowserTab) {
+  tab.click("Walnut")
+  drag(tab, "Pen", [(250, 350), (250, 600)])
+}
+
 // Lets the page draw a frame.
 pub fn look() { wait(100ms) }
 
@@ -76,4 +85,13 @@ pub fn listed(tab: BrowserTab) -> List<Text> { tab.texts(css(".objects li > butt
 // The selected object's waterline.
 pub fn waterline(tab: BrowserTab) -> Int {
   tab.value("Waterline's height").to_int() else panic("the slider has no number")
+}
+
+// Selects each object in turn to read its waterline, nearest first.
+pub fn waterlines(tab: BrowserTab) -> List<Int> {
+  tab.press("escape")
+  tab.texts(css(".objects b")).map(name => {
+    tab.click(name)
+    waterline(tab)
+  })
 }
