@@ -42,6 +42,15 @@ view Page() {
 view Header() {
   <header>
     <h1>"Canal Reflection Pen"</h1>
+
+    // This comes first, so that Undo and Redo stay under the pointer as it comes and goes.
+    if sketch.can_bring_back {
+      <HeaderButton
+        label="Bring back last sketch"
+        icon={icons.archive_restore}
+        on.click={sketch.bring_back()}
+      />
+    }
     <HeaderButton
       label="Undo"
       icon={icons.undo_2}

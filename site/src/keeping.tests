@@ -1,5 +1,6 @@
 // The page's side of keeping the last sketch that was cleared.
-import test_tabs { BrowserTab, open_tab }
+import random
+import test_tabs { BrowserTab, css, open_tab }
 import ./traveler {
   color_at, drag, draw_palace, draw_pole, listed, look, open_still_canal, open_still_tab,
   waterlines,
@@ -53,6 +54,72 @@ test "bringing a sketch back swaps it with the one on the sheet, as one step to 
   expect waterlines(tab) == [603]
 }
 
+// A canal with the pole on its sheet, and the palace kept.
+fn open_with_both() -> BrowserTab {
+  tab = open_still_canal()
+  draw_palace(tab)
+  tab.click("Empty canal")
+  draw_pole(tab)
+  tab
+}
+
+test "every tab has the same kept sketch, and either can bring it back" {
+  tab = open_with_both()
+  other = open_still_tab()
+  other.click(bring_back)
+  expect waterlines(tab) == [421] and tab.is_disabled("Undo")
+  tab.click("Empty canal")
+  other.click(bring_back)
+  expect waterlines(other) == [421] and not tab.is_visible(bring_back)
+}
+
+test "a stroke in a tab that missed another's Empty canal leaves what that kept" {
+  tab = open_still_canal()
+  other = open_tab("/", browser: "other")
+  other.set_frame_rate(1)
+  other.click("Empty canal")
+  draw_palace(other)
+  other.click("Empty canal")
+  tab.store(:unsent, "scene", other.stored(:unsent, "scene"), is_heard: false)
+  draw_pole(tab)
+  tab.reload()
+  tab.click(bring_back)
+  expect waterlines(tab) == [421]
+}
+
+// No test can kill the browser, so this looks in the one area that Stet brings back after a crash.
+test "the kept sketch is where it outlasts a browser that's killed" {
+  tab = open_with_both()
+  restored = open_tab("/", browser: "restarted")
+  restored.store(:unsent, "scene", tab.stored(:unsent, "scene"))
+  restored.click(bring_back)
+  expect waterlines(restored) == [421]
+}
+
+test "a press that can't be saved, since storage is full, loses neither sketch" {
+  tab = open_with_both()
+  tab.set_storage_full(true)
+  tab.click(each("Empty canal", bring_back))
+  tab.set_storage_full(false)
+  tab.reload()
+  expect waterlines(tab) == [603]
+  tab.click(bring_back)
+  expect waterlines(tab) == [421]
+}
+
+test "the button is in the window at any width, and a finger can press it on a phone" {
+  tab = open_with_both()
+  for width in [1280, 900, 780, 700, 650, 600, 390, 320] {
+    tab.resize(width, 740)
+    box = tab.bounding_box(bring_back)
+    expect (width, tab.overflows_horizontally(css("html"))) == (width, false)
+    expect box.x >= 0.0 and box.x + box.width <= F64(width) and box.width >= 32.0
+  }
+
+  tab.tap(bring_back)
+  expect waterlines(tab) == [421]
+}
+
 // The model knows a sketch by the rows of its list.
 data Held { sheet: List<Text>, kept: List<Text>? = none }
 data Model { sample: List<Text>, now: Held, past: List<Held> = [], future: List<Held> = [] }
@@ -64,6 +131,11 @@ fn Model.go_to(edit self, next: Held) {
 
 type Name = Int where 0 <= it <= 2
 type Step = remove(Name) | start_over | swap | undo | redo | reload
+
+const likely_steps: List<Step> = [
+  :remove(0), :remove(1), :remove(2), :start_over, :start_over, :start_over, :swap, :swap, :undo,
+  :undo, :redo, :redo, :reload,
+]
 
 // Takes the step on the page and in the model, if the model says that it's on offer.
 fn Model.follow(edit self, tab: BrowserTab, step: Step) {
@@ -106,16 +178,14 @@ fn Model.follow(edit self, tab: BrowserTab, step: Step) {
   }
 }
 
-test "whatever is pressed, the sheet and the kept sketch are what a plain model says" (
-  steps: List<Step>,
-) {
-  set_time_limit(5m)
+// Opening a page is slow, so there are a few long runs in place of many short ones.
+test "whatever is pressed, the sheet and the kept sketch are what a plain model says" {
+  set_time_limit(3m)
+  var chance = random.new(each(0..6))
   tab = open_tab("/")
   var model = Model { sample: listed(tab), now: Held { sheet: listed(tab) } }
-
-  // It begins with a drawing, and ends by looking at what's kept.
-  for step in [Step.remove(0)] + steps.first_items(12) + [Step.reload, :swap] {
-    model.follow(tab, step)
+  for _ in 0..80 {
+    model.follow(tab, likely_steps[chance.below(likely_steps.size)])
     expect listed(tab) == model.now.sheet
     expect tab.is_visible(bring_back) == (model.now.kept is not none)
   }

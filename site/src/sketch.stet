@@ -1,6 +1,7 @@
 // The sketch that's being worked on, and the pointer's work on it.
 import storage
 import extra/undo { History }
+import ./rules/desk { Desk }
 import ./rules/geometry { Level, Point }
 import ./rules/gesture { Gesture, Meeting, Outcome }
 import ./rules/grouping
@@ -16,18 +17,20 @@ data Press { pointer: Int, gesture: Gesture }
 // Earlier versions of the page kept the scene here. It's only read, as the scene to start from.
 live inherited = storage.slot("scene", sample.venice())
 
-// The scene is kept in the browser, in the area that outlasts a crash. If another tab changes it,
+// The desk is saved in the browser, in the area that outlasts a crash. If another tab changes it,
 // Undo here would erase that tab's work.
 live saved =
-  storage.slot("scene", @inherited.value, area: :unsent, on.outside_change: forget_history())
+  storage.slot("scene", Desk(@inherited.value), area: :unsent, on.outside_change: forget_history())
 
-pub live scene = @saved.value
+live desk = @saved.value
+pub live scene = @desk.sheet()
+pub live can_bring_back = @desk.kept is not none
 
 pub var brush = Brush {}
 var press: Press? = none
 pub var selected_id: Int? = none
 pub var meeting: Meeting? = none
-pub var history = History<Scene>.new(max_steps: 200)
+pub var history = History<Desk>.new(max_steps: 200)
 
 // Changes that come one after another in the same burst, as from a slider, are one step to undo.
 // A pause ends the burst, so that Undo can come back to wherever things were left.
@@ -62,20 +65,24 @@ pub fn set_brush(brush: Brush) {
 
 pub fn select(id: Int?) { @selected_id = id }
 
-// A gesture can't outlive a change to the scene, so nothing else changes it while one is under way.
 fn commit(next: Scene, burst: Burst? = none) {
-  if @press is not none or next == @scene { return }
+  if next != @scene { take_step(@desk.revised(next), burst: burst) }
+}
+
+// A gesture can't outlive a change to the scene, so nothing else changes it while one is under way.
+fn take_step(next: Desk, burst: Burst? = none) {
+  if @press is not none { return }
   now = Clock.monotonic()
   goes_on = burst is not none and burst == @burst and now - @changed_at <= longest_pause
-  if not goes_on { @history.record(@scene) }
+  if not goes_on { @history.record(@desk) }
   show(next)
-  if @scene == next { @burst = burst }
+  if @desk == next { @burst = burst }
   @changed_at = now
 }
 
 // If this tab has missed another's save, it shows that instead, and so wipes out nothing.
-fn show(next: Scene) {
-  seen = copy @scene
+fn show(next: Desk) {
+  seen = copy @desk
   @saved.change(newest => if newest == seen { newest = copy next })
   drop_work_in_hand()
 }
@@ -92,21 +99,24 @@ fn drop_work_in_hand() {
   @meeting = none
 }
 
-// Undo brings back the scene that this replaces.
-pub fn start_over(scene: Scene) {
-  commit(scene)
-  if @scene == scene { @selected_id = none }
+pub fn start_over(scene: Scene) { replace_sketch(@desk.started_over(scene)) }
+
+pub fn bring_back() { replace_sketch(@desk.brought_back() else return) }
+
+fn replace_sketch(next: Desk) {
+  take_step(next)
+  if @desk == next { @selected_id = none }
 }
 
 pub fn undo() {
   if @press is not none { return let_go() }
-  var earlier = copy @scene
+  var earlier = copy @desk
   if @history.undo(edit earlier) { show(earlier) }
 }
 
 pub fn redo() {
   if @press is not none { return }
-  var later = copy @scene
+  var later = copy @desk
   if @history.redo(edit later) { show(later) }
 }
 

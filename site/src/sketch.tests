@@ -86,13 +86,28 @@ test "a sketch that an earlier version of the page kept is opened, and can be ch
   expect listed(tab) == []
 }
 
+test "a sketch that was saved alone, before any was kept, is opened and can be kept" {
+  tab = open_tab("/")
+  var alone = Scene()
+  alone.set_waterline(alone.add(helpers.block(100, 200, 400, 380)), 420)
+  tab.store(:unsent, "scene", json.encode(alone))
+  tab.reload()
+  expect listed(tab) == ["Sketch 1 1 stroke · set by hand"]
+  expect not tab.is_visible("Bring back last sketch")
+  tab.click("Empty canal")
+  tab.reload()
+  tab.click("Bring back last sketch")
+  expect listed(tab) == ["Sketch 1 1 stroke · set by hand"]
+}
+
 // Another tab adds a barge while this one is frozen, and doesn't hear of it.
 fn miss_a_save(tab: BrowserTab) {
-  var kept = json.decode<Scene>(tab.stored(:unsent, "scene") else panic("nothing is saved"))
-  id = kept.add(helpers.block(900, 600, 1000, 680))
-  kept.rename(id, "Barge")
-  kept.set_waterline(id, 700)
-  tab.store(:unsent, "scene", json.encode(kept), is_heard: false)
+  stored = json.decode<Desk>(tab.stored(:unsent, "scene") else panic("nothing is saved"))
+  var sheet = copy stored.sheet()
+  id = sheet.add(helpers.block(900, 600, 1000, 680))
+  sheet.rename(id, "Barge")
+  sheet.set_waterline(id, 700)
+  tab.store(:unsent, "scene", json.encode(stored.revised(sheet)), is_heard: false)
 }
 
 test "a stroke in a tab that missed another's save adds to that, and doesn't replace it" {
@@ -104,11 +119,16 @@ test "a stroke in a tab that missed another's save adds to that, and doesn't rep
 }
 
 // Every way of changing the scene, other than a gesture.
-type Control = slider | arrow | delete | overrule | undo | redo | empty_canal
+type Control = slider | arrow | delete | overrule | undo | redo | empty_canal | bring_back
 
 // A canal in which the control has something to do.
 fn open_canal_for(control: Control) -> BrowserTab {
   tab = open_still_canal()
+  if control == :bring_back {
+    draw_block(tab, "Green", (700, 200), (800, 380))
+    tab.click("Empty canal")
+  }
+
   draw_block(tab, "Rose", (100, 200), (400, 380))
   draw_block(tab, "Black", (150, 250), (200, 300))
   if control == :redo { tab.click("Undo") }
@@ -125,6 +145,7 @@ fn use(tab: BrowserTab, control: Control) {
     :undo => tab.press("ctrl+z")
     :redo => tab.press("ctrl+y")
     :empty_canal => tab.tap("Empty canal")
+    :bring_back => tab.tap("Bring back last sketch")
   }
 }
 

@@ -1,0 +1,63 @@
+// The sketch on the sheet, and the last one that was cleared from it. They're saved as one value,
+// so no crash or failed save can come between taking a sketch off the sheet and keeping it.
+import format { Flat }
+import json { Json }
+import ../sample/sample
+import ./scene { Scene }
+
+// The sheet's fields are saved inline, as they were when a scene was saved alone. So what an
+// earlier version of the page saved still opens, and that version can read this one's sheet.
+pub type Desk { on_sheet: Flat<Scene>, pub readonly kept: Frozen<Scene>? = none }
+
+pub Desk is Json
+
+pub fn Desk.new(sheet: Scene) -> Desk { Desk { on_sheet: Flat(sheet) } }
+
+pub fn Desk.sheet(self) -> read Scene { @on_sheet.value }
+
+// The same sketch, after some work on it.
+pub fn Desk.revised(self, sheet: Scene) -> Desk {
+  claim identical(result.sheet(), sheet) and identical(result.kept, @kept)
+
+  Desk { ..self, on_sheet: Flat(sheet) }
+}
+
+// Puts another sketch on the sheet, and keeps the one that was there if it's the traveler's work.
+pub fn Desk.started_over(self, sheet: Scene) -> Desk {
+  claim identical(result.sheet(), sheet)
+  claim if has_work(@sheet()) { result.keeps(@sheet()) } else { identical(result.kept, @kept) }
+
+  kept = if has_work(@sheet()) { some(Frozen.of(@sheet())) } else { @kept }
+  Desk { on_sheet: Flat(sheet), kept }
+}
+
+// Swaps the kept sketch with the one on the sheet. There's no such desk if none is kept.
+pub fn Desk.brought_back(self) -> Desk? {
+  claim (result is none) == (@kept is none)
+  claim if result is some(after) {
+    @keeps(after.sheet())
+      and if has_work(@sheet()) { after.keeps(@sheet()) } else { after.kept is none }
+  }
+
+  Desk { ..self, kept: none }.started_over((try @kept).value)
+}
+
+spec fn Desk.keeps(self, scene: Scene) -> Bool {
+  @kept is some(kept) and identical(kept.value, scene)
+}
+
+fn has_work(scene: Scene) -> Bool {
+  claim result == (scene.marks.size + scene.land.size > 0 and scene != sample.venice())
+
+  not scene.is_empty() and scene != sample.venice()
+}
+
+// Neither button loses a drawing. However much is then drawn, it comes back just as it was.
+pub proof fn loses_no_drawing(desk: Desk, next: Scene, later: Scene) {
+  require has_work(desk.sheet())
+  claim desk.started_over(next).revised(later).brought_back() is some(back)
+    and identical(back.sheet(), desk.sheet())
+  claim if desk.brought_back() is some(swapped) {
+    swapped.revised(later).brought_back() is some(back) and identical(back.sheet(), desk.sheet())
+  }
+}
