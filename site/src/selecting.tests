@@ -1,6 +1,8 @@
 // What's selected once the sketch has changed by Undo, by Redo, by a button or in another tab.
 import test_tabs { BrowserTab, css }
-import ./traveler { drag, draw_palace, draw_pole, listed, open_still_canal, waterlines }
+import ./traveler {
+  drag, draw_palace, draw_pole, listed, open_still_canal, open_still_tab, waterlines,
+}
 
 with test_tabs
 
@@ -27,4 +29,47 @@ test "undoing back past a join doesn't select the object whose name was used aga
   expect selected(tab) == ["Sketch 2"]
   for _ in 0..2 { tab.click("Undo") }
   expect listed(tab).size == 2 and selected(tab) == []
+}
+
+test "an object that Undo or Redo takes away is selected again when it comes back" {
+  tab = open_still_canal()
+  draw_palace(tab)
+  tab.press("down")
+  for button in ["Undo", "Undo", "Redo"] { tab.click(button) }
+  expect selected(tab) == ["Sketch 1"]
+  tab.press("delete")
+  tab.click("Undo")
+  expect selected(tab) == ["Sketch 1"]
+}
+
+fn select_nearest(tab: BrowserTab) {
+  name = tab.texts(css(".objects b")).first() else return
+  if selected(tab) != [name] { tab.click(name) }
+}
+
+// Each of these replaces the whole sketch, and then so do its Undo and its Redo.
+const replacements = ["Bring back last sketch", "Empty canal", "Show the sample", "Empty canal"]
+
+test "whatever replaces the whole sketch leaves nothing selected, in this tab or another" {
+  set_time_limit(3m)
+  tab = open_still_canal()
+  draw_palace(tab)
+  tab.click("Empty canal")
+  draw_pole(tab)
+  watcher = if each(false, true) { open_still_tab() } else { tab }
+  for button in replacements[..] + ["Undo"].repeat(4) + ["Redo"].repeat(4) {
+    select_nearest(watcher)
+    tab.click(button)
+    expect (button, selected(watcher)) == (button, [])
+  }
+}
+
+test "a selection here never passes to an object that another tab has drawn" {
+  tab = open_still_canal()
+  other = open_still_tab()
+  draw_palace(other)
+  tab.click("Sketch 1")
+  other.click("Undo")
+  draw_pole(other)
+  expect listed(tab) == ["Sketch 1 1 stroke · guessed"] and selected(tab) == []
 }
