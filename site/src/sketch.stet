@@ -7,6 +7,7 @@ import ./rules/gesture { Gesture, Meeting, Outcome }
 import ./rules/grouping
 import ./rules/objects { Object }
 import ./rules/scene { Scene }
+import ./rules/selection { Selection }
 import ./rules/tools { Brush }
 import ./sample/sample
 import ./water/wake { Hull }
@@ -28,7 +29,8 @@ pub live can_bring_back = @desk.kept is not none
 
 pub var brush = Brush {}
 var press: Press? = none
-pub var selected_id: Int? = none
+var selection: Selection? = none
+pub live selected_id = @selection?.id
 pub var meeting: Meeting? = none
 pub var history = History<Desk>.new(max_steps: 200)
 
@@ -63,7 +65,7 @@ pub fn set_brush(brush: Brush) {
   @brush = brush
 }
 
-pub fn select(id: Int?) { @selected_id = id }
+pub fn select(id: Int?) { @selection = id.map(it => Selection(@desk, it)) }
 
 fn commit(next: Scene, burst: Burst? = none) {
   if next != @scene { take_step(@desk.revised(next), burst: burst) }
@@ -92,21 +94,17 @@ fn forget_history() {
   drop_work_in_hand()
 }
 
-// A gesture can't go on once the scene has changed under it.
+// A gesture can't go on once the scene has changed under it, and a selection may not.
 fn drop_work_in_hand() {
   @press = none
   @burst = none
   @meeting = none
+  @selection = @selection?.followed(@desk)
 }
 
-pub fn start_over(scene: Scene) { replace_sketch(@desk.started_over(scene)) }
+pub fn start_over(scene: Scene) { take_step(@desk.started_over(scene)) }
 
-pub fn bring_back() { replace_sketch(@desk.brought_back() else return) }
-
-fn replace_sketch(next: Desk) {
-  take_step(next)
-  if @desk == next { @selected_id = none }
-}
+pub fn bring_back() { take_step(@desk.brought_back() else return) }
 
 pub fn undo() {
   if @press is not none { return let_go() }
@@ -122,7 +120,7 @@ pub fn redo() {
 
 // Gives up the gesture, or else the selection.
 pub fn let_go() {
-  if @press is none { @selected_id = none }
+  if @press is none { @selection = none }
   @press = none
 }
 
@@ -153,7 +151,7 @@ pub fn begin(pointer: Int, at: Point, keeps_apart: Bool) {
   linking: grouping.Linking = if keeps_apart { :apart } else { :guessed }
   match gesture.begin(@brush, at, linking, @scene, @kept_objects) {
     some(gesture) => @press = Press { pointer, gesture }
-    none => @selected_id = none
+    none => @selection = none
   }
 }
 
@@ -176,7 +174,7 @@ pub fn overrule() { accept((@meeting else return).overruled()) }
 fn accept(outcome: Outcome) {
   commit(outcome.scene)
   if @scene != outcome.scene { return }
-  @selected_id = outcome.subject
+  select(outcome.subject)
   @meeting = outcome.meeting
 }
 

@@ -7,7 +7,13 @@ import ./scene { Scene }
 
 // The sheet's fields are saved inline, as they were when a scene was saved alone. So what an
 // earlier version of the page saved still opens, and that version can read this one's sheet.
-pub type Desk { on_sheet: Flat<Scene>, pub readonly kept: Frozen<Scene>? = none }
+pub type Desk {
+  on_sheet: Flat<Scene>,
+  pub readonly kept: Frozen<Scene>? = none,
+
+  // This changes whenever the whole sketch is replaced, so that Undo and other tabs can tell.
+  pub readonly sketch_number: Int = 0,
+}
 
 pub Desk is Json
 
@@ -18,22 +24,23 @@ pub fn Desk.sheet(self) -> read Scene { @on_sheet.value }
 // The same sketch, after some work on it.
 pub fn Desk.revised(self, sheet: Scene) -> Desk {
   claim identical(result.sheet(), sheet) and identical(result.kept, @kept)
+  claim result.sketch_number == @sketch_number
 
   Desk { ..self, on_sheet: Flat(sheet) }
 }
 
 // Puts another sketch on the sheet, and keeps the one that was there if it's the traveler's work.
 pub fn Desk.started_over(self, sheet: Scene) -> Desk {
-  claim identical(result.sheet(), sheet)
+  claim identical(result.sheet(), sheet) and result.sketch_number != @sketch_number
   claim if has_work(@sheet()) { result.keeps(@sheet()) } else { identical(result.kept, @kept) }
 
   kept = if has_work(@sheet()) { some(Frozen.of(@sheet())) } else { @kept }
-  Desk { on_sheet: Flat(sheet), kept }
+  Desk { on_sheet: Flat(sheet), kept, sketch_number: @sketch_number + 1 }
 }
 
 // Swaps the kept sketch with the one on the sheet. There's no such desk if none is kept.
 pub fn Desk.brought_back(self) -> Desk? {
-  claim (result is none) == (@kept is none)
+  claim (result is none) == (@kept is none) and result?.sketch_number != @sketch_number
   claim if result is some(after) {
     @keeps(after.sheet())
       and if has_work(@sheet()) { after.keeps(@sheet()) } else { after.kept is none }
@@ -55,9 +62,10 @@ fn has_work(scene: Scene) -> Bool {
 // Neither button loses a drawing. However much is then drawn, it comes back just as it was.
 pub proof fn loses_no_drawing(desk: Desk, next: Scene, later: Scene) {
   require has_work(desk.sheet())
-  claim desk.started_over(next).revised(later).brought_back() is some(back)
-    and identical(back.sheet(), desk.sheet())
-  claim if desk.brought_back() is some(swapped) {
-    swapped.revised(later).brought_back() is some(back) and identical(back.sheet(), desk.sheet())
-  }
+  claim if desk.started_over(next) returns after { after.revised(later).gives_back(desk.sheet()) }
+  claim if desk.brought_back() returns some(after) { after.revised(later).gives_back(desk.sheet()) }
+}
+
+spec fn Desk.gives_back(self, scene: Scene) -> Bool {
+  if @brought_back() returns back { back is some(desk) and identical(desk.sheet(), scene) }
 }
