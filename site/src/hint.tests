@@ -1,5 +1,9 @@
 import test_tabs { css }
-import ./traveler { drag, draw_block, listed, open_empty_canal, waterline }
+import ./rules/tools { Paint }
+import ./traveler {
+  color_at, drag, draw_block, draw_palace, draw_pole, listed, look, open_empty_canal,
+  open_still_canal, waterline, waterlines,
+}
 
 with test_tabs
 
@@ -57,4 +61,34 @@ test "keeping a ledge apart and joining it again doesn't tie the palace to the p
   expect tab.is_visible("That mark stands apart from Sketch 1.")
   tab.click("Join them")
   expect listed(tab) == ["Sketch 2 1 stroke · guessed", "Sketch 1 2 strokes · guessed"]
+}
+
+test "a palace that's drawn after a pole stands behind it, and has its own reflection" {
+  tab = open_still_canal()
+  tab.type("Breeze", "0")
+  draw_pole(tab)
+  look()
+  water = color_at(tab, 350, 428)
+  draw_palace(tab)
+  expect tab.is_visible("That mark stands apart from Sketch 1.")
+  expect waterlines(tab) == [603, 421]
+  look()
+  expect color_at(tab, 250, 400) == Paint.walnut.color
+  expect color_at(tab, 350, 428).red > Int(water.red) + 20
+  tab.click("Join them")
+  expect waterlines(tab) == [603] and listed(tab) == ["Sketch 1 2 strokes · guessed"]
+}
+
+test "a lantern joins its pole, since it's under 100 pixels wide" {
+  tab = open_still_canal()
+  draw_pole(tab)
+  draw_block(tab, "Gold", (230, 290), (270, 380))
+  expect listed(tab) == ["Sketch 1 2 strokes · guessed"]
+}
+
+test "a balcony joins its palace, since it isn't twice as wide" {
+  tab = open_still_canal()
+  draw_palace(tab)
+  draw_block(tab, "Ivory", (200, 280), (320, 360))
+  expect listed(tab) == ["Sketch 1 2 strokes · guessed"] and waterline(tab) == 421
 }
