@@ -162,3 +162,82 @@ test "erasing the strokes that linked some houses gives each one back its own ma
   for _ in links { scene.erase(strokes.size) }
   expect objects.of(scene).map(it => it.strokes) == objects.of(drawn(strokes)).map(it => it.strokes)
 }
+
+// Whether the block joins the object that's there. Its ink reaches just to these edges.
+fn joins(strokes: [Stroke], left: Int, top: Int, right: Int, bottom: Int) -> Bool {
+  objects.of(drawn(strokes + [block(left + 2, top + 2, right - 2, bottom - 2)])).size == 1
+}
+
+test "a stroke stands behind an object only if it crosses the horizon, and is wide enough" {
+  expect not joins([pole], 200, 309, 300, 420) and joins([pole], 200, 310, 300, 420)
+  tall_pole = line([(250, 200), (250, 600)])
+  expect not joins([tall_pole], 200, 150, 300, 311) and joins([tall_pole], 200, 150, 300, 310)
+  expect not joins([pole], 200, 150, 300, 420) and joins([pole], 201, 150, 300, 420)
+
+  // With its sign, the pole is 80 wide.
+  signpost = [pole, line([(250, 370), (326, 370)])]
+  expect not joins(signpost, 200, 150, 360, 420) and joins(signpost, 201, 150, 360, 420)
+}
+
+test "a stroke stands behind only what rises 12 above its waterline, and goes 40 below" {
+  expect not joins([pole], 100, 150, 450, 360) and joins([pole], 100, 150, 450, 359)
+  expect not joins([pole], 100, 150, 450, 562) and joins([pole], 100, 150, 450, 563)
+
+  // Something flatter than 40 may be a deck, and nothing stands in front of that.
+  tall_pole = line([(250, 200), (250, 600)])
+  expect not joins([tall_pole], 100, 290, 450, 330) and joins([tall_pole], 100, 291, 450, 330)
+}
+
+test "a palace that's drawn behind a pole joins its own wing, and leaves the pole's waterline" {
+  var scene = drawn([pole, block(400, 250, 500, 400)])
+  scene.set_waterline(1, 580)
+  expect place(edit scene, palace, :guessed) == Placement { id: 2, neighbor: 2 }
+  expect summary(scene) == [(2, 402), (1, 580)]
+}
+
+test "a far boat under a near arch joins it, and a window that's drawn first stays apart" {
+  arch = line([(100, 650), (100, 150), (700, 150), (700, 650)])
+  expect summary(drawn([arch, block(300, 380, 420, 400)])) == [(2, 652)]
+  expect objects.of(drawn([block(180, 430, 220, 460), left_post, lintel, right_post])).size == 2
+}
+
+type Span = Int where 0 <= it <= 200
+type Outline = filled | open | gabled
+
+// Something that's at least 100 wide, and reaches from above the horizon to below it.
+data Building { outline: Outline, width: Span, rise: Span, drop: Span }
+
+fn Building.stroke(self) -> Stroke {
+  (left, right, top, foot) = (452 - @width, 548 + @width, 307 - @rise, 309 + @drop)
+  match @outline {
+    :filled => block(left, top, right, foot)
+    :open => line([(left, foot), (left, top), (right, top), (right, foot)])
+    :gabled => line([(left, foot), (500, top), (right, foot), (left, foot)])
+  }
+}
+
+// Something that's at most 50 wide, and may end above a building's foot or well below it.
+data Post { shift: Span, lean: Int where 0 <= it <= 46, top: Span, length: Span }
+
+fn Post.stroke(self) -> Stroke {
+  (x, y) = (430 + @shift / 2, 200 + @top)
+  line([(x, y), (x + @lean, y + 100 + @length)])
+}
+
+test "a post that stands in front of a building does so whichever is drawn first" (
+  building: Building,
+  post: Post,
+) {
+  (far, near) = (building.stroke(), post.stroke())
+  building_first = drawn([far, near])
+  stands_in_front = far.touches(near) and objects.of(building_first).size == 2
+  stands_behind = far.touches(near) and objects.of(drawn([near, far])).size == 2
+  if stands_in_front {
+    expect summary(drawn([near, far])) == summary(building_first)
+  }
+
+  // The only other reason to stand apart is that the building is itself in front.
+  if stands_behind and not stands_in_front {
+    expect waterline.guess([far]) > waterline.guess([near])
+  }
+}
