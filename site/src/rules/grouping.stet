@@ -1,6 +1,6 @@
 // Deciding which object a stroke belongs to. These are only judgments about what the traveler
 // meant, and `Scene` keeps its rules whichever way they go.
-import ./geometry { Bounds, Point }
+import ./geometry { Bounds, Level, Point }
 import ./objects { Object }
 import ./scene { Scene, invents_no_waterline, keeps_work }
 import ./stroke { Stroke }
@@ -12,8 +12,11 @@ import ./waterline
 const least_rise = 12
 const least_drop = 40
 
-// The traveler can overrule the page, and have a stroke join what it stands in front of, or
-// nothing.
+// A stroke has to be this wide to stand behind an object, so that a lantern still joins its pole.
+const least_backdrop_width = 100
+
+// The traveler can overrule the page, and have a stroke join what it stands in front of or behind,
+// or nothing.
 pub type Linking = guessed | together | apart
 
 // Where a stroke went. `neighbor` is the object that it joined, or else one that it only touches.
@@ -49,7 +52,7 @@ pub fn place(edit scene: Scene, stroke: Stroke, linking: Linking) -> Placement {
   claim levels_only_what_it_touches(old scene, scene, stroke)
 
   neighbors = neighbors_of(stroke, scene)
-  likely = apart_from_each_other(neighbors.filter(object => not is_in_front(stroke, object)))
+  likely = apart_from_each_other(neighbors.filter(object => not stands_apart(stroke, object)))
 
   // The page names just one neighbor, so overruling adds no others to those that it would guess.
   met = if likely.is_empty() { neighbors.first_items(1) } else { likely[..] }
@@ -97,12 +100,23 @@ fn neighbors_of(stroke: Stroke, scene: Scene) -> List<Object> {
   touched.sorted_by(object => -samples.count(point => object.is_near(point, stroke.radius)))
 }
 
-fn is_in_front(stroke: Stroke, object: Object) -> Bool {
-  bounds = stroke.bounds()
-  object.waterline > geometry.horizon
-    and object.bounds().height() >= least_drop
-    and bounds.top <= object.waterline - least_rise
-    and bounds.bottom >= object.waterline + least_drop
+fn stands_apart(stroke: Stroke, object: Object) -> Bool {
+  is_in_front(stroke.bounds(), object.bounds(), object.waterline) or is_behind(stroke, object)
+}
+
+fn is_in_front(near: Bounds, far: Bounds, far_waterline: Level) -> Bool {
+  far_waterline > geometry.horizon
+    and far.height() >= least_drop
+    and near.top <= far_waterline - least_rise
+    and near.bottom >= far_waterline + least_drop
+}
+
+// The stroke looks like a building, and the object would stand in front if it had come second.
+fn is_behind(stroke: Stroke, object: Object) -> Bool {
+  (near, far) = (object.bounds(), stroke.bounds())
+  far.top < geometry.horizon < far.bottom
+    and far.width() >= max(least_backdrop_width, 2 * near.width())
+    and is_in_front(near, far, waterline.guess([stroke]))
 }
 
 // Objects that already overlap are at different depths, so a stroke across them joins only one.

@@ -96,8 +96,8 @@ test "when told to, strokes are grouped with all that they touch" (strokes: List
   var scene = Scene()
   for stroke in strokes.first_items(6) {
     touched = objects.of(scene).filter(object => object.touches(stroke))
-    is_before_one_of_several = touched.size > 1 and touched.any(it => is_in_front(stroke, it))
-    if not is_before_one_of_several { _ = place(edit scene, stroke, :together) }
+    is_apart_from_one_of_several = touched.size > 1 and touched.any(it => stands_apart(stroke, it))
+    if not is_apart_from_one_of_several { _ = place(edit scene, stroke, :together) }
   }
 
   for a in scene.marks {
