@@ -3,7 +3,8 @@ import ./png { Picture }
 import ./rules/color { Color }
 import ./rules/tools { Paint }
 import ./traveler {
-  color_at, drag, draw_block, draw_quay, is_green, look, open_empty_canal, saved_picture,
+  color_at, drag, draw_block, draw_quay, is_green, look, open_empty_canal, open_still_canal,
+  saved_picture,
 }
 
 with test_tabs
@@ -28,8 +29,10 @@ test "the still is a large PNG of the scene and its water, without the guides" {
 fn color_in(picture: Picture, x: Int, y: Int) -> Color { picture.color_at(2 * x, 2 * y) }
 
 // Water is scaled up by another method in the still, so it may be a shade off.
-fn is_like(a: Color, b: Color) -> Bool {
-  [(a.red, b.red), (a.green, b.green), (a.blue, b.blue)].all(((p, q)) => (Int(p) - q).abs() <= 3)
+fn is_like(a: Color, b: Color, within: Int = 3) -> Bool {
+  [(a.red, b.red), (a.green, b.green), (a.blue, b.blue)].all(
+    ((p, q)) => (Int(p) - q).abs() <= within
+  )
 }
 
 test "the still has every object, quay and reflection, as the screen shows them" {
@@ -65,4 +68,18 @@ test "the still has every object, quay and reflection, as the screen shows them"
   for (x, y) in objects[..] + reflections + the_rest {
     expect is_like(color_in(picture, x, y), color_at(tab, x, y))
   }
+}
+
+test "with no breeze, the still has the water of the light that was chosen" {
+  set_time_limit(3m)
+  (light, water) = each(
+    ("Morning", Color { red: 41, green: 118, blue: 132 }),
+    ("Sunset", Color { red: 28, green: 65, blue: 93 }),
+    ("Night", Color { red: 16, green: 35, blue: 69 }),
+  )
+
+  tab = open_still_canal()
+  tab.type("Breeze", "0")
+  tab.click(light)
+  expect is_like(png.decode(saved_picture(tab)).color_at(1200, 1490), water, within: 2)
 }
