@@ -3,8 +3,8 @@ import ./png { Picture }
 import ./rules/color { Color }
 import ./rules/tools { Paint }
 import ./traveler {
-  color_at, drag, draw_block, draw_quay, is_green, look, open_empty_canal, open_still_canal,
-  saved_picture,
+  color_at, drag, draw_block, draw_quay, is_green, is_like, look, open_empty_canal,
+  open_still_canal, saved_picture,
 }
 
 with test_tabs
@@ -27,13 +27,6 @@ test "the still is a large PNG of the scene and its water, without the guides" {
 
 // The still has two pixels for each of the sheet's.
 fn color_in(picture: Picture, x: Int, y: Int) -> Color { picture.color_at(2 * x, 2 * y) }
-
-// Water is scaled up by another method in the still, so it may be a shade off.
-fn is_like(a: Color, b: Color, within: Int = 3) -> Bool {
-  [(a.red, b.red), (a.green, b.green), (a.blue, b.blue)].all(
-    ((p, q)) => (Int(p) - q).abs() <= within
-  )
-}
 
 test "the still has every object, quay and reflection, as the screen shows them" {
   set_time_limit(3m)
@@ -65,8 +58,10 @@ test "the still has every object, quay and reflection, as the screen shows them"
   objects = [(150, 300), (260, 300), (260, 430), (800, 460)]
   reflections = [(150, 490), (260, 650), (800, 500)]
   the_rest = [(150, 460), (1000, 700), (600, 20), (600, 305), (600, 330), (600, 740)]
+
+  // Water is scaled up by another method in the still, so it may be a shade off.
   for (x, y) in objects[..] + reflections + the_rest {
-    expect is_like(color_in(picture, x, y), color_at(tab, x, y))
+    expect is_like(color_in(picture, x, y), color_at(tab, x, y), 3)
   }
 }
 
@@ -81,5 +76,5 @@ test "with no breeze, the still has the water of the light that was chosen" {
   tab = open_still_canal()
   tab.type("Breeze", "0")
   tab.click(light)
-  expect is_like(png.decode(saved_picture(tab)).color_at(1200, 1490), water, within: 2)
+  expect is_like(png.decode(saved_picture(tab)).color_at(1200, 1490), water, 2)
 }

@@ -70,6 +70,12 @@ pub fn color_at(tab: BrowserTab, x: Int, y: Int) -> Color {
 
 pub fn is_green(color: Color) -> Bool { color.green > color.red and color.green > color.blue }
 
+pub fn is_like(a: Color, b: Color, within: Int) -> Bool {
+  [(a.red, b.red), (a.green, b.green), (a.blue, b.blue)].all(
+    ((p, q)) => (Int(p) - q).abs() <= within
+  )
+}
+
 pub fn saved_picture(tab: BrowserTab) -> List<u8> {
   count = tab.downloads().size
   tab.click("Save picture")

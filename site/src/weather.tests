@@ -1,8 +1,10 @@
 import test_tabs { BrowserTab, open_blank_tab, wait }
-import ./rules/color { Color }
+import ./rules/color { Color, rgb }
 import ./rules/tools { Paint }
+import ./water/light { Light }
 import ./traveler {
-  color_at, drag, draw_block, draw_quay, hold, look, open_empty_canal, open_still_canal, point_at,
+  color_at, drag, draw_block, draw_quay, hold, is_like, look, open_empty_canal, open_still_canal,
+  point_at,
 }
 
 with test_tabs
@@ -92,4 +94,36 @@ test "water that starts still has the breeze that was kept, even if that's none"
   tab.reload()
   look()
   expect some_water(tab) == glass
+}
+
+// Calm water on the rows 320, 480, 600 and 745, which were worked out apart from the page.
+table calm_water(light: Light) -> List<u32> {
+  :morning => [0xd5d9c8, 0x6aa3ae, 0x458999, 0x297684]
+  :sunset  => [0xd9b88f, 0x786575, 0x3f4f69, 0x1c415d]
+  :night   => [0x4c5990, 0x1b2f5c, 0x14264c, 0x102345]
+}
+
+fn expect_water_of(tab: BrowserTab, light: Light) {
+  look()
+  for i, y in [320, 480, 600, 745] {
+    is_its_own = is_like(color_at(tab, 600, y), rgb(calm_water(light)[i]), 2)
+    expect (light, y, is_its_own) == (light, y, true)
+  }
+}
+
+test "each light has its own water from the horizon down, on opening and after any other light" {
+  set_time_limit(3m)
+  tab = open_still_canal()
+  tab.type("Breeze", "0")
+  for first in Light.all {
+    tab.click(first.label)
+    tab.reload()
+    expect_water_of(tab, first)
+    for second in Light.all.filter(it => it != first) {
+      for light in [second, first] {
+        tab.click(light.label)
+        expect_water_of(tab, light)
+      }
+    }
+  }
 }

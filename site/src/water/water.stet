@@ -29,6 +29,7 @@ pub unique type Water {
 export fn Water.new() -> Water { Water {} }
 
 export fn Water.set_light(edit self, light: Light) {
+  claim @tones == tones_for(light)
   claim @land == old @land and @reflections == old @reflections
 
   @tones = tones_for(light)
