@@ -11,20 +11,6 @@ It's a web page written in Stet, whose pages are experimental. It has been tried
     stet prove          # proves the claims
     stet release        # writes the site to site/dist
 
-## Questions for the owner
-
-1. **Should a cleared sketch outlast a reload?** There's one sketch, shared by all tabs, and Undo
-   lasts only until the page is reloaded or another tab changes it. So **Empty canal** and then a
-   reload loses the sketch for good. The page could ask first, or keep the last one cleared.
-2. **Should the keyboard be able to draw?** Without a pointer, nobody can draw, hang a lamp, mark or
-   erase land, erase one stroke, or move an object by less than 10 pixels. That would take a cursor
-   that the arrow keys steer.
-3. **Should grouping depend on the order of drawing?** A pole that's drawn across a palace stands
-   apart, but a palace that's drawn behind a pole joins it, and takes its waterline. So does a far
-   boat that's drawn under a near arch. A window that's drawn before its outline stays apart. Shift
-   and **Keep it apart** prevent the first two, but only at the time.
-4. **Should a touch that's interrupted keep its stroke?** It's now given up, as by Escape.
-
 ## Using it
 
 It opens on a sample of Venice. Draw on that, or press **Empty canal**.
@@ -40,12 +26,27 @@ It opens on a sample of Venice. Draw on that, or press **Empty canal**.
 
 The arrow keys move the selected object, Delete removes it, Escape gives up a gesture, and Ctrl+Z
 undoes. A run of slides or arrow keys is one step to undo, until a second's pause. Nothing else
-changes the scene while a gesture is under way. Drawing itself needs a mouse, a pen or a finger.
+changes the scene while a gesture is under way. Drawing itself needs a mouse, a pen or a finger, and
+the keyboard has no cursor. A touch that's interrupted gives up its stroke, since it's often a palm.
+The list is always in order of waterlines, so it may reorder during a slide.
 
 You can choose the time of day, where Gold paint stays lit at night, set the breeze, and hold the
 water still. **Save picture** downloads the moment as a PNG of 2400 by 1500. The sketch and the
 weather are kept in the browser, and the sketch outlasts a crash. If another tab has changed the
 sketch, this one shows that, and gives up any change that it had in hand.
+
+**Empty canal** doesn't ask first. It keeps the sketch that it clears, with its objects, waterlines
+and land, in place of any that was kept before. That's saved with the sheet, so it too outlasts a
+reload or a crash, is the same in every tab, and counts toward the browser's 5 MB or so.
+
+- Clearing the untouched sample keeps nothing, and leaves the kept sketch alone. The sample is
+  untouched if it's just as it first was, as it is again after Undo.
+- While a sketch is kept, **Bring back last sketch** swaps it with the one on the sheet. If the
+  sheet was empty, or was the untouched sample, none is then kept.
+- Each is one step to undo, and Undo and Redo put back both the sheet and what was kept. Undo lasts
+  until the page is reloaded, or another tab changes the sketch.
+- Whenever Undo, Redo or a button replaces the whole sketch, nothing is selected, in any tab. Within
+  a sketch, a selected object that goes is selected again if Undo or Redo brings it back.
 
 ## What the page decides
 
@@ -56,7 +57,13 @@ The brief leaves these open.
 - **A stroke that crosses an object's waterline, and goes well on into the water, stands in front of
   it.** That's how a pole can overlap a palace. A stroke across objects that already overlap joins
   just one of them, and moving an object never joins it to another.
-- **The page can misjudge that,** so the line under the picture says where the last stroke went, with
+- **A wide stroke can stand behind an object,** so a palace can be drawn after its pole. Its ink has
+  to reach from above the horizon to below it, and be at least 100 pixels wide and twice as wide as
+  the object. And the object, had it been one stroke that was drawn afterward, has to stand in front
+  of it by the rule above.
+- **Otherwise the order of drawing matters.** A far boat that's drawn under a near arch still joins
+  it, and a window that's drawn before its outline stays apart.
+- **The page can misjudge,** so the line under the picture says where the last stroke went, with
   a button that reverses it. **Join them** joins what the page would have guessed, or else just the
   object that's named. Holding Shift keeps a stroke apart from the start.
 - **A waterline is guessed at an object's lowest ink,** leaving out a short, thin dip such as an oar.
@@ -66,6 +73,7 @@ The brief leaves these open.
 - **A waterline that's set by hand travels with its object,** and there's no "guess again". Only Undo
   takes it back. Two objects with different ones are never joined, and if erasing splits an object,
   each piece keeps it.
+- **The lamps on a string are reflected, and its wire isn't.**
 
 ## The rules, and how they're checked
 
@@ -78,8 +86,8 @@ that the list of objects has every stroke's owner just once, each with its own s
 they were drawn, and no others. It's proved that drawing adds just the one stroke, that no gesture
 but the eraser loses any, and that the eraser takes just the strokes that its sweep has listed.
 It's proved that a stroke merges no objects but those that it touches, and that erasing merges none.
-What counts as touching, which object a stroke joins, which pieces an erased one leaves, and which
-strokes a sweep lists are only tested.
+What counts as touching, which object a stroke joins or stands apart from, which pieces an erased
+one leaves, and which strokes a sweep lists are only tested.
 
 **A waterline set by hand is never guessed again.** It's proved that the list of objects uses it in
 place of a guess, and that no gesture takes it away from a stroke that remains:
@@ -97,6 +105,17 @@ itself, which object or line a press picks, and that the page keeps each outcome
 to an older scene, except by Undo. That includes a change from another tab, and a reload. No test
 kills the browser, but one checks that the sketch is in the storage that Stet restores.
 
+**Empty canal and Bring back last sketch never lose a drawing.** It's proved that each keeps what
+was on the sheet, unless that was empty or the untouched sample, that work on the sheet leaves the
+kept sketch alone, and that it comes back exactly as it was. It's proved that an empty sheet or the
+untouched sample never takes its place. Those proofs are about `Desk`, which holds the two sketches.
+That the buttons use it, and what Undo, a reload, a full store and other tabs do, are only tested,
+in part against a plain model.
+
+**Nothing is selected once the whole sketch is replaced.** It's proved that replacing a sketch
+changes its number, and that a selection can't follow into a sketch with another number. That the
+page checks after every change, and what stays selected within a sketch, are only tested.
+
 **Nearer objects and their reflections cover farther ones.** It's proved that objects are listed
 from far to near, and that every pixel of the water's picture that isn't land is all the
 reflections, laid over each other from far to near, and then mixed with open water by the ripple
@@ -109,7 +128,7 @@ are only tested.
 where the land's mask has any ink, whatever the reflections, the breeze and the wake are. It's
 proved that no change to an object alters the land, and that a sweep takes just the quays that it
 has listed, or none if it took a stroke. The compiler checks that nothing but the eraser takes one
-quay away, though Undo and Empty canal replace the whole scene. Which quays a sweep lists is only
+quay away, though Undo and the buttons replace the whole scene. Which quays a sweep lists is only
 tested. So are the mask and the quay, which the browser draws: those tests compare saved pictures,
 pixel by pixel.
 
@@ -118,6 +137,10 @@ calm water shows an object's mirrored image unshifted, that the same slope never
 reflection less when it's nearer, and that every lamp among an object's strokes is found. Only
 tested are the mirroring, that the foreground breaks up strictly more, that each lamp makes a
 streak that glints, and the wake.
+
+**The water takes its color from the time of day.** It's proved that the water takes the tones of
+the light that it's given. What those tones are, and that the page gives it the chosen light, are
+only tested: on four rows of the screen after every change of light, and in the saved picture.
 
 **The saved picture** is only tested. The tests decode it, and compare its objects, quays and
 reflections with the screen's. They also check that after each kind of change it's the same file
@@ -133,15 +156,16 @@ All of it is in site/src, with each file's tests beside it.
 
 | Where | What |
 |-|-|
-| rules/ | Strokes, the scene, grouping, waterlines and gestures, with no vars or views |
+| rules/ | Strokes, the scene, grouping, waterlines, gestures, the desk and the selection, with no vars or views |
 | water/ | Waves, the wake and the water's pixels, which run as Wasm |
 | paint/ | Drawing on the canvas |
 | sample/ | The scene of Venice |
 | sketch.stet | The page's state and its history |
+| keeping.tests, selecting.tests | Page tests of the kept sketch and of the selection |
 | traveler.tests, png.tests | The steps that page tests take, and a reader for the saved picture |
 | the rest | The views, starting at app.stet |
 
 It uses Stet's look, icons, tooltips, toasts, shortcuts, storage and extra/undo. It leaves out
 extra/zoomable and extra/gestures, since a drag here draws and can't also pan, and extra/sortable,
-since the objects' order comes from their waterlines. It has no dialog, since Undo brings back a
-scene that was cleared, within the limits of question 1.
+since the objects' order comes from their waterlines. It has no dialog, since a sketch that was
+cleared can be brought back.
