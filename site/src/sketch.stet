@@ -94,7 +94,7 @@ fn forget_history() {
   drop_work_in_hand()
 }
 
-// A gesture can't go on once the scene has changed under it, and a selection may not.
+// A gesture can't go on once the scene has changed under it, and a selection needs its own object.
 fn drop_work_in_hand() {
   @press = none
   @burst = none
