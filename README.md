@@ -21,14 +21,14 @@ It opens on a sample of Venice. Draw on that, or press **Empty canal**.
 | Lamp | L | Hangs a lamp, or a string of them if you drag |
 | Land | Q | Marks the area that you draw round as a quay |
 | Move | M | Drags an object, which makes a wake |
-| Waterline | W | Shows every waterline. Drag one to set it by hand, or use the slider in the list |
+| Waterline | W | Shows every waterline. Drag one, or a point of the selected one, to set it by hand |
 | Erase | E | Takes whole strokes, or land if the sweep met no stroke |
 
 The arrow keys move the selected object, Delete removes it, Escape gives up a gesture, and Ctrl+Z
 undoes. A run of slides or arrow keys is one step to undo, until a second's pause. Nothing else
 changes the scene while a gesture is under way. Drawing itself needs a mouse, a pen or a finger, and
 the keyboard has no cursor. A touch that's interrupted gives up its stroke, since it's often a palm.
-The list is always in order of waterlines, so it may reorder during a slide.
+The list is always in order of each waterline's lowest row, so it may reorder during a slide.
 
 You can choose the time of day, where Gold paint stays lit at night, set the breeze, and hold the
 water still. **Save picture** downloads the moment as a PNG of 2400 by 1500. The sketch and the
@@ -48,6 +48,50 @@ reload or a crash, is the same in every tab, and counts toward the browser's 5 M
 - Whenever Undo, Redo or a button replaces the whole sketch, nothing is selected, in any tab. Within
   a sketch, a selected object that goes is selected again if Undo or Redo brings it back.
 
+## Waterlines
+
+A waterline runs straight from point to point, left to right, within rows 310 to 750, and level
+beyond its ends. Each column of an object is mirrored in the row that the line passes through there.
+Sunken ink, which shows faintly, and a lamp's streak are measured in their own column too, and a
+wake starts from the line under the object's middle.
+
+**Nearness goes by column.** In each, the object whose line is lower there is nearer, and it and its
+reflection cover the other. On a tie, the one that was begun later is in front. Move and Erase pick
+what shows. A quay's wall is reflected just below its edge, which counts as its waterline, and an
+object wins a tie with it.
+
+**The guess.** A building is an object with ink above the horizon in at least half the columns that
+it has ink in. A string is stretched taut under its ink that's below the horizon, and the pieces
+steeper than two down for one across are dropped. What's left is its waterline, to within 3 rows.
+If that varies by 24 rows or less, or the object isn't a building, the guess is level. That's at its
+lowest ink, leaving out a short, thin dip such as an oar, or at the horizon for a thing in the sky.
+
+The guess has limits, and where it's wrong the line can be set by hand:
+
+- A low wall, which is mostly below the horizon, isn't a building. It's guessed level, as a boat is.
+- A string can't bend upward. It spans the steps in a row of houses that are one object, and the
+  gap between two banks that a bridge has joined, so what's between hangs above its line.
+- Whatever sticks out under a building, such as a step or a joined pole, pulls the string down. A
+  tall thing that leans far over is taken for a wall.
+- A foot that falls by 24 rows or less stays level, and one that's too steep is left out.
+- Ink is measured a nib's radius straight below the pen's path, so the line shaves a little off a
+  steep foot that's drawn with the Broad nib.
+
+**By hand.** Each of these sets the line by hand, is one step to undo, and works with a finger.
+
+- With the Waterline tool, the selected object's points can be dragged. A point stays on the water,
+  and stops one column short of its neighbors. A level line's two are at its object's edges, unless
+  its ink is under 40 pixels wide. Then it has none, and can only be shifted.
+- Dragging the line elsewhere, or the slider, shifts all of it. The slider shows its lowest row.
+- **Add a bend** puts a point in the middle of the widest piece, the leftmost on a tie. **Make
+  level** flattens the line at its lowest row. Once a point has been dragged or added, the points
+  stay where they were put, even if they're all on one row, until Make level.
+
+A line that's set by hand travels with its object, sideways too, and there's no "guess again". Only
+Undo takes it back. A shift or a move stops before any point would pass row 310 or 750. A point can
+be carried off the side of the sheet, and comes back with its object. Objects whose lines differ in
+any column, on the sheet or off it, are never joined, and each erased piece keeps the whole line.
+
 ## What the page decides
 
 The brief leaves these open.
@@ -56,7 +100,8 @@ The brief leaves these open.
   outline joins the innermost one, and stays with it if erasing splits the object.
 - **A stroke that crosses an object's waterline, and goes well on into the water, stands in front of
   it.** That's how a pole can overlap a palace. A stroke across objects that already overlap joins
-  just one of them, and moving an object never joins it to another.
+  just one of them, and moving an object never joins it to another. Here and below, ink is measured
+  against the line in that ink's own column.
 - **A wide stroke can stand behind an object,** so a palace can be drawn after its pole. Its ink has
   to reach from above the horizon to below it, and be at least 100 pixels wide and twice as wide as
   the object. And the object, had it been one stroke that was drawn afterward, has to stand in front
@@ -66,13 +111,6 @@ The brief leaves these open.
 - **The page can misjudge,** so the line under the picture says where the last stroke went, with
   a button that reverses it. **Join them** joins what the page would have guessed, or else just the
   object that's named. Holding Shift keeps a stroke apart from the start.
-- **A waterline is guessed at an object's lowest ink,** leaving out a short, thin dip such as an oar.
-  Things in the sky are mirrored in the horizon. What's under its waterline shows faintly.
-- **The lower its waterline, the nearer an object is.** Of two with the same one, the one that was
-  begun later is in front.
-- **A waterline that's set by hand travels with its object,** and there's no "guess again". Only Undo
-  takes it back. Two objects with different ones are never joined, and if erasing splits an object,
-  each piece keeps it.
 - **The lamps on a string are reflected, and its wire isn't.**
 
 ## The rules, and how they're checked
