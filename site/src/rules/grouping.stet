@@ -4,7 +4,7 @@ import ./geometry { Bounds, Level, Point }
 import ./objects { Object }
 import ./scene { Scene, invents_no_waterline, keeps_work }
 import ./stroke { Stroke }
-import ./waterline
+import ./guess
 
 // A stroke that starts this far above an object's waterline, and ends this far below it, stands in
 // front of that object. Only an object that's at least as tall as the drop counts, since anything
@@ -116,7 +116,7 @@ fn is_behind(stroke: Stroke, object: Object) -> Bool {
   (near, far) = (object.bounds(), stroke.bounds())
   far.top < geometry.horizon < far.bottom
     and far.width() >= max(least_backdrop_width, 2 * near.width())
-    and is_in_front(near, far, waterline.guess([stroke]))
+    and is_in_front(near, far, guess.level([stroke]))
 }
 
 // Objects that already overlap are at different depths, so a stroke across them joins only one.
@@ -200,7 +200,7 @@ fn with_windows(scene: Scene, groups: [List<Int>]) -> List<List<Int>> {
     if outline_round(strokes[0], outlines) is some(outline) {
       pieces[outline.id].extend(group)
     } else {
-      level = waterline.guess(strokes)
+      level = guess.level(strokes)
       outlines.push(Object { id: pieces.size, strokes, waterline: level, is_set_by_hand: false })
       pieces.push(group)
     }

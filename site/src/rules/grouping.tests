@@ -238,6 +238,6 @@ test "a post that stands in front of a building does so whichever is drawn first
 
   // The only other reason to stand apart is that the building is itself in front.
   if stands_behind and not stands_in_front {
-    expect waterline.guess([far]) > waterline.guess([near])
+    expect guess.level([far]) > guess.level([near])
   }
 }

@@ -1,8 +1,9 @@
 // Short ways for tests to write strokes.
 import ./color
-import ./geometry { Point }
+import ./geometry { Column, Level, Point }
 import ./scene { Scene }
 import ./stroke { Stroke }
+import ./waterline { Knot, Waterline }
 
 pub fn at(x: Int, y: Int) -> Point { Point { x, y } }
 
@@ -27,4 +28,18 @@ pub fn hatched_wall(rows: Int) -> Scene {
   }
 
   scene
+}
+
+pub fn through(places: [(Int, Int)]) -> Waterline { :through(places.map(((x, y)) => Knot { x, y })) }
+
+type Run = Int where 1 <= it <= 400
+
+// A waterline for a test to generate. It starts on the sheet, and may run off it.
+pub data Course { start: Column, row: Level, pieces: List<(Run, Level)> }
+
+pub fn Course.line(self) -> Waterline {
+  if @pieces.is_empty() { return :level(@row) }
+  var places: List<(Int, Int)> = [(@start, @row)]
+  for (run, row) in @pieces.first_items(5) { places.push((places[places.size - 1].0 + run, row)) }
+  through(places)
 }

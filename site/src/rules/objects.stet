@@ -4,7 +4,7 @@ import ../water/wake { Hull }
 import ./geometry { Bounds, Level, Point }
 import ./scene { Scene }
 import ./stroke { Stroke }
-import ./waterline
+import ./guess
 
 pub data Object { key id: Int, strokes: List<Stroke>, waterline: Level, is_set_by_hand: Bool }
 
@@ -47,7 +47,7 @@ pub fn of(scene: Scene) -> List<Object> {
 fn one(scene: Scene, id: Int) -> Object {
   strokes = scene.strokes_of(id)
   by_hand = scene.hand_lines.get(id)
-  level = by_hand else waterline.guess(strokes)
+  level = by_hand else guess.level(strokes)
   Object { id, strokes, waterline: level, is_set_by_hand: by_hand is not none }
 }
 

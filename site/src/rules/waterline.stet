@@ -1,39 +1,114 @@
-// Guessing where an object meets the water.
-import ./geometry { Level, Segment }
-import ./stroke { Stroke }
+// The line along which an object meets the water.
+import json { Json }
+import ./geometry { Level, height, horizon }
 
-// An oar, or a wall that overshoots its corner, may dip this far into the water.
-const deepest_dip = 18
+// A point of a waterline. It travels with its object, which may carry it off the side of the sheet.
+pub data Knot { x: Int, y: Level }
 
-// The base of an object is the lowest row that this share of its width reaches down to.
-const base_percent = 15
+pub type Knots = List<Knot> where it.size >= 2 and runs_rightward(it)
 
-// An object rests on its base, if that's close to its lowest ink. Otherwise it stands on legs, as a
-// bridge or a lamp post does, and meets the water at their feet. Whatever is in the sky is as far
-// off as can be, and so is mirrored in the horizon.
-pub fn guess(strokes: [Stroke]) -> Level {
-  rows = underside(strokes).sorted().reversed()
-  foot = rows.first() else return geometry.horizon
-  base = rows[rows.size * base_percent / 100]
-  is_dipping = foot - base <= min(deepest_dip, stroke.bounds_of(strokes).height() / 4)
-  geometry.level_near(if is_dipping { base } else { foot })
-}
-
-// The row of the lowest ink, for each column that has any.
-fn underside(strokes: [Stroke]) -> List<Int> {
-  var lowest = List.filled(geometry.width + 1, 0)
-  for stroke in strokes {
-    for edge in stroke.segments() {
-      for x in min(edge.from.x, edge.to.x)..=max(edge.from.x, edge.to.x) {
-        lowest[x] = max(lowest[x], lowest_row(edge, x) + stroke.radius)
-      }
-    }
+fn runs_rightward(knots: [Knot]) -> Bool {
+  for i in 1..knots.size {
+    if knots[i - 1].x >= knots[i].x { return false }
   }
 
-  lowest.filter(row => row > 0)
+  true
 }
 
-fn lowest_row(edge: Segment, x: Int) -> Int {
-  if edge.from.x == edge.to.x { return max(edge.from.y, edge.to.y) }
-  edge.from.y + (x - edge.from.x) * (edge.to.y - edge.from.y) / (edge.to.x - edge.from.x)
+// A line through knots runs straight from each to the next, and level beyond its ends.
+pub type Waterline = level(Level) | through(Knots)
+
+// A level line is saved as just its row, as every waterline once was.
+pub Waterline is Json { tag = :untagged }
+
+// The row that the line passes through in this column.
+pub fn Waterline.row_at(self, x: Int) -> Level {
+  match self {
+    :level(row) => row
+    :through(knots) => row_among(knots, x)
+  }
+}
+
+fn row_among(knots: Knots, x: Int) -> Level {
+  next = knots.find_where(knot => knot.x > x) else return knots[knots.size - 1].y
+  if next == 0 { return knots[0].y }
+  (from, to) = (knots[next - 1], knots[next])
+  from.y + ((to.y - from.y) * (x - from.x)).floor_div(to.x - from.x)
+}
+
+// The row where it comes nearest to the viewer.
+pub fn Waterline.lowest(self) -> Level {
+  match self {
+    :level(row) => row
+    :through(knots) => knots.map(knot => knot.y).max() else panic("a line has knots")
+  }
+}
+
+pub fn Waterline.highest(self) -> Level {
+  match self {
+    :level(row) => row
+    :through(knots) => knots.map(knot => knot.y).min() else panic("a line has knots")
+  }
+}
+
+// Its own knots, and one more at `left` or `right` if it's level by there.
+pub fn Waterline.spanning(self, left: Int, right: Int) -> List<Knot> {
+  :through(knots) =
+    self else return [Knot { x: left, y: @lowest() }, Knot { x: right, y: @lowest() }]
+
+  (first, last) = (knots[0], knots[knots.size - 1])
+  var course: List<Knot> = knots
+  if left < first.x { course.insert(0, Knot { ..first, x: left }) }
+  if right > last.x { course.push(Knot { ..last, x: right }) }
+  course
+}
+
+// Whether the two are on the same row in every column, whatever knots they have.
+pub fn Waterline.coincides_with(self, other: Waterline) -> Bool {
+  claim result == every x: Int { @row_at(x) == other.row_at(x) }
+
+  (mine, theirs) = (@spanning(0, 1), other.spanning(0, 1))
+  for x in min(mine[0].x, theirs[0].x)..=max(mine[mine.size - 1].x, theirs[theirs.size - 1].x) {
+    if @row_at(x) != other.row_at(x) { return false }
+  }
+
+  true
+}
+
+// Going down by dy would leave all of it on the water.
+pub spec fn Waterline.has_room(self, dy: Int) -> Bool {
+  match self {
+    :level(row) => horizon <= row + dy <= height
+    :through(knots) => every knot in knots { horizon <= knot.y + dy <= height }
+  }
+}
+
+// It's the same line, with every point just (dx, dy) from where it was.
+pub spec fn is_translated(before: Waterline, after: Waterline, dx: Int, dy: Int) -> Bool {
+  match before {
+    :level(row) => after is :level(now) and now == row + dy
+    :through(knots) => after is :through(moved)
+      and moved.size == knots.size
+      and every i, knot in knots { moved[i].x == knot.x + dx and moved[i].y == knot.y + dy }
+  }
+}
+
+// How much of dy it can go down by, before any point would leave the water.
+pub fn Waterline.allowed_drop(self, dy: Int) -> Int {
+  claim @has_room(result) and min(0, dy) <= result <= max(0, dy)
+  claim result == dy or not @has_room(if dy > 0 { result + 1 } else { result - 1 })
+  claim if @has_room(dy) { result == dy }
+
+  dy.clamp(horizon - @highest(), height - @lowest())
+}
+
+// The same shape, as far toward (dx, dy) as the water allows.
+pub fn Waterline.shifted(self, dx: Int, dy: Int) -> Waterline {
+  claim is_translated(self, result, dx, @allowed_drop(dy))
+
+  down = @allowed_drop(dy)
+  match self {
+    :level(row) => :level(row + down)
+    :through(knots) => :through(knots.map(knot => Knot { x: knot.x + dx, y: knot.y + down }))
+  }
 }

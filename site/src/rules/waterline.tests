@@ -1,25 +1,37 @@
-import ./helpers { block, line }
+import ./helpers { Course, through }
 
-test "a wall and a pole each meet the water at their lowest ink" {
-  expect guess([block(100, 200, 300, 400)]) == 402
-  expect guess([line([(500, 450), (500, 700)])]) == 702
+const bent = through([(100, 421), (275, 421), (450, 381)])
+
+test "a line runs straight from knot to knot, and level beyond its ends" {
+  expect [-50, 100, 200, 275, 310, 449, 450, 2000].map(x => Int(bent.row_at(x)))
+    == [421, 421, 421, 421, 413, 381, 381, 381]
+  expect (bent.highest(), bent.lowest()) == (381, 421)
 }
 
-test "an oar that dips under a hull doesn't lift the boat out of the water" {
-  expect guess([block(100, 500, 300, 520), line([(250, 450), (280, 534)])]) == 522
+test "a shift stops before any point would leave the water" {
+  expect bent.shifted(50, 30) == through([(150, 451), (325, 451), (500, 411)])
+  expect bent.shifted(0, -111) == through([(100, 350), (275, 350), (450, 310)])
+  expect bent.shifted(-300, 999) == through([(-200, 750), (-25, 750), (150, 710)])
 }
 
-test "a bridge stands on its piers" {
-  piers = [line([(100, 400), (100, 470)]), line([(400, 400), (400, 470)])]
-  expect guess(piers + [line([(100, 400), (400, 400)])]) == 472
+test "a shift moves every column's row alike" (course: Course, dx: i16, dy: i16, x: i16) {
+  line = course.line()
+  moved = line.shifted(dx, dy)
+  expect moved.row_at(Int(x) + dx) - line.row_at(x) == moved.lowest() - line.lowest()
+  expect line.highest() <= line.row_at(x) <= line.lowest()
 }
 
-test "the moon is mirrored in the horizon" {
-  expect guess([block(100, 50, 140, 90)]) == geometry.horizon
+test "lines coincide if they differ in no column, on the sheet or off it" {
+  expect bent.coincides_with(through([(275, 421), (450, 381), (900, 381)]))
+  expect through([(0, 400), (9, 400)]).coincides_with(:level(400))
+  expect not bent.coincides_with(:level(421)) and not bent.coincides_with(bent.shifted(1, 0))
+  expect not through([(1300, 400), (1301, 401), (1302, 400)]).coincides_with(:level(400))
 }
 
-test "a guess is never under the lowest ink, or far above it" (first: Stroke, rest: List<Stroke>) {
-  strokes = [first] + rest
-  bottom = stroke.bounds_of(strokes).bottom
-  expect geometry.level_near(bottom - 18) <= guess(strokes) <= geometry.level_near(bottom)
+test "a line reads back, a level one as just its row, and knots out of order don't" (
+  course: Course,
+) {
+  expect json.try_decode<Waterline>(json.encode(course.line())) == course.line()
+  expect json.try_decode<Waterline>("421") == Waterline.level(421)
+  expect json.try_decode<Waterline>(`[{"x": 5, "y": 400}, {"x": 5, "y": 410}]`) is none
 }
