@@ -29,10 +29,14 @@ view Outline(bounds: Bounds) {
 }
 
 view Waterline(object: Object, ...g) {
-  live line = gesture.handle_of(object)
+  live knots = gesture.handle_of(object)
 
   <g class="waterline" class.by-hand={object.is_set_by_hand} ...>
-    <line x1={@line.left} x2={@line.right} y1={@line.top} y2={@line.top}/>
-    for x in [@line.left, @line.right] { <circle cx={x} cy={@line.top} r="5"/> }
+    for i, to in @knots[1..] key i {
+      <line x1={@knots[i].x} y1={@knots[i].y} x2={to.x} y2={to.y}/>
+    }
+    for end in [@knots[0], @knots[@knots.size - 1]] key end.x {
+      <circle cx={end.x} cy={end.y} r="5"/>
+    }
   </g>
 }

@@ -51,9 +51,9 @@ view Controls(object: Object) {
         aria-label="Waterline's height"
         min={geometry.horizon}
         max={geometry.height}
-        value={Int(object.waterline)}
+        value={Int(object.waterline.lowest())}
         on.keydown={commands.keep_arrows(event)}
-        on.input={sketch.set_waterline(object.id, geometry.level_near(value))}
+        on.input={sketch.slide_waterline(object.id, geometry.level_near(value))}
       />
     </label>
     <button

@@ -124,9 +124,11 @@ pub fn let_go() {
   @press = none
 }
 
-pub fn set_waterline(id: Int, level: Level) {
+// Shifts all of an object's waterline, to bring its lowest point to this row.
+pub fn slide_waterline(id: Int, lowest: Level) {
+  line = (@kept_objects.first_where(object => object.id == id) else return).waterline
   var next = copy @scene
-  next.set_waterline(id, level)
+  next.set_waterline(id, line.shifted(0, lowest - line.lowest()))
   commit(next, burst: :sliding(id))
 }
 

@@ -1,7 +1,9 @@
 import json
 import test_tabs { BrowserTab, css, open_blank_tab, open_tab }
 import ./rules/helpers
-import ./traveler { drag, draw_block, hold, listed, open_empty_canal, open_still_canal, waterline }
+import ./traveler {
+  drag, draw_block, drawn_line, hold, listed, open_empty_canal, open_still_canal, waterline,
+}
 
 with test_tabs
 
@@ -77,7 +79,7 @@ test "the sketch is kept where it outlasts a browser that's killed" {
 test "a sketch that an earlier version of the page kept is opened, and can be changed for good" {
   tab = open_blank_tab()
   var kept = Scene()
-  kept.set_waterline(kept.add(helpers.block(100, 200, 400, 380)), 420)
+  kept.set_waterline(kept.add(helpers.block(100, 200, 400, 380)), :level(420))
   tab.store(:local, "scene", json.encode(kept))
   tab.visit("/")
   expect listed(tab) == ["Sketch 1 1 stroke · set by hand"]
@@ -89,7 +91,7 @@ test "a sketch that an earlier version of the page kept is opened, and can be ch
 test "a sketch that was saved alone, before any was kept, is opened and can be kept" {
   tab = open_tab("/")
   var alone = Scene()
-  alone.set_waterline(alone.add(helpers.block(100, 200, 400, 380)), 420)
+  alone.set_waterline(alone.add(helpers.block(100, 200, 400, 380)), :level(420))
   tab.store(:unsent, "scene", json.encode(alone))
   tab.reload()
   expect listed(tab) == ["Sketch 1 1 stroke · set by hand"]
@@ -100,13 +102,36 @@ test "a sketch that was saved alone, before any was kept, is opened and can be k
   expect listed(tab) == ["Sketch 1 1 stroke · set by hand"]
 }
 
+// The page saved this before waterlines could slope. It has a wall, and keeps a palace.
+const level_desk = """
+  \{"marks":[\{"stroke":\{"kind":"shape","color":\{"red":234,"green":163,"blue":154},"radius":1,
+  "points":[\{"x":760,"y":100},\{"x":760,"y":360},\{"x":1200,"y":620},\{"x":1200,"y":0}]},
+  "owner":1}],"land":[],"hand_lines":[[1,600]],"names":[],"next_id":2,
+  "kept":\{"marks":[\{"stroke":\{"kind":"shape","color":\{"red":234,"green":163,"blue":154},
+  "radius":1,"points":[\{"x":100,"y":150},\{"x":450,"y":150},\{"x":450,"y":420},
+  \{"x":100,"y":420}]},"owner":1}],"land":[],"hand_lines":[[1,440]],"names":[],"next_id":2},
+  "sketch_number":2}
+  """
+
+test "sketches from when all waterlines were level open with those that were set by hand" {
+  tab = open_tab("/")
+  tab.store(:unsent, "scene", level_desk)
+  tab.reload()
+  tab.click("Waterline")
+  expect listed(tab) == ["Sketch 1 1 stroke · set by hand"]
+  expect drawn_line(tab) == [(741, 600), (1219, 600)]
+  tab.click("Bring back last sketch")
+  expect listed(tab) == ["Sketch 1 1 stroke · set by hand"]
+  expect drawn_line(tab) == [(81, 440), (469, 440)]
+}
+
 // Another tab adds a barge while this one is frozen, and doesn't hear of it.
 fn miss_a_save(tab: BrowserTab) {
   stored = json.decode<Desk>(tab.stored(:unsent, "scene") else panic("nothing is saved"))
   var sheet = copy stored.sheet()
   id = sheet.add(helpers.block(900, 600, 1000, 680))
   sheet.rename(id, "Barge")
-  sheet.set_waterline(id, 700)
+  sheet.set_waterline(id, :level(700))
   tab.store(:unsent, "scene", json.encode(stored.revised(sheet)), is_heard: false)
 }
 

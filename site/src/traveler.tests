@@ -101,3 +101,19 @@ pub fn waterlines(tab: BrowserTab) -> List<Int> {
     waterline(tab)
   })
 }
+
+// The corners of the one waterline that's shown over the picture, with its ends.
+pub fn drawn_line(tab: BrowserTab) -> List<(Int, Int)> {
+  [place_of(tab, css(".waterline line:first-of-type"), "x1", "y1")]
+    + List.filled_by(tab.count(css(".waterline line")), i => {
+      place_of(tab, css(".waterline line:nth-of-type({i + 1})"), "x2", "y2")
+    })
+}
+
+fn place_of(tab: BrowserTab, target: Str, x: Str, y: Str) -> (Int, Int) {
+  (some(column), some(row)) = (
+    tab.attribute(target, x)?.to_int(),
+    tab.attribute(target, y)?.to_int(),
+  ) else panic("the guide has no place")
+  (column, row)
+}

@@ -21,21 +21,21 @@ pub data Image { frame: Frame, bytes: List<u8> }
 pub fn images_of(pen: Pen, object: Object, light: Light) -> List<Image> {
   var images: List<Image> = [upside_down(pen, object, light)]
   lamps = lamp.all_in(object.strokes)
-  if not lamps.is_empty() { images.push(streaks(pen, lamps, object.waterline)) }
+  if not lamps.is_empty() { images.push(streaks(pen, lamps, object.waterline.lowest())) }
   images
 }
 
 fn upside_down(pen: Pen, object: Object, light: Light) -> Image {
   bounds = object.bounds().grown(1)
-  area = Bounds { ..bounds, bottom: max(bounds.bottom, 2 * object.waterline - bounds.top) }
-  frame = start(pen, object.waterline, area)
+  area = Bounds { ..bounds, bottom: max(bounds.bottom, 2 * object.waterline.lowest() - bounds.top) }
+  frame = start(pen, object.waterline.lowest(), area)
 
   pen.global_alpha = sunken_opacity
   for stroke in object.strokes { ink.draw(pen, light.on(stroke)) }
   pen.global_alpha = 1
 
   pen.save()
-  pen.transform(1, 0, 0, -1, 0, 2 * object.waterline)
+  pen.transform(1, 0, 0, -1, 0, 2 * object.waterline.lowest())
   for stroke in object.strokes {
     if stroke.kind != :lamps { ink.draw(pen, light.on(stroke)) }
   }

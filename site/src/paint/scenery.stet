@@ -8,12 +8,12 @@ import ./ink { Pen }
 // The objects go from far to near, so that each covers the ones before it.
 pub fn draw_objects(pen: Pen, objects: [Object], light: Light) {
   for object in objects {
-    draw_rows(pen, object, light, 0, object.waterline)
+    draw_rows(pen, object, light, 0, object.waterline.lowest())
 
     // What's below its waterline is under open water, but it still shows on land.
-    if object.bounds().bottom > object.waterline {
+    if object.bounds().bottom > object.waterline.lowest() {
       pen.global_composite_operation = :source_atop
-      draw_rows(pen, object, light, object.waterline - 1, height)
+      draw_rows(pen, object, light, object.waterline.lowest() - 1, height)
       pen.global_composite_operation = :source_over
     }
   }

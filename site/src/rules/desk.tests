@@ -2,14 +2,14 @@ import ./helpers { block }
 
 fn palace() -> Scene {
   var scene = Scene()
-  scene.set_waterline(scene.add(block(100, 150, 450, 420)), 440)
+  scene.set_waterline(scene.add(block(100, 150, 450, 420)), :level(440))
   scene
 }
 
 test "land alone is a drawing, and so is the sample once anything in it has changed" {
   var quay = Scene(), leveled = sample.venice(), moved = sample.venice()
   quay.add_land(block(700, 500, 900, 600))
-  leveled.set_waterline(1, 323)
+  leveled.set_waterline(1, :level(323))
   moved.move(1, 1, 0)
   drawing = each(quay, leveled, moved)
   expect Desk(drawing).started_over(Scene()).brought_back()?.sheet() == drawing

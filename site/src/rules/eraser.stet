@@ -2,7 +2,7 @@
 import ./geometry { Bounds, Point }
 import ./grouping
 import ./objects { Object }
-import ./scene { Scene }
+import ./scene { Scene, has_same_hand_lines }
 
 const reach = 6
 
@@ -140,7 +140,7 @@ fn erase_land(edit scene: Scene, taken: [Int]) {
   proved require has_no_repeats(taken)
   claim lost_land(old scene, scene, taken)
     and identical(scene.marks, old scene.marks)
-    and scene.hand_lines == old scene.hand_lines
+    and has_same_hand_lines(old scene, scene)
 
   in_order = taken.sorted()
   for at, index in reverse in_order {

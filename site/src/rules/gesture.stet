@@ -1,12 +1,15 @@
 // What one press and drag of the pointer does to a scene. The page shows the outcome as the drag
 // goes on, but keeps it only at the end, so a gesture that's interrupted changes nothing.
 import ./eraser { Sweep }
-import ./geometry { Bounds, Level, Point }
+import ./geometry { Bounds, Point }
 import ./grouping { Linking }
 import ./objects { Object }
-import ./scene { Scene, has_room, invents_no_waterline, is_carried, is_leveled, keeps_work }
+import ./scene {
+  Scene, has_room, has_same_hand_lines, invents_no_waterline, is_carried, is_leveled, keeps_work,
+}
 import ./stroke { Kind, Stroke }
 import ./tools { Brush }
+import ./waterline { Knot, Waterline }
 
 // A line gets no point that's closer than this to the one before, which smooths out a shaky hand.
 const point_spacing = 4.0
@@ -23,7 +26,7 @@ pub type Gesture =
   | blocking(Stroke, Linking)
   | marking_land(Stroke)
   | moving(id: Int, from: Point, to: Point)
-  | leveling(id: Int, from: Point, to: Point, waterline: Level)
+  | leveling(id: Int, from: Point, to: Point, line: Waterline)
   | erasing(Sweep)
 
 // There's no gesture if the tool needs an object, and none was pressed.
@@ -44,18 +47,29 @@ pub fn begin(brush: Brush, at: Point, linking: Linking, scene: Scene, shown: [Ob
 }
 
 // The line that stands for an object's waterline, which sticks out a little at each end.
-pub fn handle_of(object: Object) -> Bounds {
-  Bounds { ..object.bounds().grown(18), top: object.waterline, bottom: object.waterline }
+pub fn handle_of(object: Object) -> List<Knot> {
+  bounds = object.bounds().grown(18)
+  object.waterline.spanning(bounds.left, bounds.right)
 }
 
 // The object whose line is closest to the point. Away from any line, pressing the object will do.
 fn with_waterline_at(shown: [Object], at: Point) -> read Object? {
-  point = geometry.bounds_of([at]).grown(grasp)
-  if not shown.any(object => handle_of(object).overlaps(point)) {
+  if not shown.any(object => gap_to_handle(object, at) is not none) {
     return objects.at(shown, at, grasp)
   }
 
-  shown.min_by(object => (not handle_of(object).overlaps(point), (object.waterline - at.y).abs()))
+  shown.min_by(object => gap_to_handle(object, at) else Int.max_value())
+}
+
+// How far the point is from the object's line, if it's close enough to take hold of that. A line
+// may be steep, so the columns beside the point count too.
+fn gap_to_handle(object: Object, at: Point) -> Int? {
+  handle = handle_of(object)
+  (left, right) = (max(handle[0].x, at.x - grasp), min(handle[handle.size - 1].x, at.x + grasp))
+  if left > right { return none }
+  rows = List.filled_by(right - left + 1, i => Int(object.waterline.row_at(left + i)))
+  is_close = rows.any(row => row <= at.y + grasp) and rows.any(row => row >= at.y - grasp)
+  if is_close { (object.waterline.row_at(at.x) - at.y).abs() } else { none }
 }
 
 // A shape has a fine edge whatever the nib, so that its corners stay sharp.
@@ -131,7 +145,7 @@ spec fn Gesture.is_done(self, before: Scene, after: Scene) -> Bool {
     :marking_land(patch) => {
       after.land == before.land + [patch]
         and after.marks == before.marks
-        and after.hand_lines == before.hand_lines
+        and has_same_hand_lines(before, after)
     }
     :moving(id, from, to) => {
       (dx, dy) = (to.x - from.x, to.y - from.y)
@@ -140,9 +154,9 @@ spec fn Gesture.is_done(self, before: Scene, after: Scene) -> Bool {
         any down in min(0, dy)..=max(0, dy) { is_carried(before, after, id, across, down) }
       }
     }
-    :leveling(id, from, to, waterline) => {
-      level = min(max(waterline + to.y - from.y, geometry.horizon), geometry.height)
-      if to.y == from.y { identical(after, before) } else { is_leveled(before, after, id, level) }
+    :leveling(id, from, to, line) => {
+      if to.y == from.y { return identical(after, before) }
+      is_leveled(before, after, id, line.shifted(0, to.y - from.y))
     }
   }
 }
@@ -190,12 +204,9 @@ pub fn Gesture.outcome(self, before: Scene) -> Outcome {
       scene.move(id, to.x - from.x, to.y - from.y)
       Outcome { scene, subject: id }
     }
-    :leveling(id, from, to, waterline) => {
+    :leveling(id, from, to, line) => {
       // A click only selects the object, and leaves its waterline to be guessed.
-      if to.y != from.y {
-        scene.set_waterline(id, geometry.level_near(waterline + to.y - from.y))
-      }
-
+      if to.y != from.y { scene.set_waterline(id, line.shifted(0, to.y - from.y)) }
       Outcome { scene, subject: id }
     }
   }

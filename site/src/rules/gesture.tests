@@ -1,5 +1,5 @@
 import json
-import ./helpers { at, block, line }
+import ./helpers { at, block, line, through }
 import ./tools { Tool }
 
 test "a quick drag strings lamps as evenly as a slow one" {
@@ -17,7 +17,7 @@ test "a line keeps each point that's 4 or more from the last that it kept" {
 }
 
 // Three boats, whose waterlines are guessed at 502, 510 and 505. The third is off to the side.
-fn hand_lines_after_pulling(from: Point) -> List<Level?> {
+fn hand_lines_after_pulling(from: Point) -> List<Waterline?> {
   var scene = Scene()
   for hull in [block(100, 400, 300, 500), block(100, 480, 300, 508), block(600, 450, 700, 503)] {
     _ = scene.add(hull)
@@ -31,10 +31,23 @@ fn hand_lines_after_pulling(from: Point) -> List<Level?> {
 }
 
 test "the Waterline tool pulls the closest line under the pointer, from where that line was" {
-  expect hand_lines_after_pulling(at(200, 505)) == [some(532), none, none]
-  expect hand_lines_after_pulling(at(200, 507)) == [none, some(540), none]
-  expect hand_lines_after_pulling(at(650, 460)) == [none, none, some(535)]
+  expect hand_lines_after_pulling(at(200, 505)) == [some(Waterline.level(532)), none, none]
+  expect hand_lines_after_pulling(at(200, 507)) == [none, some(Waterline.level(540)), none]
+  expect hand_lines_after_pulling(at(650, 460)) == [none, none, some(Waterline.level(535))]
   expect hand_lines_after_pulling(at(450, 505)) == []
+}
+
+test "a sloping line is taken where it runs, however steeply, and is shifted whole" {
+  var scene = Scene()
+  id = scene.add(block(100, 100, 400, 200))
+  scene.set_waterline(id, through([(100, 400), (300, 500), (302, 700)]))
+  (brush, shown) = (Brush { tool: :waterline }, objects.of(scene))
+  expect begin(brush, at(120, 500), :guessed, scene, shown) is none
+  from = each(at(90, 400), at(200, 455), at(295, 600), at(420, 690))
+  var gesture = try begin(brush, from, :guessed, scene, shown)
+  gesture.reach(at(0, from.y + 60), scene, shown)
+  expect gesture.outcome(scene).scene.hand_line_at(0)
+    == through([(100, 450), (300, 550), (302, 750)])
 }
 
 // Places are on a coarse grid round the horizon, so that gestures often meet.
@@ -55,10 +68,11 @@ fn sizes(scene: Scene) -> List<(Int, Int)> {
   scene.marks.map(mark => (mark.stroke.bounds().width(), mark.stroke.bounds().height()))
 }
 
-// How far each mark's top is above a waterline that was set by hand.
-fn freeboards(scene: Scene) -> List<Int?> {
+// How far each mark's points are above a waterline that was set by hand.
+fn freeboards(scene: Scene) -> List<List<Int>?> {
   List.filled_by(scene.marks.size, i => {
-    scene.hand_line_at(i).map(level => level - scene.marks[i].stroke.bounds().top)
+    scene.hand_line_at(i)
+      .map(line => scene.marks[i].stroke.points.map(it => line.row_at(it.x) - it.y))
   })
 }
 

@@ -101,7 +101,8 @@ fn neighbors_of(stroke: Stroke, scene: Scene) -> List<Object> {
 }
 
 fn stands_apart(stroke: Stroke, object: Object) -> Bool {
-  is_in_front(stroke.bounds(), object.bounds(), object.waterline) or is_behind(stroke, object)
+  is_in_front(stroke.bounds(), object.bounds(), object.waterline.lowest())
+    or is_behind(stroke, object)
 }
 
 fn is_in_front(near: Bounds, far: Bounds, far_waterline: Level) -> Bool {
@@ -143,7 +144,7 @@ fn outline_round(stroke: Stroke, objects: [Object]) -> Object? {
 fn walls_in(object: Object, stroke: Stroke) -> Bool {
   bounds = stroke.bounds()
   center = bounds.center()
-  if bounds.bottom > object.waterline - least_rise { return false }
+  if bounds.bottom > object.waterline.lowest() - least_rise { return false }
   if not object.bounds().overlaps(bounds) { return false }
 
   edges = object.strokes.flat_map(it => it.segments())
@@ -201,7 +202,13 @@ fn with_windows(scene: Scene, groups: [List<Int>]) -> List<List<Int>> {
       pieces[outline.id].extend(group)
     } else {
       level = guess.level(strokes)
-      outlines.push(Object { id: pieces.size, strokes, waterline: level, is_set_by_hand: false })
+      outlines.push(Object {
+        id: pieces.size,
+        strokes,
+        waterline: :level(level),
+        is_set_by_hand: false,
+      })
+
       pieces.push(group)
     }
   }

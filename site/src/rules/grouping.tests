@@ -1,4 +1,4 @@
-import ./helpers { block, line }
+import ./helpers { block, line, through }
 
 fn drawn(strokes: [Stroke]) -> Scene {
   var scene = Scene()
@@ -13,7 +13,7 @@ fn erase(edit scene: Scene, index: Int) {
 
 // How many strokes each object has, and its waterline, from far to near.
 fn summary(scene: Scene) -> List<(Int, Int)> {
-  objects.of(scene).map(object => (object.strokes.size, Int(object.waterline)))
+  objects.of(scene).map(object => (object.strokes.size, Int(object.waterline.lowest())))
 }
 
 const palace = block(100, 200, 400, 400)
@@ -64,17 +64,27 @@ test "a window belongs to the outline round it, but a boat under an arch doesn't
 
 test "a stroke between two waterlines that were set by hand leaves both as they are" {
   var scene = drawn([left_post, right_post])
-  scene.set_waterline(1, 480)
-  scene.set_waterline(2, 490)
+  scene.set_waterline(1, :level(480))
+  scene.set_waterline(2, :level(490))
   _ = place(edit scene, lintel, :guessed)
   expect summary(scene) == [(1, 480), (2, 490)]
 }
 
 test "erasing the only link splits an object, and both halves keep a waterline set by hand" {
   var scene = drawn([left_post, lintel, right_post])
-  scene.set_waterline(1, 480)
+  scene.set_waterline(1, :level(480))
   erase(edit scene, 1)
   expect summary(scene) == [(1, 480), (1, 480)]
+}
+
+test "each erased piece keeps the whole of a bent line, and the pieces can join again" {
+  bent = through([(100, 480), (200, 500), (300, 470)])
+  var scene = drawn([left_post, lintel, right_post])
+  scene.set_waterline(1, bent)
+  erase(edit scene, 1)
+  expect objects.of(scene).map(object => object.waterline) == [bent, bent]
+  _ = place(edit scene, lintel, :guessed)
+  expect objects.of(scene).map(object => object.waterline) == [bent]
 }
 
 test "a rail joins all the posts that it touches, and erasing it frees them all" {
@@ -190,7 +200,7 @@ test "a stroke stands behind only what rises 12 above its waterline, and goes 40
 
 test "a palace that's drawn behind a pole joins its own wing, and leaves the pole's waterline" {
   var scene = drawn([pole, block(400, 250, 500, 400)])
-  scene.set_waterline(1, 580)
+  scene.set_waterline(1, :level(580))
   expect place(edit scene, palace, :guessed) == Placement { id: 2, neighbor: 2 }
   expect summary(scene) == [(2, 402), (1, 580)]
 }
@@ -237,7 +247,5 @@ test "a post that stands in front of a building does so whichever is drawn first
   }
 
   // The only other reason to stand apart is that the building is itself in front.
-  if stands_behind and not stands_in_front {
-    expect guess.level([far]) > guess.level([near])
-  }
+  if stands_behind and not stands_in_front { expect guess.level([far]) > guess.level([near]) }
 }

@@ -30,7 +30,9 @@ pub fn hatched_wall(rows: Int) -> Scene {
   scene
 }
 
-pub fn through(places: [(Int, Int)]) -> Waterline { :through(places.map(((x, y)) => Knot { x, y })) }
+pub fn through(places: [(Int, Int)]) -> Waterline {
+  :through(places.map(((x, y)) => Knot { x, y }))
+}
 
 type Run = Int where 1 <= it <= 400
 

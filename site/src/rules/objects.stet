@@ -1,12 +1,13 @@
 // A scene's objects as the page shows them, each with its waterline, from the farthest to the
 // nearest.
 import ../water/wake { Hull }
-import ./geometry { Bounds, Level, Point }
+import ./geometry { Bounds, Point }
 import ./scene { Scene }
 import ./stroke { Stroke }
+import ./waterline { Waterline }
 import ./guess
 
-pub data Object { key id: Int, strokes: List<Stroke>, waterline: Level, is_set_by_hand: Bool }
+pub data Object { key id: Int, strokes: List<Stroke>, waterline: Waterline, is_set_by_hand: Bool }
 
 pub fn of(scene: Scene) -> List<Object> {
   // Every stroke's object is listed, and no object is listed twice.
@@ -25,14 +26,16 @@ pub fn of(scene: Scene) -> List<Object> {
 
   // A waterline that was set by hand is the one that's used.
   claim every object in result {
-    scene.hand_lines.get(object.id) is none or scene.hand_lines.get(object.id) == object.waterline
+    scene.hand_line(object.id) is none or scene.hand_line(object.id) == object.waterline
   }
 
-  claim every object in result { object.is_set_by_hand == scene.hand_lines.has(object.id) }
+  claim every object in result {
+    object.is_set_by_hand == (scene.hand_line(object.id) is not none)
+  }
 
-  // The lower its waterline is on the sheet, the nearer an object is, and the later it comes.
+  // The lower its waterline comes on the sheet, the later an object is listed.
   claim every j in 0..result.size {
-    every i in 0..j { result[i].waterline <= result[j].waterline }
+    every i in 0..j { result[i].waterline.lowest() <= result[j].waterline.lowest() }
   }
 
   var objects = List<Object>()
@@ -40,15 +43,15 @@ pub fn of(scene: Scene) -> List<Object> {
     if not objects.any(object => object.id == mark.owner) { objects.push(one(scene, mark.owner)) }
   }
 
-  objects.sort_by(object => object.waterline)
+  objects.sort_by(object => object.waterline.lowest())
   objects
 }
 
 fn one(scene: Scene, id: Int) -> Object {
   strokes = scene.strokes_of(id)
-  by_hand = scene.hand_lines.get(id)
-  level = by_hand else guess.level(strokes)
-  Object { id, strokes, waterline: level, is_set_by_hand: by_hand is not none }
+  by_hand = scene.hand_line(id)
+  line = by_hand else Waterline.level(guess.level(strokes))
+  Object { id, strokes, waterline: line, is_set_by_hand: by_hand is not none }
 }
 
 pub fn Object.bounds(self) -> Bounds { stroke.bounds_of(@strokes) }
@@ -63,7 +66,8 @@ pub fn Object.touches(self, stroke: Stroke) -> Bool { @strokes.any(own => own.to
 pub fn Object.hull(self) -> Hull? {
   bounds = @bounds()
   if bounds.bottom < geometry.horizon { return none }
-  Hull { id: @id, x: bounds.center().x, waterline: @waterline, length: bounds.width() }
+  x = bounds.center().x
+  Hull { id: @id, x, waterline: @waterline.row_at(x), length: bounds.width() }
 }
 
 // The object that shows at the point, or else the nearest one that's within `reach` of it.

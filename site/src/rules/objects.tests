@@ -1,4 +1,4 @@
-import ./helpers { block, line }
+import ./helpers { block, line, through }
 
 fn pole_and_palace() -> Scene {
   var scene = Scene()
@@ -8,18 +8,19 @@ fn pole_and_palace() -> Scene {
 }
 
 test "a near pole and a far palace have their own waterlines, and the palace comes first" {
-  expect of(pole_and_palace()).map(object => (object.id, object.waterline)) == [(2, 402), (1, 702)]
+  expect of(pole_and_palace()).map(object => (object.id, object.waterline))
+    == [(2, :level(402)), (1, :level(702))]
 }
 
 test "a waterline that's set by hand decides which is nearer" {
   var scene = pole_and_palace()
-  scene.set_waterline(1, 350)
+  scene.set_waterline(1, :level(350))
   expect of(scene).map(object => (object.id, object.is_set_by_hand)) == [(1, true), (2, false)]
 }
 
 test "of two objects with the same waterline, the one that was begun later is in front" {
   var scene = pole_and_palace()
-  scene.set_waterline(1, 402)
+  scene.set_waterline(1, :level(402))
   expect of(scene).map(object => object.id) == [1, 2]
 }
 
@@ -29,4 +30,10 @@ test "a press finds what shows there, before something nearer that's only close"
   expect at(objects, helpers.at(156, 350), 10)?.id == 2
   expect at(objects, helpers.at(156, 600), 10)?.id == 1
   expect at(objects, helpers.at(170, 600), 10) is none
+}
+
+test "a wake starts from the line under the object's middle" {
+  var scene = pole_and_palace()
+  scene.set_waterline(2, through([(100, 400), (300, 500)]))
+  expect of(scene)[0].hull() == Hull { id: 2, x: 200, waterline: 450, length: 204 }
 }

@@ -4,6 +4,7 @@
 import json { Json }
 import ./geometry { Level }
 import ./stroke { Stroke }
+import ./waterline { Knots, Waterline }
 
 // Each stroke is kept once, with the id of its one object. An object is just the strokes that have
 // its id, so it can't be empty or share one.
@@ -13,15 +14,18 @@ pub type Scene {
   pub readonly marks: List<Mark> = [],  // These are in the order that they were drawn.
   pub readonly land: List<Stroke> = [],
 
-  // A guess is never stored, so it can't go stale or take the place of one of these.
-  pub readonly hand_lines: Map<Int, Level> = Map(),
+  // A guess is never stored, so it can't go stale or take the place of one of these. Each line
+  // has its lowest row here, as when all were level. So old sketches open, and a tab that's still
+  // running an old page can read a new one.
+  hand_rows: Map<Int, Level> = Map(),
+  hand_knots: Map<Int, Knots> = Map(),
   names: Map<Int, Text> = Map(),
   next_id: Int = 1,
 }
   claim every mark in @marks { mark.owner < @next_id }
-  claim every id, _ in @hand_lines { id < @next_id }
+  claim every id, _ in @hand_rows { id < @next_id }
 
-pub Scene is Json
+pub Scene is Json { hand_rows as "hand_lines" }
 
 pub fn Scene.new() -> Scene { Scene {} }
 
@@ -55,29 +59,61 @@ pub fn Scene.strokes_of(self, id: Int) -> List<Stroke> {
 
 pub fn Scene.name_of(self, id: Int) -> Text { @names.get(id) else "Sketch {id}" }
 
+// The waterline that was set by hand for this object, if there is one.
+pub fn Scene.hand_line(self, id: Int) -> Waterline? {
+  row = try @hand_rows.get(id)
+  if @hand_knots.get(id) is some(knots) { Waterline.through(knots) } else { Waterline.level(row) }
+}
+
+fn Scene.put_hand_line(edit self, id: Int, line: Waterline?) {
+  proved require line is none or id < @next_id
+  claim every other: Int {
+    @hand_line(other) == if other == id { line } else { (old self).hand_line(other) }
+  }
+
+  claim identical(self, Scene { ..old self, hand_rows: @hand_rows, hand_knots: @hand_knots })
+
+  if line is some(set) { @hand_rows[id] = set.lowest() } else { @hand_rows.swap_remove(id) }
+  if line is some(:through(knots)) { @hand_knots[id] = knots } else { @hand_knots.swap_remove(id) }
+}
+
+pub spec fn has_same_hand_lines(before: Scene, after: Scene) -> Bool {
+  every id: Int { after.hand_line(id) == before.hand_line(id) }
+}
+
 // The waterline that was set by hand for the object that this mark is in, if there is one.
-pub fn Scene.hand_line_at(self, index: Int) -> Level? { @hand_lines.get(@marks[index].owner) }
+pub fn Scene.hand_line_at(self, index: Int) -> Waterline? { @hand_line(@marks[index].owner) }
+
+// Neither is set by hand, or both are, and on the same row in every column.
+pub spec fn is_same_line(before: Waterline?, after: Waterline?) -> Bool {
+  match before {
+    some(line) => after is some(now) and every x: Int { now.row_at(x) == line.row_at(x) }
+    none => after is none
+  }
+}
 
 // Every stroke is still in its place, and under any waterline that it had been given by hand.
 pub spec fn keeps_work(before: Scene, after: Scene) -> Bool {
   before.marks.size <= after.marks.size and every i in 0..before.marks.size {
     after.marks[i].stroke == before.marks[i].stroke
-      and (before.hand_line_at(i) is none or after.hand_line_at(i) == before.hand_line_at(i))
+      and (before.hand_line_at(i) is none
+        or is_same_line(before.hand_line_at(i), after.hand_line_at(i)))
   }
 }
 
 // No guess has been stored as if it were set by hand.
 pub spec fn invents_no_waterline(before: Scene, after: Scene) -> Bool {
-  every _, level in after.hand_lines {
-    any _, earlier in before.hand_lines { earlier == level }
+  every id: Int {
+    after.hand_line(id) is none
+      or any earlier: Int { before.hand_line(earlier) == after.hand_line(id) }
   }
 }
 
 // Makes the stroke an object of its own, and returns that object's id.
 pub fn Scene.add(edit self, stroke: Stroke) -> Int {
   claim @marks == old @marks + [Mark { stroke, owner: result }]
-  claim not (old self).has(result) and not @hand_lines.has(result)
-  claim keeps_work(old self, self) and @land == old @land and @hand_lines == old @hand_lines
+  claim not (old self).has(result) and @hand_line(result) is none
+  claim keeps_work(old self, self) and @land == old @land and has_same_hand_lines(old self, self)
 
   id = @next_id
   @next_id += 1
@@ -87,8 +123,9 @@ pub fn Scene.add(edit self, stroke: Stroke) -> Int {
 
 // One object has one waterline, so two that were given different ones by hand have to stay apart.
 pub fn Scene.can_join(self, a: Int, b: Int) -> Bool {
-  (line_a, line_b) = (@hand_lines.get(a), @hand_lines.get(b))
-  a != b and @has(a) and @has(b) and (line_a is none or line_b is none or line_a == line_b)
+  if a == b or not @has(a) or not @has(b) { return false }
+  (some(line_a), some(line_b)) = (@hand_line(a), @hand_line(b)) else return true
+  line_a.coincides_with(line_b)
 }
 
 // Gives the other object's strokes to the keeper, if they can be joined.
@@ -97,8 +134,8 @@ pub fn Scene.join(edit self, keeper: Int, other: Int) -> ignorable Bool {
   claim invents_no_waterline(old self, self)
   claim every i, mark in old @marks {
     @hand_line_at(i) == (old self).hand_line_at(i)
-      or (mark.owner == keeper and (old @hand_lines).has(other))
-      or (mark.owner == other and (old @hand_lines).has(keeper))
+      or (mark.owner == keeper and (old self).hand_line(other) is not none)
+      or (mark.owner == other and (old self).hand_line(keeper) is not none)
   }
 
   claim keeps_work(old self, self) and @marks.size == old @marks.size and @land == old @land
@@ -111,7 +148,8 @@ pub fn Scene.join(edit self, keeper: Int, other: Int) -> ignorable Bool {
     if mark.owner == other { mark.owner = keeper }
   }
 
-  if @hand_lines.swap_remove(other) is some(level) { @hand_lines[keeper] = level }
+  if @hand_line(keeper) is none { @put_hand_line(keeper, @hand_line(other)) }
+  @put_hand_line(other, none)
   @names.swap_remove(other)
 
   // Most strokes join an object at once. Their ids are used again, so that names count up by ones.
@@ -121,20 +159,20 @@ pub fn Scene.join(edit self, keeper: Int, other: Int) -> ignorable Bool {
 
 // The object has been given this waterline by hand. Every stroke and quay, and every other
 // waterline, is as it was.
-pub spec fn is_leveled(before: Scene, after: Scene, id: Int, level: Level) -> Bool {
+pub spec fn is_leveled(before: Scene, after: Scene, id: Int, line: Waterline) -> Bool {
   after.marks == before.marks and after.land == before.land and every i, mark in before.marks {
-    after.hand_line_at(i) == if mark.owner == id { some(level) } else { before.hand_line_at(i) }
+    after.hand_line_at(i) == if mark.owner == id { some(line) } else { before.hand_line_at(i) }
   }
 }
 
-pub fn Scene.set_waterline(edit self, id: Int, level: Level) {
-  claim is_leveled(old self, self, id, level)
+pub fn Scene.set_waterline(edit self, id: Int, line: Waterline) {
+  claim is_leveled(old self, self, id, line)
 
-  if @has(id) { @hand_lines[id] = level }
+  if @has(id) { @put_hand_line(id, line) }
 }
 
 pub fn Scene.rename(edit self, id: Int, name: Str) {
-  claim @marks == old @marks and @hand_lines == old @hand_lines and @land == old @land
+  claim @marks == old @marks and has_same_hand_lines(old self, self) and @land == old @land
 
   @names[id] = name
 }
@@ -149,7 +187,8 @@ pub spec fn is_carried(before: Scene, after: Scene, id: Int, dx: Int, dy: Int) -
       after.marks[i].owner == mark.owner
         and stroke.is_translated(mark.stroke, after.marks[i].stroke, across, down)
         and match before.hand_line_at(i) {
-          some(level) => after.hand_line_at(i) is some(now) and now == level + down
+          some(line) =>
+            after.hand_line_at(i) is some(now) and waterline.is_translated(line, now, across, down)
           none => after.hand_line_at(i) is none
         }
     }
@@ -159,9 +198,7 @@ pub spec fn is_carried(before: Scene, after: Scene, id: Int, dx: Int, dy: Int) -
 pub spec fn has_room(scene: Scene, id: Int, dx: Int, dy: Int) -> Bool {
   scene.has(id)
     and (every mark in scene.marks { mark.owner != id or mark.stroke.has_room(dx, dy) })
-    and if scene.hand_lines.get(id) is some(level) {
-      geometry.horizon <= level + dy <= geometry.height
-    }
+    and if scene.hand_line(id) is some(line) { line.has_room(dy) }
 }
 
 // Moves an object as far toward (dx, dy) as the sheet allows. A waterline that was set by hand goes
@@ -174,8 +211,12 @@ pub fn Scene.move(edit self, id: Int, dx: Int, dy: Int) {
     @marks[i] == Mark { stroke, owner: mark.owner }
   }
 
-  claim every other, level in old @hand_lines {
-    @hand_lines.get(other) is some(now) and now == level + if other == id { shift.1 } else { 0 }
+  claim every other: Int {
+    if other == id and (old self).hand_line(id) is some(line) {
+      @hand_line(id) is some(now) and waterline.is_translated(line, now, shift.0, shift.1)
+    } else {
+      @hand_line(other) == (old self).hand_line(other)
+    }
   }
 
   // Nothing is bent, even at the edge of the sheet, and only an edge cuts a move short.
@@ -187,7 +228,7 @@ pub fn Scene.move(edit self, id: Int, dx: Int, dy: Int) {
     if mark.owner == id { mark.stroke = mark.stroke.shifted(across, down) }
   }
 
-  if @hand_lines.get(id) is some(level) { @hand_lines[id] = level + down }
+  if @hand_line(id) is some(line) { @put_hand_line(id, line.shifted(across, down)) }
 }
 
 fn Scene.allowed_shift(self, id: Int, dx: Int, dy: Int) -> (Int, Int) {
@@ -219,25 +260,27 @@ fn Scene.allowed_shift(self, id: Int, dx: Int, dy: Int) -> (Int, Int) {
 
   across = min(max(dx, -bounds.left), geometry.width - bounds.right)
   down = min(max(dy, -bounds.top), geometry.height - bounds.bottom)
-  level = @hand_lines.get(id) else return (across, down)
-  (across, geometry.level_near(level + down) - level)
+  line = @hand_line(id) else return (across, down)
+  (across, line.allowed_drop(down))
 }
 
 // Takes one stroke away. The rest of its object keeps any waterline that was set by hand.
 pub fn Scene.erase(edit self, index: Int) {
   require 0 <= index < @marks.size
   claim @marks == (old @marks)[..index] + (old @marks)[index + 1..]
-  claim @hand_lines == old @hand_lines and @land == old @land
+  claim has_same_hand_lines(old self, self) and @land == old @land
 
   @marks.remove(index)
 }
 
 pub fn Scene.remove(edit self, id: Int) {
   claim @marks == (old @marks).filter(mark => mark.owner != id) and @land == old @land
-  claim every other, level in old @hand_lines { other == id or @hand_lines.get(other) == level }
+  claim every other: Int {
+    other == id or @hand_line(other) == (old self).hand_line(other)
+  }
 
   @marks.retain(mark => mark.owner != id)
-  @hand_lines.swap_remove(id)
+  @put_hand_line(id, none)
   @names.swap_remove(id)
 }
 
@@ -252,7 +295,7 @@ pub fn Scene.split(edit self, id: Int, indexes: [Int]) {
 
   part = @next_id
   @next_id += 1
-  if @hand_lines.get(id) is some(level) { @hand_lines[part] = level }
+  @put_hand_line(part, @hand_line(id))
   for i, edit mark in @marks {
     if mark.owner == id and indexes.has(i) { mark.owner = part }
   }

@@ -1,21 +1,21 @@
-import ./helpers { block, line }
+import ./helpers { Course, block, line, through }
 
 test "a waterline that was set by hand passes to the object that it's joined to" {
   var scene = Scene()
   wall = scene.add(block(100, 300, 200, 400))
   door = scene.add(block(140, 360, 160, 400))
-  scene.set_waterline(door, 390)
+  scene.set_waterline(door, :level(390))
   expect scene.join(wall, door)
   expect scene.strokes_of(wall).size == 2 and not scene.has(door)
-  expect scene.hand_lines.get(wall) == 390
+  expect scene.hand_line(wall) == Waterline.level(390)
 }
 
 test "objects with different waterlines set by hand aren't joined" {
   var scene = Scene()
   wall = scene.add(block(100, 300, 200, 400))
   pole = scene.add(line([(150, 350), (150, 600)]))
-  scene.set_waterline(wall, 400)
-  scene.set_waterline(pole, 590)
+  scene.set_waterline(wall, :level(400))
+  scene.set_waterline(pole, :level(590))
   expect not scene.join(wall, pole)
   expect scene.has(pole)
 }
@@ -32,18 +32,56 @@ test "a move stops at the edge of the sheet, and doesn't squash the object" {
 test "a waterline that was set by hand moves with its object, as far as the horizon" {
   var scene = Scene()
   wall = scene.add(block(100, 300, 200, 400))
-  scene.set_waterline(wall, 380)
+  scene.set_waterline(wall, :level(380))
   scene.move(wall, 10, 50)
-  expect scene.hand_lines.get(wall) == 430
+  expect scene.hand_line(wall) == Waterline.level(430)
   scene.move(wall, 0, -300)
-  expect scene.hand_lines.get(wall) == 310
+  expect scene.hand_line(wall) == Waterline.level(310)
   expect scene.strokes_of(wall) == [block(110, 230, 210, 330)]
 }
 
 test "a new object never inherits the waterline of one that was erased" {
   var scene = Scene()
-  scene.set_waterline(scene.add(line([(5, 500)])), 600)
+  scene.set_waterline(scene.add(line([(5, 500)])), :level(600))
   scene.erase(0)
   _ = scene.add(line([(5, 500)]))
   expect scene.hand_line_at(0) is none
+}
+
+test "a bent line travels sideways too, even off the sheet, and stops a move at the water's edge" {
+  var scene = Scene()
+  wall = scene.add(block(100, 300, 200, 400))
+  scene.set_waterline(wall, through([(50, 380), (200, 700)]))
+  scene.move(wall, -500, 300)
+  expect scene.hand_line(wall) == through([(-50, 430), (100, 750)])
+  scene.move(wall, 100, -300)
+  expect scene.hand_line(wall) == through([(50, 310), (200, 630)])
+  expect scene.strokes_of(wall) == [block(100, 230, 200, 330)]
+}
+
+test "objects are joined only if their lines differ in no column" {
+  var scene = Scene()
+  (wall, wing) = (scene.add(block(100, 300, 200, 400)), scene.add(block(200, 300, 300, 400)))
+  scene.set_waterline(wall, :level(400))
+  scene.set_waterline(wing, through([(900, 400), (1000, 399)]))
+  expect not scene.join(wall, wing)
+  scene.set_waterline(wing, through([(900, 400), (1000, 400)]))
+  expect scene.join(wall, wing) and scene.hand_line(wall) == Waterline.level(400)
+}
+
+test "a line that's set by hand replaces the last, and reads back" (first: Course, second: Course) {
+  var scene = Scene()
+  wall = scene.add(block(100, 300, 200, 400))
+  for course in [first, second] { scene.set_waterline(wall, course.line()) }
+  saved = json.encode(scene)
+  expect json.try_decode<Scene>(saved)?.hand_line(wall) == second.line()
+
+  // This is all that an old page reads of it.
+  expect saved.contains("\"hand_lines\":[[1,{second.line().lowest()}]]")
+}
+
+test "a saved line whose knots don't run from left to right isn't read" {
+  saved = `{"hand_lines":[[0,410]],"hand_knots":[[0,[{"x":5,"y":400},{"x":6,"y":410}]]]}`
+  expect json.try_decode<Scene>(saved)?.hand_line(0) == through([(5, 400), (6, 410)])
+  expect json.try_decode<Scene>(saved.replace("6", "5")) is none
 }

@@ -1,5 +1,4 @@
 // The line along which an object meets the water.
-import json { Json }
 import ./geometry { Level, height, horizon }
 
 // A point of a waterline. It travels with its object, which may carry it off the side of the sheet.
@@ -17,9 +16,6 @@ fn runs_rightward(knots: [Knot]) -> Bool {
 
 // A line through knots runs straight from each to the next, and level beyond its ends.
 pub type Waterline = level(Level) | through(Knots)
-
-// A level line is saved as just its row, as every waterline once was.
-pub Waterline is Json { tag = :untagged }
 
 // The row that the line passes through in this column.
 pub fn Waterline.row_at(self, x: Int) -> Level {

@@ -27,11 +27,3 @@ test "lines coincide if they differ in no column, on the sheet or off it" {
   expect not bent.coincides_with(:level(421)) and not bent.coincides_with(bent.shifted(1, 0))
   expect not through([(1300, 400), (1301, 401), (1302, 400)]).coincides_with(:level(400))
 }
-
-test "a line reads back, a level one as just its row, and knots out of order don't" (
-  course: Course,
-) {
-  expect json.try_decode<Waterline>(json.encode(course.line())) == course.line()
-  expect json.try_decode<Waterline>("421") == Waterline.level(421)
-  expect json.try_decode<Waterline>(`[{"x": 5, "y": 400}, {"x": 5, "y": 410}]`) is none
-}

@@ -4,7 +4,8 @@ import ../traveler { listed }
 
 test "each of the sample's waterlines is guessed where the object was drawn to stand" {
   scene = venice()
-  found = objects.of(scene).map(object => "{scene.name_of(object.id)} {object.waterline}")
+  found = objects.of(scene).map(object => "{scene.name_of(object.id)} {object.waterline.lowest()}")
+  expect objects.of(scene).all(object => object.waterline is :level(_))
   expect found == [
     "Basilica 323",
     "Bell tower 327",
