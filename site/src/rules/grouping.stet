@@ -1,14 +1,17 @@
 // Deciding which object a stroke belongs to. These are only judgments about what the traveler
 // meant, and `Scene` keeps its rules whichever way they go.
-import ./geometry { Bounds, Level, Point }
+import ./geometry { Bounds, Point }
+import ./guess
 import ./objects { Object }
 import ./scene { Scene, invents_no_waterline, keeps_work }
+import ./silhouette
 import ./stroke { Stroke }
-import ./guess
+import ./waterline { Waterline }
 
 // A stroke that starts this far above an object's waterline, and ends this far below it, stands in
-// front of that object. Only an object that's at least as tall as the drop counts, since anything
-// flatter may be a roof or a deck that's getting its walls.
+// front of that object. Ink is measured against the line in its own column. Only an object that's
+// at least as tall as the drop counts, since anything flatter may be a roof or a deck that's
+// getting its walls.
 const least_rise = 12
 const least_drop = 40
 
@@ -101,15 +104,18 @@ fn neighbors_of(stroke: Stroke, scene: Scene) -> List<Object> {
 }
 
 fn stands_apart(stroke: Stroke, object: Object) -> Bool {
-  is_in_front(stroke.bounds(), object.bounds(), object.waterline.lowest())
-    or is_behind(stroke, object)
+  is_in_front([stroke], object.bounds(), object.waterline) or is_behind(stroke, object)
 }
 
-fn is_in_front(near: Bounds, far: Bounds, far_waterline: Level) -> Bool {
-  far_waterline > geometry.horizon
-    and far.height() >= least_drop
-    and near.top <= far_waterline - least_rise
-    and near.bottom >= far_waterline + least_drop
+// Nothing stands in front where the far line is the horizon, as it is for whatever's in the sky.
+fn is_in_front(near: [Stroke], far: Bounds, far_line: Waterline) -> Bool {
+  ink = silhouette.of(near)
+  far.height() >= least_drop
+    and ink.any(column => column.top <= far_line.row_at(column.x) - least_rise)
+    and ink.any(column => {
+      row = far_line.row_at(column.x)
+      row > geometry.horizon and column.bottom >= row + least_drop
+    })
 }
 
 // The stroke looks like a building, and the object would stand in front if it had come second.
@@ -117,7 +123,7 @@ fn is_behind(stroke: Stroke, object: Object) -> Bool {
   (near, far) = (object.bounds(), stroke.bounds())
   far.top < geometry.horizon < far.bottom
     and far.width() >= max(least_backdrop_width, 2 * near.width())
-    and is_in_front(near, far, guess.level([stroke]))
+    and is_in_front(object.strokes, far, guess.of([stroke]))
 }
 
 // Objects that already overlap are at different depths, so a stroke across them joins only one.
@@ -144,8 +150,11 @@ fn outline_round(stroke: Stroke, objects: [Object]) -> Object? {
 fn walls_in(object: Object, stroke: Stroke) -> Bool {
   bounds = stroke.bounds()
   center = bounds.center()
-  if bounds.bottom > object.waterline.lowest() - least_rise { return false }
   if not object.bounds().overlaps(bounds) { return false }
+  ink = silhouette.of([stroke])
+  if ink.any(column => column.bottom > object.waterline.row_at(column.x) - least_rise) {
+    return false
+  }
 
   edges = object.strokes.flat_map(it => it.segments())
   ends = [Point { ..center, x: 0 }, Point { ..center, x: geometry.width }, Point { ..center, y: 0 }]
@@ -201,13 +210,8 @@ fn with_windows(scene: Scene, groups: [List<Int>]) -> List<List<Int>> {
     if outline_round(strokes[0], outlines) is some(outline) {
       pieces[outline.id].extend(group)
     } else {
-      level = guess.level(strokes)
-      outlines.push(Object {
-        id: pieces.size,
-        strokes,
-        waterline: :level(level),
-        is_set_by_hand: false,
-      })
+      line = guess.of(strokes)
+      outlines.push(Object { id: pieces.size, strokes, waterline: line, is_set_by_hand: false })
 
       pieces.push(group)
     }

@@ -1,4 +1,4 @@
-import ./helpers { block, line, through }
+import ./helpers { block, line, pen_line, receding_wall, through }
 
 fn drawn(strokes: [Stroke]) -> Scene {
   var scene = Scene()
@@ -247,5 +247,40 @@ test "a post that stands in front of a building does so whichever is drawn first
   }
 
   // The only other reason to stand apart is that the building is itself in front.
-  if stands_behind and not stands_in_front { expect guess.level([far]) > guess.level([near]) }
+  if stands_behind and not stands_in_front {
+    expect guess.of([far]).lowest() > guess.of([near]).lowest()
+  }
+}
+
+test "a ledge along a receding wall joins it, and a pole at its far end stands apart" {
+  ledge = pen_line([(770, 350), (1190, 598)])
+  far_pole = pen_line([(820, 330), (820, 500)])
+  expect objects.of(drawn([receding_wall, ledge, far_pole])).map(it => (it.strokes, it.waterline))
+    == [([far_pole], :level(503)), ([receding_wall, ledge], through([(760, 361), (1200, 621)]))]
+}
+
+test "a stroke stands in front if it rises 12 and drops 40 from the line in its own columns" {
+  // The wall's line is on row 426 at column 870, and on row 491 at column 980.
+  counts = [(430, 463), (430, 464), (481, 464), (482, 464)].map(((top, foot)) => {
+    objects.of(drawn([receding_wall, line([(870, foot), (980, top)])])).size
+  })
+
+  expect counts == [1, 2, 2, 1]
+}
+
+test "a receding wall stands behind a pole at its far end, and takes in one at its near end" {
+  expect objects.of(drawn([line([(820, 330), (820, 597)]), receding_wall])).size == 2
+  expect objects.of(drawn([line([(1100, 330), (1100, 597)]), receding_wall])).size == 1
+}
+
+test "a window in a receding outline is above the line in its own columns, and a boat isn't" {
+  outline = line([(760, 360), (760, 100), (1190, 10), (1190, 620)])
+  expect joins([outline], 1100, 290, 1150, 420) and not joins([outline], 780, 325, 830, 385)
+}
+
+test "nothing stands in front of an object in the columns where its line is the horizon" {
+  var scene = drawn([palace])
+  scene.set_waterline(1, through([(200, 310), (400, 400)]))
+  expect place(edit scene, line([(150, 250), (150, 400)]), :guessed).id == 1
+  expect place(edit scene, line([(250, 250), (250, 400)]), :guessed).id == 2
 }

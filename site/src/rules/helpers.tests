@@ -18,6 +18,17 @@ pub fn block(left: Int, top: Int, right: Int, bottom: Int) -> Stroke {
   Stroke { ..line([(left, top), (right, top), (right, bottom), (left, bottom)]), kind: :shape }
 }
 
+// A filled outline, as the Shape tool draws it.
+pub fn shape(corners: [(Int, Int)]) -> Stroke {
+  Stroke { ..line(corners), kind: :shape, radius: 1 }
+}
+
+// A line, as the pen draws it with the Medium nib.
+pub fn pen_line(corners: [(Int, Int)]) -> Stroke { Stroke { ..line(corners), radius: 3 } }
+
+// It runs away to the left, and its waterline is guessed from (760, 361) to (1200, 621).
+pub const receding_wall = shape([(760, 100), (760, 360), (1200, 620), (1200, 0)])
+
 // One wall that's shaded with rows of 200 short, slanting strokes, each of which touches others.
 pub fn hatched_wall(rows: Int) -> Scene {
   var scene = Scene()

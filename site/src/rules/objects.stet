@@ -2,10 +2,10 @@
 // nearest.
 import ../water/wake { Hull }
 import ./geometry { Bounds, Point }
+import ./guess
 import ./scene { Scene }
 import ./stroke { Stroke }
 import ./waterline { Waterline }
-import ./guess
 
 pub data Object { key id: Int, strokes: List<Stroke>, waterline: Waterline, is_set_by_hand: Bool }
 
@@ -50,7 +50,7 @@ pub fn of(scene: Scene) -> List<Object> {
 fn one(scene: Scene, id: Int) -> Object {
   strokes = scene.strokes_of(id)
   by_hand = scene.hand_line(id)
-  line = by_hand else Waterline.level(guess.level(strokes))
+  line = by_hand else guess.of(strokes)
   Object { id, strokes, waterline: line, is_set_by_hand: by_hand is not none }
 }
 

@@ -65,7 +65,7 @@ pub fn Scene.hand_line(self, id: Int) -> Waterline? {
   if @hand_knots.get(id) is some(knots) { Waterline.through(knots) } else { Waterline.level(row) }
 }
 
-fn Scene.put_hand_line(edit self, id: Int, line: Waterline?) {
+fn Scene.put_hand_line(edit self, id: Int, take line: Waterline?) {
   proved require line is none or id < @next_id
   claim every other: Int {
     @hand_line(other) == if other == id { line } else { (old self).hand_line(other) }
