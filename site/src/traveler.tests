@@ -25,6 +25,13 @@ pub fn open_still_canal() -> BrowserTab {
   tab
 }
 
+// It's at Sunset, with no breeze.
+pub fn open_calm_canal() -> BrowserTab {
+  tab = open_still_canal()
+  tab.type("Breeze", "0")
+  tab
+}
+
 pub fn point_at(tab: BrowserTab, x: Int, y: Int) { tab.point_at(css(".surface"), F64(x), F64(y)) }
 
 // Presses at the first point and drags through the rest, without letting go.
@@ -53,6 +60,12 @@ pub fn draw_quay(tab: BrowserTab, from: (Int, Int), to: (Int, Int)) {
 // Its waterline is guessed at 421.
 pub fn draw_palace(tab: BrowserTab) { draw_block(tab, "Rose", (100, 150), (450, 420)) }
 
+// Its waterline is guessed from (760, 361) to (1200, 621).
+pub fn draw_wall(tab: BrowserTab) {
+  tab.click("Terracotta")
+  drag(tab, "Shape", [(760, 100), (760, 360), (1200, 620), (1200, 0)])
+}
+
 // It crosses the palace, and its waterline is guessed at 603.
 pub fn draw_pole(tab: BrowserTab) {
   tab.click("Walnut")
@@ -74,6 +87,11 @@ pub fn is_like(a: Color, b: Color, within: Int) -> Bool {
   [(a.red, b.red), (a.green, b.green), (a.blue, b.blue)].all(
     ((p, q)) => (Int(p) - q).abs() <= within
   )
+}
+
+// Whether it's the paint as calm water reflects it at Sunset, which is about a third water.
+pub fn is_reflection_of(paint: Color, color: Color) -> Bool {
+  is_like(color, paint.mixed(Color { red: 55, green: 75, blue: 112 }, 0.31), 12)
 }
 
 pub fn saved_picture(tab: BrowserTab) -> List<u8> {

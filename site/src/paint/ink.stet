@@ -9,6 +9,9 @@ import ./outline
 
 const wire = color.rgb(0x2a2530)
 
+// A lamp's glow reaches this many times its radius beyond its bulb.
+const glow_reach = 4
+
 pub type Pen = CanvasRenderingContext2D
 
 // A pen for a new canvas that isn't on the page.
@@ -30,6 +33,19 @@ pub fn draw(pen: Pen, stroke: Stroke) {
   for lamp in lamp.of(stroke) { draw_lamp(pen, lamp) }
 }
 
+// The rectangle outside which `draw` changes nothing.
+pub fn area_of(stroke: Stroke) -> Bounds {
+  stroke.bounds().grown(if stroke.kind == :lamps { 2 + glow_reach * stroke.radius } else { 2 })
+}
+
+// Those of the strokes that draw anything between these columns.
+pub fn between(strokes: [Stroke], left: Int, right: Int) -> List<Stroke> {
+  strokes.filter(stroke => {
+    area = area_of(stroke)
+    area.left < right and left < area.right
+  })
+}
+
 fn trace_path(pen: Pen, stroke: Stroke) {
   path = Path2D(outline.of(stroke))
   pen.fill_style = stroke.color.hex()
@@ -43,7 +59,7 @@ fn trace_path(pen: Pen, stroke: Stroke) {
 
 fn draw_lamp(pen: Pen, lamp: Lamp) {
   bulb = geometry.bounds_of([lamp.at]).grown(lamp.radius)
-  draw_glow(pen, bulb.grown(4 * lamp.radius), lamp.color, 0.55)
+  draw_glow(pen, bulb.grown(glow_reach * lamp.radius), lamp.color, 0.55)
   pen.fill_style = lamp.color.mixed(color.white, 0.55).hex()
   pen.begin_path()
   pen.arc(lamp.at.x, lamp.at.y, lamp.radius, 0, tau)

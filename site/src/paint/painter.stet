@@ -68,7 +68,7 @@ fn Painter.mirror_objects(edit self, subject: Subject) {
       @mirrored[object.id] = Mirrored { object, images }
     }
 
-    for image in @mirrored[object.id].images { @water.add_reflection(image.frame, image.bytes) }
+    for image in @mirrored[object.id].images { @water.add_reflection(image.frame, image.bytes, image.strips) }
   }
 }
 

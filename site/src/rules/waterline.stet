@@ -1,5 +1,5 @@
 // The line along which an object meets the water.
-import ./geometry { Level, height, horizon }
+import ./geometry { Column, Level, height, horizon }
 
 // A point of a waterline. It travels with its object, which may carry it off the side of the sheet.
 pub data Knot { x: Int, y: Level }
@@ -57,6 +57,40 @@ pub fn Waterline.spanning(self, left: Int, right: Int) -> List<Knot> {
   if left < first.x { course.insert(0, Knot { ..first, x: left }) }
   if right > last.x { course.push(Knot { ..last, x: right }) }
   course
+}
+
+// The columns from `first` up to `end`, in all of which a waterline is on one row.
+pub data Strip { waterline: Level, first: Column = 0, end: Column = geometry.width }
+
+pub inline fn Strip.has(self, x: Int) -> Bool { @first <= x < @end }
+
+// Makes column x part of the strips, which go from left to right.
+pub fn add_column(edit strips: List<Strip>, x: Column, row: Level) {
+  if edit strips.last() is some(strip) and strip.waterline == row and strip.end == x {
+    strip.end = x + 1
+  } else {
+    strips.push(Strip { waterline: row, first: x, end: x + 1 })
+  }
+}
+
+// The line from `first` up to `end`, as a flight of level steps.
+pub fn Waterline.strips(self, first: Column, end: Column) -> List<Strip> {
+  // Each column is in just one strip, which is on the line's row there.
+  claim every x in first..end {
+    any strip in result { strip.has(x) }
+  }
+
+  claim every j in 0..result.size {
+    every i in 0..j { result[i].end <= result[j].first }
+  }
+
+  claim every strip in result {
+    every x in strip.first..strip.end { strip.waterline == @row_at(x) }
+  }
+
+  var strips = List<Strip>()
+  for x in first..end { add_column(edit strips, x, @row_at(x)) }
+  strips
 }
 
 // Whether the two are on the same row in every column, whatever knots they have.

@@ -27,3 +27,12 @@ test "lines coincide if they differ in no column, on the sheet or off it" {
   expect not bent.coincides_with(:level(421)) and not bent.coincides_with(bent.shifted(1, 0))
   expect not through([(1300, 400), (1301, 401), (1302, 400)]).coincides_with(:level(400))
 }
+
+test "a line is cut into as few strips as it has steps" {
+  expect Waterline.level(400).strips(0, 1200) == [Strip { waterline: 400 }]
+  expect through([(10, 400), (14, 402)]).strips(5, 20) == [
+    Strip { waterline: 400, first: 5, end: 12 },
+    Strip { waterline: 401, first: 12, end: 14 },
+    Strip { waterline: 402, first: 14, end: 20 },
+  ]
+}

@@ -1,25 +1,26 @@
-// One object's reflection, and how reflections cover each other.
+// Reflections, and how they cover each other. One that starts from a sloping line is cut into
+// strips that each start from one row, so in any column it's as near as its line is there.
 import ../rules/geometry { Column, Level }
+import ../rules/waterline { Strip }
 import ./pixel { Pixel }
 import ./ripple { Ripple, Ripples }
 
 // A reflection's place and size are within this, since it's of something on the sheet.
 pub type Extent = Int where -2000 <= it <= 2000
 
-// Where a reflection lies on calm water. Its first row is at the waterline.
+// Where a reflection lies on calm water. In each column, its first row is at the waterline.
 pub data Frame {
-  waterline: Level,
   left: Extent,
   width: Extent,
   height: Extent,
   is_light: Bool = false,  // Lamplight glints on the waves that face it, and is dim between them.
 }
 
-pub type Reflection { pub readonly frame: Frame, pixels: List<Pixel> }
+pub type Bitmap { pub readonly frame: Frame, pixels: List<Pixel> }
   claim @pixels.size == @frame.width * @frame.height
 
 // `bytes` are as a canvas gives them.
-pub fn Reflection.new(frame: Frame, bytes: [u8]) -> Reflection {
+pub fn Bitmap.new(frame: Frame, bytes: [u8]) -> Bitmap {
   claim result.frame == frame
   claim every i, stored in result.pixels {
     bytes.le32(i * 4) is some(word) and stored == pixel.from_canvas(word)
@@ -29,17 +30,17 @@ pub fn Reflection.new(frame: Frame, bytes: [u8]) -> Reflection {
     pixel.from_canvas(bytes.le32(i * 4) else panic("the bytes don't fill the frame"))
   })
 
-  Reflection { frame, pixels }
+  Bitmap { frame, pixels }
 }
 
-inline fn Reflection.pixel(self, column: Int, row: Int) -> Pixel {
+inline fn Bitmap.pixel(self, column: Int, row: Int) -> Pixel {
   is_inside = 0 <= column < @frame.width and 0 <= row < @frame.height
   if is_inside { @pixels[row * @frame.width + column] } else { pixel.clear }
 }
 
 // The place (across, down) is in sixteenths of a pixel. The four pixels round it are mixed, so that
 // edges glide.
-inline fn Reflection.sample(self, across: Int, down: Int) -> Pixel {
+inline fn Bitmap.sample(self, across: Int, down: Int) -> Pixel {
   // Mixing doesn't make the inside of a solid reflection see-through.
   claim if every dx in 0..=1 {
     every dy in 0..=1 { pixel.is_solid(@pixel((across >> 4) + dx, (down >> 4) + dy)) }
@@ -54,7 +55,7 @@ inline fn Reflection.sample(self, across: Int, down: Int) -> Pixel {
   pixel.mixed(pixel.mixed(a, b, rightward), pixel.mixed(c, d, rightward), downward)
 }
 
-inline fn Reflection.square_at(self, column: Int, row: Int) -> (Pixel, Pixel, Pixel, Pixel) {
+inline fn Bitmap.square_at(self, column: Int, row: Int) -> (Pixel, Pixel, Pixel, Pixel) {
   if 0 <= column < @frame.width - 1 and 0 <= row < @frame.height - 1 {
     (at, below) = (row * @frame.width + column, (row + 1) * @frame.width + column)
     return (@pixels[at], @pixels[at + 1], @pixels[below], @pixels[below + 1])
@@ -68,25 +69,31 @@ inline fn Reflection.square_at(self, column: Int, row: Int) -> (Pixel, Pixel, Pi
   )
 }
 
+// One strip of a reflection. All the strips share its pixels, since a ripple shifts them sideways.
+pub data Reflection { bitmap: Frozen<Bitmap>, strip: Strip }
+
 // What the water at (x, y) shows of it.
 pub inline fn Reflection.seen_at(self, x: Column, y: Level, ripple: Ripple) -> Pixel {
-  // No ripple lifts it above its waterline, and calm water shows it just where its frame is.
-  claim if y < @frame.waterline { result == pixel.clear }
-  claim if ripple.sway == 0 and ripple.lift == 0 and not @frame.is_light {
-    (column, row) = (x - @frame.left, y - @frame.waterline)
-    is_inside = 0 <= column < @frame.width and 0 <= row < @frame.height
-    result == if is_inside { @pixels[row * @frame.width + column] } else { pixel.clear }
+  // No ripple lifts it above its waterline, or takes it to a column that has another.
+  claim if y < @strip.waterline or x < @strip.first or x >= @strip.end { result == pixel.clear }
+
+  // Calm water shows it just where its frame is.
+  claim if ripple.sway == 0 and ripple.lift == 0 and not @bitmap.frame.is_light and @strip.has(x) {
+    frame = @bitmap.frame
+    (column, row) = (x - frame.left, y - @strip.waterline)
+    is_inside = 0 <= column < frame.width and 0 <= row < frame.height
+    result == if is_inside { @bitmap.pixels[row * frame.width + column] } else { pixel.clear }
   }
 
-  depth = y - @frame.waterline
-  if depth < 0 { return pixel.clear }
+  depth = y - @strip.waterline
+  if depth < 0 or not @strip.has(x) { return pixel.clear }
 
   // A reflection is nearly still where it meets its object, and is fully loose 58 rows from there.
   looseness = i32(min(depth + 6, 64))
-  across = (x - @frame.left) * 16 + ((ripple.sway * looseness) >> 6)
+  across = (x - @bitmap.frame.left) * 16 + ((ripple.sway * looseness) >> 6)
   down = max(0, depth * 16 + ((ripple.lift * looseness) >> 6))
-  seen = @sample(across, down)
-  if @frame.is_light {
+  seen = @bitmap.sample(across, down)
+  if @bitmap.frame.is_light {
     pixel.faded(seen, u32((200 - 2 * ripple.tilt).clamp(50, 256)))
   } else {
     seen
@@ -100,9 +107,10 @@ pub fn Reflection.cast(self, edit row: [Pixel], y: Level, ripples: Ripples) {
     row[x] == pixel.over(@seen_at(x, y, ripples.at[x]), (old row)[x])
   }
 
-  if y < @frame.waterline or y >= @frame.waterline + @frame.height + ripples.reach { return }
-  (first, end) = (@frame.left - ripples.reach - 1, @frame.left + @frame.width + ripples.reach)
-  for x in max(0, first)..min(row.size, end) {
+  frame = @bitmap.frame
+  if y < @strip.waterline or y >= @strip.waterline + frame.height + ripples.reach { return }
+  (first, end) = (frame.left - ripples.reach - 1, frame.left + frame.width + ripples.reach)
+  for x in max(@strip.first, first)..min(@strip.end, end) {
     row[x] = pixel.over(@seen_at(x, y, ripples.at[x]), row[x])
   }
 }

@@ -1,8 +1,9 @@
 // The picture of the water, which is painted a pixel at a time for every frame. It runs as Wasm.
 import ../rules/geometry { Column, Level, horizon, width }
+import ../rules/waterline { Strip }
 import ./light { Light }
 import ./pixel { Pixel }
-import ./reflection { Frame, Reflection, hides_what_is_farther, layered }
+import ./reflection { Bitmap, Frame, Reflection, hides_what_is_farther, layered }
 import ./ripple { Ripple, Ripples }
 import ./wake { Hull, Wake }
 import ./waves
@@ -19,10 +20,10 @@ pub unique type Water {
 }
   claim @land.size == rows * width and @tones.size == rows
 
-  // The reflections go from far to near.
+  // The reflections go from far to near, and so do those in any one column.
   claim every j in 0..@reflections.size {
     every i in 0..j {
-      @reflections[i].frame.waterline <= @reflections[j].frame.waterline
+      @reflections[i].strip.waterline <= @reflections[j].strip.waterline
     }
   }
 
@@ -61,13 +62,15 @@ export fn Water.clear_reflections(edit self) {
   @reflections.clear()
 }
 
-// Adds a reflection in front of those that are there.
-export fn Water.add_reflection(edit self, frame: Frame, bytes: [u8]) {
+// Each strip goes in front of those whose waterline is no lower, and behind the rest.
+export fn Water.add_reflection(edit self, frame: Frame, bytes: [u8], strips: [Strip]) {
   require bytes.size == frame.width * frame.height * 4
-  require if @reflections.last() is some(nearest) { nearest.frame.waterline <= frame.waterline }
-  claim @reflections == old @reflections + [Reflection(frame, bytes)] and @land == old @land
+  spec added = strips.map(strip => Reflection { bitmap: Frozen.of(Bitmap(frame, bytes)), strip })
+  claim is_permutation(@reflections, old @reflections + added) and @land == old @land
 
-  @reflections.push(Reflection(frame, bytes))
+  bitmap = Frozen.of(Bitmap(frame, bytes))
+  @reflections.append(strips.map(strip => Reflection { bitmap, strip }))
+  @reflections.sort_by(reflection => reflection.strip.waterline)
 }
 
 export fn Water.advance(edit self, seconds: F64, breeze: F64, hull: Hull? = none) {

@@ -1,0 +1,75 @@
+// Page tests of waterlines that slope, and of what's nearer in each column.
+import test_tabs { BrowserTab }
+import ./rules/color { Color }
+import ./rules/tools { Paint }
+import ./traveler {
+  color_at, drag, draw_block, draw_wall, drawn_line, is_reflection_of, listed, look,
+  open_calm_canal, waterline,
+}
+
+with test_tabs
+
+fn reflects(tab: BrowserTab, paint: Paint, x: Int, y: Int) -> Bool {
+  is_reflection_of(paint.color, color_at(tab, x, y))
+}
+
+test "each column of a receding wall is mirrored in its own row, and so is a lamp's streak" {
+  tab = open_calm_canal()
+  draw_wall(tab)
+  expect waterline(tab) == 621
+  expect drawn_line(tab) == [(741, 361), (760, 361), (1200, 621), (1219, 621)]
+  look()
+  for (x, y) in [(800, 400), (980, 505), (1100, 575)] { expect reflects(tab, :terracotta, x, y) }
+  expect color_at(tab, 800, 720) == color_at(tab, 400, 720)
+
+  draw_block(tab, "Blue", (960, 400), (1000, 440))
+  expect listed(tab) == ["Sketch 1 2 strokes · guessed"]
+  look()
+  expect [538, 545, 562, 579, 586].map(y => reflects(tab, :blue, 980, y))
+    == [false, true, true, true, false]
+
+  tab.click("Ivory")
+  drag(tab, "Lamp", [(880, 300)])
+  look()
+  expect color_at(tab, 880, 429) == Paint.terracotta.color
+
+  shine = [434, 600].map(y => Int(color_at(tab, 880, y).green) - color_at(tab, 920, y + 24).green)
+  expect shine.all(it => it > 50)
+}
+
+test "a line is guessed along a building's foot, unless that's nearly level or it's a hull" {
+  tab = open_calm_canal()
+  drag(tab, "Shape", [(100, 150), (100, 480), (300, 480), (450, 400), (450, 200)])
+  expect drawn_line(tab) == [(81, 481), (100, 481), (300, 481), (450, 401), (469, 401)]
+  tab.click("Undo")
+  drag(tab, "Pen", [(500, 420), (520, 280), (680, 260), (700, 500)])
+  expect drawn_line(tab) == [(479, 423), (500, 423), (700, 503), (721, 503)]
+  tab.click("Undo")
+  drag(tab, "Shape", [(100, 150), (100, 420), (450, 435), (450, 150)])
+  expect drawn_line(tab) == [(81, 433), (469, 433)]
+  tab.click("Undo")
+  drag(tab, "Shape", [(500, 540), (560, 600), (740, 600), (800, 540)])
+  expect drawn_line(tab) == [(481, 601), (819, 601)]
+}
+
+test "a bent line mirrors each piece in its own slope, and sinks the ink under it in its column" {
+  tab = open_calm_canal()
+  tab.click("Green")
+  drag(tab, "Shape", [(100, 300), (100, 400), (300, 500), (500, 400), (500, 300)])
+  look()
+
+  // The top is 151 above the line at columns 200 and 400, and 201 above it at 300.
+  for (x, end) in [(200, 602), (300, 701), (400, 602)] {
+    expect reflects(tab, :green, x, end - 4) and not reflects(tab, :green, x, end + 4)
+  }
+
+  tab.type("Waterline's height", "421")
+  look()
+  for (x, row) in [(200, 371), (300, 420), (400, 371)] {
+    expect color_at(tab, x, row - 3) == Paint.green.color and reflects(tab, :green, x, row + 3)
+  }
+
+  // Here the reflection has ended, and the foot shows faintly for another 9 rows.
+  expect color_at(tab, 200, 446) != color_at(tab, 700, 446)
+  expect color_at(tab, 200, 455) == color_at(tab, 700, 455)
+}
