@@ -1,10 +1,10 @@
 // Page tests of waterlines that slope, and of what's nearer in each column.
 import test_tabs { BrowserTab }
-import ./rules/color { Color }
+import ./png
 import ./rules/tools { Paint }
 import ./traveler {
-  color_at, drag, draw_block, draw_wall, drawn_line, is_reflection_of, listed, look,
-  open_calm_canal, waterline,
+  color_at, drag, draw_block, draw_wall, drawn_line, is_like, is_reflection_of, listed, look,
+  open_calm_canal, saved_picture, waterline,
 }
 
 with test_tabs
@@ -72,4 +72,67 @@ test "a bent line mirrors each piece in its own slope, and sinks the ink under i
   // Here the reflection has ended, and the foot shows faintly for another 9 rows.
   expect color_at(tab, 200, 446) != color_at(tab, 700, 446)
   expect color_at(tab, 200, 455) == color_at(tab, 700, 455)
+}
+
+test "a pole stands in front of a wall's far end, and is hidden behind its near end" {
+  tab = open_calm_canal()
+  draw_wall(tab)
+  tab.click("Ivory")
+  drag(tab, "Pen", [(770, 350), (1190, 598)])
+  expect listed(tab) == ["Sketch 1 2 strokes · guessed"]
+  expect drawn_line(tab) == [(741, 361), (760, 361), (1200, 621), (1219, 621)]
+  look()
+  rows = [340, 400, 500, 510, 555, 570, 620, 670]
+  bare = rows.map(y => color_at(tab, 1100, y))
+
+  tab.click("Walnut")
+  drag(tab, "Pen", [(820, 330), (820, 500)])
+  both: List<Text> = ["Sketch 1 2 strokes · guessed", "Sketch 2 1 stroke · guessed"]
+  look()
+  expect listed(tab) == both and waterline(tab) == 503
+  expect color_at(tab, 820, 350) == Paint.walnut.color and reflects(tab, :walnut, 820, 600)
+
+  drag(tab, "Move", [(820, 350), (1100, 350)])
+  look()
+  expect listed(tab) == both and waterline(tab) == 503
+  expect color_at(tab, 1100, 400) == Paint.terracotta.color
+  expect rows.map(y => color_at(tab, 1100, y)) == bare
+  drag(tab, "Move", [(1100, 400)])
+  expect listed(tab) == both and waterline(tab) == 621
+}
+
+test "a block and a wall change places where their lines cross, on the screen and when saved" {
+  set_time_limit(3m)
+  tab = open_calm_canal()
+  draw_wall(tab)
+  draw_block(tab, "Black", (850, 440), (1100, 490))
+  expect listed(tab).size == 2 and drawn_line(tab) == [(831, 491), (1119, 491)]
+  look()
+  for x in [950, 977] { expect color_at(tab, x, 460) == Paint.black.color }
+  for x in [984, 1050] { expect color_at(tab, x, 460) == Paint.terracotta.color }
+  for x in [900, 977] { expect reflects(tab, :black, x, 515) }
+  for x in [984, 1010] { expect reflects(tab, :terracotta, x, 525) }
+
+  // There's no seam where they change places.
+  picture = png.decode(saved_picture(tab))
+  for x in 978..986 {
+    expect color_at(tab, x, 200) == Paint.terracotta.color
+    expect picture.color_at(2 * x, 400) == Paint.terracotta.color
+  }
+
+  for (x, y) in [(950, 460), (977, 460), (984, 460), (1050, 460), (900, 515), (1010, 525)] {
+    expect is_like(picture.color_at(2 * x, 2 * y), color_at(tab, x, y), 3)
+  }
+}
+
+test "where two lines are on one row, what was begun later is in front, though it's lower in the list" {
+  set_time_limit(3m)
+  tab = open_calm_canal()
+  draw_wall(tab)
+  draw_block(tab, "Blue", (850, 440), (1100, 490))
+
+  // Both lines are on row 491 in columns 980 and 981.
+  picture = png.decode(saved_picture(tab))
+  expect picture.color_at(2 * 981, 2 * 460) == Paint.blue.color
+  expect is_reflection_of(Paint.blue.color, picture.color_at(2 * 980 + 1, 2 * 520))
 }

@@ -38,12 +38,10 @@ pub fn area_of(stroke: Stroke) -> Bounds {
   stroke.bounds().grown(if stroke.kind == :lamps { 2 + glow_reach * stroke.radius } else { 2 })
 }
 
-// Those of the strokes that draw anything between these columns.
-pub fn between(strokes: [Stroke], left: Int, right: Int) -> List<Stroke> {
-  strokes.filter(stroke => {
-    area = area_of(stroke)
-    area.left < right and left < area.right
-  })
+// Whether drawing it may change any column between these.
+pub fn reaches(stroke: Stroke, left: Int, right: Int) -> Bool {
+  area = area_of(stroke)
+  area.left < right and left < area.right
 }
 
 fn trace_path(pen: Pen, stroke: Stroke) {

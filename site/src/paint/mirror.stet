@@ -46,7 +46,7 @@ fn upside_down(pen: Pen, object: Object, light: Light) -> Image {
 
 // Draws the columns of the object that are over one straight piece of its waterline.
 fn mirror_piece(pen: Pen, object: Object, light: Light, from: Knot, to: Knot) {
-  strokes = ink.between(object.strokes, from.x, to.x)
+  strokes = object.strokes.filter(stroke => ink.reaches(stroke, from.x, to.x))
   pen.save()
   pen.begin_path()
   pen.rect(from.x, 0, to.x - from.x, pen.canvas.height)

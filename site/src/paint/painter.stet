@@ -4,6 +4,7 @@ import browser
 import ../rules/geometry { height, horizon, width }
 import ../rules/objects { Object }
 import ../rules/stroke { Stroke }
+import ../rules/waterline { Waterline }
 import ../water/light { Light }
 import ../water/wake { Hull }
 import ../water/water { Water }
@@ -16,7 +17,7 @@ import ./sky
 // All that the still layers depend on. `pixels` is the canvas's width.
 pub data Subject { objects: List<Object>, land: List<Stroke>, light: Light, pixels: Int }
 
-data Mirrored { object: Object, images: List<Image> }
+data Mirrored { strokes: List<Stroke>, waterline: Waterline, images: List<Image> }
 
 pub type Painter {
   water: Water,
@@ -60,15 +61,31 @@ pub fn Painter.show(edit self, subject: Subject) {
 }
 
 fn Painter.mirror_objects(edit self, subject: Subject) {
-  @mirrored.retain((_, known) => subject.objects.has(known.object))
+  @mirrored.retain((id, known) => {
+    subject.objects.any(
+      it => it.id == id and it.waterline == known.waterline and it.strokes == known.strokes
+    )
+  })
+
   @water.clear_reflections()
-  for object in subject.objects {
+
+  // The water sorts them by their waterlines, and puts the later in front on a tie.
+  for index in List
+      .filled_by(subject.objects.size, i => i)
+      .sorted_by(i => subject.objects[i].rank) {
+    object = subject.objects[index]
     if not @mirrored.has(object.id) {
       images = mirror.images_of(@mirror_pen, object, subject.light)
-      @mirrored[object.id] = Mirrored { object, images }
+      @mirrored[object.id] = Mirrored {
+        strokes: object.strokes,
+        waterline: object.waterline,
+        images,
+      }
     }
 
-    for image in @mirrored[object.id].images { @water.add_reflection(image.frame, image.bytes, image.strips) }
+    for image in @mirrored[object.id].images {
+      @water.add_reflection(image.frame, image.bytes, image.strips)
+    }
   }
 }
 

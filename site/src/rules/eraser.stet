@@ -32,29 +32,35 @@ pub fn Sweep.go_to(edit self, to: Point, scene: Scene, shown: [Object]) {
   for step in 1..=steps {
     x = from.x + (to.x - from.x) * step / steps
     y = from.y + (to.y - from.y) * step / steps
-    @rub(geometry.point_near(x, y), scene, nearby)
+    @rub(geometry.point_near(x, y), scene, shown, nearby)
   }
 }
 
-// A mark's index, and the rectangle from which the eraser can reach it.
-data Target { index: Int, area: Bounds }
+// A mark's index, its object's among those shown, and the rectangle from which the eraser can reach
+// it.
+data Target { index: Int, object: Int, area: Bounds }
 
-// They're in the order that they're painted, so the last is on top.
+// They're in the order that they were drawn.
 fn targets_near(area: Bounds, scene: Scene, shown: [Object]) -> List<Target> {
-  List
-    .filled_by(scene.marks.size, index => {
-      Target { index, area: scene.marks[index].stroke.bounds().grown(reach) }
-    })
-    .filter(target => target.area.overlaps(area))
-    .sorted_by(target => {
-      shown.find_where(object => object.id == scene.marks[target.index].owner)
-        else panic("every mark's object is shown")
-    })
+  var targets = List<Target>()
+  for index, mark in scene.marks {
+    reached = mark.stroke.bounds().grown(reach)
+    if not reached.overlaps(area) { continue }
+    object = shown.find_where(it => it.id == mark.owner) else panic("every mark's object is shown")
+    targets.push(Target { index, object, area: reached })
+  }
+
+  targets
 }
 
-fn Sweep.rub(edit self, at: Point, scene: Scene, nearby: [Target]) {
+fn Sweep.rub(edit self, at: Point, scene: Scene, shown: [Object], nearby: [Target]) {
   spot = geometry.bounds_of([at])
-  close = nearby.filter(target => target.area.overlaps(spot)).map(target => target.index)
+
+  // These are in the order that they're painted in this column, so the last is on top.
+  close = nearby
+    .filter(target => target.area.overlaps(spot))
+    .sorted_by(target => shown[target.object].nearness_at(at.x))
+    .map(target => target.index)
   top = close.last_where(i => scene.marks[i].stroke.is_near(at, 0))
     else close.last_where(i => scene.marks[i].stroke.is_near(at, reach))
   if top is some(index) {

@@ -1,4 +1,4 @@
-import ./helpers { at, block, line }
+import ./helpers { at, block, line, receding_wall }
 import ./stroke { Stroke }
 
 const wall = block(100, 300, 400, 500)
@@ -35,6 +35,15 @@ test "a click takes the nearer object's stroke, though the one behind it was dra
   var scene = Scene()
   for stroke in [line([(250, 350), (250, 600)]), wall] { _ = scene.add(stroke) }
   expect swept(scene, [at(250, 400)]).marks.map(mark => mark.stroke) == [wall]
+}
+
+test "a sweep takes what shows in each column, where a barge goes behind a receding wall" {
+  barge = block(850, 400, 1100, 489)
+  var scene = Scene()
+  for stroke in [receding_wall, barge] { _ = scene.add(stroke) }
+  expect swept(scene, [at(900, 420), at(970, 420)]).marks.map(it => it.stroke) == [receding_wall]
+  expect swept(scene, [at(1090, 420), at(990, 420)]).marks.map(it => it.stroke) == [barge]
+  expect swept(scene, [at(970, 420), at(990, 420)]).marks == []
 }
 
 test "a click takes a stroke that it misses by 6, but not by 7" {

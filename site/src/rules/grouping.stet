@@ -77,12 +77,13 @@ pub fn place(edit scene: Scene, stroke: Stroke, linking: Linking) -> Placement {
   Placement { id, neighbor: neighbor.id }
 }
 
-// The objects that the stroke touches, beginning with the one that has most of it. If there are
-// none, it may still be a window in an outline.
+// The objects that the stroke touches, beginning with the one that has most of it, or the nearer in
+// its middle column. If there are none, it may still be a window in an outline.
 fn neighbors_of(stroke: Stroke, scene: Scene) -> List<Object> {
   claim result.size <= 1 or every object in result { is_touched(scene, object.id, stroke) }
 
-  shown = objects.of(scene)
+  middle = stroke.bounds().center().x
+  shown = objects.of(scene).sorted_by(object => object.nearness_at(middle))
   prove every object in shown {
     every own in object.strokes {
       any mark in scene.marks { mark.owner == object.id and mark.stroke == own }
@@ -210,8 +211,8 @@ fn with_windows(scene: Scene, groups: [List<Int>]) -> List<List<Int>> {
     if outline_round(strokes[0], outlines) is some(outline) {
       pieces[outline.id].extend(group)
     } else {
-      line = guess.of(strokes)
-      outlines.push(Object { id: pieces.size, strokes, waterline: line, is_set_by_hand: false })
+      (id, line) = (pieces.size, guess.of(strokes))
+      outlines.push(Object { id, strokes, waterline: line, is_set_by_hand: false, rank: id })
 
       pieces.push(group)
     }

@@ -284,3 +284,13 @@ test "nothing stands in front of an object in the columns where its line is the 
   expect place(edit scene, line([(150, 250), (150, 400)]), :guessed).id == 1
   expect place(edit scene, line([(250, 250), (250, 400)]), :guessed).id == 2
 }
+
+test "a mark that's on two objects joins the one that shows there" {
+  scene = drawn([receding_wall, block(850, 400, 1100, 489)])
+  owners = [900, 1050].map(x => {
+    var marked = copy scene
+    place(edit marked, block(x, 410, x + 10, 420), :guessed).id
+  })
+
+  expect owners == [2, 1]
+}

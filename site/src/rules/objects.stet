@@ -1,13 +1,18 @@
-// A scene's objects as the page shows them, each with its waterline, from the farthest to the
-// nearest.
+// A scene's objects as the page shows them, each with its waterline, and which is nearer.
 import ../water/wake { Hull }
-import ./geometry { Bounds, Point }
+import ./geometry { Bounds, Level, Point }
 import ./guess
 import ./scene { Scene }
 import ./stroke { Stroke }
 import ./waterline { Waterline }
 
-pub data Object { key id: Int, strokes: List<Stroke>, waterline: Waterline, is_set_by_hand: Bool }
+pub data Object {
+  key id: Int,
+  strokes: List<Stroke>,
+  waterline: Waterline,
+  is_set_by_hand: Bool,
+  rank: Int,  // How many of the others were begun before it.
+}
 
 pub fn of(scene: Scene) -> List<Object> {
   // Every stroke's object is listed, and no object is listed twice.
@@ -40,21 +45,26 @@ pub fn of(scene: Scene) -> List<Object> {
 
   var objects = List<Object>()
   for mark in scene.marks {
-    if not objects.any(object => object.id == mark.owner) { objects.push(one(scene, mark.owner)) }
+    if not objects.any(object => object.id == mark.owner) {
+      objects.push(one(scene, mark.owner, objects.size))
+    }
   }
 
   objects.sort_by(object => object.waterline.lowest())
   objects
 }
 
-fn one(scene: Scene, id: Int) -> Object {
+fn one(scene: Scene, id: Int, rank: Int) -> Object {
   strokes = scene.strokes_of(id)
   by_hand = scene.hand_line(id)
   line = by_hand else guess.of(strokes)
-  Object { id, strokes, waterline: line, is_set_by_hand: by_hand is not none }
+  Object { id, strokes, waterline: line, is_set_by_hand: by_hand is not none, rank }
 }
 
 pub fn Object.bounds(self) -> Bounds { stroke.bounds_of(@strokes) }
+
+// In a column, the object whose line is lower is nearer, or on a tie the one that was begun later.
+pub fn Object.nearness_at(self, x: Int) -> (Level, Int) { (@waterline.row_at(x), @rank) }
 
 pub fn Object.is_near(self, point: Point, reach: Int) -> Bool {
   @strokes.any(stroke => stroke.is_near(point, reach))
@@ -73,5 +83,6 @@ pub fn Object.hull(self) -> Hull? {
 // The object that shows at the point, or else the nearest one that's within `reach` of it.
 pub fn at(objects: [Object], point: Point, reach: Int) -> read Object? {
   margin = if objects.any(object => object.is_near(point, 0)) { 0 } else { reach }
-  objects.last_where(object => object.is_near(point, margin))
+  if not objects.any(object => object.is_near(point, margin)) { return none }
+  objects.max_by(object => (object.is_near(point, margin), object.nearness_at(point.x)))
 }

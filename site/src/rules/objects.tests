@@ -1,4 +1,4 @@
-import ./helpers { block, line, through }
+import ./helpers { block, line, receding_wall, through }
 
 fn pole_and_palace() -> Scene {
   var scene = Scene()
@@ -36,4 +36,18 @@ test "a wake starts from the line under the object's middle" {
   var scene = pole_and_palace()
   scene.set_waterline(2, through([(100, 400), (300, 500)]))
   expect of(scene)[0].hull() == Hull { id: 2, x: 200, waterline: 450, length: 204 }
+}
+
+test "a press finds what's nearer in its own column, and what was begun later where the lines cross" {
+  barge = block(850, 440, 1100, 489)
+  is_wall_first = each(true, false)
+  var scene = Scene()
+  for stroke in if is_wall_first { [receding_wall, barge] } else { [barge, receding_wall] } {
+    _ = scene.add(stroke)
+  }
+
+  objects = of(scene)
+  expect objects.map(object => object.strokes) == [[barge], [receding_wall]]
+  expect [979, 980, 982].map(x => at(objects, helpers.at(x, 460), 10)?.strokes == [barge])
+    == [true, is_wall_first, false]
 }
