@@ -42,13 +42,15 @@ main { min-width: 0; }
 .outline { fill: none; stroke: #fffa; stroke-width: 1.5; stroke-dasharray: 3 6; stroke-linecap: round; }
 .using-eraser { cursor: cell; }
 .using-waterline { cursor: ns-resize; }
-.waterline { color: #fff; filter: drop-shadow(0 1px 1px #000a); }
+.waterline, .knots { color: #fff; filter: drop-shadow(0 1px 1px #000a); }
 .waterline line { stroke: currentColor; stroke-width: 2; stroke-dasharray: 8 6; }
-.waterline circle { fill: currentColor; }
-.waterline.by-hand { color: #ffc861; }
+:is(.waterline, .knots).by-hand { color: #ffc861; }
 .waterline.by-hand line { stroke-dasharray: none; stroke-width: 3; }
-.waterline.faint { opacity: 0.55; }
-.waterline.faint circle { display: none; }
+:is(.waterline, .knots).faint { opacity: 0.55; }
+
+/* A knot is all stroke, so that it's as easy to see on a phone as on a large screen. */
+.knots circle { fill: currentColor; stroke: currentColor; stroke-width: 11px; vector-effect: non-scaling-stroke; }
+.knots.faint circle { stroke-width: 5px; }
 
 .hint {
   position: relative;

@@ -1,4 +1,5 @@
 // The lines that are shown over the picture while it's worked on. They aren't part of it.
+import ./rules/bending
 import ./rules/geometry { Bounds }
 import ./rules/gesture
 import ./rules/objects { Object }
@@ -15,6 +16,11 @@ pub view Guides() {
 
   if tool == :move or tool == :waterline { <Outline bounds={selected.bounds().grown(6)}/> }
   if tool != :waterline { <Waterline object={selected} class="faint"/> }
+
+  // With other tools, the knots show only if the line has a shape to see.
+  if tool == :waterline or selected.waterline is :through(_) {
+    <Knots object={selected} class.faint={tool != :waterline}/>
+  }
 }
 
 view Outline(bounds: Bounds) {
@@ -35,8 +41,13 @@ view Waterline(object: Object, ...g) {
     for i, to in @knots[1..] key i {
       <line x1={@knots[i].x} y1={@knots[i].y} x2={to.x} y2={to.y}/>
     }
-    for end in [@knots[0], @knots[@knots.size - 1]] key end.x {
-      <circle cx={end.x} cy={end.y} r="5"/>
-    }
+  </g>
+}
+
+view Knots(object: Object, ...g) {
+  knots = bending.knots_of(object) else return
+
+  <g class="knots" class.by-hand={object.is_set_by_hand} ...>
+    for i, knot in knots key i { <circle cx={knot.x} cy={knot.y} r="1"/> }
   </g>
 }

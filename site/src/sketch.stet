@@ -3,7 +3,7 @@ import storage
 import extra/undo { History }
 import ./rules/desk { Desk }
 import ./rules/geometry { Level, Point }
-import ./rules/gesture { Gesture, Meeting, Outcome }
+import ./rules/gesture { Gesture, Hand, Meeting, Outcome }
 import ./rules/grouping
 import ./rules/objects { Object }
 import ./rules/scene { Scene }
@@ -145,13 +145,16 @@ pub fn remove_selected() {
   commit(next)
 }
 
-pub fn begin(pointer: Int, at: Point, keeps_apart: Bool) {
+pub fn begin(pointer: Int, at: Point, keeps_apart: Bool, blur: Int) {
   if @press is some(press) and press.pointer != pointer { return }
 
   // A save that was missed is better taken in now than once the stroke has been drawn.
   @saved.read_again()
   linking: grouping.Linking = if keeps_apart { :apart } else { :guessed }
-  match gesture.begin(@brush, at, linking, @scene, @kept_objects) {
+  match gesture.begin(@brush, at, linking, @scene, @kept_objects, hand: Hand {
+    selected: @selected_id,
+    blur,
+  }) {
     some(gesture) => @press = Press { pointer, gesture }
     none => @selection = none
   }

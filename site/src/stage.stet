@@ -8,6 +8,10 @@ import ./sketch
 import ./still
 import ./weather
 
+// How many of the screen's pixels a press may miss by.
+const finger_blur = 22.0
+const mouse_blur = 7.0
+
 pub view Stage() {
   <div class="stage">
     <canvas role="img" aria-label="The canal" on.mount={await animate(element)}></canvas>
@@ -15,7 +19,7 @@ pub view Stage() {
       class="surface using-{sketch.brush.tool.name}"
       viewBox="0 0 {width} {height}"
       aria-hidden="true"
-      on.pointerdown={if event.button == 0 { sketch.begin(event.id, point_of(event), event.shift) }}
+      on.pointerdown={if event.button == 0 { press(event) }}
       on.pointermove={follow(event)}
       on.pointerup={sketch.finish(event.id)}
       on.pointercancel={sketch.interrupt(event.id)}
@@ -23,6 +27,11 @@ pub view Stage() {
       <Guides/>
     </svg>
   </div>
+}
+
+fn press(event: PointerEvent) {
+  blur = (if event.touch { finger_blur } else { mouse_blur }) * F64(width) / event.width
+  sketch.begin(event.id, point_of(event), event.shift, blur.to_int_clamped())
 }
 
 // A browser sends one move for each frame, with the ones in between folded into it. Without those,

@@ -128,6 +128,13 @@ pub fn drawn_line(tab: BrowserTab) -> List<(Int, Int)> {
     })
 }
 
+// The points of the selected object's waterline.
+pub fn knots(tab: BrowserTab) -> List<(Int, Int)> {
+  List.filled_by(tab.count(css(".knots circle")), i => {
+    place_of(tab, css(".knots circle:nth-of-type({i + 1})"), "cx", "cy")
+  })
+}
+
 fn place_of(tab: BrowserTab, target: Str, x: Str, y: Str) -> (Int, Int) {
   (some(column), some(row)) = (
     tab.attribute(target, x)?.to_int(),

@@ -1,7 +1,8 @@
 // What one press and drag of the pointer does to a scene. The page shows the outcome as the drag
 // goes on, but keeps it only at the end, so a gesture that's interrupted changes nothing.
+import ./bending
 import ./eraser { Sweep }
-import ./geometry { Bounds, Point }
+import ./geometry { Point }
 import ./grouping { Linking }
 import ./objects { Object }
 import ./scene {
@@ -9,7 +10,7 @@ import ./scene {
 }
 import ./stroke { Kind, Stroke }
 import ./tools { Brush }
-import ./waterline { Knot, Waterline }
+import ./waterline { Knot, Knots, Waterline }
 
 // A line gets no point that's closer than this to the one before, which smooths out a shaky hand.
 const point_spacing = 4.0
@@ -21,16 +22,30 @@ const land_radius = 6
 // A press this close to an object counts as on it.
 const grasp = 12
 
+// A press this close to a knot of a waterline counts as on it.
+const knot_grasp = 9
+
+// `blur` is how far a press may be from where it was meant, as a finger's is on a small screen.
+pub data Hand { selected: Int? = none, blur: Int = 0 }
+
 pub type Gesture =
   | drawing(Stroke, Linking)
   | blocking(Stroke, Linking)
   | marking_land(Stroke)
   | moving(id: Int, from: Point, to: Point)
   | leveling(id: Int, from: Point, to: Point, line: Waterline)
+  | bending(id: Int, from: Point, to: Point, knots: Knots, index: Int)
   | erasing(Sweep)
 
 // There's no gesture if the tool needs an object, and none was pressed.
-pub fn begin(brush: Brush, at: Point, linking: Linking, scene: Scene, shown: [Object]) -> Gesture? {
+pub fn begin(
+  brush: Brush,
+  at: Point,
+  linking: Linking,
+  scene: Scene,
+  shown: [Object],
+  hand: Hand = Hand {},
+) -> Gesture? {
   match brush.tool {
     :pen => :drawing(dab(brush, :line, at), linking)
     :shape => :drawing(dab(brush, :shape, at), linking)
@@ -39,11 +54,19 @@ pub fn begin(brush: Brush, at: Point, linking: Linking, scene: Scene, shown: [Ob
     :land => :marking_land(Stroke { ..dab(brush, :shape, at), radius: land_radius })
     :move => :moving((try objects.at(shown, at, grasp)).id, at, at)
     :waterline => {
-      object = try with_waterline_at(shown, at)
+      if bending_at(shown, at, hand) is some(gesture) { return gesture }
+      object = try with_waterline_at(shown, at, max(grasp, hand.blur))
       :leveling(object.id, at, at, object.waterline)
     }
     :eraser => :erasing(Sweep(at, scene, shown))
   }
+}
+
+// Only the selected object's knots can be taken.
+fn bending_at(shown: [Object], at: Point, hand: Hand) -> Gesture? {
+  object = try shown.first_where(it => it.id == hand.selected)
+  knots = try bending.knots_of(object)
+  :bending(object.id, at, at, knots, try bending.knot_at(knots, at, max(knot_grasp, hand.blur)))
 }
 
 // The line that stands for an object's waterline, which sticks out a little at each end.
@@ -53,22 +76,22 @@ pub fn handle_of(object: Object) -> List<Knot> {
 }
 
 // The object whose line is closest to the point. Away from any line, pressing the object will do.
-fn with_waterline_at(shown: [Object], at: Point) -> read Object? {
-  if not shown.any(object => gap_to_handle(object, at) is not none) {
+fn with_waterline_at(shown: [Object], at: Point, reach: Int) -> read Object? {
+  if not shown.any(object => gap_to_handle(object, at, reach) is not none) {
     return objects.at(shown, at, grasp)
   }
 
-  shown.min_by(object => gap_to_handle(object, at) else Int.max_value())
+  shown.min_by(object => gap_to_handle(object, at, reach) else Int.max_value())
 }
 
 // How far the point is from the object's line, if it's close enough to take hold of that. A line
 // may be steep, so the columns beside the point count too.
-fn gap_to_handle(object: Object, at: Point) -> Int? {
+fn gap_to_handle(object: Object, at: Point, reach: Int) -> Int? {
   handle = handle_of(object)
-  (left, right) = (max(handle[0].x, at.x - grasp), min(handle[handle.size - 1].x, at.x + grasp))
+  (left, right) = (max(handle[0].x, at.x - reach), min(handle[handle.size - 1].x, at.x + reach))
   if left > right { return none }
   rows = List.filled_by(right - left + 1, i => Int(object.waterline.row_at(left + i)))
-  is_close = rows.any(row => row <= at.y + grasp) and rows.any(row => row >= at.y - grasp)
+  is_close = rows.any(row => row <= at.y + reach) and rows.any(row => row >= at.y - reach)
   if is_close { (object.waterline.row_at(at.x) - at.y).abs() } else { none }
 }
 
@@ -88,7 +111,7 @@ pub fn Gesture.reach(edit self, to: Point, scene: Scene, shown: [Object]) {
     :drawing(stroke, _) if stroke.kind == :lamps => string_lamps(edit stroke, to)
     :drawing(stroke, _) | :marking_land(stroke) => extend(edit stroke, to)
     :blocking(stroke, _) => stroke.points = corners(stroke.points[0], to)
-    :moving(_, _, end) | :leveling(_, _, end, _) => end = to
+    :moving(_, _, end) | :leveling(_, _, end, _) | :bending(_, _, end, _, _) => end = to
     :erasing(sweep) => sweep.go_to(to, scene, shown)
   }
 }
@@ -158,6 +181,11 @@ spec fn Gesture.is_done(self, before: Scene, after: Scene) -> Bool {
       if to.y == from.y { return identical(after, before) }
       is_leveled(before, after, id, line.shifted(0, to.y - from.y))
     }
+    :bending(id, from, to, knots, index) => {
+      if to == from { return identical(after, before) }
+      (x, y) = bending.pulled(knots[index], from, to)
+      is_leveled(before, after, id, :through(bending.with_knot_at(knots, index, x, y)))
+    }
   }
 }
 
@@ -207,6 +235,14 @@ pub fn Gesture.outcome(self, before: Scene) -> Outcome {
     :leveling(id, from, to, line) => {
       // A click only selects the object, and leaves its waterline to be guessed.
       if to.y != from.y { scene.set_waterline(id, line.shifted(0, to.y - from.y)) }
+      Outcome { scene, subject: id }
+    }
+    :bending(id, from, to, knots, index) => {
+      (x, y) = bending.pulled(knots[index], from, to)
+      if to != from {
+        scene.set_waterline(id, :through(bending.with_knot_at(knots, index, x, y)))
+      }
+
       Outcome { scene, subject: id }
     }
   }

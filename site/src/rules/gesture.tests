@@ -52,14 +52,23 @@ test "a sloping line is taken where it runs, however steeply, and is shifted who
 
 // Places are on a coarse grid round the horizon, so that gestures often meet.
 type Cell = Int where 0 <= it <= 4
-data Step { tool: Tool, linking: Linking, from: (Cell, Cell), to: (Cell, Cell) }
+data Step { tool: Tool, linking: Linking, from: (Cell, Cell), to: (Cell, Cell), is_clumsy: Bool }
 
 fn on_grid(cell: (Cell, Cell)) -> Point { at(cell.0 * 50, 250 + cell.1 * 50) }
 
 fn after(step: Step, scene: Scene) -> Scene {
   shown = objects.of(scene)
-  var gesture = begin(Brush { tool: step.tool }, on_grid(step.from), step.linking, scene, shown)
-    else return copy scene
+
+  // A clumsy hand often finds a knot.
+  hand = Hand { selected: shown.last()?.id, blur: if step.is_clumsy { 60 } else { 0 } }
+  var gesture = begin(
+    Brush { tool: step.tool },
+    on_grid(step.from),
+    step.linking,
+    scene,
+    shown,
+    hand: hand,
+  ) else return copy scene
   gesture.reach(on_grid(step.to), scene, shown)
   gesture.outcome(scene).scene
 }

@@ -9,7 +9,7 @@ pub table Tool | label: Str  | keys: Str | hint: Str {
   lamp         | "Lamp"      | "l"       | "Click to hang a lamp, or drag for a string of them."
   land         | "Land"      | "q"       | "Draw round a quay. Nothing is ever reflected on it."
   move         | "Move"      | "m"       | "Drag a gondola, and watch its wake spread."
-  waterline    | "Waterline" | "w"       | "Drag a line to where its object meets the water."
+  waterline    | "Waterline" | "w"       | "Drag a line, or its points, to the water's edge."
   eraser       | "Erase"     | "e"       | "Click or sweep over strokes or land to erase them."
 }
 
