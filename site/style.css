@@ -129,6 +129,7 @@ aside input { flex: 1; min-width: 0; }
 .objects small { color: var(--muted-foreground); }
 .objects em { font-style: normal; color: var(--chosen); }
 .controls { display: flex; align-items: center; gap: 0.3rem; padding: 0 0.3rem 0.3rem 0.5rem; }
+.shaping button { flex: 1; padding-inline: 0.3rem; }
 
 /* On a narrow screen the side goes under the tools, and the page scrolls. */
 @media (max-width: 56rem) {

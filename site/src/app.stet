@@ -19,7 +19,13 @@ const config = site.Config { base: "./", wasm: ["site/src/water/water"] }
 
 // Whatever handlers are added, only the traveler's hand stores a waterline, and only the eraser
 // unmarks a quay.
-claim never uses Scene.set_waterline except [Gesture.outcome, sketch.slide_waterline]
+claim never uses Scene.set_waterline except [
+  Gesture.outcome,
+  sketch.slide_waterline,
+  sketch.add_bend,
+  sketch.make_level,
+]
+
 claim never uses Scene.erase_land except [Sweep.erase]
 
 view Page() {

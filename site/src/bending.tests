@@ -1,8 +1,9 @@
 // Page tests of shaping a waterline by hand.
 import test_tabs { BrowserTab, css }
+import ./rules/tools { Paint }
 import ./traveler {
-  drag, draw_block, draw_palace, draw_pole, draw_wall, hold, knots, listed, open_calm_canal,
-  waterline,
+  color_at, is_reflection_of, look, drag, draw_block, draw_palace, draw_pole, draw_wall, hold,
+  knots, listed, open_calm_canal, waterline,
 }
 
 with test_tabs
@@ -36,7 +37,7 @@ test "a pole's line has no points, and can only be shifted" {
   tab = open_calm_canal()
   draw_pole(tab)
   drag(tab, "Waterline", [(250, 603), (300, 583)])
-  expect knots(tab) == [] and waterline(tab) == 583
+  expect knots(tab) == [] and waterline(tab) == 583 and tab.is_disabled("Add a bend")
 }
 
 test "objects whose lines were set by hand never join if those differ in any column" {
@@ -54,13 +55,80 @@ test "objects whose lines were set by hand never join if those differ in any col
   expect knots(tab) == [(500, 421), (700, 381)]
 }
 
+const set_by_hand = "Sketch 1 1 stroke · set by hand"
+const moved_line = [(150, 451), (325, 451), (500, 411)]
+
+// The palace, with a bend in its line, after it has been moved 50 right and 30 down.
+fn open_bent_palace() -> BrowserTab {
+  tab = open_calm_canal()
+  draw_palace(tab)
+  drag(tab, "Waterline", [(450, 421), (450, 381)])
+  tab.click("Add a bend")
+  drag(tab, "Waterline", [(275, 401), (275, 421)])
+  expect knots(tab) == [(100, 421), (275, 421), (450, 381)] and listed(tab) == [set_by_hand]
+  look()
+  expect color_at(tab, 200, 410) == Paint.rose.color
+    and is_reflection_of(Paint.rose.color, color_at(tab, 440, 410))
+  drag(tab, "Move", [(200, 300), (250, 330)])
+  expect knots(tab) == moved_line
+  tab
+}
+
+test "a bent line keeps its exact shape through a join, an erasure, Empty canal and a reload" {
+  tab = open_bent_palace()
+  draw_block(tab, "Rose", (480, 300), (600, 380))
+  expect listed(tab) == ["Sketch 1 2 strokes · set by hand"] and knots(tab) == moved_line
+  drag(tab, "Erase", [(570, 340)])
+  tab.press("escape")
+  tab.click("Sketch 1")
+  expect listed(tab) == [set_by_hand] and knots(tab) == moved_line
+  tab.click("Empty canal")
+  tab.reload()
+  tab.click("Bring back last sketch")
+  tab.click("Sketch 1")
+  expect listed(tab) == [set_by_hand] and knots(tab) == moved_line
+}
+
+test "a slide and a point both stop at the water's edge, and Make level can be undone" {
+  tab = open_bent_palace()
+  tab.click("Waterline")
+
+  // The second time nothing changes, and the slider still has to spring back.
+  for _ in 0..2 {
+    tab.type("Waterline's height", "310")
+    expect knots(tab) == [(150, 350), (325, 350), (500, 310)] and waterline(tab) == 350
+  }
+
+  tab.click("Make level")
+  expect knots(tab) == [(150, 350), (500, 350)] and listed(tab) == [set_by_hand]
+  tab.click("Undo")
+  expect knots(tab) == [(150, 350), (325, 350), (500, 310)]
+  drag(tab, "Waterline", [(325, 355), (900, 790)])
+  expect knots(tab) == [(150, 350), (499, 750), (500, 310)] and waterline(tab) == 750
+}
+
+test "each press of Add a bend or Make level sets a guessed line by hand, as one step to undo" {
+  tab = open_calm_canal()
+  draw_wall(tab)
+  tab.click("Waterline")
+  for button in ["Add a bend", "Add a bend"] { tab.click(button) }
+  expect knots(tab) == [(760, 361), (870, 426), (980, 491), (1200, 621)]
+  tab.click("Undo")
+  expect knots(tab) == [(760, 361), (980, 491), (1200, 621)] and listed(tab) == [set_by_hand]
+  tab.click("Undo")
+  tab.click("Make level")
+  expect knots(tab) == [(760, 621), (1200, 621)] and listed(tab) == [set_by_hand]
+  tab.click("Undo")
+  expect knots(tab) == [(760, 361), (1200, 621)] and listed(tab) == ["Sketch 1 1 stroke · guessed"]
+}
+
 fn swipe(tab: BrowserTab, from: (Int, Int), to: (Int, Int)) {
   tab.finger_down(css(".surface"), F64(from.0), F64(from.1))
   tab.finger_move(css(".surface"), F64(to.0), F64(to.1))
   tab.finger_up()
 }
 
-test "on a phone, a finger that only comes close can drag a point or shift the line" {
+test "on a phone, a finger shapes the line, though it only comes close to a point" {
   tab = open_calm_canal()
   draw_palace(tab)
   tab.resize(360, 740)
@@ -69,4 +137,8 @@ test "on a phone, a finger that only comes close can drag a point or shift the l
   expect knots(tab) == [(100, 421), (450, 381)]
   swipe(tab, (275, 450), (275, 500))
   expect knots(tab) == [(100, 471), (450, 431)]
+  tab.tap("Add a bend")
+  expect knots(tab) == [(100, 471), (275, 451), (450, 431)]
+  tab.tap("Make level")
+  expect knots(tab) == [(100, 471), (450, 471)] and not tab.overflows_horizontally(css("html"))
 }

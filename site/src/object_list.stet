@@ -1,6 +1,7 @@
 // The list of the objects that the page has found, with the controls for the selected one.
 import icons { Icon }
 import ./paint/outline
+import ./rules/bending
 import ./rules/geometry
 import ./rules/objects { Object }
 import ./commands
@@ -64,6 +65,16 @@ view Controls(object: Object) {
     >
       <Icon name={icons.trash_2}/>
     </button>
+  </div>
+  <div class="controls shaping">
+    <button
+      class="small"
+      disabled={bending.with_bend_added(object) is none}
+      on.click={sketch.add_bend(object.id)}
+    >
+      "Add a bend"
+    </button>
+    <button class="small" on.click={sketch.make_level(object.id)}>"Make level"</button>
   </div>
 }
 

@@ -1,6 +1,7 @@
 // The sketch that's being worked on, and the pointer's work on it.
 import storage
 import extra/undo { History }
+import ./rules/bending
 import ./rules/desk { Desk }
 import ./rules/geometry { Level, Point }
 import ./rules/gesture { Gesture, Hand, Meeting, Outcome }
@@ -9,6 +10,7 @@ import ./rules/objects { Object }
 import ./rules/scene { Scene }
 import ./rules/selection { Selection }
 import ./rules/tools { Brush }
+import ./rules/waterline { Waterline }
 import ./sample/sample
 import ./water/wake { Hull }
 
@@ -126,10 +128,24 @@ pub fn let_go() {
 
 // Shifts all of an object's waterline, to bring its lowest point to this row.
 pub fn slide_waterline(id: Int, lowest: Level) {
-  line = (@kept_objects.first_where(object => object.id == id) else return).waterline
+  line = (kept_object(id) else return).waterline
+  set_waterline(id, line.shifted(0, lowest - line.lowest()), burst: :sliding(id))
+}
+
+pub fn add_bend(id: Int) {
+  set_waterline(id, bending.with_bend_added(kept_object(id) else return) else return)
+}
+
+pub fn make_level(id: Int) {
+  set_waterline(id, :level((kept_object(id) else return).waterline.lowest()))
+}
+
+fn kept_object(id: Int) -> Object? { @kept_objects.first_where(object => object.id == id) }
+
+fn set_waterline(id: Int, line: Waterline, burst: Burst? = none) {
   var next = copy @scene
-  next.set_waterline(id, line.shifted(0, lowest - line.lowest()))
-  commit(next, burst: :sliding(id))
+  next.set_waterline(id, line)
+  commit(next, burst: burst)
 }
 
 pub fn move_selected(dx: Int, dy: Int) {

@@ -144,7 +144,17 @@ test "a stroke in a tab that missed another's save adds to that, and doesn't rep
 }
 
 // Every way of changing the scene, other than a gesture.
-type Control = slider | arrow | delete | overrule | undo | redo | empty_canal | bring_back
+type Control =
+  | slider
+  | add_bend
+  | make_level
+  | arrow
+  | delete
+  | overrule
+  | undo
+  | redo
+  | empty_canal
+  | bring_back
 
 // A canal in which the control has something to do.
 fn open_canal_for(control: Control) -> BrowserTab {
@@ -164,6 +174,8 @@ fn open_canal_for(control: Control) -> BrowserTab {
 fn use(tab: BrowserTab, control: Control) {
   match control {
     :slider => tab.press_in("Waterline's height", "right")
+    :add_bend => tab.tap("Add a bend")
+    :make_level => tab.tap("Make level")
     :arrow => tab.press("down")
     :delete => tab.press("delete")
     :overrule => tab.tap("Keep it apart")
@@ -175,7 +187,7 @@ fn use(tab: BrowserTab, control: Control) {
 }
 
 test "nothing that's done in this tab wipes out a save that it hasn't shown" {
-  set_time_limit(2m)
+  set_time_limit(3m)
   control = each(Control.all)
   tab = open_canal_for(control)
   miss_a_save(tab)
@@ -216,7 +228,7 @@ test "a hand that brushes the slider doesn't cost the stroke that's being drawn"
 
 // Undo is left out, since it means to give up the gesture.
 test "in the middle of a stroke, no control changes the scene or costs that stroke" {
-  set_time_limit(2m)
+  set_time_limit(3m)
   control = each(Control.all.filter(it => it != :undo))
   tab = open_canal_for(control)
   (before, level) = (listed(tab), waterline(tab))

@@ -10,6 +10,7 @@ type Change =
   | add_to_object
   | move_in_front
   | set_waterline
+  | bend_waterline
   | erase_stroke
   | remove_object
   | mark_land
@@ -24,6 +25,7 @@ fn make(tab: BrowserTab, change: Change) {
     :add_to_object => draw_block(tab, "Ivory", (120, 220), (160, 260))
     :move_in_front => drag(tab, "Move", [(250, 300), (450, 420)])
     :set_waterline => drag(tab, "Waterline", [(450, 440), (450, 560)])
+    :bend_waterline => drag(tab, "Waterline", [(600, 561), (620, 520)])
     :erase_stroke => drag(tab, "Erase", [(340, 360)])
     :remove_object => {
       tab.click("Sketch 2")

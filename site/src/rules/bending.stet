@@ -1,7 +1,7 @@
 // Changing the shape of a waterline by hand.
 import ./geometry { Point, height, horizon, width }
 import ./objects { Object }
-import ./waterline { Knot, Knots }
+import ./waterline { Knot, Knots, Waterline }
 
 // Two knots that were closer than this would leave no line between them to take hold of.
 const least_width = 40
@@ -66,5 +66,45 @@ pub fn with_knot_at(knots: Knots, index: Int, x: Int, y: Int) -> Knots {
   if index < knots.size - 1 { column = min(column, knots[index + 1].x - 1) }
   var bent: List<Knot> = knots
   bent[index] = Knot { x: column, y: geometry.level_near(y) }
+  bent
+}
+
+// What Add a bend makes of the object's line, if that can be bent.
+pub fn with_bend_added(object: Object) -> Waterline? {
+  :through(try with_bend(try knots_of(object)))
+}
+
+spec fn piece_width(knots: Knots, piece: Int) -> Int { knots[piece + 1].x - knots[piece].x }
+
+// The piece is the leftmost of the widest, and has gained a knot in its middle.
+spec fn is_halved(before: Knots, after: Knots, piece: Int) -> Bool {
+  (every other in 0..piece { piece_width(before, other) < piece_width(before, piece) })
+    and (every other in piece..before.size - 1 {
+      piece_width(before, other) <= piece_width(before, piece)
+    })
+    and after.size == before.size + 1
+    and (every i, knot in before {
+      after[if i <= piece { i } else { i + 1 }] == knot
+    })
+    and after[piece + 1].x == before[piece].x + piece_width(before, piece) / 2
+}
+
+// Puts a knot on the line, in the middle of its widest piece. There's no such line if no column is
+// free between any two knots.
+fn with_bend(knots: Knots) -> Knots? {
+  claim (result is none) == every piece in 0..knots.size - 1 { piece_width(knots, piece) == 1 }
+  claim if result is some(bent) {
+    any piece in 0..knots.size - 1 { is_halved(knots, bent, piece) }
+  }
+
+  var piece = 0
+  for i in 1..knots.size - 1 {
+    if knots[i + 1].x - knots[i].x > knots[piece + 1].x - knots[piece].x { piece = i }
+  }
+
+  x = knots[piece].x + (knots[piece + 1].x - knots[piece].x) / 2
+  if x == knots[piece].x { return none }
+  var bent: List<Knot> = knots
+  bent.insert(piece + 1, Knot { x, y: Waterline.through(knots).row_at(x) })
   bent
 }

@@ -1,7 +1,6 @@
 import ./helpers { at, block, line, through }
 import ./scene { Scene }
 import ./stroke { Stroke }
-import ./waterline { Waterline }
 
 fn line_to_bend(stroke: Stroke) -> Waterline? {
   var scene = Scene()
@@ -36,4 +35,18 @@ test "a knot stays on the water, and stops a column short of its neighbors" {
   expect with_knot_at(three, 1, 900, 0)[1] == Knot { x: 199, y: 310 }
   expect with_knot_at(three, 1, 0, 900)[1] == Knot { x: 101, y: 750 }
   expect with_knot_at(three, 2, 900, 500)[2] == Knot { x: 900, y: 500 }
+}
+
+fn bent(places: [(Int, Int)]) -> Waterline? {
+  :through(knots) = through(places) else panic("it has knots")
+  with_bend(knots).map(it => Waterline.through(it))
+}
+
+test "a bend goes on the line, in the middle of the widest piece, or the leftmost of those" {
+  expect bent([(0, 400), (10, 400), (110, 500)])
+    == through([(0, 400), (10, 400), (60, 450), (110, 500)])
+  expect bent([(0, 400), (100, 500), (200, 310)])
+    == through([(0, 400), (50, 450), (100, 500), (200, 310)])
+  expect bent([(5, 400), (7, 410)]) == through([(5, 400), (6, 405), (7, 410)])
+  expect bent([(5, 400), (6, 410), (7, 400)]) is none
 }
