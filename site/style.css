@@ -48,9 +48,9 @@ main { min-width: 0; }
 .waterline.by-hand line { stroke-dasharray: none; stroke-width: 3; }
 :is(.waterline, .knots).faint { opacity: 0.55; }
 
-/* A knot is all stroke, so that it's as easy to see on a phone as on a large screen. */
-.knots circle { fill: currentColor; stroke: currentColor; stroke-width: 11px; vector-effect: non-scaling-stroke; }
-.knots.faint circle { stroke-width: 5px; }
+/* A knot is a line of no length, whose round end is as large on a phone as on any other screen. */
+.knots line { stroke: currentColor; stroke-width: 13px; stroke-linecap: round; vector-effect: non-scaling-stroke; }
+.knots.faint line { stroke-width: 7px; }
 
 .hint {
   position: relative;

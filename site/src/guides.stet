@@ -48,6 +48,8 @@ view Knots(object: Object, ...g) {
   knots = bending.knots_of(object) else return
 
   <g class="knots" class.by-hand={object.is_set_by_hand} ...>
-    for i, knot in knots key i { <circle cx={knot.x} cy={knot.y} r="1"/> }
+    for i, knot in knots key i {
+      <line x1={knot.x} y1={knot.y} x2={knot.x} y2={knot.y}/>
+    }
   </g>
 }

@@ -130,8 +130,8 @@ pub fn drawn_line(tab: BrowserTab) -> List<(Int, Int)> {
 
 // The points of the selected object's waterline.
 pub fn knots(tab: BrowserTab) -> List<(Int, Int)> {
-  List.filled_by(tab.count(css(".knots circle")), i => {
-    place_of(tab, css(".knots circle:nth-of-type({i + 1})"), "cx", "cy")
+  List.filled_by(tab.count(css(".knots line")), i => {
+    place_of(tab, css(".knots line:nth-of-type({i + 1})"), "x1", "y1")
   })
 }
 

@@ -1,7 +1,7 @@
 // Turning objects upside down about their waterlines, ready for the water to ripple them. An
 // image's rows count down from the waterline, wherever that is in each column.
 import browser
-import ../rules/color
+import ../rules/color { Color }
 import ../rules/geometry { Bounds, Level }
 import ../rules/objects { Object }
 import ../rules/waterline { Knot, Strip, Waterline }
@@ -27,6 +27,11 @@ pub fn images_of(pen: Pen, object: Object, light: Light) -> List<Image> {
   images
 }
 
+fn tint_in(light: Light) -> Color { light.depths.mixed(light.zenith, 0.4) }
+
+// How the water reflects a color.
+pub fn tinted(paint: Color, light: Light) -> Color { paint.mixed(tint_in(light), water_tint) }
+
 fn upside_down(pen: Pen, object: Object, light: Light) -> Image {
   bounds = object.bounds().grown(1)
   strips = strips_under(object.waterline, bounds)
@@ -39,7 +44,7 @@ fn upside_down(pen: Pen, object: Object, light: Light) -> Image {
   for i in 1..knots.size { mirror_piece(pen, object, light, knots[i - 1], knots[i]) }
 
   pen.global_composite_operation = :source_atop
-  pen.fill_style = light.depths.mixed(light.zenith, 0.4).faded(water_tint)
+  pen.fill_style = tint_in(light).faded(water_tint)
   pen.fill_rect(frame.left, 0, frame.width, frame.height)
   Image { frame, bytes: ink.bytes_of(pen), strips }
 }

@@ -27,6 +27,7 @@ pub type Painter {
   mirror_pen: Pen,
   subject: Subject? = none,
   mirrored: Map<Int, Mirrored> = Map(),
+  quay_walls: List<Image> = [],
   breeze: F64? = none,
   is_stale: Bool = true,
 }
@@ -53,8 +54,14 @@ pub fn Painter.show(edit self, subject: Subject) {
     sky.draw(@sky_pen, subject.light)
   }
 
-  if @subject?.land != subject.land { @water.set_land(quay.mask(@mirror_pen, subject.land)) }
+  if @subject?.land != subject.land or @subject?.light != subject.light {
+    mask = quay.mask(@mirror_pen, subject.land)
+    if @subject?.land != subject.land { @water.set_land(mask) }
+    @quay_walls = quay.reflections(subject.land, mask, subject.light)
+  }
+
   @mirror_objects(subject)
+  @fill_water(subject.objects)
   draw_front(@front_pen, subject)
   @subject = subject
   @is_stale = true
@@ -67,23 +74,22 @@ fn Painter.mirror_objects(edit self, subject: Subject) {
     )
   })
 
+  for object in subject.objects {
+    if @mirrored.has(object.id) { continue }
+    images = mirror.images_of(@mirror_pen, object, subject.light)
+    @mirrored[object.id] = Mirrored { strokes: object.strokes, waterline: object.waterline, images }
+  }
+}
+
+// The water sorts reflections by their waterlines, and on a tie puts the later in front.
+fn Painter.fill_water(edit self, objects: [Object]) {
   @water.clear_reflections()
+  for image in @quay_walls {
+    @water.add_reflection(image.frame, image.bytes, image.strips)
+  }
 
-  // The water sorts them by their waterlines, and puts the later in front on a tie.
-  for index in List
-      .filled_by(subject.objects.size, i => i)
-      .sorted_by(i => subject.objects[i].rank) {
-    object = subject.objects[index]
-    if not @mirrored.has(object.id) {
-      images = mirror.images_of(@mirror_pen, object, subject.light)
-      @mirrored[object.id] = Mirrored {
-        strokes: object.strokes,
-        waterline: object.waterline,
-        images,
-      }
-    }
-
-    for image in @mirrored[object.id].images {
+  for (_, id) in objects.map(object => (object.rank, object.id)).sorted() {
+    for image in @mirrored[id].images {
       @water.add_reflection(image.frame, image.bytes, image.strips)
     }
   }

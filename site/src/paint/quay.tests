@@ -1,7 +1,11 @@
 import test_tabs { BrowserTab }
 import ../png { Picture }
 import ../rules/geometry { Bounds }
-import ../traveler { drag, draw_block, draw_quay, open_still_canal, saved_picture }
+import ../rules/tools { Paint }
+import ../traveler {
+  color_at, is_reflection_of, look, open_calm_canal, drag, draw_block, draw_quay, open_still_canal,
+  saved_picture,
+}
 
 with test_tabs
 
@@ -53,7 +57,7 @@ test "in the strongest breeze, not one pixel of any quay is changed by what's re
   }
 }
 
-test "marking land changes no water beyond its edge" {
+test "marking land changes no water beyond its edge, but for its wall's reflection just below" {
   set_time_limit(3m)
   tab = open_still_canal()
   draw_town(tab)
@@ -62,9 +66,64 @@ test "marking land changes no water beyond its edge" {
   marked = png.decode(saved_picture(tab))
   sheet = Bounds { left: 0, top: 0, right: width, bottom: height }
   near_land = ashore.map(area => area.grown(9)).map(area => {
-    Bounds { ..area, right: min(area.right, width), bottom: min(area.bottom, height) }
+    // These walls are at most 11 rows high.
+    Bounds { ..area, right: min(area.right, width), bottom: min(area.bottom + 11, height) }
   })
 
   expect differences(open, marked, sheet) == near_land.sum(area => differences(open, marked, area))
   expect near_land.all(area => differences(open, marked, area) > 0)
+}
+
+fn reflects_wall(tab: BrowserTab, x: Int, y: Int) -> Bool {
+  is_reflection_of(wall, color_at(tab, x, y))
+}
+
+test "a quay's wall is reflected over what stands farther off, and nothing is on the quay" {
+  tab = open_calm_canal()
+  draw_quay(tab, (650, 380), (1150, 470))
+  look()
+  spots = [(700, 420), (850, 410), (850, 450), (850, 472), (1100, 474)]
+  bare = spots.map(((x, y)) => color_at(tab, x, y))
+  draw_block(tab, "Green", (750, 200), (950, 400))
+  look()
+  expect reflects_wall(tab, 700, 480) and reflects_wall(tab, 850, 480)
+  expect color_at(tab, 700, 488) == color_at(tab, 300, 488)
+  for y in [488, 520] {
+    expect is_reflection_of(Paint.green.color, color_at(tab, 850, y))
+  }
+
+  tab.type("Breeze", "100")
+  look()
+  expect spots.map(((x, y)) => color_at(tab, x, y)) == bare
+}
+
+test "a sloping quay and a jetty below it each reflect their walls, under what's nearer" {
+  tab = open_calm_canal()
+  draw_block(tab, "Ivory", (50, 0), (650, 360))
+  drag(tab, "Land", [(100, 380), (600, 380), (600, 400), (100, 600)])
+  drag(tab, "Land", [(300, 650), (600, 650)])
+  look()
+
+  // The quay's edge is on row 566 at column 200, and on row 446 at column 500.
+  expect [572, 582].map(y => reflects_wall(tab, 200, y)) == [true, false]
+  expect [451, 460, 640, 661, 672].map(y => reflects_wall(tab, 500, y))
+    == [true, false, false, true, false]
+
+  // The boat's line is on row 511, which is nearer than the quay's edge only to the right of 338.
+  tab.key_down("shift")
+  draw_block(tab, "Blue", (250, 440), (450, 510))
+  look()
+  expect reflects_wall(tab, 300, 532)
+    and is_reflection_of(Paint.blue.color, color_at(tab, 345, 515))
+}
+
+test "two quays that overlap have one wall, which is reflected in the light of the day" {
+  tab = open_calm_canal()
+  draw_quay(tab, (100, 400), (300, 500))
+  draw_quay(tab, (200, 450), (400, 550))
+  look()
+  expect reflects_wall(tab, 150, 511) and reflects_wall(tab, 250, 561)
+  tab.click("Night")
+  look()
+  expect color_at(tab, 250, 561).red < 45 and color_at(tab, 250, 561) != color_at(tab, 600, 561)
 }
