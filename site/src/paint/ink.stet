@@ -27,25 +27,30 @@ pub fn start_sheet(pen: Pen, pixels: Int) {
   pen.scale(F64(pixels) / F64(geometry.width), F64(pen.canvas.height) / F64(geometry.height))
 }
 
-pub fn draw(pen: Pen, stroke: Stroke) {
-  if stroke.kind != :lamps { return trace_path(pen, stroke) }
-  trace_path(pen, Stroke { ..stroke, color: wire, radius: 1 })
-  for lamp in lamp.of(stroke) { draw_lamp(pen, lamp) }
-}
+// A stroke that's ready to be drawn, for making its path takes longer than drawing that. It changes
+// nothing outside `area`.
+pub type Traced { pub readonly stroke: Stroke, pub readonly area: Bounds, path: Path2D }
 
-// The rectangle outside which `draw` changes nothing.
-pub fn area_of(stroke: Stroke) -> Bounds {
-  stroke.bounds().grown(if stroke.kind == :lamps { 2 + glow_reach * stroke.radius } else { 2 })
+pub fn Traced.new(stroke: Stroke) -> Traced {
+  area =
+    stroke.bounds().grown(if stroke.kind == :lamps { 2 + glow_reach * stroke.radius } else { 2 })
+  Traced { stroke, area, path: Path2D(outline.of(stroke)) }
 }
 
 // Whether drawing it may change any column between these.
-pub fn reaches(stroke: Stroke, left: Int, right: Int) -> Bool {
-  area = area_of(stroke)
-  area.left < right and left < area.right
+pub fn Traced.reaches(self, left: Int, right: Int) -> Bool {
+  @area.left < right and left < @area.right
 }
 
-fn trace_path(pen: Pen, stroke: Stroke) {
-  path = Path2D(outline.of(stroke))
+pub fn Traced.draw(self, pen: Pen) {
+  if @stroke.kind != :lamps { return draw_path(pen, @path, @stroke) }
+  draw_path(pen, @path, Stroke { ..@stroke, color: wire, radius: 1 })
+  for lamp in lamp.of(@stroke) { draw_lamp(pen, lamp) }
+}
+
+pub fn draw(pen: Pen, stroke: Stroke) { Traced(stroke).draw(pen) }
+
+fn draw_path(pen: Pen, path: Path2D, stroke: Stroke) {
   pen.fill_style = stroke.color.hex()
   pen.stroke_style = stroke.color.hex()
   pen.line_width = stroke.radius * 2

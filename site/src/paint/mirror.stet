@@ -7,17 +7,15 @@ import ../rules/objects { Object }
 import ../rules/waterline { Knot, Strip, Waterline }
 import ../water/lamp { Lamp }
 import ../water/light { Light }
-import ../water/reflection { Frame }
+import ../water/reflection { Frame, Image }
 import ../water/ripple
-import ./ink { Pen }
+import ./ink { Pen, Traced }
 
 // How much of a reflection's color comes from the water.
 const water_tint = 0.26
 
 // Whatever is below its waterline shows faintly through the water.
 const sunken_opacity = 0.25
-
-pub data Image { frame: Frame, bytes: List<u8>, strips: List<Strip> }
 
 // An object's reflection, and then the streaks of any lamps that it has.
 pub fn images_of(pen: Pen, object: Object, light: Light) -> List<Image> {
@@ -40,8 +38,9 @@ fn upside_down(pen: Pen, object: Object, light: Light) -> Image {
   )
   frame = start(pen, bounds, depths)
 
+  strokes = object.strokes.map(stroke => Traced(light.on(stroke)))
   knots = object.waterline.spanning(bounds.left, bounds.right)
-  for i in 1..knots.size { mirror_piece(pen, object, light, knots[i - 1], knots[i]) }
+  for i in 1..knots.size { mirror_piece(pen, strokes, knots[i - 1], knots[i]) }
 
   pen.global_composite_operation = :source_atop
   pen.fill_style = tint_in(light).faded(water_tint)
@@ -49,9 +48,8 @@ fn upside_down(pen: Pen, object: Object, light: Light) -> Image {
   Image { frame, bytes: ink.bytes_of(pen), strips }
 }
 
-// Draws the columns of the object that are over one straight piece of its waterline.
-fn mirror_piece(pen: Pen, object: Object, light: Light, from: Knot, to: Knot) {
-  strokes = object.strokes.filter(stroke => ink.reaches(stroke, from.x, to.x))
+// Draws the columns of an object that are over one straight piece of its waterline.
+fn mirror_piece(pen: Pen, strokes: [Traced], from: Knot, to: Knot) {
   pen.save()
   pen.begin_path()
   pen.rect(from.x, 0, to.x - from.x, pen.canvas.height)
@@ -61,13 +59,16 @@ fn mirror_piece(pen: Pen, object: Object, light: Light, from: Knot, to: Knot) {
   slope = F64(to.y - from.y) / F64(to.x - from.x)
   pen.transform(1, -slope, 0, 1, 0, slope * F64(from.x) - F64(from.y))
   pen.global_alpha = sunken_opacity
-  for stroke in strokes { ink.draw(pen, light.on(stroke)) }
+  for traced in strokes {
+    if traced.reaches(from.x, to.x) and traced.area.bottom > min(from.y, to.y) { traced.draw(pen) }
+  }
+
   pen.global_alpha = 1
 
   // And this turns each column over in it.
   pen.transform(1, 2.0 * slope, 0, -1, 0, 2.0 * (F64(from.y) - slope * F64(from.x)))
-  for stroke in strokes {
-    if stroke.kind != :lamps { ink.draw(pen, light.on(stroke)) }
+  for traced in strokes {
+    if traced.reaches(from.x, to.x) and traced.stroke.kind != :lamps { traced.draw(pen) }
   }
 
   pen.restore()

@@ -6,10 +6,11 @@ import ../rules/objects { Object }
 import ../rules/stroke { Stroke }
 import ../rules/waterline { Waterline }
 import ../water/light { Light }
+import ../water/reflection { Image }
 import ../water/wake { Hull }
 import ../water/water { Water }
 import ./ink { Pen }
-import ./mirror { Image }
+import ./mirror
 import ./quay
 import ./scenery
 import ./sky
@@ -83,16 +84,8 @@ fn Painter.mirror_objects(edit self, subject: Subject) {
 
 // The water sorts reflections by their waterlines, and on a tie puts the later in front.
 fn Painter.fill_water(edit self, objects: [Object]) {
-  @water.clear_reflections()
-  for image in @quay_walls {
-    @water.add_reflection(image.frame, image.bytes, image.strips)
-  }
-
-  for (_, id) in objects.map(object => (object.rank, object.id)).sorted() {
-    for image in @mirrored[id].images {
-      @water.add_reflection(image.frame, image.bytes, image.strips)
-    }
-  }
+  as_begun = objects.map(object => (object.rank, object.id)).sorted()
+  @water.set_reflections(@quay_walls + as_begun.flat_map(((_, id)) => @mirrored[id].images))
 }
 
 pub fn Painter.advance(edit self, seconds: F64, breeze: F64, hull: Hull?) {

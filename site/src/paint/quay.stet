@@ -4,10 +4,11 @@ import ../rules/color { Color }
 import ../rules/geometry { Point, height, horizon, width }
 import ../rules/stroke { Stroke }
 import ../water/light { Light }
+import ../water/reflection { Image }
 import ../water/water
 import ../water/waves
 import ./ink { Pen }
-import ./mirror { Image }
+import ./mirror
 import ./quay_wall
 
 const wall = color.rgb(0x6d5a55)

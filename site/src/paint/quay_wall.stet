@@ -3,8 +3,7 @@
 import ../rules/color { Color }
 import ../rules/geometry { Bounds, Column, Level, height, horizon, width }
 import ../rules/waterline { Strip, add_column }
-import ../water/reflection { Frame }
-import ./mirror { Image }
+import ../water/reflection { Frame, Image }
 
 // In one column, land runs from `top` down to the water at `row`. Its wall's reflection reaches
 // `depth` below that, in 255ths of a row, so that it ends smoothly along a slope.

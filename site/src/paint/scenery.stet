@@ -1,53 +1,65 @@
 // Drawing the objects themselves, in front of the water.
 import browser
-import ../rules/bands { Band }
+import ../rules/bands
 import ../rules/geometry { Bounds, height, width }
 import ../rules/objects { Object }
-import ../rules/stroke { Stroke }
 import ../rules/waterline { Waterline }
 import ../water/light { Light }
-import ./ink { Pen }
+import ./ink { Pen, Traced }
 
 // In each band the objects go from far to near, so that each covers the ones before it.
 pub fn draw_objects(pen: Pen, objects: [Object], light: Light) {
-  areas = objects.map(area_of)
+  traced = objects.map(object => object.strokes.map(stroke => Traced(light.on(stroke))))
+  areas = traced.map(strokes => area_of(strokes))
   for band in bands.of(objects, areas) {
-    pen.save()
-    clip_to(pen, band)
     for i in band.order {
-      if areas[i].left < band.end and band.first < areas[i].right {
-        draw_object(pen, objects[i], light, band)
+      area = Bounds {
+        ..areas[i],
+        left: max(areas[i].left, band.first),
+        right: min(areas[i].right, band.end),
       }
-    }
 
-    pen.restore()
+      if area.left >= area.right { continue }
+      pen.save()
+      clip_to(pen, area)
+      draw_object(
+        pen,
+        objects[i].waterline,
+        traced[i].filter(it => it.reaches(area.left, area.right)),
+      )
+      pen.restore()
+    }
   }
 }
 
-fn area_of(object: Object) -> Bounds {
-  var area = ink.area_of(object.strokes[0])
-  for stroke in object.strokes { area = area.union(ink.area_of(stroke)) }
+fn area_of(strokes: [Traced]) -> Bounds {
+  var area = strokes[0].area
+  for traced in strokes { area = area.union(traced.area) }
   area
 }
 
-// Bands meet between two of the canvas's own pixels, or a seam would show.
-fn clip_to(pen: Pen, band: Band) {
+// This goes between the canvas's own pixels, or a seam would show where two bands meet. It also
+// spares the canvas from working out a sloping clip for the whole sheet.
+fn clip_to(pen: Pen, area: Bounds) {
   scale = F64(pen.canvas.width) / F64(width)
-  (left, right) =
-    ((F64(band.first) * scale).round() / scale, (F64(band.end) * scale).round() / scale)
+  (left, right) = (snapped(area.left, scale), snapped(area.right, scale))
+  (top, bottom) = (snapped(area.top, scale), snapped(area.bottom, scale))
   pen.begin_path()
-  pen.rect(left, 0, right - left, height)
+  pen.rect(left, top, right - left, bottom - top)
   pen.clip()
 }
 
-fn draw_object(pen: Pen, object: Object, light: Light, band: Band) {
-  strokes = object.strokes.filter(stroke => ink.reaches(stroke, band.first, band.end))
-  draw_beyond(pen, strokes, light, object.waterline, :sky)
+fn snapped(place: Int, scale: F64) -> F64 { (F64(place) * scale).round() / scale }
+
+fn draw_object(pen: Pen, line: Waterline, strokes: [Traced]) {
+  draw_beyond(pen, strokes, line, :sky)
 
   // What's below its waterline is under open water, but it still shows on land.
-  if object.bounds().bottom > object.waterline.highest() {
+  top = line.highest()
+  sunken = strokes.filter(it => it.area.bottom >= top)
+  if sunken.any(it => it.stroke.bounds().bottom > top) {
     pen.global_composite_operation = :source_atop
-    draw_beyond(pen, strokes, light, object.waterline, :water)
+    draw_beyond(pen, sunken, line, :water)
     pen.global_composite_operation = :source_over
   }
 }
@@ -59,13 +71,13 @@ table Side | edge: Int | overlap: Int {
   water    | height    | 1
 }
 
-fn draw_beyond(pen: Pen, strokes: [Stroke], light: Light, line: Waterline, side: Side) {
+fn draw_beyond(pen: Pen, strokes: [Traced], line: Waterline, side: Side) {
   pen.save()
   pen.begin_path()
   for knot in line.spanning(0, width) { pen.line_to(knot.x, knot.y - side.overlap) }
   pen.line_to(width, side.edge)
   pen.line_to(0, side.edge)
   pen.clip()
-  for stroke in strokes { ink.draw(pen, light.on(stroke)) }
+  for traced in strokes { traced.draw(pen) }
   pen.restore()
 }

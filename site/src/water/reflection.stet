@@ -16,6 +16,9 @@ pub data Frame {
   is_light: Bool = false,  // Lamplight glints on the waves that face it, and is dim between them.
 }
 
+// A reflection as a canvas drew it, with the strips of its waterline.
+pub data Image { frame: Frame, bytes: List<u8>, strips: List<Strip> }
+
 pub type Bitmap { pub readonly frame: Frame, pixels: List<Pixel> }
   claim @pixels.size == @frame.width * @frame.height
 
@@ -71,6 +74,11 @@ inline fn Bitmap.square_at(self, column: Int, row: Int) -> (Pixel, Pixel, Pixel,
 
 // One strip of a reflection. All the strips share its pixels, since a ripple shifts them sideways.
 pub data Reflection { bitmap: Frozen<Bitmap>, strip: Strip }
+
+pub fn Image.reflections(self) -> List<Reflection> {
+  bitmap = Frozen.of(Bitmap(@frame, @bytes))
+  @strips.map(strip => Reflection { bitmap, strip })
+}
 
 // What the water at (x, y) shows of it.
 pub inline fn Reflection.seen_at(self, x: Column, y: Level, ripple: Ripple) -> Pixel {

@@ -1,9 +1,8 @@
 // The picture of the water, which is painted a pixel at a time for every frame. It runs as Wasm.
 import ../rules/geometry { Column, Level, horizon, width }
-import ../rules/waterline { Strip }
 import ./light { Light }
 import ./pixel { Pixel }
-import ./reflection { Bitmap, Frame, Reflection, hides_what_is_farther, layered }
+import ./reflection { Image, Reflection, hides_what_is_farther, layered }
 import ./ripple { Ripple, Ripples }
 import ./wake { Hull, Wake }
 import ./waves
@@ -56,21 +55,12 @@ export fn Water.set_land(edit self, mask: [u8]) {
   @wake.set_shores((x, y) => land[(y - horizon) * width + x])
 }
 
-export fn Water.clear_reflections(edit self) {
-  claim @reflections.is_empty() and @land == old @land
+// Of two strips on the same row, the one from the later image is in front.
+export fn Water.set_reflections(edit self, images: [Image]) {
+  claim is_permutation(@reflections, images.flat_map(image => image.reflections()))
+  claim @land == old @land
 
-  @reflections.clear()
-}
-
-// Each strip goes in front of those whose waterline is no lower, and behind the rest.
-export fn Water.add_reflection(edit self, frame: Frame, bytes: [u8], strips: [Strip]) {
-  require bytes.size == frame.width * frame.height * 4
-  spec added = strips.map(strip => Reflection { bitmap: Frozen.of(Bitmap(frame, bytes)), strip })
-  claim is_permutation(@reflections, old @reflections + added) and @land == old @land
-
-  bitmap = Frozen.of(Bitmap(frame, bytes))
-  @reflections.append(strips.map(strip => Reflection { bitmap, strip }))
-  @reflections.sort_by(reflection => reflection.strip.waterline)
+  @reflections = images.flat_map(image => image.reflections()).sorted_by(it => it.strip.waterline)
 }
 
 export fn Water.advance(edit self, seconds: F64, breeze: F64, hull: Hull? = none) {
