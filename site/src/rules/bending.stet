@@ -87,6 +87,7 @@ spec fn is_halved(before: Knots, after: Knots, piece: Int) -> Bool {
       after[if i <= piece { i } else { i + 1 }] == knot
     })
     and after[piece + 1].x == before[piece].x + piece_width(before, piece) / 2
+    and after[piece + 1].y == Waterline.through(before).row_at(after[piece + 1].x)
 }
 
 // Puts a knot on the line, in the middle of its widest piece. There's no such line if no column is
@@ -99,6 +100,10 @@ fn with_bend(knots: Knots) -> Knots? {
 
   var piece = 0
   for i in 1..knots.size - 1 {
+    invariant 0 <= piece < i and every other in 0..i {
+      piece_width(knots, other) < piece_width(knots, piece) + if other < piece { 0 } else { 1 }
+    }
+
     if knots[i + 1].x - knots[i].x > knots[piece + 1].x - knots[piece].x { piece = i }
   }
 
@@ -106,5 +111,6 @@ fn with_bend(knots: Knots) -> Knots? {
   if x == knots[piece].x { return none }
   var bent: List<Knot> = knots
   bent.insert(piece + 1, Knot { x, y: Waterline.through(knots).row_at(x) })
+  prove is_halved(knots, bent, piece)
   bent
 }

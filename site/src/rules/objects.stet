@@ -82,6 +82,16 @@ pub fn Object.hull(self) -> Hull? {
 
 // The object that shows at the point, or else the nearest one that's within `reach` of it.
 pub fn at(objects: [Object], point: Point, reach: Int) -> read Object? {
+  // If any has ink at the point, the one that's picked has too, and no other that has is nearer
+  // there.
+  claim every object in objects {
+    if object.is_near(point, 0) {
+      result is some(picked)
+        and picked.is_near(point, 0)
+        and object.waterline.row_at(point.x) <= picked.waterline.row_at(point.x)
+    }
+  }
+
   margin = if objects.any(object => object.is_near(point, 0)) { 0 } else { reach }
   if not objects.any(object => object.is_near(point, margin)) { return none }
   objects.max_by(object => (object.is_near(point, margin), object.nearness_at(point.x)))

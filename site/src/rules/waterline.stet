@@ -19,9 +19,25 @@ pub type Waterline = level(Level) | through(Knots)
 
 // The row that the line passes through in this column.
 pub fn Waterline.row_at(self, x: Int) -> Level {
+  claim match self {
+    :level(row) => result == row
+    :through(knots) => passes(knots, x, result)
+  }
+
   match self {
     :level(row) => row
     :through(knots) => row_among(knots, x)
+  }
+}
+
+// The line is level beyond its ends. Between two knots it's straight, and is on this row or less
+// than a row below.
+spec fn passes(knots: Knots, x: Int, row: Int) -> Bool {
+  (first, last) = (knots[0], knots[knots.size - 1])
+  (x > first.x or row == first.y) and (x < last.x or row == last.y) and every i in 1..knots.size {
+    (from, to) = (knots[i - 1], knots[i])
+    (run, fall) = (to.x - from.x, (to.y - from.y) * (x - from.x))
+    if from.x <= x < to.x { (row - from.y) * run <= fall < (row - from.y + 1) * run }
   }
 }
 
@@ -34,6 +50,12 @@ fn row_among(knots: Knots, x: Int) -> Level {
 
 // The row where it comes nearest to the viewer.
 pub fn Waterline.lowest(self) -> Level {
+  claim match self {
+    :level(row) => result == row
+    :through(knots) => (every knot in knots { knot.y <= result })
+      and any knot in knots { knot.y == result }
+  }
+
   match self {
     :level(row) => row
     :through(knots) => knots.map(knot => knot.y).max() else panic("a line has knots")
@@ -61,11 +83,15 @@ pub fn Waterline.spanning(self, left: Int, right: Int) -> List<Knot> {
 
 // The columns from `first` up to `end`, in all of which a waterline is on one row.
 pub data Strip { waterline: Level, first: Column = 0, end: Column = geometry.width }
+  where first <= end
 
 pub inline fn Strip.has(self, x: Int) -> Bool { @first <= x < @end }
 
 // Makes column x part of the strips, which go from left to right.
 pub fn add_column(edit strips: List<Strip>, x: Column, row: Level) {
+  claim strips.last() is some(strip) and strip.has(x)
+  claim every i, was in old strips { strips[i].first == was.first and strips[i].end >= was.end }
+
   if edit strips.last() is some(strip) and strip.waterline == row and strip.end == x {
     strip.end = x + 1
   } else {
@@ -97,12 +123,21 @@ pub fn Waterline.strips(self, first: Column, end: Column) -> List<Strip> {
 pub fn Waterline.coincides_with(self, other: Waterline) -> Bool {
   claim result == every x: Int { @row_at(x) == other.row_at(x) }
 
-  (mine, theirs) = (@spanning(0, 1), other.spanning(0, 1))
-  for x in min(mine[0].x, theirs[0].x)..=max(mine[mine.size - 1].x, theirs[theirs.size - 1].x) {
+  if self == other { return true }
+  (mine, theirs) = (@ends(), other.ends())
+  (left, right) = (min(mine.0, theirs.0), max(mine.1, theirs.1))
+  for x in left..=right {
     if @row_at(x) != other.row_at(x) { return false }
   }
 
+  prove @row_at(left) == other.row_at(left) and @row_at(right) == other.row_at(right)
   true
+}
+
+// The columns beyond which it's level.
+fn Waterline.ends(self) -> (Int, Int) {
+  :through(knots) = self else return (0, 0)
+  (knots[0].x, knots[knots.size - 1].x)
 }
 
 // Going down by dy would leave all of it on the water.

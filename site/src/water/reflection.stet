@@ -76,6 +76,11 @@ inline fn Bitmap.square_at(self, column: Int, row: Int) -> (Pixel, Pixel, Pixel,
 pub data Reflection { bitmap: Frozen<Bitmap>, strip: Strip }
 
 pub fn Image.reflections(self) -> List<Reflection> {
+  require @bytes.size == @frame.width * @frame.height * 4
+  claim result.size == @strips.size and every i, reflection in result {
+    reflection.strip == @strips[i] and reflection.bitmap.value == Bitmap(@frame, @bytes)
+  }
+
   bitmap = Frozen.of(Bitmap(@frame, @bytes))
   @strips.map(strip => Reflection { bitmap, strip })
 }
