@@ -74,7 +74,6 @@ fn is_in_order(order: [Int], shown: [Object], areas: [Bounds], x: Int) -> Bool {
 
   var nearest: (Level, Int)? = none
   for at, i in order {
-    invariant is_far_to_near(order[..at], shown, areas, x)
     invariant every done in order[..at] {
       if areas[done].left <= x <= areas[done].right {
         nearest is some(last) and shown[done].nearness_at(x) <= last

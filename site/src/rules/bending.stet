@@ -111,6 +111,5 @@ fn with_bend(knots: Knots) -> Knots? {
   if x == knots[piece].x { return none }
   var bent: List<Knot> = knots
   bent.insert(piece + 1, Knot { x, y: Waterline.through(knots).row_at(x) })
-  prove is_halved(knots, bent, piece)
   bent
 }

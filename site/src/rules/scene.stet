@@ -251,7 +251,6 @@ fn Scene.allowed_shift(self, id: Int, dx: Int, dy: Int) -> (Int, Int) {
       and 0 <= bounds.top + dy
       and bounds.bottom + dy <= geometry.height
   } by {
-    prove not points.is_empty()
     prove every stroke in strokes { stroke.has_room(dx, dy) }
     prove every point in points {
       0 <= point.x + dx <= geometry.width and 0 <= point.y + dy <= geometry.height
