@@ -55,7 +55,7 @@ pub fn begin(
     :move => :moving((try objects.at(shown, at, grasp)).id, at, at)
     :waterline => {
       if bending_at(shown, at, hand) is some(gesture) { return gesture }
-      object = try with_waterline_at(shown, at, max(grasp, hand.blur))
+      object = try with_waterline_at(shown, at, hand)
       :leveling(object.id, at, at, object.waterline)
     }
     :eraser => :erasing(Sweep(at, scene, shown))
@@ -76,12 +76,19 @@ pub fn handle_of(object: Object) -> List<Knot> {
 }
 
 // The object whose line is closest to the point. Away from any line, pressing the object will do.
-fn with_waterline_at(shown: [Object], at: Point, reach: Int) -> read Object? {
+fn with_waterline_at(shown: [Object], at: Point, hand: Hand) -> read Object? {
+  reach = max(grasp, hand.blur)
   if not shown.any(object => gap_to_handle(object, at, reach) is not none) {
     return objects.at(shown, at, grasp)
   }
 
-  shown.min_by(object => gap_to_handle(object, at, reach) else Int.max_value())
+  // The pieces of an erased object share one line, so a tie goes to the selected one, or else to
+  // the one that's in the point's column.
+  shown.min_by(object => {
+    bounds = object.bounds()
+    gap = gap_to_handle(object, at, reach) else Int.max_value()
+    (gap, object.id != hand.selected, not (bounds.left <= at.x <= bounds.right))
+  })
 }
 
 // How far the point is from the object's line, if it's close enough to take hold of that. A line

@@ -50,6 +50,24 @@ test "a sloping line is taken where it runs, however steeply, and is shifted who
     == through([(100, 450), (300, 550), (302, 750)])
 }
 
+test "of two pieces that share a line, a press takes the selected one, or else the one over it" {
+  var scene = Scene()
+  for left in [100, 300] {
+    scene.set_waterline(
+      scene.add(block(left, 300, left + 50, 400)),
+      through([(100, 400), (500, 500)]),
+    )
+  }
+
+  (brush, shown) = (Brush { tool: :waterline }, objects.of(scene))
+  taken = [none, some(1), some(2)].map(selected => {
+    begin(brush, at(320, 455), :guessed, scene, shown, hand: Hand { selected })
+      ?.outcome(scene).subject
+  })
+
+  expect taken == [some(2), some(1), some(2)]
+}
+
 // Places are on a coarse grid round the horizon, so that gestures often meet.
 type Cell = Int where 0 <= it <= 4
 data Step { tool: Tool, linking: Linking, from: (Cell, Cell), to: (Cell, Cell), is_clumsy: Bool }
