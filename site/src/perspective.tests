@@ -136,3 +136,25 @@ test "where two lines are on one row, what was begun later is in front, though i
   expect picture.color_at(2 * 981, 2 * 460) == Paint.blue.color
   expect is_reflection_of(Paint.blue.color, picture.color_at(2 * 980 + 1, 2 * 520))
 }
+
+test "in a full breeze, no pixel above a sloping line is changed by what's reflected below it" {
+  set_time_limit(3m)
+  tab = open_calm_canal()
+  tab.type("Breeze", "100")
+  open = png.decode(saved_picture(tab))
+
+  // The block is lifted clear of the water, so that the water above its line can be seen.
+  draw_block(tab, "Black", (300, 100), (900, 300))
+  drag(tab, "Waterline", [(300, 310), (300, 330)])
+  drag(tab, "Waterline", [(900, 310), (900, 480)])
+  drag(tab, "Lamp", [(600, 200)])
+  drawn = png.decode(saved_picture(tab))
+  for x in 310..890 {
+    row = 330 + (x - 300) / 4
+    for y in 320..row - 3 {
+      expect drawn.color_at(2 * x, 2 * y) == open.color_at(2 * x, 2 * y)
+    }
+  }
+
+  expect drawn.color_at(1200, 2 * 409) != open.color_at(1200, 2 * 409)
+}

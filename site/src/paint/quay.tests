@@ -127,3 +127,16 @@ test "two quays that overlap have one wall, which is reflected in the light of t
   look()
   expect color_at(tab, 250, 561).red < 45 and color_at(tab, 250, 561) != color_at(tab, 600, 561)
 }
+
+test "a boat that's moored on a quay's very edge is reflected over its wall" {
+  tab = open_calm_canal()
+  draw_block(tab, "Blue", (250, 440), (450, 475))
+  draw_quay(tab, (100, 380), (600, 470))
+  look()
+  expect is_reflection_of(Paint.blue.color, color_at(tab, 300, 480))
+  tab.press("escape")
+  tab.click("Sketch 1")
+  tab.type("Waterline's height", "475")
+  look()
+  expect reflects_wall(tab, 300, 480)
+}
