@@ -83,6 +83,7 @@ The guess has limits, and where it's wrong the line can be set by hand:
   and stops one column short of its neighbors. A level line's two are at its object's edges, unless
   its ink is under 40 pixels wide. Then it has none, and can only be shifted.
 - Dragging the line elsewhere, or the slider, shifts all of it. The slider shows its lowest row.
+  Where pieces share a line, a drag takes the selected one's.
 - **Add a bend** puts a point in the middle of the widest piece, the leftmost on a tie. **Make
   level** flattens the line at its lowest row. Once a point has been dragged or added, the points
   stay where they were put, even if they're all on one row, until Make level.
@@ -91,6 +92,9 @@ A line that's set by hand travels with its object, sideways too, and there's no 
 Undo takes it back. A shift or a move stops before any point would pass row 310 or 750. A point can
 be carried off the side of the sheet, and comes back with its object. Objects whose lines differ in
 any column, on the sheet or off it, are never joined, and each erased piece keeps the whole line.
+
+Sketches from before lines could slope open with their hand-set lines as they were. The old page can
+still read a new sketch, but it shows each hand-set line level at its lowest row, and saves it so.
 
 ## What the page decides
 
@@ -116,8 +120,8 @@ The brief leaves these open.
 ## The rules, and how they're checked
 
 The proofs about the scene go as far as `Gesture.outcome`, which the page calls for every drag, and
-the changes that the keys and the slider make. Those about the water go as far as `Water.picture`,
-whose bytes the page puts on a canvas. What the browser draws is only tested.
+the changes that the keys and the list's controls make. Those about the water go as far as
+`Water.picture`, whose bytes the page puts on a canvas. What the browser draws is only tested.
 
 **Every stroke belongs to exactly one object.** A stroke is stored once, with one owner. It's proved
 that the list of objects has every stroke's owner just once, each with its own strokes in the order
@@ -127,21 +131,30 @@ It's proved that a stroke merges no objects but those that it touches, and that 
 What counts as touching, which object a stroke joins or stands apart from, which pieces an erased
 one leaves, and which strokes a sweep lists are only tested.
 
-**A waterline set by hand is never guessed again.** It's proved that the list of objects uses it in
-place of a guess, and that no gesture takes it away from a stroke that remains:
+**A waterline set by hand is never guessed again, and keeps its shape.** It's proved that a line is
+straight between its points and level beyond its ends, that the list of objects uses one that was
+set by hand in place of a guess, and that no gesture takes it away from a stroke that remains:
 
-- Drawing, marking land and erasing leave it where it was, and never store a guess in its place.
-  Drawing passes one on to no object that the stroke doesn't touch. Overruling is proved to keep
-  those that were there before the stroke.
-- Dragging a waterline moves that one line as far as the pointer went, within the water.
-- A move shifts the line and every point of the object by the same amount, and nothing else. It
+- Drawing, marking land and erasing leave it on the same row in every column, and never store a
+  guess in its place. So objects whose lines differ in any column never join. Drawing passes one on
+  to no object that the stroke doesn't touch. Overruling is proved to keep those that were there
+  before the stroke.
+- Dragging a waterline shifts every point of that one line as far as the pointer went, or until one
+  meets row 310 or 750.
+- Dragging a point moves that point alone, and stops it on the water and a column short of its
+  neighbors. How it follows the pointer is only tested.
+- Add a bend keeps every point, and adds one on the line, in the middle of the leftmost widest
+  piece.
+- A move shifts every point of the line and of the object by the same amount, and nothing else. It
   goes the whole way if there's room, and never too far or backward. That it otherwise goes right up
   to the edge is only tested.
 
-The compiler checks that only a gesture and the slider can set one. Only tested are the guess
-itself, which object or line a press picks, and that the page keeps each outcome and never goes back
-to an older scene, except by Undo. That includes a change from another tab, and a reload. No test
-kills the browser, but one checks that the sketch is in the storage that Stet restores.
+The compiler checks that only a gesture, the slider and the two buttons can set one. Only tested are
+the guess itself, in part against a plain model of the string, where a level line's points are,
+which line or point a press picks, which line the slider and the buttons store, and that the page
+keeps each outcome and never goes back to an older scene, except by Undo. That includes a change
+from another tab, a reload, and a sketch that an older page saved. No test kills the browser, but
+one checks that the sketch is in the storage that Stet restores.
 
 **Empty canal and Bring back last sketch never lose a drawing.** It's proved that each keeps what
 was on the sheet, unless that was empty or the untouched sample, that work on the sheet leaves the
@@ -154,13 +167,18 @@ in part against a plain model.
 changes its number, and that a selection can't follow into a sketch with another number. That the
 page checks after every change, and what stays selected within a sketch, are only tested.
 
-**Nearer objects and their reflections cover farther ones.** It's proved that objects are listed
-from far to near, and that every pixel of the water's picture that isn't land is all the
-reflections, laid over each other from far to near, and then mixed with open water by the ripple
-there. Where a reflection is solid, the pixel is proved to be what it would be with no farther ones.
-That the page adds the reflections from far to near is checked at run time, on every call. That it
-adds all of them, that it draws the objects themselves in order, and how see-through pixels blend
-are only tested.
+**In every column, nearer objects and their reflections cover farther ones.** It's proved that the
+list goes by each line's lowest row, and that the order for painting never has an object after one
+whose line is lower in that column. It's proved that a press with Move on any ink picks an object
+that has ink there, and that no other such object's line is lower there.
+
+A reflection is cut into strips. It's proved that each column is in just one, which starts from the
+line's row there, and that the water keeps all the strips that it's given, from far to near. It's
+proved that every pixel of the water's picture that isn't land is all the strips, laid over each
+other in that order, and then mixed with open water by the ripple there. Where a reflection is
+solid, the pixel is proved to be what it would be with no farther ones. That the page gives the
+water every reflection with its own line, that it paints the objects in their order, which wins a
+tie, what Erase picks, and how see-through pixels blend are only tested.
 
 **No reflection ever appears on land.** It's proved that the water's picture is empty at every pixel
 where the land's mask has any ink, whatever the reflections, the breeze and the wake are. It's
@@ -168,13 +186,13 @@ proved that no change to an object alters the land, and that a sweep takes just 
 has listed, or none if it took a stroke. The compiler checks that nothing but the eraser takes one
 quay away, though Undo and the buttons replace the whole scene. Which quays a sweep lists is only
 tested. So are the mask and the quay, which the browser draws: those tests compare saved pictures,
-pixel by pixel.
+pixel by pixel. The reflections of the quays' walls are only tested too.
 
-**Reflections and streaks.** It's proved that no ripple lifts a reflection above its waterline, that
-calm water shows an object's mirrored image unshifted, that the same slope never shifts or tears a
-reflection less when it's nearer, and that every lamp among an object's strokes is found. Only
-tested are the mirroring, that the foreground breaks up strictly more, that each lamp makes a
-streak that glints, and the wake.
+**Reflections and streaks.** It's proved that no ripple lifts a strip of a reflection above its
+waterline or takes it to another strip's columns, that calm water shows an object's mirrored image
+unshifted, that the same slope never shifts or tears a reflection less when it's nearer, and that
+every lamp among an object's strokes is found. Only tested are the mirroring, that the foreground
+breaks up strictly more, that each lamp makes a streak that glints, and the wake.
 
 **The water takes its color from the time of day.** It's proved that the water takes the tones of
 the light that it's given. What those tones are, and that the page gives it the chosen light, are
@@ -194,12 +212,13 @@ All of it is in site/src, with each file's tests beside it.
 
 | Where | What |
 |-|-|
-| rules/ | Strokes, the scene, grouping, waterlines, gestures, the desk and the selection, with no vars or views |
+| rules/ | Strokes, the scene, grouping, waterlines and their guess, nearness, gestures, the desk and the selection, with no vars or views |
 | water/ | Waves, the wake and the water's pixels, which run as Wasm |
 | paint/ | Drawing on the canvas |
 | sample/ | The scene of Venice |
 | sketch.stet | The page's state and its history |
 | keeping.tests, selecting.tests | Page tests of the kept sketch and of the selection |
+| perspective.tests, bending.tests | Page tests of lines that slope, and of shaping them by hand |
 | traveler.tests, png.tests | The steps that page tests take, and a reader for the saved picture |
 | the rest | The views, starting at app.stet |
 
