@@ -48,6 +48,27 @@ reload or a crash, is the same in every tab, and counts toward the browser's 5 M
 - Whenever Undo, Redo or a button replaces the whole sketch, nothing is selected, in any tab. Within
   a sketch, a selected object that goes is selected again if Undo or Redo brings it back.
 
+## Flip and Copy
+
+The selected object has these two buttons in the list. Neither joins objects or splits one, whatever
+comes to touch, and neither makes a wake. Each is one step to undo, unless it changes nothing.
+
+**Flip** turns the object over where it stands. Its leftmost and rightmost drawn points trade
+columns, and everything keeps its row. It keeps its name, its paints and the order of its strokes.
+
+- Its waterline turns over with it. One that was set by hand stays so, and a guess is still a guess.
+- A second Flip gives back exactly the sketch that there was.
+- It changes nothing if every stroke, and any hand-set line, would land on itself, as a plain block
+  or an upright pole does. Two windows that trade places are a change.
+
+**Copy** makes a second object 40 pixels to the right. If a drawn point would then be off the sheet,
+it goes 40 to the left, or else in the same place.
+
+- The copy is named as any new object is, counts as the last one begun, and becomes the selected one.
+- It has its own copy of a line that was set by hand, whose points may be carried off the sheet.
+- From then on they're two ordinary objects. So a stroke across both joins just one if they overlap,
+  and otherwise may join them together.
+
 ## Waterlines
 
 A waterline runs straight from point to point, left to right, within rows 310 to 750, and level
