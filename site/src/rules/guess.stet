@@ -69,10 +69,19 @@ fn is_steep(left: Knot, right: Knot) -> Bool {
 fn knots_needed(string: [Knot]) -> List<Knot> {
   last = string[string.size - 1]
   chord = Waterline.through([string[0], last])
-  sag = string.map(knot => knot.y - chord.row_at(knot.x))
-  deepest = sag.find(sag.max() else 0) else panic("the string has knots")
-  if sag[deepest] <= tolerance { return [last] }
-  knots_needed(string[..=deepest]) + knots_needed(string[deepest..])
+
+  // The knot that sags most is needed. A tie goes to the one that's nearest the middle, or else to
+  // both, so that the line of a mirror image is the mirror image of the line.
+  needs = string.map(knot => {
+    (knot.y - chord.row_at(knot.x), -(2 * knot.x - string[0].x - last.x).abs())
+  })
+
+  most = needs.max() else panic("the string has knots")
+  if most.0 <= tolerance { return [last] }
+  (some(left), some(right)) = (needs.find(most), needs.find_last_where(it => it == most))
+    else panic("some knot is needed most")
+  between = if left < right { knots_needed(string[left..=right]) } else { [] }
+  knots_needed(string[..=left]) + between + knots_needed(string[right..])
 }
 
 // An object rests on its base, if that's close to its lowest ink. Otherwise it stands on legs, as a
