@@ -55,6 +55,9 @@ pub fn Bounds.height(self) -> Int { @bottom - @top }
 
 pub fn Bounds.center(self) -> Point { point_near((@left + @right) / 2, (@top + @bottom) / 2) }
 
+// The column that's as far from the right edge as x is from the left.
+pub fn Bounds.opposite(self, x: Int) -> Int { @left + @right - x }
+
 pub fn Bounds.union(self, other: Bounds) -> Bounds {
   Bounds {
     left: min(@left, other.left),

@@ -2,7 +2,7 @@
 // were set by hand, and the land. Only this file can change a scene, so its claims hold whatever
 // the page does.
 import json { Json }
-import ./geometry { Level }
+import ./geometry { Bounds, Level }
 import ./stroke { Stroke }
 import ./waterline { Knots, Waterline }
 
@@ -261,6 +261,28 @@ fn Scene.allowed_shift(self, id: Int, dx: Int, dy: Int) -> (Int, Int) {
   down = min(max(dy, -bounds.top), geometry.height - bounds.bottom)
   line = @hand_line(id) else return (across, down)
   (across, line.allowed_drop(down))
+}
+
+// Turns an object over where it stands, with any waterline that was set by hand. One that would
+// land on itself is left alone, so that there's nothing to undo.
+pub fn Scene.flip(edit self, id: Int) {
+  edges = @edges_of(id)
+  if @is_symmetric(id, edges) { return }
+  for edit mark in @marks {
+    if mark.owner == id { mark.stroke = mark.stroke.flipped(edges) }
+  }
+
+  if @hand_line(id) is some(line) { @put_hand_line(id, line.flipped(edges)) }
+}
+
+// The rectangle round the points that were drawn, whatever the nib.
+fn Scene.edges_of(self, id: Int) -> Bounds {
+  geometry.bounds_of(@strokes_of(id).flat_map(stroke => stroke.points))
+}
+
+fn Scene.is_symmetric(self, id: Int, edges: Bounds) -> Bool {
+  if @hand_line(id) is some(line) and line.flipped(edges) != line { return false }
+  @marks.all(mark => mark.owner != id or mark.stroke.is_symmetric(edges))
 }
 
 // Takes one stroke away. The rest of its object keeps any waterline that was set by hand.

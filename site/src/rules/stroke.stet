@@ -82,3 +82,18 @@ pub fn Stroke.shifted(self, dx: Int, dy: Int) -> Stroke {
 
   Stroke { ..self, points: @points.map(point => geometry.point_near(point.x + dx, point.y + dy)) }
 }
+
+// The same stroke, turned over from left to right between these edges.
+pub fn Stroke.flipped(self, edges: Bounds) -> Stroke {
+  Stroke { ..self, points: @points.map(point => Point { ..point, x: edges.opposite(point.x) }) }
+}
+
+// Whether flipping would lay it on its own path.
+pub fn Stroke.is_symmetric(self, edges: Bounds) -> Bool { @flipped(edges).path() == @path() }
+
+// Its segments, in a form that doesn't depend on where the pen began or which way round it went.
+fn Stroke.path(self) -> List<(Int, Int, Int, Int)> {
+  forward = @segments().map(it => (Int(it.from.x), Int(it.from.y), Int(it.to.x), Int(it.to.y)))
+  backward = forward.map(it => (it.2, it.3, it.0, it.1))
+  [forward.sorted(), backward.sorted()].min() else panic("there are two ways round")
+}

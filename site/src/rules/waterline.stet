@@ -1,5 +1,5 @@
 // The line along which an object meets the water.
-import ./geometry { Column, Level, height, horizon }
+import ./geometry { Bounds, Column, Level, height, horizon }
 
 // A point of a waterline. It travels with its object, which may carry it off the side of the sheet.
 pub data Knot { x: Int, y: Level }
@@ -176,4 +176,10 @@ pub fn Waterline.shifted(self, dx: Int, dy: Int) -> Waterline {
     :level(row) => :level(row + down)
     :through(knots) => :through(knots.map(knot => Knot { x: knot.x + dx, y: knot.y + down }))
   }
+}
+
+// The same line, turned over from left to right between these edges.
+pub fn Waterline.flipped(self, edges: Bounds) -> Waterline {
+  :through(knots) = self else return self
+  :through(knots.reversed().map(knot => Knot { ..knot, x: edges.opposite(knot.x) }))
 }
