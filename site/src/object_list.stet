@@ -76,6 +76,12 @@ view Controls(object: Object) {
     </button>
     <button class="small" on.click={sketch.make_level(object.id)}>"Make level"</button>
   </div>
+  <div class="controls shaping">
+    <button class="small" on.click={sketch.flip_selected()}>
+      <Icon name={icons.flip_horizontal_2}/>
+      "Flip"
+    </button>
+  </div>
 }
 
 view Thumbnail(object: Object) {

@@ -1,17 +1,13 @@
 // Page tests of waterlines that slope, and of what's nearer in each column.
-import test_tabs { BrowserTab }
+import test_tabs
 import ./png
 import ./rules/tools { Paint }
 import ./traveler {
   color_at, drag, draw_block, draw_wall, drawn_line, is_like, is_reflection_of, listed, look,
-  open_calm_canal, saved_picture, waterline,
+  open_calm_canal, reflects, saved_picture, waterline,
 }
 
 with test_tabs
-
-fn reflects(tab: BrowserTab, paint: Paint, x: Int, y: Int) -> Bool {
-  is_reflection_of(paint.color, color_at(tab, x, y))
-}
 
 test "each column of a receding wall is mirrored in its own row, and so is a lamp's streak" {
   tab = open_calm_canal()

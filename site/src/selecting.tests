@@ -1,12 +1,10 @@
 // What's selected once the sketch has changed by Undo, by Redo, by a button or in another tab.
 import test_tabs { BrowserTab, css }
 import ./traveler {
-  drag, draw_palace, draw_pole, listed, open_still_canal, open_still_tab, waterlines,
+  drag, draw_palace, draw_pole, listed, open_still_canal, open_still_tab, selected, waterlines,
 }
 
 with test_tabs
-
-fn selected(tab: BrowserTab) -> List<Text> { tab.texts(css(".objects .selected b")) }
 
 test "undoing back past Empty canal selects nothing, so Delete removes nothing" {
   tab = open_still_canal()

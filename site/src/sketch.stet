@@ -155,6 +155,12 @@ pub fn move_selected(dx: Int, dy: Int) {
   commit(next, burst: :nudging(id))
 }
 
+pub fn flip_selected() {
+  var next = copy @scene
+  next.flip(@selected_id else return)
+  commit(next)
+}
+
 pub fn remove_selected() {
   var next = copy @scene
   next.remove(@selected_id else return)

@@ -148,6 +148,7 @@ type Control =
   | slider
   | add_bend
   | make_level
+  | flip
   | arrow
   | delete
   | overrule
@@ -176,6 +177,7 @@ fn use(tab: BrowserTab, control: Control) {
     :slider => tab.press_in("Waterline's height", "right")
     :add_bend => tab.tap("Add a bend")
     :make_level => tab.tap("Make level")
+    :flip => tab.tap("Flip")
     :arrow => tab.press("down")
     :delete => tab.press("delete")
     :overrule => tab.tap("Keep it apart")

@@ -2,6 +2,7 @@
 import test_tabs { BrowserTab, becomes_true, css, open_blank_tab, open_tab, wait }
 import ./rules/color { Color }
 import ./rules/geometry
+import ./rules/tools { Paint }
 
 pub fn open_empty_canal() -> BrowserTab {
   tab = open_tab("/")
@@ -94,6 +95,10 @@ pub fn is_reflection_of(paint: Color, color: Color) -> Bool {
   is_like(color, paint.mixed(Color { red: 55, green: 75, blue: 112 }, 0.31), 12)
 }
 
+pub fn reflects(tab: BrowserTab, paint: Paint, x: Int, y: Int) -> Bool {
+  is_reflection_of(paint.color, color_at(tab, x, y))
+}
+
 pub fn saved_picture(tab: BrowserTab) -> List<u8> {
   count = tab.downloads().size
   tab.click("Save picture")
@@ -105,6 +110,13 @@ pub fn saved_picture(tab: BrowserTab) -> List<u8> {
 
 // The rows of the list of objects, nearest first.
 pub fn listed(tab: BrowserTab) -> List<Text> { tab.texts(css(".objects li > button")) }
+
+pub fn selected(tab: BrowserTab) -> List<Text> { tab.texts(css(".objects .selected b")) }
+
+// The sketch as the browser keeps it.
+pub fn stored(tab: BrowserTab) -> Text {
+  tab.stored(:unsent, "scene") else panic("nothing is saved")
+}
 
 // The selected object's waterline.
 pub fn waterline(tab: BrowserTab) -> Int {

@@ -11,6 +11,7 @@ type Change =
   | move_in_front
   | set_waterline
   | bend_waterline
+  | flip_object
   | erase_stroke
   | remove_object
   | mark_land
@@ -26,6 +27,7 @@ fn make(tab: BrowserTab, change: Change) {
     :move_in_front => drag(tab, "Move", [(250, 300), (450, 420)])
     :set_waterline => drag(tab, "Waterline", [(450, 440), (450, 560)])
     :bend_waterline => drag(tab, "Waterline", [(600, 561), (620, 520)])
+    :flip_object => tab.click("Flip")
     :erase_stroke => drag(tab, "Erase", [(340, 360)])
     :remove_object => {
       tab.click("Sketch 2")
