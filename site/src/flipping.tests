@@ -1,10 +1,10 @@
 // Page tests of Flip.
-import test_tabs { BrowserTab }
+import test_tabs { BrowserTab, wait }
 import ./png
 import ./rules/tools { Paint }
 import ./traveler {
   color_at, drag, draw_block, draw_palace, draw_wall, is_like, is_reflection_of, knots, listed,
-  look, open_calm_canal, reflects, saved_picture, selected, stored, waterlines,
+  look, open_calm_canal, reflects, saved_picture, selected, stored, water_near, waterlines,
 }
 
 with test_tabs
@@ -103,4 +103,22 @@ test "flipping a plain block leaves nothing to undo" {
   draw_palace(tab)
   for button in ["Flip", "Undo"] { tab.click(button) }
   expect listed(tab) == []
+}
+
+// The lamp is broader than its post, so the middle of the ink isn't where it was.
+test "a flip makes no wake, and nor does undoing it" {
+  tab = open_calm_canal()
+  draw_lamp_post(tab)
+  tab.click("Let the water move")
+  look()
+  glass = water_near(tab, 540, 503)
+  for button in ["Flip", "Undo"] {
+    tab.click(button)
+    wait(1s)
+    expect water_near(tab, 540, 503) == glass
+  }
+
+  tab.press("right")
+  wait(1s)
+  expect water_near(tab, 540, 503) != glass
 }

@@ -82,6 +82,11 @@ pub fn color_at(tab: BrowserTab, x: Int, y: Int) -> Color {
   Color { red: u8(found.r), green: u8(found.g), blue: u8(found.b) }
 }
 
+// Some of the water above and below a place, which any wake there would stir.
+pub fn water_near(tab: BrowserTab, x: Int, y: Int) -> List<Color> {
+  List.filled_by(9, i => color_at(tab, x, y - 20 + 5 * i))
+}
+
 pub fn is_green(color: Color) -> Bool { color.green > color.red and color.green > color.blue }
 
 pub fn is_like(a: Color, b: Color, within: Int) -> Bool {

@@ -1,6 +1,7 @@
 // Changing the shape of a waterline by hand.
 import ./geometry { Point, height, horizon, width }
 import ./objects { Object }
+import ./stroke
 import ./waterline { Knot, Knots, Waterline }
 
 // Two knots that were closer than this would leave no line between them to take hold of.
@@ -11,7 +12,7 @@ pub fn knots_of(object: Object) -> Knots? {
   match object.waterline {
     :through(knots) => knots
     :level(y) => {
-      edges = geometry.bounds_of(object.strokes.flat_map(stroke => stroke.points))
+      edges = stroke.edges_of(object.strokes)
       if object.bounds().width() < least_width or edges.left == edges.right { return none }
       [Knot { x: edges.left, y }, Knot { x: edges.right, y }]
     }

@@ -29,6 +29,13 @@ pub fn pen_line(corners: [(Int, Int)]) -> Stroke { Stroke { ..line(corners), rad
 // It runs away to the left, and its waterline is guessed from (760, 361) to (1200, 621).
 pub const receding_wall = shape([(760, 100), (760, 360), (1200, 620), (1200, 0)])
 
+// A scene with one object of these strokes, whose id is 1.
+pub fn scene_of(strokes: [Stroke]) -> Scene {
+  var scene = Scene()
+  for stroke in strokes { scene.join(1, scene.add(stroke)) }
+  scene
+}
+
 // One wall that's shaded with rows of 200 short, slanting strokes, each of which touches others.
 pub fn hatched_wall(rows: Int) -> Scene {
   var scene = Scene()

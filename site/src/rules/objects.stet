@@ -72,12 +72,15 @@ pub fn Object.is_near(self, point: Point, reach: Int) -> Bool {
 
 pub fn Object.touches(self, stroke: Stroke) -> Bool { @strokes.any(own => own.touches(stroke)) }
 
-// Something in the sky has no hull.
+// Something in the sky has no hull. A flip must leave a hull as it was, or there would be a wake.
+// So the broadest nib counts at both ends, and a middle between two columns takes the lower row.
 pub fn Object.hull(self) -> Hull? {
-  bounds = @bounds()
-  if bounds.bottom < geometry.horizon { return none }
-  x = bounds.center().x
-  Hull { id: @id, x, waterline: @waterline.row_at(x), length: bounds.width() }
+  if @bounds().bottom < geometry.horizon { return none }
+  broadest = @strokes.map(stroke => stroke.radius).max() else panic("an object has strokes")
+  body = stroke.edges_of(@strokes).grown(broadest)
+  x = body.center().x
+  row = max(@waterline.row_at(x), @waterline.row_at(body.opposite(x)))
+  Hull { id: @id, x, waterline: row, length: body.width() }
 }
 
 // The object that shows at the point, or else the nearest one that's within `reach` of it.

@@ -1,4 +1,4 @@
-import ./helpers { block, line, receding_wall, through }
+import ./helpers { Course, block, line, receding_wall, scene_of, through }
 
 fn pole_and_palace() -> Scene {
   var scene = Scene()
@@ -50,4 +50,30 @@ test "a press finds what's nearer in its own column, and what was begun later wh
   expect objects.map(object => object.strokes) == [[barge], [receding_wall]]
   expect [979, 980, 982].map(x => at(objects, helpers.at(x, 460), 10)?.strokes == [barge])
     == [true, is_wall_first, false]
+}
+
+test "a flip mirrors an object's waterline, guessed or not, and leaves its hull as it was" (
+  first: Stroke,
+  rest: List<Stroke>,
+  course: Course?,
+) {
+  var scene = scene_of([first] + rest)
+  if course is some(set) { scene.set_waterline(1, set.line()) }
+  before = of(scene)[0]
+  scene.flip(1)
+  after = of(scene)[0]
+  expect after.hull() == before.hull() and after.is_set_by_hand == before.is_set_by_hand
+
+  edges = stroke.edges_of(before.strokes)
+  for x in 0..=geometry.width by 7 {
+    expect after.waterline.row_at(edges.left + edges.right - x) == before.waterline.row_at(x)
+  }
+}
+
+test "a flip leaves the hull where its middle falls between two columns of a steep line" {
+  var scene = scene_of([block(100, 200, 201, 400)])
+  scene.set_waterline(1, through([(100, 400), (201, 602)]))
+  before = of(scene)[0].hull()
+  scene.flip(1)
+  expect of(scene)[0].hull() == before and before?.waterline == 502
 }

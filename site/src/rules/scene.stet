@@ -266,18 +266,13 @@ fn Scene.allowed_shift(self, id: Int, dx: Int, dy: Int) -> (Int, Int) {
 // Turns an object over where it stands, with any waterline that was set by hand. One that would
 // land on itself is left alone, so that there's nothing to undo.
 pub fn Scene.flip(edit self, id: Int) {
-  edges = @edges_of(id)
+  edges = stroke.edges_of(@strokes_of(id))
   if @is_symmetric(id, edges) { return }
   for edit mark in @marks {
     if mark.owner == id { mark.stroke = mark.stroke.flipped(edges) }
   }
 
   if @hand_line(id) is some(line) { @put_hand_line(id, line.flipped(edges)) }
-}
-
-// The rectangle round the points that were drawn, whatever the nib.
-fn Scene.edges_of(self, id: Int) -> Bounds {
-  geometry.bounds_of(@strokes_of(id).flat_map(stroke => stroke.points))
 }
 
 fn Scene.is_symmetric(self, id: Int, edges: Bounds) -> Bool {

@@ -1,4 +1,4 @@
-import ./helpers { Course, block, line, shape, through }
+import ./helpers { Course, block, line, scene_of, shape, through }
 
 test "a waterline that was set by hand passes to the object that it's joined to" {
   var scene = Scene()
@@ -84,13 +84,6 @@ test "a saved line whose knots don't run from left to right isn't read" {
   saved = `{"hand_lines":[[0,410]],"hand_knots":[[0,[{"x":5,"y":400},{"x":6,"y":410}]]]}`
   expect json.try_decode<Scene>(saved)?.hand_line(0) == through([(5, 400), (6, 410)])
   expect json.try_decode<Scene>(saved.replace("6", "5")) is none
-}
-
-// A scene with one object of these strokes, whose id is 1.
-fn scene_of(strokes: [Stroke]) -> Scene {
-  var scene = Scene()
-  for stroke in strokes { scene.join(1, scene.add(stroke)) }
-  scene
 }
 
 test "a flip trades the outermost points' columns, whatever the nibs, and turns a hand-set line" {

@@ -22,6 +22,11 @@ pub fn bounds_of(strokes: [Stroke]) -> Bounds {
   bounds
 }
 
+// The rectangle round the points that were drawn, whatever the nibs.
+pub fn edges_of(strokes: [Stroke]) -> Bounds {
+  geometry.bounds_of(strokes.flat_map(stroke => stroke.points))
+}
+
 // A dot is one segment, of no length.
 pub fn Stroke.segments(self) -> List<Segment> {
   is_closed = @kind == :shape or @points.size == 1
