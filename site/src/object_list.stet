@@ -78,8 +78,12 @@ view Controls(object: Object) {
   </div>
   <div class="controls shaping">
     <button class="small" on.click={sketch.flip_selected()}>
-      <Icon name={icons.flip_horizontal_2}/>
+      <Icon name={icons.arrow_left_right}/>
       "Flip"
+    </button>
+    <button class="small" on.click={sketch.copy_selected()}>
+      <Icon name={icons.copy_icon}/>
+      "Copy"
     </button>
   </div>
 }

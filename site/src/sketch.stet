@@ -161,6 +161,12 @@ pub fn flip_selected() {
   commit(next)
 }
 
+pub fn copy_selected() {
+  var next = copy @scene
+  twin = next.duplicate(@selected_id else return) else return
+  accept(Outcome { scene: next, subject: twin })
+}
+
 pub fn remove_selected() {
   var next = copy @scene
   next.remove(@selected_id else return)

@@ -149,6 +149,7 @@ type Control =
   | add_bend
   | make_level
   | flip
+  | duplicate
   | arrow
   | delete
   | overrule
@@ -178,6 +179,7 @@ fn use(tab: BrowserTab, control: Control) {
     :add_bend => tab.tap("Add a bend")
     :make_level => tab.tap("Make level")
     :flip => tab.tap("Flip")
+    :duplicate => tab.tap("Copy")
     :arrow => tab.press("down")
     :delete => tab.press("delete")
     :overrule => tab.tap("Keep it apart")

@@ -12,6 +12,7 @@ type Change =
   | set_waterline
   | bend_waterline
   | flip_object
+  | copy_object
   | erase_stroke
   | remove_object
   | mark_land
@@ -28,6 +29,7 @@ fn make(tab: BrowserTab, change: Change) {
     :set_waterline => drag(tab, "Waterline", [(450, 440), (450, 560)])
     :bend_waterline => drag(tab, "Waterline", [(600, 561), (620, 520)])
     :flip_object => tab.click("Flip")
+    :copy_object => tab.click("Copy")
     :erase_stroke => drag(tab, "Erase", [(340, 360)])
     :remove_object => {
       tab.click("Sketch 2")

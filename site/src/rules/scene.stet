@@ -6,6 +6,9 @@ import ./geometry { Bounds, Level }
 import ./stroke { Stroke }
 import ./waterline { Knots, Waterline }
 
+// A copy stands this far to one side of its original.
+const copy_gap = 40
+
 // Each stroke is kept once, with the id of its one object. An object is just the strokes that have
 // its id, so it can't be empty or share one.
 pub data Mark { stroke: Stroke, owner: Int }
@@ -278,6 +281,24 @@ pub fn Scene.flip(edit self, id: Int) {
 fn Scene.is_symmetric(self, id: Int, edges: Bounds) -> Bool {
   if @hand_line(id) is some(line) and line.flipped(edges) != line { return false }
   @marks.all(mark => mark.owner != id or mark.stroke.is_symmetric(edges))
+}
+
+// Makes a copy of an object beside it, and returns the copy's id. There's none if the object isn't
+// there.
+pub fn Scene.duplicate(edit self, id: Int) -> Int? {
+  if not @has(id) { return none }
+  strokes = @strokes_of(id)
+  across = shift_of_copy(stroke.edges_of(strokes))
+  twin = @next_id
+  @next_id += 1
+  @marks.append(strokes.map(stroke => Mark { stroke: stroke.shifted(across, 0), owner: twin }))
+  if @hand_line(id) is some(line) { @put_hand_line(twin, line.shifted(across, 0)) }
+  twin
+}
+
+fn shift_of_copy(edges: Bounds) -> Int {
+  if edges.right + copy_gap <= geometry.width { return copy_gap }
+  if edges.left >= copy_gap { -copy_gap } else { 0 }
 }
 
 // Takes one stroke away. The rest of its object keeps any waterline that was set by hand.

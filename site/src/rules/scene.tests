@@ -136,3 +136,32 @@ test "flipping twice gives back the very sketch that was saved" (
   for _ in 0..2 { scene.flip(1) }
   expect json.encode(scene) == saved
 }
+
+test "a copy goes 40 to the right, or else to the left, or else stays, by its points and not its ink" {
+  for (left, right, shift) in [(0, 1160, 40), (40, 1160, 40), (40, 1161, -40), (39, 1161, 0)] {
+    var scene = scene_of([line([(left, 400), (500, 400)]), block(500, 300, right, 400)])
+    expect scene.duplicate(1) == 2
+    expect scene.strokes_of(2) == [
+      line([(left + shift, 400), (500 + shift, 400)]),
+      block(500 + shift, 300, right + shift, 400),
+    ]
+  }
+}
+
+test "a copy has a name and a hand-set line of its own, even one that runs off the sheet" {
+  var scene = scene_of([block(100, 300, 200, 400)])
+  scene.rename(1, "Palace")
+  expect scene.duplicate(1) == 2 and scene.hand_line(2) is none
+  scene.set_waterline(1, through([(50, 380), (1200, 700)]))
+  expect scene.duplicate(1) == 3 and scene.hand_line(3) == through([(90, 380), (1240, 700)])
+  expect [1, 2, 3].map(id => scene.name_of(id)) == ["Palace", "Sketch 2", "Sketch 3"]
+  scene.remove(1)
+  expect scene.hand_line(3) == through([(90, 380), (1240, 700)])
+}
+
+test "an object that isn't there is neither flipped nor copied" {
+  before = scene_of([line([(100, 300), (200, 400)])])
+  var scene = copy before
+  scene.flip(2)
+  expect scene.duplicate(2) is none and scene == before
+}
