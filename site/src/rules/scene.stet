@@ -266,29 +266,141 @@ fn Scene.allowed_shift(self, id: Int, dx: Int, dy: Int) -> (Int, Int) {
   (across, line.allowed_drop(down))
 }
 
+// These are the columns of the leftmost and the rightmost points that were drawn in the object.
+spec fn Scene.spans(self, id: Int, left: Int, right: Int) -> Bool {
+  (every mark in @marks {
+    mark.owner != id or every point in mark.stroke.points { left <= point.x <= right }
+  })
+    and @reaches(id, left)
+    and @reaches(id, right)
+}
+
+spec fn Scene.reaches(self, id: Int, x: Int) -> Bool {
+  any mark in @marks {
+    mark.owner == id and any point in mark.stroke.points { point.x == x }
+  }
+}
+
+fn Scene.edges_of(self, id: Int) -> Bounds {
+  claim if @has(id) { @spans(id, result.left, result.right) }
+
+  stroke.edges_of(@strokes_of(id))
+}
+
+// Every stroke is still in its place and its object. Every object but this one has the strokes, the
+// waterline and the name that it had, and the land is as it was.
+spec fn leaves_others(before: Scene, after: Scene, id: Int) -> Bool {
+  after.land == before.land
+    and after.marks.size >= before.marks.size
+    and (every i, mark in before.marks {
+      after.marks[i].owner == mark.owner and (mark.owner == id or after.marks[i] == mark)
+    })
+    and (every other: Int {
+      other == id or after.hand_line(other) == before.hand_line(other)
+    })
+    and identical(after.names, before.names)
+}
+
+// The object's strokes, and any waterline that it was given by hand, have been turned over between
+// these columns.
+spec fn is_flipped(before: Scene, after: Scene, id: Int, left: Int, right: Int) -> Bool {
+  (every i, mark in before.marks {
+    mark.owner != id or stroke.is_mirrored(mark.stroke, after.marks[i].stroke, left, right)
+  })
+    and match before.hand_line(id) {
+      some(line) =>
+        after.hand_line(id) is some(now) and waterline.is_mirrored(line, now, left, right)
+      none => after.hand_line(id) is none
+    }
+}
+
 // Turns an object over where it stands, with any waterline that was set by hand. One that would
 // land on itself is left alone, so that there's nothing to undo.
 pub fn Scene.flip(edit self, id: Int) {
-  edges = stroke.edges_of(@strokes_of(id))
+  spec sides = (old self).edges_of(id)
+  claim leaves_others(old self, self, id) and @marks.size == old @marks.size
+  claim if @has(id) { @spans(id, sides.left, sides.right) }
+  claim identical(self, Scene { ..old self, marks: @marks, hand_knots: @hand_knots })
+  claim every other: Int {
+    knots = (old @hand_knots).get(other)
+    is_turned = other == id and not (old self).is_symmetric(id, sides)
+    @hand_knots.get(other)
+      == if is_turned { knots.map(it => waterline.flipped(it, sides)) } else { knots }
+  }
+
+  claim if (old self).is_symmetric(id, sides) {
+    identical(self, old self)
+  } else {
+    is_flipped(old self, self, id, sides.left, sides.right)
+  }
+
+  edges = @edges_of(id)
   if @is_symmetric(id, edges) { return }
   for edit mark in @marks {
     if mark.owner == id { mark.stroke = mark.stroke.flipped(edges) }
   }
 
-  if @hand_line(id) is some(line) { @put_hand_line(id, line.flipped(edges)) }
+  if edit @hand_knots.get(id) is some(knots) { knots = waterline.flipped(knots, edges) }
 }
 
 fn Scene.is_symmetric(self, id: Int, edges: Bounds) -> Bool {
-  if @hand_line(id) is some(line) and line.flipped(edges) != line { return false }
+  if @hand_knots.get(id) is some(knots) and waterline.flipped(knots, edges) != knots {
+    return false
+  }
+
   @marks.all(mark => mark.owner != id or mark.stroke.is_symmetric(edges))
+}
+
+// Flipping an object twice gives back exactly the scene that there was.
+pub fn flipped_twice(scene: Scene, id: Int) -> Scene {
+  claim result == scene
+
+  var after = copy scene
+  after.flip(id)
+  spec once = after
+  spec edges = scene.edges_of(id)
+  spec again = once.edges_of(id)
+  after.flip(id)
+  prove scene.is_symmetric(id, edges) or (again.left, again.right) == (edges.left, edges.right)
+  prove scene.is_symmetric(id, edges) or not once.is_symmetric(id, again)
+  prove after.marks == scene.marks
+  prove after.hand_knots == scene.hand_knots
+  after
+}
+
+// Every point of the object would be on the sheet, if it were this far to the right.
+spec fn fits(scene: Scene, id: Int, dx: Int) -> Bool {
+  every mark in scene.marks { mark.owner != id or mark.stroke.has_room(dx, 0) }
+}
+
+// The scene ends with a new object. It has just this one's strokes, in their order, and any
+// waterline that was set by hand, all dx to the right.
+spec fn is_copied(before: Scene, after: Scene, id: Int, twin: Int, dx: Int) -> Bool {
+  strokes = before.strokes_of(id)
+  not before.has(twin)
+    and after.marks.size == before.marks.size + strokes.size
+    and (every i, original in strokes {
+      mark = after.marks[before.marks.size + i]
+      mark.owner == twin and stroke.is_translated(original, mark.stroke, dx, 0)
+    })
+    and match before.hand_line(id) {
+      some(line) => after.hand_line(twin) is some(now) and waterline.is_translated(line, now, dx, 0)
+      none => after.hand_line(twin) is none
+    }
 }
 
 // Makes a copy of an object beside it, and returns the copy's id. There's none if the object isn't
 // there.
 pub fn Scene.duplicate(edit self, id: Int) -> Int? {
+  claim (result is not none) == (old self).has(id)
+  claim match result {
+    some(twin) => is_copied(old self, self, id, twin, (old self).shift_of_copy(id))
+      and leaves_others(old self, self, twin)
+    none => identical(self, old self)
+  }
+
   if not @has(id) { return none }
-  strokes = @strokes_of(id)
-  across = shift_of_copy(stroke.edges_of(strokes))
+  (strokes, across) = (@strokes_of(id), @shift_of_copy(id))
   twin = @next_id
   @next_id += 1
   @marks.append(strokes.map(stroke => Mark { stroke: stroke.shifted(across, 0), owner: twin }))
@@ -296,7 +408,14 @@ pub fn Scene.duplicate(edit self, id: Int) -> Int? {
   twin
 }
 
-fn shift_of_copy(edges: Bounds) -> Int {
+fn Scene.shift_of_copy(self, id: Int) -> Int {
+  claim if @has(id) {
+    result == if fits(self, id, 40) { 40 } else if fits(self, id, -40) { -40 } else { 0 }
+  }
+
+  claim every stroke in @strokes_of(id) { stroke.has_room(result, 0) }
+
+  edges = @edges_of(id)
   if edges.right + copy_gap <= geometry.width { return copy_gap }
   if edges.left >= copy_gap { -copy_gap } else { 0 }
 }

@@ -88,17 +88,57 @@ pub fn Stroke.shifted(self, dx: Int, dy: Int) -> Stroke {
   Stroke { ..self, points: @points.map(point => geometry.point_near(point.x + dx, point.y + dy)) }
 }
 
+// It's the same stroke, with every point on its row, and as far from `right` as it was from `left`.
+pub spec fn is_mirrored(before: Stroke, after: Stroke, left: Int, right: Int) -> Bool {
+  (after.kind, after.color, after.radius) == (before.kind, before.color, before.radius)
+    and after.points.size == before.points.size
+    and every i, point in before.points {
+      right - after.points[i].x == point.x - left and after.points[i].y == point.y
+    }
+}
+
 // The same stroke, turned over from left to right between these edges.
 pub fn Stroke.flipped(self, edges: Bounds) -> Stroke {
+  claim is_mirrored(self, result, edges.left, edges.right)
+
   Stroke { ..self, points: @points.map(point => Point { ..point, x: edges.opposite(point.x) }) }
 }
 
 // Whether flipping would lay it on its own path.
-pub fn Stroke.is_symmetric(self, edges: Bounds) -> Bool { @flipped(edges).path() == @path() }
+pub fn Stroke.is_symmetric(self, edges: Bounds) -> Bool {
+  claim if result {
+    every point in @points {
+      any twin in @points {
+        edges.right - twin.x == point.x - edges.left and twin.y == point.y
+      }
+    }
+  }
+
+  @flipped(edges).path() == @path()
+}
 
 // Its segments, in a form that doesn't depend on where the pen began or which way round it went.
 fn Stroke.path(self) -> List<(Int, Int, Int, Int)> {
+  claim every point in @points {
+    any step in result {
+      (step.0, step.1) == (point.x, point.y) or (step.2, step.3) == (point.x, point.y)
+    }
+  }
+
+  claim every step in result {
+    (any point in @points { (step.0, step.1) == (point.x, point.y) })
+      and any point in @points { (step.2, step.3) == (point.x, point.y) }
+  }
+
   forward = @segments().map(it => (Int(it.from.x), Int(it.from.y), Int(it.to.x), Int(it.to.y)))
+  prove every i, point in @points {
+    if i < forward.size {
+      (forward[i].0, forward[i].1) == (point.x, point.y)
+    } else {
+      (forward[i - 1].2, forward[i - 1].3) == (point.x, point.y)
+    }
+  }
+
   backward = forward.map(it => (it.2, it.3, it.0, it.1))
   [forward.sorted(), backward.sorted()].min() else panic("there are two ways round")
 }

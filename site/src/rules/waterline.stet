@@ -178,8 +178,22 @@ pub fn Waterline.shifted(self, dx: Int, dy: Int) -> Waterline {
   }
 }
 
-// The same line, turned over from left to right between these edges.
-pub fn Waterline.flipped(self, edges: Bounds) -> Waterline {
-  :through(knots) = self else return self
-  :through(knots.reversed().map(knot => Knot { ..knot, x: edges.opposite(knot.x) }))
+// It's the same line, with every point on its row, and as far from `right` as it was from `left`.
+pub spec fn is_mirrored(before: Waterline, after: Waterline, left: Int, right: Int) -> Bool {
+  match before {
+    :level(_) => after == before
+    :through(knots) => after is :through(turned)
+      and turned.size == knots.size
+      and every i, knot in knots {
+        twin = turned[knots.size - 1 - i]
+        right - twin.x == knot.x - left and twin.y == knot.y
+      }
+  }
+}
+
+// A line's knots, turned over from left to right between these edges.
+pub fn flipped(knots: Knots, edges: Bounds) -> Knots {
+  claim is_mirrored(:through(knots), :through(result), edges.left, edges.right)
+
+  knots.reversed().map(knot => Knot { ..knot, x: edges.opposite(knot.x) })
 }
