@@ -165,3 +165,11 @@ test "an object that isn't there is neither flipped nor copied" {
   scene.flip(2)
   expect scene.duplicate(2) is none and scene == before
 }
+
+test "a large object doesn't take long to copy or flip" {
+  set_time_limit(30s)
+  var scene = helpers.hatched_wall(5)
+  twin = try scene.duplicate(1)
+  scene.flip(twin)
+  expect scene.strokes_of(twin).size == 1001 and scene.strokes_of(twin)[0] == line([(1133, 100)])
+}
