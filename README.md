@@ -58,8 +58,8 @@ columns, and everything keeps its row. It keeps its name, its paints and the ord
 
 - Its waterline turns over with it. One that was set by hand stays so, and a guess is still a guess.
 - A second Flip gives back exactly the sketch that there was.
-- It changes nothing if every stroke, and any hand-set line, would land on itself, as a plain block
-  or an upright pole does. Two windows that trade places are a change.
+- It changes nothing if every stroke, and any hand-set line, would land on itself point for point,
+  as a plain block or an upright pole does. Two windows that trade places are a change.
 
 **Copy** makes a second object 40 pixels to the right. If a drawn point would then be off the sheet,
 it goes 40 to the left, or else in the same place.
@@ -86,6 +86,7 @@ it has ink in. A string is stretched taut under its ink that's below the horizon
 steeper than two down for one across are dropped. What's left is its waterline, to within 3 rows.
 If that varies by 24 rows or less, or the object isn't a building, the guess is level. That's at its
 lowest ink, leaving out a short, thin dip such as an oar, or at the horizon for a thing in the sky.
+The guess is the same whichever way an object faces.
 
 The guess has limits, and where it's wrong the line can be set by hand:
 
@@ -170,12 +171,25 @@ set by hand in place of a guess, and that no gesture takes it away from a stroke
   goes the whole way if there's room, and never too far or backward. That it otherwise goes right up
   to the edge is only tested.
 
-The compiler checks that only a gesture, the slider and the two buttons can set one. Only tested are
-the guess itself, in part against a plain model of the string, where a level line's points are,
-which line or point a press picks, which line the slider and the buttons store, and that the page
-keeps each outcome and never goes back to an older scene, except by Undo. That includes a change
-from another tab, a reload, and a sketch that an older page saved. No test kills the browser, but
-one checks that the sketch is in the storage that Stet restores.
+The compiler checks that only a gesture, the slider, Add a bend and Make level can set a new one.
+Only tested are the guess itself, in part against a plain model of the string, where a level line's
+points are, which line or point a press picks, which line the slider and those buttons store, and
+that the page keeps each outcome and never goes back to an older scene, except by Undo. That
+includes a change from another tab, a reload, and a sketch that an older page saved. No test kills
+the browser, but one checks that the sketch is in the storage that Stet restores.
+
+**Two flips give back the sketch, and Flip and Copy leave everything else alone.** It's proved that
+flipping an object twice gives back the same scene. It's proved that neither changes the land, any
+name, which object a stroke is in, or any other object's strokes or hand-set line, and that Copy
+doesn't change the original.
+
+- Flip mirrors every point of the object, and of a hand-set line, between its outermost points. It
+  leaves the object alone only if those points are already their own mirror image.
+- Copy adds one new object after all the others, with just the original's strokes in their order,
+  and any hand-set line. All of that is 40 to the right, 40 to the left or in place, by the rule.
+
+Only tested are just which objects land on themselves, that a guessed line and the picture are
+mirrored, the copy's name and selection, that there's no wake, and the buttons themselves.
 
 **Empty canal and Bring back last sketch never lose a drawing.** It's proved that each keeps what
 was on the sheet, unless that was empty or the untouched sample, that work on the sheet leaves the
@@ -225,7 +239,8 @@ that a newly opened page saves, so that nothing stale is kept. Undo and the cont
 too.
 
 The proofs are about calls that return, so they don't rule out a panic, and they say nothing of
-speed. A test has each tool cross an object of 1,000 strokes within a time limit.
+speed. Tests have each tool cross an object of 1,000 strokes, and flip and copy it, within a time
+limit.
 
 ## The code
 
@@ -240,6 +255,7 @@ All of it is in site/src, with each file's tests beside it.
 | sketch.stet | The page's state and its history |
 | keeping.tests, selecting.tests | Page tests of the kept sketch and of the selection |
 | perspective.tests, bending.tests | Page tests of lines that slope, and of shaping them by hand |
+| flipping.tests, copying.tests | Page tests of Flip and Copy |
 | traveler.tests, png.tests | The steps that page tests take, and a reader for the saved picture |
 | the rest | The views, starting at app.stet |
 
