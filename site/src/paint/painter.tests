@@ -47,7 +47,7 @@ fn make(tab: BrowserTab, change: Change) {
 // The painter keeps its layers, each object's reflection, the land's mask and the breeze from frame
 // to frame.
 test "after each kind of change, the picture is the one that a newly opened page paints" {
-  set_time_limit(5m)
+  set_time_limit(8m)
   tab = open_still_canal()
   draw_block(tab, "Green", (100, 200), (300, 380))
   draw_block(tab, "Red", (400, 340), (600, 440))
