@@ -141,106 +141,123 @@ The brief leaves these open.
 
 ## The rules, and how they're checked
 
-The proofs about the scene go as far as `Gesture.outcome`, which the page calls for every drag, and
-the changes that the keys and the list's controls make. Those about the water go as far as
-`Water.picture`, whose bytes the page puts on a canvas. What the browser draws is only tested.
+The proofs are about what a given change does to a sketch, and about the water's pixels. These gaps
+are shared by all the rules:
 
-**Every stroke belongs to exactly one object.** A stroke is stored once, with one owner. It's proved
-that the list of objects has every stroke's owner just once, each with its own strokes in the order
-they were drawn, and no others. It's proved that drawing adds just the one stroke, that no gesture
-but the eraser loses any, and that the eraser takes just the strokes that its sweep has listed.
-It's proved that a stroke merges no objects but those that it touches, and that erasing merges none.
-What counts as touching, which object a stroke joins or stands apart from, which pieces an erased
-one leaves, and which strokes a sweep lists are only tested.
+- It's only tested that each press, key and button asks for the right change to the right object,
+  and that the page shows and saves the result. So are Undo, a reload, a full store, other tabs, and
+  sketches that an older page saved. No test kills the browser, but one checks that the sketch is in
+  the storage that Stet restores.
+- What counts as touching, or as ink under the pointer, is only tested. So is all that the browser
+  draws.
+- The proofs don't rule out a panic, and say nothing of speed. Tests have each tool cross an object
+  of 1,000 strokes, and flip and copy it, within a time limit.
 
-**A waterline set by hand is never guessed again, and keeps its shape.** It's proved that a line is
-straight between its points and level beyond its ends, that the list of objects uses one that was
-set by hand in place of a guess, and that no gesture takes it away from a stroke that remains:
+REVIEWS.md lists the known bugs.
 
+**Every stroke belongs to exactly one object.** It's proved that:
+
+- Each object is listed once, with just its own strokes, in the order they were drawn.
+- Drawing adds just the one stroke, and merges no objects but those that it touches.
+- No tool but the eraser loses a stroke. That takes just the ones it picked, and merges no objects.
+
+Only tested are which object a stroke joins, which strokes the eraser picks, and which pieces it
+leaves.
+
+**A waterline set by hand is never guessed again, and keeps its shape.** It's proved that:
+
+- A line is straight between its points, and level beyond its ends.
+- A hand-set line is used in place of a guess, and no tool takes it from a stroke that remains.
 - Drawing, marking land and erasing leave it on the same row in every column, and never store a
-  guess in its place. So objects whose lines differ in any column never join. Drawing passes one on
-  to no object that the stroke doesn't touch. Overruling is proved to keep those that were there
-  before the stroke.
-- Dragging a waterline shifts every point of that one line as far as the pointer went, or until one
-  meets row 310 or 750.
-- Dragging a point moves that point alone, and stops it on the water and a column short of its
-  neighbors. How it follows the pointer is only tested.
+  guess as if it were set by hand. So two objects whose hand-set lines differ never join.
+- Keep it apart and Join them keep the lines that were there before the stroke. A stroke passes a
+  line on to no object that it doesn't touch.
+- Dragging a line shifts all its points as far up or down as the pointer went, or until one meets
+  row 310 or 750. Dragging a point moves that one alone, and stops it on the water and a column
+  short of its neighbors.
 - Add a bend keeps every point, and adds one on the line, in the middle of the leftmost widest
   piece.
-- A move shifts every point of the line and of the object by the same amount, and nothing else. It
-  goes the whole way if there's room, and never too far or backward. That it otherwise goes right up
-  to the edge is only tested.
+- A move shifts the object and its line by the same amount, and nothing else. It goes the whole way
+  if there's room, and never too far or backward.
 
-The compiler checks that only a gesture, the slider, Add a bend and Make level can set a new one.
-Only tested are the guess itself, in part against a plain model of the string, where a level line's
-points are, which line or point a press picks, which line the slider and those buttons store, and
-that the page keeps each outcome and never goes back to an older scene, except by Undo. That
-includes a change from another tab, a reload, and a sketch that an older page saved. No test kills
-the browser, but one checks that the sketch is in the storage that Stet restores.
+The compiler checks that only a drag, the slider, Add a bend and Make level can set a line, though a
+join, an erasure, a move, Flip and Copy carry one along. Only tested are the guess itself, where a
+level line's points are, how a point follows the pointer, what the slider and Make level do to a
+line, and that a move with too little room goes right up to the edge.
 
-**Two flips give back the sketch, and Flip and Copy leave everything else alone.** It's proved that
-flipping an object twice gives back the same scene. It's proved that neither changes the land, any
-name, which object a stroke is in, or any other object's strokes or hand-set line, and that Copy
-doesn't change the original.
+**Two flips give back the sketch, and Flip and Copy leave everything else alone.** It's proved that:
 
-- Flip mirrors every point of the object, and of a hand-set line, between its outermost points. It
-  leaves the object alone only if those points are already their own mirror image.
+- Flipping an object twice gives back exactly the sketch that there was.
+- Neither button changes the land, any name, which object a stroke is in, or any other object's
+  strokes or hand-set line. Copy doesn't change the original.
+- Flip either mirrors every point of the object and of its hand-set line, between the object's
+  outermost points, or changes nothing at all.
 - Copy adds one new object after all the others, with just the original's strokes in their order,
-  and any hand-set line. All of that is 40 to the right, 40 to the left or in place, by the rule.
+  and any hand-set line. It's 40 to the right if that fits, or else 40 to the left, or else in
+  place.
 
-Only tested are just which objects land on themselves, that a guessed line and the picture are
-mirrored, the copy's name and selection, that there's no wake, and the buttons themselves.
+It's only tested that Flip changes nothing just when the object is its own mirror image. So are the
+mirroring of a guessed line and of the picture, the copy's name and selection, and that there's no
+wake.
 
-**Empty canal and Bring back last sketch never lose a drawing.** It's proved that each keeps what
-was on the sheet, unless that was empty or the untouched sample, that work on the sheet leaves the
-kept sketch alone, and that it comes back exactly as it was. It's proved that an empty sheet or the
-untouched sample never takes its place. Those proofs are about `Desk`, which holds the two sketches.
-That the buttons use it, and what Undo, a reload, a full store and other tabs do, are only tested,
-in part against a plain model.
+**The last drawing that was cleared can be brought back.** It's proved that:
 
-**Nothing is selected once the whole sketch is replaced.** It's proved that replacing a sketch
-changes its number, and that a selection can't follow into a sketch with another number. That the
-page checks after every change, and what stays selected within a sketch, are only tested.
+- Empty canal and Bring back last sketch each keep what was on the sheet, unless that was empty or
+  the untouched sample. Those two never take the kept sketch's place.
+- Work on the sheet leaves the kept sketch alone, and it comes back exactly as it was.
 
-**In every column, nearer objects and their reflections cover farther ones.** It's proved that the
-list goes by each line's lowest row, and that the order for painting never has an object after one
-whose line is lower in that column. It's proved that a press with Move on any ink picks an object
-that has ink there, and that no other such object's line is lower there.
+Only one sketch is kept, so clearing another drops it. And a sample that looks untouched may not
+count as such. If an object was added to it and then removed, other than by Undo, clearing it drops
+the kept sketch too.
 
-A reflection is cut into strips. It's proved that each column is in just one, which starts from the
-line's row there, and that the water keeps all the strips that it's given, from far to near. It's
-proved that every pixel of the water's picture that isn't land is all the strips, laid over each
-other in that order, and then mixed with open water by the ripple there. Where a reflection is
-solid, the pixel is proved to be what it would be with no farther ones. That the page gives the
-water every reflection with its own line, that it paints the objects in their order, which wins a
-tie, what Erase picks, and how see-through pixels blend are only tested.
+**Nothing is selected once the whole sketch is replaced.** It's proved that a selection can't carry
+over to the sketch that Empty canal, Show the sample or Bring back last sketch puts on the sheet.
+It's only tested that the page checks this after every change, and what stays selected within a
+sketch.
 
-**No reflection ever appears on land.** It's proved that the water's picture is empty at every pixel
-where the land's mask has any ink, whatever the reflections, the breeze and the wake are. It's
-proved that no change to an object alters the land, and that a sweep takes just the quays that it
-has listed, or none if it took a stroke. The compiler checks that nothing but the eraser takes one
-quay away, though Undo and the buttons replace the whole scene. Which quays a sweep lists is only
-tested. So are the mask and the quay, which the browser draws: those tests compare saved pictures,
-pixel by pixel. The reflections of the quays' walls are only tested too.
+**In every column, nearer objects and their reflections cover farther ones.** It's proved that:
 
-**Reflections and streaks.** It's proved that no ripple lifts a strip of a reflection above its
-waterline or takes it to another strip's columns, that calm water shows an object's mirrored image
-unshifted, that the same slope never shifts or tears a reflection less when it's nearer, and that
-every lamp among an object's strokes is found. Only tested are the mirroring, that the foreground
-breaks up strictly more, that each lamp makes a streak that glints, and the wake.
+- The list goes by each line's lowest row.
+- In each column, the order for painting never puts an object over one whose line is lower there.
+- Of the objects with ink at a point, the one that's picked has the lowest line there.
+- In each column, a reflection starts from its line's row.
+- Every pixel of the water shows all the reflections that it was given, with the nearer laid over
+  the farther, and then the ripple's share of open water. A solid reflection hides all the farther
+  ones.
 
-**The water takes its color from the time of day.** It's proved that the water takes the tones of
-the light that it's given. What those tones are, and that the page gives it the chosen light, are
-only tested: on four rows of the screen after every change of light, and in the saved picture.
+It's only tested that the page gives the water every reflection with its own line, paints in that
+order, and has Move take the object that's picked. So are which wins a tie, what Erase picks, and
+how see-through pixels blend.
+
+**No reflection ever appears on land.** It's proved that:
+
+- The water's picture is empty at every pixel that it's told is land, whatever the reflections, the
+  breeze and the wake are.
+- No change to an object alters the land.
+- The eraser takes just the quays that it picked, or none if it took a stroke.
+
+The compiler checks that nothing else takes a quay away, though Undo and the buttons replace the
+whole sketch. Only tested are which pixels a quay covers, by comparing saved pictures pixel by
+pixel, which quays the eraser picks, and the reflections of their walls.
+
+**Reflections and streaks.** It's proved that:
+
+- No ripple lifts a reflection above its waterline, in any column.
+- Where there's no ripple, an object's reflection isn't shifted.
+- By the rule for ripples, the same wave never shifts or tears a reflection less when it's nearer.
+- Every lamp among an object's strokes is found.
+
+It's only tested that the water follows that rule, so that the foreground really breaks up more. So
+are the mirroring, that no breeze means no ripples, that each lamp makes a streak that glints, and
+the wake.
+
+**The water takes its color from the time of day.** It's proved only that giving the water a light
+sets its colors. That they're right, and stay so, is tested on four rows of the screen after every
+change of light, and in the saved picture.
 
 **The saved picture** is only tested. The tests decode it, and compare its objects, quays and
 reflections with the screen's. They also check that after each kind of change it's the same file
-that a newly opened page saves, so that nothing stale is kept. Undo and the controls are only tested
-too.
-
-The proofs are about calls that return, so they don't rule out a panic, and they say nothing of
-speed. Tests have each tool cross an object of 1,000 strokes, and flip and copy it, within a time
-limit.
+that a newly opened page saves, so that nothing stale is kept.
 
 ## The code
 
