@@ -73,3 +73,96 @@ These look deliberate, but could hurt. I saw each of them.
 - **Should Empty canal make room when the store is full?** Five copies of an object of 1,000 long
   strokes fill it. The cleared sketch is still kept, so a new drawing of one block can't be saved
   either, and a reload loses it. The page does say that it couldn't save, but not what to do.
+
+## 2027-01-09, a second look
+
+I drove the same page in a real Chromium, and looked where the review above didn't.
+
+- The picture against a plain model, at about 110,000 points in 40 calm scenes with a quay and five
+  hand-set lines that cross. They agreed, but for a blend in one column where two lines cross.
+- Drawing a rope and erasing it, between all 55 pairs of the sample's objects and 40 pairs of houses
+  with guessed lines. Every stroke ended up with the same others as before.
+- 1,000 separate objects, 40,000 points of scribble, 100 quays and 1,000 lamps. The lamps were the
+  slowest, at a quarter of a second for each move of the pointer.
+- Pressing a button again without moving, the keys wherever the focus is, a slide that reorders the
+  list, a second finger, windows from 320 pixels wide up, and high contrast.
+- Coming back by the Back button, storage that's blocked or cut short, and a lost graphics process.
+
+I found five more bugs. The first loses work, and the last two are small. Each case begins on an
+empty canal with the Medium nib, in a window of 1500 by 950, unless it says otherwise.
+
+### 4. Redo moves from under the pointer, and the next click loses the drawing
+
+1. Draw a block from (100, 150) to (450, 420), and press Empty canal.
+2. Draw a block from (600, 200) to (800, 420), and a line from (900, 400) to (900, 600).
+3. Press Undo three times, to look at the first block.
+4. Point at Redo, 16 pixels from its right edge, and click twice without moving the mouse.
+
+**Right:** two steps are redone, and a third click finishes the drawing from step 2. README.md says
+that Undo and Redo go through Empty canal like any other step.
+
+**Seen:** the first click empties the sheet, and Undo and Redo jump 30 pixels to the left. So the
+second lands on Show the sample, and Redo is disabled. The drawing from step 2 is gone for good,
+since neither Undo nor Bring back last sketch has it.
+
+Undo does the same. Draw two blocks, and keep clicking 16 pixels from its right edge. Once the sheet
+is empty the pointer is on Redo, so the first block comes and goes for ever. At a phone's width the
+buttons stay put.
+
+### 5. The picture stays broken after the browser's graphics restart
+
+A browser wipes its canvases when its graphics process restarts, as after a driver's reset. I ran
+Chromium with `--enable-gpu --use-angle=swiftshader --enable-unsafe-swiftshader
+--ignore-gpu-blocklist --enable-gpu-rasterization`.
+
+1. Open the sample, in a window of 1280 by 800 with two device pixels to each.
+2. Send DevTools' command `Browser.crashGpuProcess`, and wait ten seconds.
+3. Choose Night, and draw a line from (900, 600) to (900, 700).
+
+**Right:** the picture is as it was, since the browser gives the canvas back and the sketch is whole.
+
+**Seen:** after step 2 there's only water, with reflections of things that aren't there. The objects
+and the land come back at the next stroke, and the sky at a change of light. But the picture stays
+shrunk to 61%, in the top left corner, so the new line shows far from the pointer. Nothing says
+what's wrong. A reload mends it, at the cost of Undo.
+
+### 6. Erasing a mooring rope gives the gondola the pole's name
+
+1. On the sample, draw a line from (278, 520) to (460, 535), which ties the Gondola to the Blue pole.
+2. Erase it at (370, 528).
+
+**Right:** the pole is still Blue pole, and the gondola is Gondola, or at least has a new name.
+
+**Seen:** the gondola is listed as Blue pole, and the pole as Sketch 11. That's saved, and there's no
+way to rename either.
+
+### 7. Escape doesn't give up a stroke that's drawn with Shift
+
+Hold Shift, drag the Pen from (600, 500) to (700, 500), press Escape, and then let go of the mouse
+and of Shift.
+
+**Right:** nothing is drawn, as without Shift. README.md says that "Escape gives up a gesture".
+
+**Seen:** the stroke is drawn and saved.
+
+### 8. The paints are blank in high contrast
+
+Open the page with forced colors, as in a Windows contrast theme. I used Chromium's emulation.
+
+**Right:** each paint shows its color, and each nib its size, since that's all there is to pick by.
+
+**Seen:** all but the chosen paint are the same white circle, and all but the chosen nib are empty.
+
+### For the owner to decide
+
+README.md allows these, or doesn't say. I saw each of them.
+
+- **Should a stripe on a pole be able to join the palace behind it?** Draw a block from (300, 100) to
+  (800, 420), a pole as a block from (540, 300) to (560, 600), and a line from (534, 340) to
+  (566, 340). It overshoots the pole by 6 pixels, joins the palace, and is hidden behind the pole.
+  Keep it apart leaves it hidden, and the pole is never offered.
+- **Should a lamp that's painted over still make a streak?** Hang one on a wall, and cover it with a
+  block. The wall is blank, but the streak stays.
+- **Should the page say so when it can't read the saved sketch?** I cut the saved text short by
+  hand. The page opened on the sample, as on a first visit, with no word of it. The damaged text is
+  set aside in the browser's storage, but nothing on the page leads to it.
