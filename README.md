@@ -29,6 +29,7 @@ undoes. A run of slides or arrow keys is one step to undo, until a second's paus
 changes the scene while a gesture is under way. Drawing itself needs a mouse, a pen or a finger, and
 the keyboard has no cursor. A touch that's interrupted gives up its stroke, since it's often a palm.
 The list is always in order of each waterline's lowest row, so it may reorder during a slide.
+In a window of any one size, Undo and Redo stay just where they are, whatever is on the sheet or kept.
 
 You can choose the time of day, where Gold paint stays lit at night, set the breeze, and hold the
 water still. **Save picture** downloads the moment as a PNG of 2400 by 1500. The sketch and the

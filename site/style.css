@@ -21,9 +21,15 @@ html, body, .studio { background: #10161f; }
   grid-column: 1 / -1;
   display: flex;
   align-items: center;
+  justify-content: end;
   gap: 0.4rem;
   min-height: 3.75rem;
 }
+
+/* Undo and Redo must never move, so the button after them always has room for its longer label. */
+.studio > header button { flex: none; }
+.start-over span::after { content: "Show the sample"; display: block; height: 0; visibility: hidden; }
+
 h1 { margin: 0 auto 0 0; font-size: 1.5rem; font-style: italic; font-weight: 500; color: #f6e7cb; }
 main { min-width: 0; }
 
@@ -135,7 +141,14 @@ aside input { flex: 1; min-width: 0; }
 @media (max-width: 56rem) {
   .studio { grid-template-columns: minmax(0, 1fr); gap: 0.5rem; padding-inline: 0.5rem; }
   .studio > header { gap: 0.2rem; min-height: 3rem; padding-top: 0.4rem; }
-  h1 { font-size: 1.15rem; }
+
+  /* When the title wraps, it neither pushes Undo and Redo down nor scrolls the page. */
+  h1 { font-size: 1.15rem; overflow-anchor: none; }
+  .studio > header button { align-self: start; margin-top: 0.3rem; }
+
+  /* A shorter list would move them too, if it took away the scroll bar or scrolled the page back. */
+  body { min-height: calc(100vh + 4rem); }
+
   aside { grid-area: auto; height: auto; min-height: 0; }
   .hint { min-height: 3.2rem; font-size: 0.85rem; }
   .tools { display: grid; grid-template-columns: repeat(auto-fit, minmax(4.5rem, 1fr)); width: 100%; }

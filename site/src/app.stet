@@ -75,10 +75,16 @@ view Header() {
       <HeaderButton
         label="Show the sample"
         icon={icons.landmark}
+        class="start-over"
         on.click={sketch.start_over(sample.venice())}
       />
     } else {
-      <HeaderButton label="Empty canal" icon={icons.file} on.click={sketch.start_over(Scene())}/>
+      <HeaderButton
+        label="Empty canal"
+        icon={icons.file}
+        class="start-over"
+        on.click={sketch.start_over(Scene())}
+      />
     }
     <HeaderButton
       label="Save picture"

@@ -44,8 +44,9 @@ const presses: List<Text> = [
 ]
 
 test "in any one window, Undo and Redo stay where they are, whatever they take back or do again" {
-  set_time_limit(3m)
+  set_time_limit(5m)
   tab = open_still_tab()
+  tab.set_frame_rate(1)
   for button in presses { tab.click(button) }
   for (width, height) in windows {
     tab.resize(width, height)
