@@ -38,6 +38,43 @@ test "clearing the untouched sample keeps nothing, and leaves the kept sketch al
   expect waterlines(tab) == [421]
 }
 
+// The sample is on the sheet, with its Gondola selected, and the palace is kept.
+fn open_sample_over_palace() -> BrowserTab {
+  tab = open_still_canal()
+  draw_palace(tab)
+  for button in ["Empty canal", "Show the sample", "Gondola"] { tab.click(button) }
+  tab
+}
+
+test "clearing a sample that has gained an object and lost it again leaves the kept sketch alone" {
+  tab = open_sample_over_palace()
+  if each(true, false) {
+    for button in ["Copy", "Remove"] { tab.click(button) }
+  } else {
+    drag(tab, "Pen", [(500, 700), (560, 700)])
+    drag(tab, "Erase", [(530, 700)])
+  }
+
+  tab.click("Empty canal")
+  tab.reload()
+  tab.click(bring_back)
+  expect waterlines(tab) == [421]
+}
+
+test "bringing a sketch back over a sample that's as it first was keeps nothing" {
+  tab = open_sample_over_palace()
+  for button in ["Copy", "Remove", bring_back] { tab.click(button) }
+  expect waterlines(tab) == [421] and not tab.is_visible(bring_back)
+}
+
+test "a sample is kept if a line was set by hand, even on the row that was guessed" {
+  tab = open_sample_over_palace()
+  for button in ["Make level", "Empty canal"] { tab.click(button) }
+  tab.reload()
+  tab.click(bring_back)
+  expect listed(tab).size == 11 and listed(tab).has("Gondola 17 strokes · set by hand")
+}
+
 test "bringing a sketch back swaps it with the one on the sheet, as one step to undo" {
   tab = open_still_canal()
   draw_palace(tab)
