@@ -3,6 +3,7 @@
 import format { Flat }
 import json { Json }
 import ../sample/sample
+import ./likeness { has_nothing_more, show_the_same }
 import ./scene { Scene }
 
 // The sheet's fields are saved inline, as they were when a scene was saved alone. So what an
@@ -54,7 +55,12 @@ spec fn Desk.keeps(self, scene: Scene) -> Bool {
 }
 
 fn has_work(scene: Scene) -> Bool {
-  claim result == (scene.marks.size + scene.land.size > 0 and scene != sample.venice())
+  spec is_bare = scene.marks.size + scene.land.size == 0
+  spec first = sample.venice()
+  claim if is_bare or show_the_same(scene, first) { not result }
+
+  // Nothing that was added to the sample, taken from it or changed in it goes unkept.
+  claim result or is_bare or (has_nothing_more(scene, first) and has_nothing_more(first, scene))
 
   not scene.is_empty() and scene != sample.venice()
 }
