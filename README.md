@@ -41,7 +41,9 @@ and land, in place of any that was kept before. That's saved with the sheet, so 
 reload or a crash, is the same in every tab, and counts toward the browser's 5 MB or so.
 
 - Clearing the untouched sample keeps nothing, and leaves the kept sketch alone. The sample is
-  untouched if it's just as it first was, as it is again after Undo.
+  untouched whenever it has just the objects, strokes, names, waterlines and land that it first had,
+  however it came back to that. The order of drawing counts only where an object's strokes touch. A
+  line that's set by hand is a change, even on the row that was guessed.
 - While a sketch is kept, **Bring back last sketch** swaps it with the one on the sheet. If the
   sheet was empty, or was the untouched sample, none is then kept.
 - Each is one step to undo, and Undo and Redo put back both the sheet and what was kept. Undo lasts
@@ -205,11 +207,13 @@ wake.
 
 - Empty canal and Bring back last sketch each keep what was on the sheet, unless that was empty or
   the untouched sample. Those two never take the kept sketch's place.
+- The sample is untouched if it has its own strokes and land in their first order, with the same
+  objects, names and hand-set lines, whatever has come and gone since.
+- It isn't if it has gained or lost a stroke or a quay, or if a stroke's object has another name or
+  has been given a line by hand.
 - Work on the sheet leaves the kept sketch alone, and it comes back exactly as it was.
 
-Only one sketch is kept, so clearing another drops it. And a sample that looks untouched may not
-count as such. If an object was added to it and then removed, other than by Undo, clearing it drops
-the kept sketch too.
+It's only tested what happens when one of the sample's strokes or quays is erased and drawn again.
 
 **Nothing is selected once the whole sketch is replaced.** It's proved that a selection can't carry
 over to the sketch that Empty canal, Show the sample or Bring back last sketch puts on the sheet.

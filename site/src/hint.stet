@@ -1,10 +1,12 @@
 // The line under the picture. It says how to use the tool, or where the last stroke went.
+import ./rules/likeness
 import ./sample/sample
 import ./sketch
 
 pub view Hint() {
-  live is_first_look =
-    sketch.brush.tool == :pen and not sketch.history.can_undo() and sketch.scene == sample.venice()
+  live is_first_look = sketch.brush.tool == :pen
+    and not sketch.history.can_undo()
+    and likeness.are_alike(sketch.scene, sample.venice())
 
   <div class="hint">
     <p role="status">

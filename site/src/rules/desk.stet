@@ -62,7 +62,7 @@ fn has_work(scene: Scene) -> Bool {
   // Nothing that was added to the sample, taken from it or changed in it goes unkept.
   claim result or is_bare or (has_nothing_more(scene, first) and has_nothing_more(first, scene))
 
-  not scene.is_empty() and scene != sample.venice()
+  not scene.is_empty() and not likeness.are_alike(scene, sample.venice())
 }
 
 // Neither button loses a drawing. However much is then drawn, it comes back just as it was.

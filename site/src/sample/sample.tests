@@ -31,3 +31,10 @@ test "a first visit opens on the sample, which can be cleared and brought back" 
   tab.click("Undo")
   expect listed(tab) == []
 }
+
+test "a sample that's back as it first was opens with the first visit's hint" with test_tabs {
+  tab = open_tab("/")
+  for button in ["Gondola", "Copy", "Remove"] { tab.click(button) }
+  tab.reload()
+  expect tab.has_text(css(".hint"), "drag the gondola")
+}
