@@ -1,0 +1,83 @@
+#!/usr/bin/env node
+// A browser wipes a page's canvases when its graphics restart, and then gives them back blank.
+import assert from "node:assert";
+import { setTimeout as sleep } from "node:timers/promises";
+import { withTab } from "./chromium.mjs";
+
+// With these, canvases live in the graphics process even on a machine that has no GPU.
+const flags = [
+  "--enable-gpu",
+  "--use-angle=swiftshader",
+  "--enable-unsafe-swiftshader",
+  "--ignore-gpu-blocklist",
+  "--enable-gpu-rasterization",
+];
+
+const [width, height, horizon] = [1200, 750, 310];
+const redPaint = "194,55,46,255";
+
+// The colors that the canvas has at these places on the sheet.
+function colorsAt(tab, places) {
+  return tab.run((places, width) => {
+    const canvas = document.querySelector("canvas");
+    if (!canvas) return [];
+    const pen = new OffscreenCanvas(canvas.width, canvas.height).getContext("2d", { willReadFrequently: true });
+    pen.drawImage(canvas, 0, 0);
+    const scale = canvas.width / width;
+    return places.map(([x, y]) => pen.getImageData(x * scale, y * scale, 1, 1).data.join());
+  }, places, width);
+}
+
+function gridDownTo(bottom) {
+  const places = [];
+  for (let y = 5; y < bottom; y += 20) for (let x = 5; x < width; x += 20) places.push([x, y]);
+  return places;
+}
+
+async function until(what, isTrue) {
+  const deadline = Date.now() + 30_000;
+  while (!(await isTrue())) {
+    assert(Date.now() < deadline, `It never came true that ${what}.`);
+    await sleep(200);
+  }
+}
+
+// The page holds the water still for someone who prefers less motion.
+async function openSample(tab, isStill) {
+  const features = [{ name: "prefers-reduced-motion", value: isStill ? "reduce" : "no-preference" }];
+  await tab.send("Emulation.setEmulatedMedia", { features });
+  await tab.send("Emulation.setDeviceMetricsOverride", { width: 1280, height: 800, deviceScaleFactor: 2, mobile: false });
+  await tab.send("Page.navigate", { url: tab.address });
+  await until("the sample shows", async () => (await colorsAt(tab, [[5, 5]]))[0]?.endsWith(",255"));
+}
+
+async function restartGraphics(tab) {
+  await tab.run(() => {
+    document.querySelector("canvas").oncontextrestored = () => (window.isBack = true);
+  });
+
+  await tab.toBrowser("Browser.crashGpuProcess");
+  await until("the browser gives the canvas back", () => tab.run(() => window.isBack));
+}
+
+async function drawLine(tab, from, to) {
+  const box = await tab.run(() => document.querySelector("canvas").getBoundingClientRect().toJSON());
+  for (const [type, [x, y]] of [["mousePressed", from], ["mouseMoved", to], ["mouseReleased", to]]) {
+    const place = { x: box.x + (x * box.width) / width, y: box.y + (y * box.height) / height };
+    await tab.send("Input.dispatchMouseEvent", { type, ...place, button: "left", clickCount: 1 });
+  }
+}
+
+for (const isStill of [true, false]) {
+  await withTab(flags, async (tab) => {
+    await openSample(tab, isStill);
+
+    // Of moving water, only the quay stays the same.
+    const places = isStill ? gridDownTo(height) : [...gridDownTo(horizon), [1100, 570]];
+    const before = String(await colorsAt(tab, places));
+    await restartGraphics(tab);
+    await until("the picture is as it was", async () => String(await colorsAt(tab, places)) === before);
+    await drawLine(tab, [900, 600], [900, 700]);
+    await until("a line shows under the pointer", async () => (await colorsAt(tab, [[900, 650]]))[0] === redPaint);
+  });
+}
