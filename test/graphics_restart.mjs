@@ -81,3 +81,36 @@ for (const isStill of [true, false]) {
     await until("a line shows under the pointer", async () => (await colorsAt(tab, [[900, 650]]))[0] === redPaint);
   });
 }
+
+// The browser gives each canvas back in its own time, so any of them may be the last. What was
+// painted from it until then is blank too, which is why this also clears the one that shows.
+await withTab([], async (tab) => {
+  await tab.send("Page.enable");
+  await tab.send("Page.addScriptToEvaluateOnNewDocument", { source: `(${listPens})()` });
+  await openSample(tab, true);
+  const places = gridDownTo(height);
+  const before = String(await colorsAt(tab, places));
+  const count = await tab.run(() => window.pens.length);
+  assert(count > 1, "The page's canvases weren't found.");
+  for (let i = 0; i < count; i++) {
+    await tab.run((i) => {
+      const shown = window.pens.find((pen) => pen.canvas.isConnected);
+      shown.clearRect(0, 0, 1e4, 1e4);
+      window.pens[i].reset();
+      window.pens[i].canvas.dispatchEvent(new Event("contextrestored"));
+    }, i);
+
+    await until(`the picture is back after canvas ${i}`, async () => String(await colorsAt(tab, places)) === before);
+  }
+});
+
+// This runs in the page, and notes every canvas that's drawn on, including any that's added later.
+function listPens() {
+  const getContext = HTMLCanvasElement.prototype.getContext;
+  window.pens = [];
+  HTMLCanvasElement.prototype.getContext = function (...options) {
+    const pen = getContext.apply(this, options);
+    window.pens.push(pen);
+    return pen;
+  };
+}
