@@ -8,6 +8,7 @@ It's a web page written in Stet, whose pages are experimental. It has been tried
 
     stet run --watch    # serves it at http://127.0.0.1:8080, and needs Node 22.15 or later
     stet test           # runs the tests, many of them in Chromium
+    stet test --scripts # also runs test/, which restarts the graphics of a Chromium of its own
     stet prove          # proves the claims
     stet release        # writes the site to site/dist
 
@@ -34,7 +35,8 @@ In a window of any one size, Undo and Redo stay just where they are, whatever is
 You can choose the time of day, where Gold paint stays lit at night, set the breeze, and hold the
 water still. **Save picture** downloads the moment as a PNG of 2400 by 1500. The sketch and the
 weather are kept in the browser, and the sketch outlasts a crash. If another tab has changed the
-sketch, this one shows that, and gives up any change that it had in hand.
+sketch, this one shows that, and gives up any change that it had in hand. If the browser's graphics
+restart, the whole picture comes back by itself.
 
 **Empty canal** doesn't ask first. It keeps the sketch that it clears, with its objects, waterlines
 and land, in place of any that was kept before. That's saved with the sheet, so it too outlasts a
@@ -263,6 +265,9 @@ change of light, and in the saved picture.
 **The saved picture** is only tested. The tests decode it, and compare its objects, quays and
 reflections with the screen's. They also check that after each kind of change it's the same file
 that a newly opened page saves, so that nothing stale is kept.
+
+**The picture comes back after the graphics restart.** That's only tested, by a script that crashes
+Chromium's graphics process, with the water moving and still, and then wipes each canvas in turn.
 
 ## The code
 

@@ -18,9 +18,10 @@ const types = {
 export async function withTab(flags, use) {
   const server = await serve(process.env.SITE);
   const profile = await mkdtemp(join(tmpdir(), "canal-"));
+  const always = ["--headless", "--no-sandbox", "--remote-debugging-pipe"];
   const browser = spawn(
     process.env.CHROME_PATH || process.env.CHROME || "chromium",
-    ["--headless", "--no-sandbox", "--remote-debugging-pipe", `--user-data-dir=${profile}`, ...flags],
+    [...always, `--user-data-dir=${profile}`, ...flags],
     { stdio: ["ignore", "ignore", "ignore", "pipe", "pipe"], timeout: 300_000 },
   );
 
@@ -32,7 +33,7 @@ export async function withTab(flags, use) {
     const send = (method, params) => toBrowser(method, params, sessionId);
     const run = async (code, ...args) => {
       const expression = `(${code})(...${JSON.stringify(args)})`;
-      const reply = await send("Runtime.evaluate", { expression, returnByValue: true, awaitPromise: true });
+      const reply = await send("Runtime.evaluate", { expression, returnByValue: true });
       if (reply.exceptionDetails) throw new Error(reply.result.description);
       return reply.result.value;
     };

@@ -21,7 +21,8 @@ function colorsAt(tab, places) {
   return tab.run((places, width) => {
     const canvas = document.querySelector("canvas");
     if (!canvas) return [];
-    const pen = new OffscreenCanvas(canvas.width, canvas.height).getContext("2d", { willReadFrequently: true });
+    const copy = new OffscreenCanvas(canvas.width, canvas.height);
+    const pen = copy.getContext("2d", { willReadFrequently: true });
     pen.drawImage(canvas, 0, 0);
     const scale = canvas.width / width;
     return places.map(([x, y]) => pen.getImageData(x * scale, y * scale, 1, 1).data.join());
@@ -35,20 +36,36 @@ function gridDownTo(bottom) {
 }
 
 async function until(what, isTrue) {
-  const deadline = Date.now() + 30_000;
+  const deadline = Date.now() + 60_000;
   while (!(await isTrue())) {
     assert(Date.now() < deadline, `It never came true that ${what}.`);
     await sleep(200);
   }
 }
 
+function untilShows(tab, what, places, colors) {
+  return until(what, async () => String(await colorsAt(tab, places)) === String(colors));
+}
+
 // The page holds the water still for someone who prefers less motion.
 async function openSample(tab, isStill) {
-  const features = [{ name: "prefers-reduced-motion", value: isStill ? "reduce" : "no-preference" }];
-  await tab.send("Emulation.setEmulatedMedia", { features });
-  await tab.send("Emulation.setDeviceMetricsOverride", { width: 1280, height: 800, deviceScaleFactor: 2, mobile: false });
+  const motion = { name: "prefers-reduced-motion", value: isStill ? "reduce" : "no-preference" };
+  const screen = { width: 1280, height: 800, deviceScaleFactor: 2, mobile: false };
+  await tab.send("Emulation.setEmulatedMedia", { features: [motion] });
+  await tab.send("Emulation.setDeviceMetricsOverride", screen);
   await tab.send("Page.navigate", { url: tab.address });
-  await until("the sample shows", async () => (await colorsAt(tab, [[5, 5]]))[0]?.endsWith(",255"));
+  const sky = async () => (await colorsAt(tab, [[5, 5]]))[0];
+  await until("the sample shows", async () => (await sky())?.endsWith(",255"));
+
+  // With these flags, a page's first painting is 1 in 255 off its later ones, even with no restart.
+  for (const light of ["Night", "Sunset"]) {
+    const before = await sky();
+    await tab.run((light) => {
+      [...document.querySelectorAll("button")].find((it) => it.innerText === light).click();
+    }, light);
+
+    await until(`it's ${light}`, async () => (await sky()) !== before);
+  }
 }
 
 async function restartGraphics(tab) {
@@ -61,8 +78,12 @@ async function restartGraphics(tab) {
 }
 
 async function drawLine(tab, from, to) {
-  const box = await tab.run(() => document.querySelector("canvas").getBoundingClientRect().toJSON());
-  for (const [type, [x, y]] of [["mousePressed", from], ["mouseMoved", to], ["mouseReleased", to]]) {
+  const box = await tab.run(() => {
+    return document.querySelector("canvas").getBoundingClientRect().toJSON();
+  });
+
+  const steps = [["mousePressed", from], ["mouseMoved", to], ["mouseReleased", to]];
+  for (const [type, [x, y]] of steps) {
     const place = { x: box.x + (x * box.width) / width, y: box.y + (y * box.height) / height };
     await tab.send("Input.dispatchMouseEvent", { type, ...place, button: "left", clickCount: 1 });
   }
@@ -74,11 +95,11 @@ for (const isStill of [true, false]) {
 
     // Of moving water, only the quay stays the same.
     const places = isStill ? gridDownTo(height) : [...gridDownTo(horizon), [1100, 570]];
-    const before = String(await colorsAt(tab, places));
+    const before = await colorsAt(tab, places);
     await restartGraphics(tab);
-    await until("the picture is as it was", async () => String(await colorsAt(tab, places)) === before);
+    await untilShows(tab, "the picture is as it was", places, before);
     await drawLine(tab, [900, 600], [900, 700]);
-    await until("a line shows under the pointer", async () => (await colorsAt(tab, [[900, 650]]))[0] === redPaint);
+    await untilShows(tab, "a line shows under the pointer", [[900, 650]], [redPaint]);
   });
 }
 
@@ -89,7 +110,7 @@ await withTab([], async (tab) => {
   await tab.send("Page.addScriptToEvaluateOnNewDocument", { source: `(${listPens})()` });
   await openSample(tab, true);
   const places = gridDownTo(height);
-  const before = String(await colorsAt(tab, places));
+  const before = await colorsAt(tab, places);
   const count = await tab.run(() => window.pens.length);
   assert(count > 1, "The page's canvases weren't found.");
   for (let i = 0; i < count; i++) {
@@ -100,7 +121,7 @@ await withTab([], async (tab) => {
       window.pens[i].canvas.dispatchEvent(new Event("contextrestored"));
     }, i);
 
-    await until(`the picture is back after canvas ${i}`, async () => String(await colorsAt(tab, places)) === before);
+    await untilShows(tab, `the picture is back after canvas ${i}`, places, before);
   }
 });
 

@@ -12,6 +12,9 @@ import ./weather
 const finger_blur = 22.0
 const mouse_blur = 7.0
 
+// When a browser's graphics restart, it gives each canvas back in its own time, blank and unscaled.
+var is_wiped = false
+
 pub view Stage() {
   <div class="stage">
     <canvas role="img" aria-label="The canal" on.mount={await animate(element)}></canvas>
@@ -61,6 +64,7 @@ fn point_of(event: PointerEvent) -> Point {
 fn animate(canvas: HTMLCanvasElement) {
   pen = canvas.get_context("2d") else return
   var painter = Painter()
+  for used in painter.pens() + [pen] { used.canvas.on_contextrestored(_ => @is_wiped = true) }
   var last_frame = await Window.next_frame()
   loop {
     now = await Window.next_frame()
@@ -71,7 +75,8 @@ fn animate(canvas: HTMLCanvasElement) {
     last_frame = now
 
     pixels = sharp_width(canvas)
-    if canvas.width != pixels { ink.start_sheet(pen, pixels) }
+    if canvas.width != pixels or @is_wiped { ink.start_sheet(pen, pixels) }
+    if replace(edit @is_wiped, false) { painter.forget_layers() }
     (objects, land) = (sketch.shown_objects, sketch.shown_land)
     painter.show(Subject { objects, land, light: weather.light, pixels })
     painter.advance(seconds, weather.breeze, sketch.hull)

@@ -46,6 +46,11 @@ pub fn Painter.new() -> Painter {
   }
 }
 
+pub fn Painter.pens(self) -> List<Pen> { [@sky_pen, @water_pen, @front_pen, @mirror_pen] }
+
+// Has the next `show` draw every layer again. The waves and the wake go on as they were.
+pub fn Painter.forget_layers(edit self) { @subject = none }
+
 pub fn Painter.show(edit self, subject: Subject) {
   if @subject == subject { return }
   if @subject?.light != subject.light or @subject?.pixels != subject.pixels {
