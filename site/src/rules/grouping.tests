@@ -121,6 +121,46 @@ test "a window in a far house doesn't tie it to the near arch that frames it" {
   expect summary(drawn([house, arch, block(350, 310, 390, 350)])) == [(2, 402), (1, 652)]
 }
 
+type Margin = Int where 20 <= it <= 70
+type Spacing = Int where 1 <= it <= 40
+
+// An outline that's this much further out on each side than the one within it. Its wing leaves by
+// the right foot, and may cross those that are round it.
+data Ring { left: Margin, right: Margin, above: Margin, wing: Int where 0 <= it <= 300, turn: Few }
+
+// As a hand draws it, with a point every few pixels.
+fn dotted(corners: [(Int, Int)], spacing: Int) -> Stroke {
+  var places: List<(Int, Int)> = [corners[0]]
+  for (x, y) in corners[1..] {
+    (from_x, from_y) = places[places.size - 1]
+    steps = max(1, ((x - from_x).abs() + (y - from_y).abs()) / spacing)
+    for step in 1..=steps {
+      places.push((from_x + (x - from_x) * step / steps, from_y + (y - from_y) * step / steps))
+    }
+  }
+
+  line(places)
+}
+
+test "a window joins the innermost outline, however far each reaches and whichever came first" (
+  inner: Ring,
+  outer: List<Ring>,
+  spacing: Spacing,
+) {
+  var left = 390, right = 410, top = 330, outlines = List<(Int, Stroke)>()
+  for i, ring in [inner] + outer.first_items(3) {
+    (left, right, top) = (left - ring.left, right + ring.right, top - ring.above)
+    foot = 400 + 50 * i
+    corners = [(left, foot), (left, top), (right, top), (right, foot), (right + ring.wing, foot)]
+    outlines.push((ring.turn, dotted(corners, spacing)))
+  }
+
+  var scene = Scene()
+  for (_, outline) in outlines.sorted_by(it => it.0) { _ = scene.add(outline) }
+  window = block(390, 330, 410, 350)
+  expect scene.strokes_of(place(edit scene, window, :guessed).id) == [outlines[0].1, window]
+}
+
 test "erasing the rope between two houses leaves each with its own window" {
   far_house = [line([(100, 400), (100, 250), (250, 250), (250, 400)]), block(150, 290, 190, 330)]
   near_house = [line([(500, 520), (500, 300), (650, 300), (650, 520)]), block(550, 420, 590, 470)]
