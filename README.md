@@ -127,8 +127,12 @@ still read a new sketch, but it shows each hand-set line level at its lowest row
 
 The brief leaves these open.
 
-- **Marks that touch, or miss by 3 pixels, become one object.** A window that's drawn inside an
-  outline joins the innermost one, and stays with it if erasing splits the object.
+- **Marks that touch, or miss by 3 pixels, become one object.**
+- **A window that's drawn inside an outline joins the innermost one,** and stays with it if erasing
+  splits the object. The gaps are measured from the window's middle to each outline: straight left,
+  right and up. One that's closer on all three sides is inside the other. Where neither is, the one
+  whose three gaps add up to less takes the window, or on a tie the nearer. A mark that comes within
+  12 rows of an outline's waterline is a boat to that one, and not a window.
 - **A stroke that crosses an object's waterline, and goes well on into the water, stands in front of
   it.** That's how a pole can overlap a palace. A stroke across objects that already overlap joins
   just one of them, and moving an object never joins it to another. Here and below, ink is measured
@@ -165,9 +169,10 @@ REVIEWS.md lists the known bugs.
 - Each object is listed once, with just its own strokes, in the order they were drawn.
 - Drawing adds just the one stroke, and merges no objects but those that it touches.
 - No tool but the eraser loses a stroke. That takes just the ones it picked, and merges no objects.
+- The outlines round a window are put in an order where none comes before one that's inside it.
 
-Only tested are which object a stroke joins, which strokes the eraser picks, and which pieces it
-leaves.
+Only tested are how their gaps are measured, which object a stroke then joins, which strokes the
+eraser picks, and which pieces it leaves.
 
 **A waterline set by hand is never guessed again, and keeps its shape.** It's proved that:
 

@@ -1,6 +1,7 @@
 // Deciding which object a stroke belongs to. These are only judgments about what the traveler
 // meant, and `Scene` keeps its rules whichever way they go.
-import ./geometry { Bounds, Point }
+import ./enclosure
+import ./geometry { Bounds }
 import ./guess
 import ./objects { Object }
 import ./scene { Scene, invents_no_waterline, keeps_work }
@@ -140,26 +141,16 @@ fn apart_from_each_other(objects: [Object]) -> List<Object> {
   chosen
 }
 
-// The innermost object that walls the stroke in, since a house may itself be seen through an arch.
+// The innermost object that the stroke is a window in, since a house may itself be seen through an
+// arch. On a tie it's the later one.
 fn outline_round(stroke: Stroke, objects: [Object]) -> Object? {
-  objects.reversed().filter(object => walls_in(object, stroke)).min_by(it => it.bounds().width())
+  enclosure.outlines_round(stroke, objects.reversed())
+    .first_where(it => is_clear_of(stroke, it.waterline))
 }
 
-// Whether the object is on both sides of the stroke and over it. A sketched house often has no
-// floor, so this doesn't ask for one. A boat under an arch isn't walled in, since it's on the
-// water.
-fn walls_in(object: Object, stroke: Stroke) -> Bool {
-  bounds = stroke.bounds()
-  center = bounds.center()
-  if not object.bounds().overlaps(bounds) { return false }
-  ink = silhouette.of([stroke])
-  if ink.any(column => column.bottom > object.waterline.row_at(column.x) - least_rise) {
-    return false
-  }
-
-  edges = object.strokes.flat_map(it => it.segments())
-  ends = [Point { ..center, x: 0 }, Point { ..center, x: geometry.width }, Point { ..center, y: 0 }]
-  ends.all(to => edges.any(edge => edge.gap_to(geometry.Segment { from: center, to }) == 0.0))
+// A boat under an arch isn't a window in it, since it's on the water.
+fn is_clear_of(stroke: Stroke, line: Waterline) -> Bool {
+  silhouette.of([stroke]).all(column => column.bottom <= line.row_at(column.x) - least_rise)
 }
 
 // Strokes that were in different objects still are.

@@ -161,6 +161,26 @@ test "a window joins the innermost outline, however far each reaches and whichev
   expect scene.strokes_of(place(edit scene, window, :guessed).id) == [outlines[0].1, window]
 }
 
+test "a window is found in an outline that has a point level with its middle" {
+  house = line([(370, 400), (370, 340), (370, 310), (400, 310), (430, 310), (430, 340), (430, 400)])
+  expect summary(drawn([house, block(390, 330, 410, 350)])) == [(2, 402)]
+}
+
+test "where neither outline is inside the other, a window joins the one whose gaps add up to less" {
+  tall = line([(350, 600), (350, 100), (450, 100), (450, 600)])
+  owners = [549, 550, 551].map(right => {
+    var scene = Scene()
+    for outline in [line([(250, 400), (250, 300), (right, 300), (right, 400)]), tall] {
+      _ = scene.add(outline)
+    }
+
+    place(edit scene, block(390, 330, 410, 350), :guessed).id
+  })
+
+  // On a tie it's the nearer.
+  expect owners == [1, 2, 2]
+}
+
 test "erasing the rope between two houses leaves each with its own window" {
   far_house = [line([(100, 400), (100, 250), (250, 250), (250, 400)]), block(150, 290, 190, 330)]
   near_house = [line([(500, 520), (500, 300), (650, 300), (650, 520)]), block(550, 420, 590, 470)]
