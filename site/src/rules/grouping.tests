@@ -233,6 +233,47 @@ test "erasing the strokes that linked some houses gives each one back its own ma
   expect objects.of(scene).map(it => it.strokes) == objects.of(drawn(strokes)).map(it => it.strokes)
 }
 
+// A mark in a house whose foot is on row 420. It may be a window or a boat, as the line decides.
+data Fixture { lift: Int where 2 <= it <= 20, is_tied: Bool }
+
+type LowRow = Int where 420 <= it <= 480
+type AnyRow = Int where 320 <= it <= 480
+
+fn groups(scene: Scene) -> List<List<Stroke>> {
+  objects.of(scene).sorted_by(it => it.rank).map(it => it.strokes)
+}
+
+test "erasing ropes leaves every window and boat where it was, whenever a line was set by hand" (
+  fixture: Fixture,
+  before: LowRow?,
+  after: AnyRow?,
+  is_framed: Bool,
+  order: (Few, Few, Few),
+) {
+  neighbor = [
+    line([(100, 420), (100, 250), (300, 250), (300, 420)]),
+    line([(100, 250), (200, 180)]),
+    line([(200, 180), (300, 250)]),
+  ]
+  var scene = drawn([line([(600, 420), (600, 250), (800, 250), (800, 420)])] + neighbor)
+  var ropes: List<(Int, Stroke)> = [(order.0, line([(300, 280), (600, 280)]))]
+  if is_framed {
+    _ = place(edit scene, line([(20, 700), (20, 100), (1180, 100), (1180, 700)]), :guessed)
+    ropes.push((order.1, line([(20, 280), (100, 280)])))
+  }
+
+  if before is some(row) { scene.set_waterline(1, :level(row)) }
+  _ = place(edit scene, block(680, 370, 720, 420 - fixture.lift), :guessed)
+  if fixture.is_tied { ropes.push((order.2, line([(600, 375), (680, 375)]))) }
+  if after is some(row) { scene.set_waterline(1, :level(row)) }
+
+  untied = groups(scene)
+  end = scene.marks.size
+  for (_, rope) in ropes.sorted_by(it => it.0) { _ = place(edit scene, rope, :guessed) }
+  for _ in ropes { erase(edit scene, end) }
+  expect groups(scene) == untied
+}
+
 // Whether the block joins the object that's there. Its ink reaches just to these edges.
 fn joins(strokes: [Stroke], left: Int, top: Int, right: Int, bottom: Int) -> Bool {
   objects.of(drawn(strokes + [block(left + 2, top + 2, right - 2, bottom - 2)])).size == 1
