@@ -128,11 +128,15 @@ still read a new sketch, but it shows each hand-set line level at its lowest row
 The brief leaves these open.
 
 - **Marks that touch, or miss by 3 pixels, become one object.**
-- **A window that's drawn inside an outline joins the innermost one,** and stays with it if erasing
-  splits the object. The gaps are measured from the window's middle to each outline: straight left,
-  right and up. One that's closer on all three sides is inside the other. Where neither is, the one
-  whose three gaps add up to less takes the window, or on a tie the nearer. A mark that comes within
-  12 rows of an outline's waterline is a boat to that one, and not a window.
+- **A window that's drawn inside an outline joins the innermost one.** The gaps are measured from
+  the window's middle to each outline: straight left, right and up. One that's closer on all three
+  sides is inside the other. Where neither is, the one whose three gaps add up to less takes the
+  window, or on a tie the nearer. A mark that isn't 12 rows clear of an outline's waterline is a boat
+  to that one, and not a window.
+- **A window stays with its outline if erasing splits the object, and a boat comes loose** when its
+  rope is erased. Which a mark is was settled as it was drawn, and is saved with it, so a line that's
+  set later changes neither. In a sketch that an older page saved, a mark inside an outline stays
+  unless it's on the guessed water and the eraser took a stroke that touched it.
 - **A stroke that crosses an object's waterline, and goes well on into the water, stands in front of
   it.** That's how a pole can overlap a palace. A stroke across objects that already overlap joins
   just one of them, and moving an object never joins it to another. Here and below, ink is measured
@@ -172,7 +176,7 @@ REVIEWS.md lists the known bugs.
 - The outlines round a window are put in an order where none comes before one that's inside it.
 
 Only tested are how their gaps are measured, which object a stroke then joins, which strokes the
-eraser picks, and which pieces it leaves.
+eraser picks, and which pieces it leaves. So is that a window stays with its outline.
 
 **A waterline set by hand is never guessed again, and keeps its shape.** It's proved that:
 
@@ -280,7 +284,7 @@ All of it is in site/src, with each file's tests beside it.
 
 | Where | What |
 |-|-|
-| rules/ | Strokes, the scene, grouping, waterlines and their guess, nearness, gestures, the desk and the selection, with no vars or views |
+| rules/ | Strokes, the scene, grouping, outlines, waterlines and their guess, nearness, gestures, the desk and the selection, with no vars or views |
 | water/ | Waves, the wake and the water's pixels, which run as Wasm |
 | paint/ | Drawing on the canvas |
 | sample/ | The scene of Venice |

@@ -4,7 +4,7 @@ import ./enclosure
 import ./geometry { Bounds }
 import ./guess
 import ./objects { Object }
-import ./scene { Scene, invents_no_waterline, keeps_work }
+import ./scene { Mark, Role, Scene, invents_no_waterline, keeps_work }
 import ./silhouette
 import ./stroke { Stroke }
 import ./waterline { Waterline }
@@ -55,7 +55,20 @@ pub fn place(edit scene: Scene, stroke: Stroke, linking: Linking) -> Placement {
   claim links_only_what_it_touches(old scene, scene, stroke)
   claim levels_only_what_it_touches(old scene, scene, stroke)
 
-  neighbors = neighbors_of(stroke, scene)
+  middle = stroke.bounds().center().x
+  shown = objects.of(scene).sorted_by(object => object.nearness_at(middle)).reversed()
+  prove every object in shown {
+    every own in object.strokes {
+      any mark in scene.marks { mark.owner == object.id and mark.stroke == own }
+    }
+  }
+
+  prove every object in shown {
+    not object.touches(stroke) or is_touched(scene, object.id, stroke)
+  }
+
+  outlines = enclosure.outlines_round(stroke, shown)
+  neighbors = neighbors_of(stroke, shown, outlines)
   likely = apart_from_each_other(neighbors.filter(object => not stands_apart(stroke, object)))
 
   // The page names just one neighbor, so overruling adds no others to those that it would guess.
@@ -68,7 +81,7 @@ pub fn place(edit scene: Scene, stroke: Stroke, linking: Linking) -> Placement {
 
   prove hosts.size <= 1 or every host in hosts { is_touched(scene, host.id, stroke) }
 
-  var id = scene.add(stroke)
+  var id = scene.add(stroke, role: role_of(stroke, outlines, hosts))
   if hosts.first() is some(host) and scene.join(host.id, id) {
     id = host.id
     for other in hosts[1..] { scene.join(id, other.id) }
@@ -78,25 +91,15 @@ pub fn place(edit scene: Scene, stroke: Stroke, linking: Linking) -> Placement {
   Placement { id, neighbor: neighbor.id }
 }
 
-// The objects that the stroke touches, beginning with the one that has most of it, or the nearer in
-// its middle column. If there are none, it may still be a window in an outline.
-fn neighbors_of(stroke: Stroke, scene: Scene) -> List<Object> {
-  claim result.size <= 1 or every object in result { is_touched(scene, object.id, stroke) }
+// The objects that the stroke touches, beginning with the one that has most of it, or else the
+// first in `shown`, which is the nearer. If there are none, it may still be a window in an outline.
+fn neighbors_of(stroke: Stroke, shown: [Object], outlines: [Object]) -> List<Object> {
+  claim result.size <= 1 or every object in result { shown.has(object) and object.touches(stroke) }
 
-  middle = stroke.bounds().center().x
-  shown = objects.of(scene).sorted_by(object => object.nearness_at(middle))
-  prove every object in shown {
-    every own in object.strokes {
-      any mark in scene.marks { mark.owner == object.id and mark.stroke == own }
-    }
+  touched = shown.filter(object => object.touches(stroke))
+  if touched.is_empty() {
+    return [outlines.first_where(it => is_clear_of(stroke, it)) else return []]
   }
-
-  prove every object in shown {
-    not object.touches(stroke) or is_touched(scene, object.id, stroke)
-  }
-
-  touched = shown.reversed().filter(object => object.touches(stroke))
-  if touched.is_empty() { return [outline_round(stroke, shown) else return []] }
 
   if touched.size == 1 { return touched }
 
@@ -141,16 +144,18 @@ fn apart_from_each_other(objects: [Object]) -> List<Object> {
   chosen
 }
 
-// The innermost object that the stroke is a window in, since a house may itself be seen through an
-// arch. On a tie it's the later one.
-fn outline_round(stroke: Stroke, objects: [Object]) -> Object? {
-  enclosure.outlines_round(stroke, objects.reversed())
-    .first_where(it => is_clear_of(stroke, it.waterline))
+// A boat under an arch isn't a window in it, since it's on the arch's water.
+fn is_clear_of(stroke: Stroke, outline: Object) -> Bool {
+  silhouette.of([stroke]).all(it => it.bottom <= outline.waterline.row_at(it.x) - least_rise)
 }
 
-// A boat under an arch isn't a window in it, since it's on the water.
-fn is_clear_of(stroke: Stroke, line: Waterline) -> Bool {
-  silhouette.of([stroke]).all(column => column.bottom <= line.row_at(column.x) - least_rise)
+fn role_of(stroke: Stroke, outlines: [Object], hosts: [Object]) -> Role {
+  innermost = outlines.first() else return :plain
+  match (hosts.any(host => host.id == innermost.id), is_clear_of(stroke, innermost)) {
+    (true, true) => :window
+    (false, false) => :boat
+    else => :plain
+  }
 }
 
 // Strokes that were in different objects still are.
@@ -180,7 +185,7 @@ pub fn loosen(edit scene: Scene, taken: [Int]) {
 // The marks of each piece of an object that would lose its link with a larger one.
 fn loose_pieces(scene: Scene, id: Int, taken: [Int]) -> List<List<Int>> {
   own = List.filled_by(scene.marks.size, i => i).filter(i => scene.marks[i].owner == id)
-  var pieces = with_windows(scene, connected(scene, own.filter(i => not taken.has(i))))
+  var pieces = with_windows(scene, connected(scene, own.filter(i => not taken.has(i))), taken)
   if pieces.size <= 1 { return [] }
 
   pieces.sort_by(piece => piece.size)
@@ -194,22 +199,58 @@ fn loose_pieces(scene: Scene, id: Int, taken: [Int]) -> List<List<Int>> {
   loose
 }
 
-// A group that was begun inside an earlier one's outline is a window in it, as when it was drawn.
-fn with_windows(scene: Scene, groups: [List<Int>]) -> List<List<Int>> {
+// Puts each group that's a window into the same piece as its outline, which is an earlier group if
+// it can be.
+fn with_windows(scene: Scene, groups: [List<Int>], taken: [Int]) -> List<List<Int>> {
   var pieces = List<List<Int>>(), outlines = List<Object>()
-  for group in groups {
-    strokes = group.map(i => scene.marks[i].stroke)
-    if outline_round(strokes[0], outlines) is some(outline) {
-      pieces[outline.id].extend(group)
-    } else {
-      (id, line) = (pieces.size, guess.of(strokes))
-      outlines.push(Object { id, strokes, waterline: line, is_set_by_hand: false, rank: id })
+  var queue = Deque.of(groups.map(group => (group, true)))
+  while queue.pop_front() is some((group, can_wait)) {
+    outline = outline_holding(scene, group, outlines, taken)
 
-      pieces.push(group)
+    // A window's outline may have been drawn again since, and so be still to come.
+    is_stray =
+      outline is none and scene.marks[group[0]].role == :window and not is_tied(scene, group, taken)
+    if is_stray and can_wait {
+      queue.push_back((group, false))
+      continue
     }
+
+    id = outline?.id else pieces.size
+    if outline is none { pieces.push([]) }
+    pieces[id].extend(group)
+    strokes = group.map(i => scene.marks[i].stroke)
+    outlines.push(Object {
+      id,
+      strokes,
+      waterline: guess.of(strokes),
+      is_set_by_hand: false,
+      rank: id,
+    })
   }
 
   pieces
+}
+
+// The innermost outline keeps its window and lets its boat go, wherever a line has been set since.
+// Otherwise it goes by each outline's guessed line.
+fn outline_holding(scene: Scene, group: [Int], outlines: [Object], taken: [Int]) -> Object? {
+  Mark { stroke, role, .. } = scene.marks[group[0]]
+  round = enclosure.outlines_round(stroke, outlines)
+  innermost = try round.first()
+  holders = match role {
+    :window => return innermost
+    :boat => round[1..]
+    :plain => round[..]
+  }
+
+  if holders.first_where(it => is_clear_of(stroke, it)) is some(outline) { return outline }
+
+  // What nothing tied here must have come as a window, perhaps before the page kept roles.
+  if is_tied(scene, group, taken) { none } else { innermost }
+}
+
+fn is_tied(scene: Scene, group: [Int], ropes: [Int]) -> Bool {
+  ropes.any(rope => group.any(i => scene.marks[i].stroke.touches(scene.marks[rope].stroke)))
 }
 
 // Sorts marks into the groups that touch. Each group starts with its earliest mark, and they're in

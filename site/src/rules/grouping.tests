@@ -1,3 +1,4 @@
+import json
 import ./helpers { block, line, pen_line, receding_wall, through }
 
 fn drawn(strokes: [Stroke]) -> Scene {
@@ -236,7 +237,6 @@ test "erasing the strokes that linked some houses gives each one back its own ma
 // A mark in a house whose foot is on row 420. It may be a window or a boat, as the line decides.
 data Fixture { lift: Int where 2 <= it <= 20, is_tied: Bool }
 
-type LowRow = Int where 420 <= it <= 480
 type AnyRow = Int where 320 <= it <= 480
 
 fn groups(scene: Scene) -> List<List<Stroke>> {
@@ -245,10 +245,11 @@ fn groups(scene: Scene) -> List<List<Stroke>> {
 
 test "erasing ropes leaves every window and boat where it was, whenever a line was set by hand" (
   fixture: Fixture,
-  before: LowRow?,
+  before: AnyRow?,
   after: AnyRow?,
   is_framed: Bool,
   order: (Few, Few, Few),
+  is_one_sweep: Bool,
 ) {
   neighbor = [
     line([(100, 420), (100, 250), (300, 250), (300, 420)]),
@@ -263,15 +264,120 @@ test "erasing ropes leaves every window and boat where it was, whenever a line w
   }
 
   if before is some(row) { scene.set_waterline(1, :level(row)) }
-  _ = place(edit scene, block(680, 370, 720, 420 - fixture.lift), :guessed)
+  owner = place(edit scene, block(680, 370, 720, 420 - fixture.lift), :guessed).id
   if fixture.is_tied { ropes.push((order.2, line([(600, 375), (680, 375)]))) }
   if after is some(row) { scene.set_waterline(1, :level(row)) }
 
   untied = groups(scene)
   end = scene.marks.size
   for (_, rope) in ropes.sorted_by(it => it.0) { _ = place(edit scene, rope, :guessed) }
-  for _ in ropes { erase(edit scene, end) }
+
+  // What belongs to the arch but is tied to the house goes with the house, if that's freed first.
+  if is_one_sweep or (is_framed and fixture.is_tied and owner != 1) {
+    loosen(edit scene, List.filled_by(ropes.size, i => end + i))
+    for _ in ropes { scene.erase(end) }
+  } else {
+    for _ in ropes { erase(edit scene, end) }
+  }
+
   expect groups(scene) == untied
+}
+
+const small_house = line([(600, 420), (600, 250), (800, 250), (800, 420)])
+const low_window = block(680, 380, 720, 415)
+
+// Draws a larger house on the left, ties it to this column, and erases the rope.
+fn tie_and_free(edit scene: Scene, x: Int = 600) {
+  for i in 0..5 {
+    _ = place(edit scene, block(100, 250 + i, 300, 420), :guessed)
+  }
+
+  count = objects.of(scene).size
+  _ = place(edit scene, line([(300, 260), (x, 260)]), :guessed)
+  expect objects.of(scene).size == count - 1
+  erase(edit scene, scene.marks.size - 1)
+}
+
+fn house_with_low_window() -> Scene {
+  var scene = drawn([small_house])
+  scene.set_waterline(1, :level(450))
+  _ = place(edit scene, low_window, :guessed)
+  scene
+}
+
+test "a low window that an older page saved stays with its house" {
+  saved = json.encode(house_with_low_window())
+  older = saved.replace(`,"role":"window"`, "")
+  expect older != saved and not older.contains("role")
+  var scene = json.decode<Scene>(older)
+  tie_and_free(edit scene)
+  expect groups(scene)[0] == [small_house, low_window]
+}
+
+test "a low window is still one after a reload, a copy, a move and a flip" {
+  var scene = json.decode<Scene>(json.encode(house_with_low_window()))
+  twin = try scene.duplicate(1)
+  scene.remove(1)
+  scene.move(twin, -40, 0)
+  scene.set_waterline(twin, through([(600, 330), (800, 340)]))
+  scene.flip(twin)
+  _ = place(edit scene, line([(600, 400), (680, 400)]), :guessed)
+  erase(edit scene, 2)
+  expect summary(scene) == [(2, 340)]
+}
+
+test "a low window that's drawn on a rope stays when that's erased" {
+  var scene = drawn([small_house])
+  scene.set_waterline(1, :level(450))
+  for stroke in [line([(600, 400), (700, 400)]), low_window] {
+    _ = place(edit scene, stroke, :guessed)
+  }
+
+  erase(edit scene, 1)
+  expect summary(scene) == [(2, 450)]
+}
+
+test "a boat comes loose though its arch's line was raised before it was drawn, or lowered after" {
+  var scene = drawn([small_house])
+  (before, after) = each((330, 330), (422, 450))
+  scene.set_waterline(1, :level(before))
+  for stroke in [
+    block(680, before - 20, 720, before - 5),
+    line([(600, before - 15), (680, before - 15)]),
+  ] {
+    _ = place(edit scene, stroke, :guessed)
+  }
+
+  scene.set_waterline(1, :level(after))
+  expect summary(scene) == [(3, after)]
+  erase(edit scene, 2)
+  expect summary(scene) == [(1, after), (1, after)]
+}
+
+test "a mark on a house's raised water stays with the arch that it joined" {
+  (arch, mark) = (line([(20, 700), (20, 100), (1180, 100), (1180, 700)]), block(680, 370, 720, 408))
+  var scene = drawn([small_house, arch])
+  scene.set_waterline(1, :level(420))
+  for stroke in [mark, line([(20, 280), (600, 280)])] { _ = place(edit scene, stroke, :guessed) }
+  erase(edit scene, 3)
+  expect groups(scene) == [[small_house], [arch, mark]]
+}
+
+test "a window stays with a house that is itself a window in an awning" {
+  awning = line([(560, 270), (560, 200), (840, 200), (840, 270)])
+  roof = line([(600, 250), (800, 250)])
+  strokes = [awning, roof, small_house, block(680, 350, 720, 380)]
+  var scene = drawn(strokes)
+  tie_and_free(edit scene, x: 560)
+  expect groups(scene)[0] == strokes
+}
+
+test "a window stays with an outline that has been drawn again since" {
+  window = block(680, 300, 720, 340)
+  var scene = drawn([small_house.shifted(4, 0), window, small_house])
+  erase(edit scene, 0)
+  tie_and_free(edit scene)
+  expect groups(scene)[0] == [window, small_house]
 }
 
 // Whether the block joins the object that's there. Its ink reaches just to these edges.

@@ -9,9 +9,16 @@ import ./waterline { Knots, Waterline }
 // A copy stands this far to one side of its original.
 const copy_gap = 40
 
+// What a stroke was to the innermost outline round it, when it was drawn. A window joined that, and
+// was clear of its water, and a boat did neither. This can't be worked out later, since a low
+// window and a boat differ only in where the waterline then was.
+pub type Role = plain | window | boat
+
 // Each stroke is kept once, with the id of its one object. An object is just the strokes that have
 // its id, so it can't be empty or share one.
-pub data Mark { stroke: Stroke, owner: Int }
+pub data Mark { stroke: Stroke, owner: Int, role: Role = :plain }
+
+pub Mark is Json { omits_defaults = true }
 
 pub type Scene {
   pub readonly marks: List<Mark> = [],  // These are in the order that they were drawn.
@@ -113,14 +120,14 @@ pub spec fn invents_no_waterline(before: Scene, after: Scene) -> Bool {
 }
 
 // Makes the stroke an object of its own, and returns that object's id.
-pub fn Scene.add(edit self, stroke: Stroke) -> Int {
-  claim @marks == old @marks + [Mark { stroke, owner: result }]
+pub fn Scene.add(edit self, stroke: Stroke, role: Role = :plain) -> Int {
+  claim @marks == old @marks + [Mark { stroke, owner: result, role }]
   claim not (old self).has(result) and @hand_line(result) is none
   claim keeps_work(old self, self) and @land == old @land and has_same_hand_lines(old self, self)
 
   id = @next_id
   @next_id += 1
-  @marks.push(Mark { stroke, owner: id })
+  @marks.push(Mark { stroke, owner: id, role })
   id
 }
 
@@ -211,7 +218,7 @@ pub fn Scene.move(edit self, id: Int, dx: Int, dy: Int) {
   claim @marks.size == old @marks.size and @land == old @land
   claim every i, mark in old @marks {
     stroke = if mark.owner == id { mark.stroke.shifted(shift.0, shift.1) } else { mark.stroke }
-    @marks[i] == Mark { stroke, owner: mark.owner }
+    @marks[i] == Mark { ..mark, stroke }
   }
 
   claim every other: Int {
@@ -402,10 +409,15 @@ pub fn Scene.duplicate(edit self, id: Int) -> Int? {
   }
 
   if not @has(id) { return none }
-  (strokes, across) = (@strokes_of(id), @shift_of_copy(id))
+  (own, across) = (@marks.filter(mark => mark.owner == id), @shift_of_copy(id))
   twin = @next_id
   @next_id += 1
-  @marks.append(strokes.map(stroke => Mark { stroke: stroke.shifted(across, 0), owner: twin }))
+  @marks.append(own.map(mark => Mark {
+    ..mark,
+    stroke: mark.stroke.shifted(across, 0),
+    owner: twin,
+  }))
+
   if @hand_line(id) is some(line) { @put_hand_line(twin, line.shifted(across, 0)) }
   twin
 }
