@@ -30,7 +30,8 @@ undoes. A run of slides or arrow keys is one step to undo, until a second's paus
 changes the scene while a gesture is under way. Drawing itself needs a mouse, a pen or a finger, and
 the keyboard has no cursor. A touch that's interrupted gives up its stroke, since it's often a palm.
 The list is always in order of each waterline's lowest row, so it may reorder during a slide.
-In a window of any one size, Undo and Redo stay just where they are, whatever is on the sheet or kept.
+Undo and Redo stay just where they are in the window, whatever is on the sheet or kept. For that, a
+narrow window can always scroll a little.
 
 You can choose the time of day, where Gold paint stays lit at night, set the breeze, and hold the
 water still. **Save picture** downloads the moment as a PNG of 2400 by 1500. The sketch and the
@@ -152,6 +153,18 @@ The brief leaves these open.
   object that's named. Holding Shift keeps a stroke apart from the start.
 - **The lamps on a string are reflected, and its wire isn't.**
 
+## Limits
+
+- Undo goes back 200 steps.
+- Empty canal drops the sketch that was kept without asking, and makes no room in a full store.
+- A saved sketch that can't be read opens as the sample, with no message.
+- A stroke can join a copy to its original, and a stripe that overshoots a pole can join the palace
+  behind it.
+- A lamp that's painted over still makes its streak.
+- Erasing a rope doesn't always give each piece its old name.
+- Escape doesn't give up a stroke while Shift is held.
+- In high contrast, only the chosen paint and nib show.
+
 ## The rules, and how they're checked
 
 The proofs are about what a given change does to a sketch, and about the water's pixels. These gaps
@@ -165,8 +178,6 @@ are shared by all the rules:
   draws.
 - The proofs don't rule out a panic, and say nothing of speed. Tests have each tool cross an object
   of 1,000 strokes, and flip and copy it, within a time limit.
-
-REVIEWS.md lists the known bugs.
 
 **Every stroke belongs to exactly one object.** It's proved that:
 
@@ -275,12 +286,14 @@ change of light, and in the saved picture.
 reflections with the screen's. They also check that after each kind of change it's the same file
 that a newly opened page saves, so that nothing stale is kept.
 
+**Undo and Redo never move from under the pointer.** That's only tested, in eight sizes of window.
+
 **The picture comes back after the graphics restart.** That's only tested, by a script that crashes
 Chromium's graphics process, with the water moving and still, and then wipes each canvas in turn.
 
 ## The code
 
-All of it is in site/src, with each file's tests beside it.
+All of it is in site/src, with each file's tests beside it. The script for the graphics is in test/.
 
 | Where | What |
 |-|-|
@@ -292,6 +305,7 @@ All of it is in site/src, with each file's tests beside it.
 | keeping.tests, selecting.tests | Page tests of the kept sketch and of the selection |
 | perspective.tests, bending.tests | Page tests of lines that slope, and of shaping them by hand |
 | flipping.tests, copying.tests | Page tests of Flip and Copy |
+| header.tests, windows.tests | Page tests of where Undo and Redo are, and of windows in outlines |
 | traveler.tests, png.tests | The steps that page tests take, and a reader for the saved picture |
 | the rest | The views, starting at app.stet |
 

@@ -1,5 +1,8 @@
 # Reviews
 
+Bugs 1 to 5 have since been fixed. The owner has left bugs 6 to 8 and the questions as they are for
+now, and README.md gives them as limits.
+
 ## 2027-01-09, after Flip and Copy
 
 I drove the built page in a real Chromium, by mouse, keys and touch.
