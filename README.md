@@ -132,12 +132,12 @@ The brief leaves these open.
 - **A window that's drawn inside an outline joins the innermost one.** The gaps are measured from
   the window's middle to each outline: straight left, right and up. One that's closer on all three
   sides is inside the other. Where neither is, the one whose three gaps add up to less takes the
-  window, or on a tie the nearer. A mark that isn't 12 rows clear of an outline's waterline is a boat
-  to that one, and not a window.
+  window, or on a tie the nearer. A mark that isn't 12 rows clear of an outline's waterline is a
+  boat to that one, and not a window.
 - **A window stays with its outline if erasing splits the object, and a boat comes loose** when its
-  rope is erased. Which a mark is was settled as it was drawn, and is saved with it, so a line that's
-  set later changes neither. In a sketch that an older page saved, a mark inside an outline stays
-  unless it's on the guessed water and the eraser took a stroke that touched it.
+  rope is erased. A mark is saved as the window or boat that it was drawn as, so a line that's set
+  later changes neither. In a sketch that an older page saved, a mark inside an outline stays unless
+  it's on the guessed water and the eraser took a stroke that touched it.
 - **A stroke that crosses an object's waterline, and goes well on into the water, stands in front of
   it.** That's how a pole can overlap a palace. A stroke across objects that already overlap joins
   just one of them, and moving an object never joins it to another. Here and below, ink is measured

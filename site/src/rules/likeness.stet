@@ -16,6 +16,7 @@ pub spec fn show_the_same(a: Scene, b: Scene) -> Bool {
 // and the same line or none set by hand.
 pub spec fn has_nothing_more(scene: Scene, other: Scene) -> Bool {
   scene.marks.size <= other.marks.size
+    and scene.land.size <= other.land.size
     and (every patch in scene.land { other.land.has(patch) })
     and every mark in scene.marks {
       any twin in other.marks {
