@@ -1,6 +1,9 @@
+import json
 import test_tabs { css, wait }
+import ./rules/helpers
 import ./traveler {
-  drag, draw_block, hold, listed, open_empty_canal, open_still_canal, point_at, waterline,
+  drag, draw_block, draw_palace, hold, hull_corners, listed, open_calm_canal, open_empty_canal,
+  open_still_canal, point_at, waterline,
 }
 
 with test_tabs
@@ -77,6 +80,20 @@ test "a key chooses a tool, and a press that changes nothing leaves nothing to u
   expect listed(tab) == []
 }
 
+test "each tool has its key, and Backspace removes the selected object" {
+  tab = open_calm_canal()
+  chosen = ["s", "b", "l", "q", "m", "w", "e", "p"].flat_map(key => {
+    tab.press(key)
+    tab.texts(css(".tools [aria-pressed=true]"))
+  })
+
+  expect chosen == ["Shape", "Block", "Lamp", "Land", "Move", "Waterline", "Erase", "Pen"]
+  draw_palace(tab)
+  expect listed(tab).size == 1
+  tab.press("backspace")
+  expect listed(tab) == []
+}
+
 test "keys that are pressed in the middle of a drag leave the object that was selected before" {
   tab = open_empty_canal()
   draw_block(tab, "Black", (100, 400), (300, 440))
@@ -120,4 +137,17 @@ test "each place where the traveler stopped for a while is a step to undo, and n
     tab.click("Undo")
     expect waterline(tab) == stop
   }
+}
+
+// The hull comes from storage, since a test that uses the pointer runs in Chromium, where these
+// presses would take minutes.
+test "Undo goes back 200 steps, and no further" {
+  set_time_limit(2m)
+  (flips, objects_left) = each((199, 1), (200, 2))
+  tab = open_empty_canal()
+  tab.store(:unsent, "scene", json.encode(helpers.scene_of([helpers.shape(hull_corners)])))
+  for button in ["Sketch 1", "Copy"] { tab.click(button) }
+  for _ in 0..flips { tab.click("Flip") }
+  while tab.is_enabled("Undo") { tab.click("Undo") }
+  expect listed(tab).size == objects_left
 }

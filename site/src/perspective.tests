@@ -3,8 +3,8 @@ import test_tabs
 import ./png
 import ./rules/tools { Paint }
 import ./traveler {
-  color_at, drag, draw_block, draw_wall, drawn_line, is_like, is_reflection_of, listed, look,
-  open_calm_canal, reflects, saved_picture, waterline,
+  color_at, drag, draw_block, draw_wall, drawn_line, hull_corners, is_like, is_reflection_of,
+  listed, look, open_calm_canal, reflects, saved_picture, waterline,
 }
 
 with test_tabs
@@ -46,6 +46,18 @@ test "a line is guessed along a building's foot, unless that's nearly level or i
   tab.click("Undo")
   drag(tab, "Shape", [(500, 540), (560, 600), (740, 600), (800, 540)])
   expect drawn_line(tab) == [(481, 601), (819, 601)]
+}
+
+test "a hull's level line is a row higher if it's drawn the other way round, but not if it's flipped" {
+  tab = open_calm_canal()
+  drag(tab, "Shape", hull_corners)
+  expect drawn_line(tab) == [(481, 597), (819, 597)]
+  tab.click("Flip")
+  expect drawn_line(tab) == [(481, 597), (819, 597)]
+  expect listed(tab) == ["Sketch 1 1 stroke · guessed"]
+  tab.click("Remove")
+  drag(tab, "Shape", hull_corners.reversed())
+  expect drawn_line(tab) == [(481, 596), (819, 596)]
 }
 
 test "a bent line mirrors each piece in its own slope, and sinks the ink under it in its column" {

@@ -1,10 +1,22 @@
-// What's selected once the sketch has changed by Undo, by Redo, by a button or in another tab.
+// What's selected after a press, and once the sketch has changed by Undo, by Redo, by a button or
+// in another tab.
 import test_tabs { BrowserTab, css }
 import ./traveler {
-  drag, draw_palace, draw_pole, listed, open_still_canal, open_still_tab, selected, waterlines,
+  drag, draw_palace, draw_pole, listed, open_calm_canal, open_still_canal, open_still_tab, selected,
+  waterlines,
 }
 
 with test_tabs
+
+test "a drag with Move on open water selects nothing, and isn't a step to undo" {
+  tab = open_calm_canal()
+  draw_palace(tab)
+  expect selected(tab) == ["Sketch 1"]
+  drag(tab, "Move", [(800, 600), (900, 650)])
+  expect selected(tab) == [] and listed(tab) == ["Sketch 1 1 stroke · guessed"]
+  tab.click("Undo")
+  expect listed(tab) == []
+}
 
 test "undoing back past Empty canal selects nothing, so Delete removes nothing" {
   tab = open_still_canal()

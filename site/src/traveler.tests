@@ -73,6 +73,9 @@ pub fn draw_pole(tab: BrowserTab) {
   drag(tab, "Pen", [(250, 350), (250, 600)])
 }
 
+// It's lopsided, so Flip changes it. With Shape, its waterline is guessed at 597.
+pub const hull_corners = [(500, 540), (560, 600), (740, 580), (800, 540)]
+
 // Lets the page draw a frame.
 pub fn look() { wait(100ms) }
 

@@ -62,6 +62,25 @@ test "a window stays with its house though the line has since been raised throug
   expect sizes(tab) == [2, 3]
 }
 
+test "a flipped copy keeps its own window, though it was tied to its original, cleared and reloaded" {
+  tab = open_calm_canal()
+  drag(tab, "Pen", [(100, 420), (100, 250), (300, 250), (300, 420)])
+  draw_block(tab, "Blue", (130, 290), (170, 330))
+  tab.click("Copy")
+  drag(tab, "Move", [(340, 400), (800, 400)])
+  tab.click("Flip")
+  drag(tab, "Pen", [(300, 270), (600, 270)])
+  expect sizes(tab) == [5]
+  tab.click("Empty canal")
+  tab.reload()
+  tab.click("Bring back last sketch")
+  drag(tab, "Erase", [(450, 270)])
+  expect sizes(tab) == [2, 2]
+  drag(tab, "Move", [(800, 400), (1000, 400)])
+  look()
+  expect color_at(tab, 950, 310) == Paint.blue.color and color_at(tab, 150, 310) == Paint.blue.color
+}
+
 test "a boat under an arch comes loose when its rope is erased" {
   tab = open_calm_canal()
   draw_arch(tab)

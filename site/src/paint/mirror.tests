@@ -2,7 +2,8 @@ import test_tabs { BrowserTab }
 import ../rules/color { Color }
 import ../rules/tools { Paint }
 import ../traveler {
-  color_at, drag, draw_block, is_green, listed, look, open_empty_canal, open_still_canal, waterline,
+  color_at, drag, draw_block, is_green, listed, look, open_calm_canal, open_empty_canal,
+  open_still_canal, waterline,
 }
 
 with test_tabs
@@ -70,6 +71,22 @@ test "every lamp of an object makes a streak, whether it's on a string or hung b
   }
 
   expect shine(tab, 350, 490, 520) < 30
+}
+
+test "the lamps on a string are reflected, and its wire isn't" {
+  tab = open_calm_canal()
+  draw_block(tab, "Black", (380, 380), (400, 500))
+  tab.click("Gold")
+  drag(tab, "Lamp", [(400, 400), (544, 400)])
+  expect listed(tab) == ["Sketch 1 2 strokes · guessed"] and waterline(tab) == 501
+  look()
+
+  // The wire is darker than the lamps' glow just above it, and than the open water.
+  wire = brightness(color_at(tab, 454, 400))
+  expect wire < brightness(color_at(tab, 454, 396)) - 100
+  expect wire < brightness(color_at(tab, 800, 400)) - 100
+  expect brightness(color_at(tab, 436, 602)) > brightness(color_at(tab, 800, 602)) + 100
+  for y in [601, 602] { expect color_at(tab, 454, y) == color_at(tab, 800, y) }
 }
 
 test "a streak starts at its own object's waterline, and a nearer reflection covers it" {
