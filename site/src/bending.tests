@@ -2,8 +2,8 @@
 import test_tabs { BrowserTab, css }
 import ./rules/tools { Paint }
 import ./traveler {
-  color_at, is_reflection_of, look, drag, draw_block, draw_palace, draw_pole, draw_wall, hold,
-  knots, listed, open_calm_canal, waterline,
+  color_at, drag, draw_block, draw_palace, draw_pole, draw_wall, hold, knots, listed, look,
+  open_calm_canal, reflects, waterline,
 }
 
 with test_tabs
@@ -67,8 +67,7 @@ fn open_bent_palace() -> BrowserTab {
   drag(tab, "Waterline", [(275, 401), (275, 421)])
   expect knots(tab) == [(100, 421), (275, 421), (450, 381)] and listed(tab) == [set_by_hand]
   look()
-  expect color_at(tab, 200, 410) == Paint.rose.color
-    and is_reflection_of(Paint.rose.color, color_at(tab, 440, 410))
+  expect color_at(tab, 200, 410) == Paint.rose.color and reflects(tab, :rose, 440, 410)
   drag(tab, "Move", [(200, 300), (250, 330)])
   expect knots(tab) == moved_line
   tab

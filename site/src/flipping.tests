@@ -1,10 +1,9 @@
 // Page tests of Flip.
 import test_tabs { BrowserTab, wait }
-import ./png
 import ./rules/tools { Paint }
 import ./traveler {
-  color_at, drag, draw_block, draw_palace, draw_wall, is_like, is_reflection_of, knots, listed,
-  look, open_calm_canal, reflects, saved_picture, selected, stored, water_near, waterlines,
+  color_at, color_in, drag, draw_block, draw_palace, draw_wall, is_like, is_reflection_of, knots,
+  listed, look, open_calm_canal, reflects, saved_picture, selected, stored, water_near, waterlines,
 }
 
 with test_tabs
@@ -26,13 +25,13 @@ test "a flipped wall keeps its name and its window, on the screen and in the sav
   // This offer would have gone back to the sketch as it was before the flip.
   expect not tab.is_visible("Keep it apart")
 
-  picture = png.decode(saved_picture(tab))
+  picture = saved_picture(tab)
   for (x, y, paint) in [(850, 350, Paint.blue), (1110, 350, :terracotta), (800, 400, :terracotta)] {
-    expect color_at(tab, x, y) == paint.color and picture.color_at(2 * x, 2 * y) == paint.color
+    expect color_at(tab, x, y) == paint.color and color_in(picture, x, y) == paint.color
   }
 
   expect reflects(tab, :terracotta, 1160, 400)
-  expect is_reflection_of(Paint.terracotta.color, picture.color_at(2 * 1160, 2 * 400))
+  expect is_reflection_of(Paint.terracotta.color, color_in(picture, 1160, 400))
 }
 
 test "a second flip gives back exactly the sketch, and each is a step that's saved" {

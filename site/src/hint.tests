@@ -1,8 +1,8 @@
 import test_tabs { css }
 import ./rules/tools { Paint }
 import ./traveler {
-  color_at, drag, draw_block, draw_palace, draw_pole, listed, look, open_empty_canal,
-  open_still_canal, waterline, waterlines,
+  color_at, drag, draw_block, draw_palace, draw_pole, listed, look, open_calm_canal,
+  open_empty_canal, open_still_canal, waterline, waterlines,
 }
 
 with test_tabs
@@ -64,8 +64,7 @@ test "keeping a ledge apart and joining it again doesn't tie the palace to the p
 }
 
 test "a palace that's drawn after a pole stands behind it, and has its own reflection" {
-  tab = open_still_canal()
-  tab.type("Breeze", "0")
+  tab = open_calm_canal()
   draw_pole(tab)
   look()
   water = color_at(tab, 350, 428)

@@ -2,8 +2,8 @@
 import random
 import test_tabs { BrowserTab, css, open_tab }
 import ./traveler {
-  color_at, drag, draw_palace, draw_pole, listed, look, open_still_canal, open_still_tab,
-  waterlines,
+  color_at, drag, draw_palace, draw_pole, listed, look, open_pole_over_palace, open_still_canal,
+  open_still_tab, waterlines,
 }
 
 with test_tabs
@@ -76,10 +76,7 @@ test "a sample is kept if a line was set by hand, even on the row that was guess
 }
 
 test "bringing a sketch back swaps it with the one on the sheet, as one step to undo" {
-  tab = open_still_canal()
-  draw_palace(tab)
-  tab.click("Empty canal")
-  draw_pole(tab)
+  tab = open_pole_over_palace()
   tab.click(bring_back)
   expect waterlines(tab) == [421]
   tab.click("Undo")
@@ -91,17 +88,8 @@ test "bringing a sketch back swaps it with the one on the sheet, as one step to 
   expect waterlines(tab) == [603]
 }
 
-// A canal with the pole on its sheet, and the palace kept.
-fn open_with_both() -> BrowserTab {
-  tab = open_still_canal()
-  draw_palace(tab)
-  tab.click("Empty canal")
-  draw_pole(tab)
-  tab
-}
-
 test "every tab has the same kept sketch, and either can bring it back" {
-  tab = open_with_both()
+  tab = open_pole_over_palace()
   other = open_still_tab()
   other.click(bring_back)
   expect waterlines(tab) == [421] and tab.is_disabled("Undo")
@@ -126,7 +114,7 @@ test "a stroke in a tab that missed another's Empty canal leaves what that kept"
 
 // No test can kill the browser, so this looks in the one area that Stet brings back after a crash.
 test "the kept sketch is where it outlasts a browser that's killed" {
-  tab = open_with_both()
+  tab = open_pole_over_palace()
   restored = open_tab("/", browser: "restarted")
   restored.store(:unsent, "scene", tab.stored(:unsent, "scene"))
   restored.click(bring_back)
@@ -134,7 +122,7 @@ test "the kept sketch is where it outlasts a browser that's killed" {
 }
 
 test "a press that can't be saved, since storage is full, loses neither sketch" {
-  tab = open_with_both()
+  tab = open_pole_over_palace()
   tab.set_storage_full(true)
   tab.click(each("Empty canal", bring_back))
   tab.set_storage_full(false)
@@ -145,7 +133,7 @@ test "a press that can't be saved, since storage is full, loses neither sketch" 
 }
 
 test "the button is in the window at any width, and a finger can press it on a phone" {
-  tab = open_with_both()
+  tab = open_pole_over_palace()
   for width in [1280, 900, 780, 700, 650, 600, 390, 320] {
     tab.resize(width, 740)
     box = tab.bounding_box(bring_back)

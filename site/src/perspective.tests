@@ -1,10 +1,9 @@
 // Page tests of waterlines that slope, and of what's nearer in each column.
 import test_tabs
-import ./png
 import ./rules/tools { Paint }
 import ./traveler {
-  color_at, drag, draw_block, draw_wall, drawn_line, hull_corners, is_like, is_reflection_of,
-  listed, look, open_calm_canal, reflects, saved_picture, waterline,
+  color_at, color_in, drag, draw_block, draw_wall, drawn_line, hull_corners, is_like,
+  is_reflection_of, listed, look, open_calm_canal, reflects, saved_picture, waterline,
 }
 
 with test_tabs
@@ -122,14 +121,14 @@ test "a block and a wall change places where their lines cross, on the screen an
   for x in [984, 1010] { expect reflects(tab, :terracotta, x, 525) }
 
   // There's no seam where they change places.
-  picture = png.decode(saved_picture(tab))
+  picture = saved_picture(tab)
   for x in 978..986 {
     expect color_at(tab, x, 200) == Paint.terracotta.color
-    expect picture.color_at(2 * x, 400) == Paint.terracotta.color
+    expect color_in(picture, x, 200) == Paint.terracotta.color
   }
 
   for (x, y) in [(950, 460), (977, 460), (984, 460), (1050, 460), (900, 515), (1010, 525)] {
-    expect is_like(picture.color_at(2 * x, 2 * y), color_at(tab, x, y), 3)
+    expect is_like(color_in(picture, x, y), color_at(tab, x, y), 3)
   }
 }
 
@@ -140,8 +139,10 @@ test "where two lines are on one row, what was begun later is in front, though i
   draw_block(tab, "Blue", (850, 440), (1100, 490))
 
   // Both lines are on row 491 in columns 980 and 981.
-  picture = png.decode(saved_picture(tab))
-  expect picture.color_at(2 * 981, 2 * 460) == Paint.blue.color
+  picture = saved_picture(tab)
+  expect color_in(picture, 981, 460) == Paint.blue.color
+
+  // This is the picture's pixel that lies between those two columns.
   expect is_reflection_of(Paint.blue.color, picture.color_at(2 * 980 + 1, 2 * 520))
 }
 
@@ -149,20 +150,18 @@ test "in a full breeze, no pixel above a sloping line is changed by what's refle
   set_time_limit(3m)
   tab = open_calm_canal()
   tab.type("Breeze", "100")
-  open = png.decode(saved_picture(tab))
+  open = saved_picture(tab)
 
   // The block is lifted clear of the water, so that the water above its line can be seen.
   draw_block(tab, "Black", (300, 100), (900, 300))
   drag(tab, "Waterline", [(300, 310), (300, 330)])
   drag(tab, "Waterline", [(900, 310), (900, 480)])
   drag(tab, "Lamp", [(600, 200)])
-  drawn = png.decode(saved_picture(tab))
+  drawn = saved_picture(tab)
   for x in 310..890 {
     row = 330 + (x - 300) / 4
-    for y in 320..row - 3 {
-      expect drawn.color_at(2 * x, 2 * y) == open.color_at(2 * x, 2 * y)
-    }
+    for y in 320..row - 3 { expect color_in(drawn, x, y) == color_in(open, x, y) }
   }
 
-  expect drawn.color_at(1200, 2 * 409) != open.color_at(1200, 2 * 409)
+  expect color_in(drawn, 600, 409) != color_in(open, 600, 409)
 }

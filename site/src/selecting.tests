@@ -2,8 +2,8 @@
 // in another tab.
 import test_tabs { BrowserTab, css }
 import ./traveler {
-  drag, draw_palace, draw_pole, listed, open_calm_canal, open_still_canal, open_still_tab, selected,
-  waterlines,
+  drag, draw_palace, draw_pole, listed, open_calm_canal, open_pole_over_palace, open_still_canal,
+  open_still_tab, selected, waterlines,
 }
 
 with test_tabs
@@ -19,10 +19,7 @@ test "a drag with Move on open water selects nothing, and isn't a step to undo" 
 }
 
 test "undoing back past Empty canal selects nothing, so Delete removes nothing" {
-  tab = open_still_canal()
-  draw_palace(tab)
-  tab.click("Empty canal")
-  draw_pole(tab)
+  tab = open_pole_over_palace()
   expect selected(tab) == ["Sketch 1"]
   for _ in 0..2 { tab.click("Undo") }
   expect selected(tab) == []
@@ -62,10 +59,7 @@ const replacements = ["Bring back last sketch", "Empty canal", "Show the sample"
 
 test "whatever replaces the whole sketch leaves nothing selected, in this tab or another" {
   set_time_limit(3m)
-  tab = open_still_canal()
-  draw_palace(tab)
-  tab.click("Empty canal")
-  draw_pole(tab)
+  tab = open_pole_over_palace()
   watcher = if each(false, true) { open_still_tab() } else { tab }
   for button in replacements[..] + ["Undo"].repeat(4) + ["Redo"].repeat(4) {
     select_nearest(watcher)

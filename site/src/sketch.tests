@@ -2,7 +2,7 @@ import json
 import test_tabs { BrowserTab, css, open_blank_tab, open_tab }
 import ./rules/helpers
 import ./traveler {
-  drag, draw_block, drawn_line, hold, listed, open_empty_canal, open_still_canal, waterline,
+  draw_block, drawn_line, hold, listed, open_empty_canal, open_still_canal, waterline,
 }
 
 with test_tabs

@@ -1,10 +1,9 @@
 import test_tabs
-import ./png { Picture }
 import ./rules/color { Color }
 import ./rules/tools { Paint }
 import ./traveler {
-  color_at, drag, draw_block, draw_quay, is_green, is_like, look, open_empty_canal,
-  open_still_canal, saved_picture,
+  color_at, color_in, draw_block, draw_quay, is_green, is_like, look, open_calm_canal,
+  open_empty_canal, saved_file, saved_picture,
 }
 
 with test_tabs
@@ -13,26 +12,21 @@ test "the still is a large PNG of the scene and its water, without the guides" {
   set_time_limit(3m)
   tab = open_empty_canal()
   tab.click("Hold the water still")
-  empty = saved_picture(tab)
+  empty = saved_file(tab)
   expect empty[1..4] == "PNG".bytes and (empty.be32(16), empty.be32(20)) == (2400, 1500)
 
   draw_block(tab, "Green", (100, 200), (300, 380))
-  drawn = saved_picture(tab)
+  drawn = saved_file(tab)
   expect drawn != empty
   tab.click("Waterline")
-  expect saved_picture(tab) == drawn
+  expect saved_file(tab) == drawn
   tab.type("Breeze", "100")
-  expect saved_picture(tab) != drawn
+  expect saved_file(tab) != drawn
 }
-
-// The still has two pixels for each of the sheet's.
-fn color_in(picture: Picture, x: Int, y: Int) -> Color { picture.color_at(2 * x, 2 * y) }
 
 test "the still has every object, quay and reflection, as the screen shows them" {
   set_time_limit(3m)
-  tab = open_empty_canal()
-  tab.click("Hold the water still")
-  tab.type("Breeze", "0")
+  tab = open_calm_canal()
   draw_quay(tab, (50, 400), (450, 460))
   draw_quay(tab, (900, 600), (1150, 700))
   draw_block(tab, "Blue", (240, 280), (280, 600))
@@ -44,7 +38,7 @@ test "the still has every object, quay and reflection, as the screen shows them"
   tab.click(light)
   look()
 
-  picture = png.decode(saved_picture(tab))
+  picture = saved_picture(tab)
   expect picture.is_opaque() and color_in(picture, 800, 460) == Paint.gold.color
   if light == "Morning" {
     expect color_in(picture, 150, 300) == Paint.green.color
@@ -73,8 +67,7 @@ test "with no breeze, the still has the water of the light that was chosen" {
     ("Night", Color { red: 16, green: 35, blue: 69 }),
   )
 
-  tab = open_still_canal()
-  tab.type("Breeze", "0")
+  tab = open_calm_canal()
   tab.click(light)
-  expect is_like(png.decode(saved_picture(tab)).color_at(1200, 1490), water, 2)
+  expect is_like(color_in(saved_picture(tab), 600, 745), water, 2)
 }

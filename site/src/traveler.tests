@@ -1,5 +1,6 @@
 // The steps that page tests take. Positions are on the sheet, whatever size it's shown at.
 import test_tabs { BrowserTab, becomes_true, css, open_blank_tab, open_tab, wait }
+import ./png { Picture }
 import ./rules/color { Color }
 import ./rules/geometry
 import ./rules/tools { Paint }
@@ -26,10 +27,26 @@ pub fn open_still_canal() -> BrowserTab {
   tab
 }
 
-// It's at Sunset, with no breeze.
+// It's at Sunset, with no breeze, and the water is held still.
 pub fn open_calm_canal() -> BrowserTab {
   tab = open_still_canal()
   tab.type("Breeze", "0")
+  tab
+}
+
+// There's no breeze here either, but the water isn't held still, so a wake can spread.
+pub fn open_windless_canal() -> BrowserTab {
+  tab = open_empty_canal()
+  tab.type("Breeze", "0")
+  tab
+}
+
+// The pole is on the sheet and selected, and the palace is kept.
+pub fn open_pole_over_palace() -> BrowserTab {
+  tab = open_still_canal()
+  draw_palace(tab)
+  tab.click("Empty canal")
+  draw_pole(tab)
   tab
 }
 
@@ -107,7 +124,8 @@ pub fn reflects(tab: BrowserTab, paint: Paint, x: Int, y: Int) -> Bool {
   is_reflection_of(paint.color, color_at(tab, x, y))
 }
 
-pub fn saved_picture(tab: BrowserTab) -> List<u8> {
+// Presses Save picture, and returns the file that's downloaded.
+pub fn saved_file(tab: BrowserTab) -> List<u8> {
   count = tab.downloads().size
   tab.click("Save picture")
   expect becomes_true(5s, () => tab.downloads().size == count + 1)
@@ -115,6 +133,11 @@ pub fn saved_picture(tab: BrowserTab) -> List<u8> {
   expect file.name == "canal.png"
   file.body
 }
+
+pub fn saved_picture(tab: BrowserTab) -> Picture { png.decode(saved_file(tab)) }
+
+// A saved picture has two pixels for each of the sheet's, across and down.
+pub fn color_in(picture: Picture, x: Int, y: Int) -> Color { picture.color_at(2 * x, 2 * y) }
 
 // The rows of the list of objects, nearest first.
 pub fn listed(tab: BrowserTab) -> List<Text> { tab.texts(css(".objects li > button")) }

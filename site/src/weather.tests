@@ -3,8 +3,8 @@ import ./rules/color { Color, rgb }
 import ./rules/tools { Paint }
 import ./water/light { Light }
 import ./traveler {
-  color_at, drag, draw_block, draw_quay, hold, is_like, look, open_empty_canal, open_still_canal,
-  point_at,
+  color_at, drag, draw_block, draw_quay, hold, is_like, look, open_calm_canal, open_empty_canal,
+  open_still_canal, open_windless_canal, point_at,
 }
 
 with test_tabs
@@ -38,8 +38,7 @@ test "the water starts still for someone who has asked for less motion" {
 }
 
 test "with no breeze the water is glass, until a boat is dragged and its wake arrives" {
-  tab = open_empty_canal()
-  tab.type("Breeze", "0")
+  tab = open_windless_canal()
   draw_block(tab, "Black", (100, 540), (260, 570))
   expect not is_moving(tab)
   drag(tab, "Move", [(180, 555), (220, 555), (260, 555), (300, 555)])
@@ -48,8 +47,7 @@ test "with no breeze the water is glass, until a boat is dragged and its wake ar
 }
 
 test "the wake starts while the boat is still being dragged" {
-  tab = open_empty_canal()
-  tab.type("Breeze", "0")
+  tab = open_windless_canal()
   draw_block(tab, "Black", (100, 540), (260, 570))
   tab.click("Move")
   hold(tab, [(180, 555)])
@@ -60,8 +58,7 @@ test "the wake starts while the boat is still being dragged" {
 }
 
 test "a wake doesn't reach water that land has cut off" {
-  tab = open_empty_canal()
-  tab.type("Breeze", "0")
+  tab = open_windless_canal()
   draw_quay(tab, (1000, 350), (1100, 380))
   drag(tab, "Land", [(470, 280), (520, 280), (520, 760), (470, 760)])
   draw_quay(tab, (1000, 700), (1100, 730))
@@ -113,8 +110,7 @@ fn expect_water_of(tab: BrowserTab, light: Light) {
 
 test "each light has its own water from the horizon down, on opening and after any other light" {
   set_time_limit(3m)
-  tab = open_still_canal()
-  tab.type("Breeze", "0")
+  tab = open_calm_canal()
   for first in Light.all {
     tab.click(first.label)
     tab.reload()

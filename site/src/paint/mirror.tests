@@ -3,7 +3,7 @@ import ../rules/color { Color }
 import ../rules/tools { Paint }
 import ../traveler {
   color_at, drag, draw_block, is_green, listed, look, open_calm_canal, open_empty_canal,
-  open_still_canal, waterline,
+  open_still_canal, open_windless_canal, waterline,
 }
 
 with test_tabs
@@ -20,8 +20,7 @@ test "far and near objects are each mirrored upside down, in their own waterline
 }
 
 test "on calm water, a line's reflection is as far below its waterline as the line is above" {
-  tab = open_empty_canal()
-  tab.type("Breeze", "0")
+  tab = open_windless_canal()
   tab.click("Green")
   drag(tab, "Pen", [(200, 500), (200, 400), (400, 400)])
   expect waterline(tab) == 503
@@ -55,8 +54,7 @@ test "a lamp's streak runs far past its mirror image, where a dot of paint shows
 }
 
 test "every lamp of an object makes a streak, whether it's on a string or hung by itself" {
-  tab = open_empty_canal()
-  tab.type("Breeze", "0")
+  tab = open_windless_canal()
   draw_block(tab, "Black", (100, 380), (1000, 430))
   tab.click("Ivory")
   drag(tab, "Lamp", [(900, 400)])
@@ -90,8 +88,7 @@ test "the lamps on a string are reflected, and its wire isn't" {
 }
 
 test "a streak starts at its own object's waterline, and a nearer reflection covers it" {
-  tab = open_empty_canal()
-  tab.type("Breeze", "0")
+  tab = open_windless_canal()
   draw_block(tab, "Green", (180, 450), (300, 470))
   look()
   (open, reflected) = (color_at(tab, 200, 385), color_at(tab, 200, 482))
@@ -131,8 +128,7 @@ test "a reflection follows a waterline that's set by hand, and what's under it i
 }
 
 test "what's below its waterline shows faintly through the water" {
-  tab = open_empty_canal()
-  tab.type("Breeze", "0")
+  tab = open_windless_canal()
   draw_block(tab, "Black", (100, 390), (300, 500))
   tab.type("Waterline's height", "400")
   look()
@@ -151,8 +147,7 @@ test "what's below its waterline still shows where it stands on land" {
 }
 
 test "a nearer reflection covers a farther one, whichever was drawn first" {
-  tab = open_empty_canal()
-  tab.type("Breeze", "0")
+  tab = open_windless_canal()
   draw_block(tab, "Green", (150, 400), (250, 440))
   draw_block(tab, "Red", (100, 150), (400, 350))
   look()

@@ -1,7 +1,7 @@
 import test_tabs { BrowserTab }
 import ../rules/color { Color }
 import ../traveler {
-  color_at, drag, draw_block, draw_quay, look, open_still_canal, open_still_tab, saved_picture,
+  color_at, drag, draw_block, draw_quay, look, open_still_canal, open_still_tab, saved_file,
 }
 
 with test_tabs
@@ -52,10 +52,10 @@ test "after each kind of change, the picture is the one that a newly opened page
   draw_block(tab, "Green", (100, 200), (300, 380))
   draw_block(tab, "Red", (400, 340), (600, 440))
   draw_quay(tab, (700, 600), (800, 650))
-  var before = saved_picture(tab)
+  var before = saved_file(tab)
   for change in Change.all {
     make(tab, change)
-    after = saved_picture(tab)
+    after = saved_file(tab)
     expect (change, after == before) == (change, false)
     expect (change, after == as_newly_opened()) == (change, true)
     before = after
@@ -64,7 +64,7 @@ test "after each kind of change, the picture is the one that a newly opened page
 
 fn as_newly_opened() -> List<u8> {
   tab = open_still_tab()
-  picture = saved_picture(tab)
+  picture = saved_file(tab)
   tab.close()
   picture
 }

@@ -1,10 +1,9 @@
 import test_tabs { BrowserTab }
 import ../png { Picture }
 import ../rules/geometry { Bounds }
-import ../rules/tools { Paint }
 import ../traveler {
-  color_at, is_reflection_of, look, open_calm_canal, drag, draw_block, draw_quay, open_still_canal,
-  saved_picture,
+  color_at, drag, draw_block, draw_quay, is_reflection_of, look, open_calm_canal, open_still_canal,
+  reflects, saved_picture,
 }
 
 with test_tabs
@@ -31,7 +30,8 @@ fn draw_town(tab: BrowserTab) {
   drag(tab, "Lamp", [(60, 200), (1180, 200)])
 }
 
-// How many pixels of an area of the sheet aren't the same in two stills.
+// How many pixels aren't the same in two saved pictures, over an area of the sheet. This looks at
+// all of them, where `color_in` would see one in four.
 fn differences(a: Picture, b: Picture, area: Bounds) -> Int {
   var count = 0
   for y in 2 * area.top..2 * area.bottom {
@@ -48,9 +48,9 @@ test "in the strongest breeze, not one pixel of any quay is changed by what's re
   tab = open_still_canal()
   tab.type("Breeze", "100")
   draw_land(tab)
-  bare = png.decode(saved_picture(tab))
+  bare = saved_picture(tab)
   draw_town(tab)
-  built = png.decode(saved_picture(tab))
+  built = saved_picture(tab)
   for area in ashore {
     expect differences(bare, built, area) == 0
     expect differences(bare, built, Bounds { ..area, top: area.top - 12, bottom: area.top - 2 }) > 0
@@ -61,9 +61,9 @@ test "marking land changes no water beyond its edge, but for its wall's reflecti
   set_time_limit(3m)
   tab = open_still_canal()
   draw_town(tab)
-  open = png.decode(saved_picture(tab))
+  open = saved_picture(tab)
   draw_land(tab)
-  marked = png.decode(saved_picture(tab))
+  marked = saved_picture(tab)
   sheet = Bounds { left: 0, top: 0, right: width, bottom: height }
   near_land = ashore.map(area => area.grown(9)).map(area => {
     // These walls are at most 11 rows high.
@@ -88,9 +88,7 @@ test "a quay's wall is reflected over what stands farther off, and nothing is on
   look()
   expect reflects_wall(tab, 700, 480) and reflects_wall(tab, 850, 480)
   expect color_at(tab, 700, 488) == color_at(tab, 300, 488)
-  for y in [488, 520] {
-    expect is_reflection_of(Paint.green.color, color_at(tab, 850, y))
-  }
+  for y in [488, 520] { expect reflects(tab, :green, 850, y) }
 
   tab.type("Breeze", "100")
   look()
@@ -113,8 +111,7 @@ test "a sloping quay and a jetty below it each reflect their walls, under what's
   tab.key_down("shift")
   draw_block(tab, "Blue", (250, 440), (450, 510))
   look()
-  expect reflects_wall(tab, 300, 532)
-    and is_reflection_of(Paint.blue.color, color_at(tab, 345, 515))
+  expect reflects_wall(tab, 300, 532) and reflects(tab, :blue, 345, 515)
 }
 
 test "two quays that overlap have one wall, which is reflected in the light of the day" {
@@ -133,7 +130,7 @@ test "a boat that's moored on a quay's very edge is reflected over its wall" {
   draw_block(tab, "Blue", (250, 440), (450, 475))
   draw_quay(tab, (100, 380), (600, 470))
   look()
-  expect is_reflection_of(Paint.blue.color, color_at(tab, 300, 480))
+  expect reflects(tab, :blue, 300, 480)
   tab.press("escape")
   tab.click("Sketch 1")
   tab.type("Waterline's height", "475")
