@@ -145,7 +145,7 @@ test "Undo goes back 200 steps, and no further" {
   set_time_limit(2m)
   (flips, objects_left) = each((199, 1), (200, 2))
   tab = open_empty_canal()
-  tab.store(:unsent, "scene", json.encode(helpers.scene_of([helpers.shape(hull_corners)])))
+  tab.store(:unsent, "scene", json.encode(helpers.one_object([helpers.shape(hull_corners)])))
   for button in ["Sketch 1", "Copy"] { tab.click(button) }
   for _ in 0..flips { tab.click("Flip") }
   while tab.is_enabled("Undo") { tab.click("Undo") }

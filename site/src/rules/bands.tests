@@ -1,4 +1,4 @@
-import ./helpers { Course, block, receding_wall }
+import ./helpers { Course, block, receding_wall, separate_objects }
 import ./scene { Scene }
 
 fn bands_in(scene: Scene) -> List<(Int, Int, List<Int>)> {
@@ -8,11 +8,7 @@ fn bands_in(scene: Scene) -> List<(Int, Int, List<Int>)> {
 }
 
 test "the sheet is cut where two objects change places, and not for one that's elsewhere" {
-  var scene = Scene()
-  for stroke in [receding_wall, block(850, 440, 1100, 489), block(100, 380, 200, 400)] {
-    _ = scene.add(stroke)
-  }
-
+  scene = separate_objects([receding_wall, block(850, 440, 1100, 489), block(100, 380, 200, 400)])
   expect bands_in(scene) == [(0, 982, [1, 3, 2]), (982, 1200, [3, 2, 1])]
   expect bands_in(Scene()) == [(0, 1200, [])]
 }

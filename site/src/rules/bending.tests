@@ -1,11 +1,8 @@
-import ./helpers { at, block, line, through }
-import ./scene { Scene }
+import ./helpers { at, block, line, one_object, through }
 import ./stroke { Stroke }
 
 fn line_to_bend(stroke: Stroke) -> Waterline? {
-  var scene = Scene()
-  _ = scene.add(stroke)
-  knots_of(objects.of(scene)[0]).map(knots => Waterline.through(knots))
+  knots_of(objects.of(one_object([stroke]))[0]).map(knots => Waterline.through(knots))
 }
 
 test "a level line's knots are at its object's edges, unless its ink is under 40 wide" {

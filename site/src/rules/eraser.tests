@@ -1,4 +1,6 @@
-import ./helpers { at, block, line, receding_wall }
+import ./helpers {
+  at, block, drawn, hatched_wall, line, one_object, receding_wall, separate_objects,
+}
 import ./stroke { Stroke }
 
 const wall = block(100, 300, 400, 500)
@@ -15,8 +17,7 @@ fn swept(take scene: Scene, path: [Point]) -> Scene {
 }
 
 fn after_sweep(path: [Point]) -> Scene {
-  var scene = Scene()
-  for stroke in [wall, window, post] { _ = grouping.place(edit scene, stroke, :guessed) }
+  var scene = drawn([wall, window, post])
   scene.add_land(bank)
   swept(scene, path)
 }
@@ -32,15 +33,13 @@ test "a quick sweep takes everything that it crosses" {
 }
 
 test "a click takes the nearer object's stroke, though the one behind it was drawn later" {
-  var scene = Scene()
-  for stroke in [line([(250, 350), (250, 600)]), wall] { _ = scene.add(stroke) }
+  scene = separate_objects([line([(250, 350), (250, 600)]), wall])
   expect swept(scene, [at(250, 400)]).marks.map(mark => mark.stroke) == [wall]
 }
 
 test "a sweep takes what shows in each column, where a barge goes behind a receding wall" {
   barge = block(850, 400, 1100, 489)
-  var scene = Scene()
-  for stroke in [receding_wall, barge] { _ = scene.add(stroke) }
+  scene = separate_objects([receding_wall, barge])
   expect swept(scene, [at(900, 420), at(970, 420)]).marks.map(it => it.stroke) == [receding_wall]
   expect swept(scene, [at(1090, 420), at(990, 420)]).marks.map(it => it.stroke) == [barge]
   expect swept(scene, [at(970, 420), at(990, 420)]).marks == []
@@ -78,27 +77,22 @@ test "where two quays overlap, a click takes only the later one" {
 // The page works this out again each time that the pointer moves.
 test "erasing half of a large object takes a moment" {
   set_time_limit(30s)
-  var scene = helpers.hatched_wall(6)
+  var scene = hatched_wall(6)
   Sweep { at: at(0, 0), marks: List.filled_by(600, i => 601 + i) }.erase(edit scene)
   expect objects.of(scene).map(object => object.strokes.size) == [601]
 }
 
 test "erasing a wall from behind a great many marks takes a moment" {
   set_time_limit(30s)
-  var scene = Scene()
-  id = scene.add(block(50, 50, 1150, 700))
-  for i in 0..1000 {
-    scene.join(id, scene.add(line([(100 + i % 50 * 20, 600 - i / 50 * 20)])))
-  }
-
+  dots = List.filled_by(1000, i => line([(100 + i % 50 * 20, 600 - i / 50 * 20)]))
+  scene = one_object([block(50, 50, 1150, 700)] + dots)
   expect objects.of(swept(scene, [at(60, 60)])).size == 1000
 }
 
 fn fine(corners: [(Int, Int)]) -> Stroke { Stroke { ..line(corners), radius: 1 } }
 
 test "a quick sweep over a wall takes the fine pole in front of it too" {
-  var scene = Scene()
-  for stroke in [wall, fine([(255, 330), (255, 600)])] { _ = scene.add(stroke) }
+  scene = separate_objects([wall, fine([(255, 330), (255, 600)])])
   expect swept(scene, [at(200, 350), at(300, 350)]).marks == []
 }
 
@@ -111,14 +105,12 @@ test "one quick sweep takes every line that it crosses, however close, and whate
   end: Slant,
   has_wall: Bool,
 ) {
-  var scene = Scene(), x = 200
-  if has_wall { _ = scene.add(wall) }
+  var strokes: List<Stroke> = if has_wall { [wall] } else { [] }, x = 200
   for gap in gaps.first_items(10) {
     x += gap
-    _ = scene.add(fine([(x, 320), (x, 600)]))
+    strokes.push(fine([(x, 320), (x, 600)]))
   }
 
-  _ = scene.add(post)
-  left = swept(scene, [at(150, 400 + start), at(350, 400 + end)])
+  left = swept(separate_objects(strokes + [post]), [at(150, 400 + start), at(350, 400 + end)])
   expect left.marks.map(mark => mark.stroke) == [post]
 }

@@ -1,5 +1,5 @@
 import json
-import ./helpers { at, block, line, through }
+import ./helpers { at, block, hatched_wall, line, separate_objects, through }
 import ./tools { Tool }
 
 test "a quick drag strings lamps as evenly as a slow one" {
@@ -18,11 +18,8 @@ test "a line keeps each point that's 4 or more from the last that it kept" {
 
 // Three boats, whose waterlines are guessed at 502, 510 and 505. The third is off to the side.
 fn hand_lines_after_pulling(from: Point) -> List<Waterline?> {
-  var scene = Scene()
-  for hull in [block(100, 400, 300, 500), block(100, 480, 300, 508), block(600, 450, 700, 503)] {
-    _ = scene.add(hull)
-  }
-
+  hulls = [block(100, 400, 300, 500), block(100, 480, 300, 508), block(600, 450, 700, 503)]
+  scene = separate_objects(hulls)
   shown = objects.of(scene)
   var gesture = begin(Brush { tool: :waterline }, from, :guessed, scene, shown) else return []
   gesture.reach(at(from.x, from.y + 30), scene, shown)
@@ -141,21 +138,21 @@ test "overruling does the opposite, about the same object, and overruling again 
 ) {
   var scene = Scene()
   for sketch in sketches.first_items(12) {
-    drawn = sketch.outcome(scene)
-    if drawn.meeting is some(first) {
+    outcome = sketch.outcome(scene)
+    if outcome.meeting is some(first) {
       second = first.overruled().meeting else panic("the offer has gone")
       expect second.has_joined != first.has_joined and second.neighbor == first.neighbor
-      expect second.overruled().scene == drawn.scene
+      expect second.overruled().scene == outcome.scene
     }
 
-    scene = drawn.scene
+    scene = outcome.scene
   }
 }
 
 // The page works out the outcome and its objects each time that the pointer moves.
 test "no tool takes long to cross a large object" {
   set_time_limit(30s)
-  scene = helpers.hatched_wall(5)
+  scene = hatched_wall(5)
   shown = objects.of(scene)
   for tool in Tool.all {
     var gesture = try begin(Brush { tool }, at(100, 100), :guessed, scene, shown)

@@ -1,11 +1,5 @@
 import json
-import ./helpers { block, line, pen_line, receding_wall, through }
-
-fn drawn(strokes: [Stroke]) -> Scene {
-  var scene = Scene()
-  for stroke in strokes { _ = place(edit scene, stroke, :guessed) }
-  scene
-}
+import ./helpers { block, draw, drawn, line, pen_line, receding_wall, separate_objects, through }
 
 fn erase(edit scene: Scene, index: Int) {
   loosen(edit scene, [index])
@@ -67,7 +61,7 @@ test "a stroke between two waterlines that were set by hand leaves both as they 
   var scene = drawn([left_post, right_post])
   scene.set_waterline(1, :level(480))
   scene.set_waterline(2, :level(490))
-  _ = place(edit scene, lintel, :guessed)
+  draw(edit scene, [lintel])
   expect summary(scene) == [(1, 480), (2, 490)]
 }
 
@@ -84,7 +78,7 @@ test "each erased piece keeps the whole of a bent line, and the pieces can join 
   scene.set_waterline(1, bent)
   erase(edit scene, 1)
   expect objects.of(scene).map(object => object.waterline) == [bent, bent]
-  _ = place(edit scene, lintel, :guessed)
+  draw(edit scene, [lintel])
   expect objects.of(scene).map(object => object.waterline) == [bent]
 }
 
@@ -156,8 +150,7 @@ test "a window joins the innermost outline, however far each reaches and whichev
     outlines.push((ring.turn, dotted(corners, spacing)))
   }
 
-  var scene = Scene()
-  for (_, outline) in outlines.sorted_by(it => it.0) { _ = scene.add(outline) }
+  var scene = separate_objects(outlines.sorted_by(it => it.0).map(it => it.1))
   window = block(390, 330, 410, 350)
   expect scene.strokes_of(place(edit scene, window, :guessed).id) == [outlines[0].1, window]
 }
@@ -170,11 +163,8 @@ test "a window is found in an outline that has a point level with its middle" {
 test "where neither outline is inside the other, a window joins the one whose gaps add up to less" {
   tall = line([(350, 600), (350, 100), (450, 100), (450, 600)])
   owners = [549, 550, 551].map(right => {
-    var scene = Scene()
-    for outline in [line([(250, 400), (250, 300), (right, 300), (right, 400)]), tall] {
-      _ = scene.add(outline)
-    }
-
+    wide = line([(250, 400), (250, 300), (right, 300), (right, 400)])
+    var scene = separate_objects([wide, tall])
     place(edit scene, block(390, 330, 410, 350), :guessed).id
   })
 
@@ -259,7 +249,7 @@ test "erasing ropes leaves every window and boat where it was, whenever a line w
   var scene = drawn([line([(600, 420), (600, 250), (800, 250), (800, 420)])] + neighbor)
   var ropes: List<(Int, Stroke)> = [(order.0, line([(300, 280), (600, 280)]))]
   if is_framed {
-    _ = place(edit scene, line([(20, 700), (20, 100), (1180, 100), (1180, 700)]), :guessed)
+    draw(edit scene, [line([(20, 700), (20, 100), (1180, 100), (1180, 700)])])
     ropes.push((order.1, line([(20, 280), (100, 280)])))
   }
 
@@ -270,7 +260,7 @@ test "erasing ropes leaves every window and boat where it was, whenever a line w
 
   untied = groups(scene)
   end = scene.marks.size
-  for (_, rope) in ropes.sorted_by(it => it.0) { _ = place(edit scene, rope, :guessed) }
+  draw(edit scene, ropes.sorted_by(it => it.0).map(it => it.1))
 
   // What belongs to the arch but is tied to the house goes with the house, if that's freed first.
   if is_one_sweep or (is_framed and fixture.is_tied and owner != 1) {
@@ -288,12 +278,9 @@ const low_window = block(680, 380, 720, 415)
 
 // Draws a larger house on the left, ties it to this column, and erases the rope.
 fn tie_and_free(edit scene: Scene, x: Int = 600) {
-  for i in 0..5 {
-    _ = place(edit scene, block(100, 250 + i, 300, 420), :guessed)
-  }
-
+  draw(edit scene, List.filled_by(5, i => block(100, 250 + i, 300, 420)))
   count = objects.of(scene).size
-  _ = place(edit scene, line([(300, 260), (x, 260)]), :guessed)
+  draw(edit scene, [line([(300, 260), (x, 260)])])
   expect objects.of(scene).size == count - 1
   erase(edit scene, scene.marks.size - 1)
 }
@@ -301,7 +288,7 @@ fn tie_and_free(edit scene: Scene, x: Int = 600) {
 fn house_with_low_window() -> Scene {
   var scene = drawn([small_house])
   scene.set_waterline(1, :level(450))
-  _ = place(edit scene, low_window, :guessed)
+  draw(edit scene, [low_window])
   scene
 }
 
@@ -321,7 +308,7 @@ test "a low window is still one after a reload, a copy, a move and a flip" {
   scene.move(twin, -40, 0)
   scene.set_waterline(twin, through([(600, 330), (800, 340)]))
   scene.flip(twin)
-  _ = place(edit scene, line([(600, 400), (680, 400)]), :guessed)
+  draw(edit scene, [line([(600, 400), (680, 400)])])
   erase(edit scene, 2)
   expect summary(scene) == [(2, 340)]
 }
@@ -329,10 +316,7 @@ test "a low window is still one after a reload, a copy, a move and a flip" {
 test "a low window that's drawn on a rope stays when that's erased" {
   var scene = drawn([small_house])
   scene.set_waterline(1, :level(450))
-  for stroke in [line([(600, 400), (700, 400)]), low_window] {
-    _ = place(edit scene, stroke, :guessed)
-  }
-
+  draw(edit scene, [line([(600, 400), (700, 400)]), low_window])
   erase(edit scene, 1)
   expect summary(scene) == [(2, 450)]
 }
@@ -341,13 +325,8 @@ test "a boat comes loose though its arch's line was raised before it was drawn, 
   var scene = drawn([small_house])
   (before, after) = each((330, 330), (422, 450))
   scene.set_waterline(1, :level(before))
-  for stroke in [
-    block(680, before - 20, 720, before - 5),
-    line([(600, before - 15), (680, before - 15)]),
-  ] {
-    _ = place(edit scene, stroke, :guessed)
-  }
-
+  boat = block(680, before - 20, 720, before - 5)
+  draw(edit scene, [boat, line([(600, before - 15), (680, before - 15)])])
   scene.set_waterline(1, :level(after))
   expect summary(scene) == [(3, after)]
   erase(edit scene, 2)
@@ -358,7 +337,7 @@ test "a mark on a house's raised water stays with the arch that it joined" {
   (arch, mark) = (line([(20, 700), (20, 100), (1180, 100), (1180, 700)]), block(680, 370, 720, 408))
   var scene = drawn([small_house, arch])
   scene.set_waterline(1, :level(420))
-  for stroke in [mark, line([(20, 280), (600, 280)])] { _ = place(edit scene, stroke, :guessed) }
+  draw(edit scene, [mark, line([(20, 280), (600, 280)])])
   erase(edit scene, 3)
   expect groups(scene) == [[small_house], [arch, mark]]
 }

@@ -1,6 +1,7 @@
-// Short ways for tests to write strokes.
+// Short ways for tests to write strokes, scenes and waterlines.
 import ./color
 import ./geometry { Column, Level, Point }
+import ./grouping
 import ./scene { Scene }
 import ./stroke { Stroke }
 import ./waterline { Knot, Waterline }
@@ -29,11 +30,29 @@ pub fn pen_line(corners: [(Int, Int)]) -> Stroke { Stroke { ..line(corners), rad
 // It runs away to the left, and its waterline is guessed from (760, 361) to (1200, 621).
 pub const receding_wall = shape([(760, 100), (760, 360), (1200, 620), (1200, 0)])
 
+// A scene in which each stroke is an object, whatever it touches. Their ids count up from 1.
+pub fn separate_objects(strokes: [Stroke]) -> Scene {
+  var scene = Scene()
+  for stroke in strokes { _ = scene.add(stroke) }
+  scene
+}
+
 // A scene with one object of these strokes, whose id is 1.
-pub fn scene_of(strokes: [Stroke]) -> Scene {
+pub fn one_object(strokes: [Stroke]) -> Scene {
   var scene = Scene()
   for stroke in strokes { scene.join(1, scene.add(stroke)) }
   scene
+}
+
+// The scene that the page makes of these strokes, when they're drawn in turn.
+pub fn drawn(strokes: [Stroke]) -> Scene {
+  var scene = Scene()
+  draw(edit scene, strokes)
+  scene
+}
+
+pub fn draw(edit scene: Scene, strokes: [Stroke]) {
+  for stroke in strokes { _ = grouping.place(edit scene, stroke, :guessed) }
 }
 
 // One wall that's shaded with rows of 200 short, slanting strokes, each of which touches others.

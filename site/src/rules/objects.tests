@@ -1,10 +1,7 @@
-import ./helpers { Course, block, line, receding_wall, scene_of, through }
+import ./helpers { Course, block, line, one_object, receding_wall, separate_objects, through }
 
 fn pole_and_palace() -> Scene {
-  var scene = Scene()
-  _ = scene.add(line([(150, 300), (150, 700)]))
-  _ = scene.add(block(100, 200, 300, 400))
-  scene
+  separate_objects([line([(150, 300), (150, 700)]), block(100, 200, 300, 400)])
 }
 
 test "a near pole and a far palace have their own waterlines, and the palace comes first" {
@@ -41,12 +38,8 @@ test "a wake starts from the line under the object's middle" {
 test "a press finds what's nearer in its own column, and what was begun later where the lines cross" {
   barge = block(850, 440, 1100, 489)
   is_wall_first = each(true, false)
-  var scene = Scene()
-  for stroke in if is_wall_first { [receding_wall, barge] } else { [barge, receding_wall] } {
-    _ = scene.add(stroke)
-  }
-
-  objects = of(scene)
+  strokes = if is_wall_first { [receding_wall, barge] } else { [barge, receding_wall] }
+  objects = of(separate_objects(strokes))
   expect objects.map(object => object.strokes) == [[barge], [receding_wall]]
   expect [979, 980, 982].map(x => at(objects, helpers.at(x, 460), 10)?.strokes == [barge])
     == [true, is_wall_first, false]
@@ -57,7 +50,7 @@ test "a flip mirrors an object's waterline, guessed or not, and leaves its hull 
   rest: List<Stroke>,
   course: Course?,
 ) {
-  var scene = scene_of([first] + rest)
+  var scene = one_object([first] + rest)
   if course is some(set) { scene.set_waterline(1, set.line()) }
   before = of(scene)[0]
   scene.flip(1)
@@ -71,7 +64,7 @@ test "a flip mirrors an object's waterline, guessed or not, and leaves its hull 
 }
 
 test "a flip leaves the hull where its middle falls between two columns of a steep line" {
-  var scene = scene_of([block(100, 200, 201, 400)])
+  var scene = one_object([block(100, 200, 201, 400)])
   scene.set_waterline(1, through([(100, 400), (201, 602)]))
   before = of(scene)[0].hull()
   scene.flip(1)

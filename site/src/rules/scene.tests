@@ -1,4 +1,4 @@
-import ./helpers { Course, block, line, scene_of, shape, through }
+import ./helpers { Course, block, hatched_wall, line, one_object, shape, through }
 
 test "a waterline that was set by hand passes to the object that it's joined to" {
   var scene = Scene()
@@ -88,7 +88,7 @@ test "a saved line whose knots don't run from left to right isn't read" {
 
 test "a flip trades the outermost points' columns, whatever the nibs, and turns a hand-set line" {
   broad = Stroke { ..line([(100, 300), (130, 400)]), radius: 7 }
-  var scene = scene_of([broad, line([(130, 350), (201, 360)])])
+  var scene = one_object([broad, line([(130, 350), (201, 360)])])
   scene.set_waterline(1, through([(50, 380), (120, 400), (700, 700)]))
   scene.flip(1)
   expect scene.strokes_of(1)
@@ -106,17 +106,17 @@ test "a flip changes nothing if every stroke, and any hand-set line, would land 
   (wall, door) = (block(100, 300, 201, 400), block(140, 360, 161, 400))
   (pole, roof) = (line([(9, 400), (9, 410), (9, 600)]), [(100, 300), (150, 250), (200, 300)])
   for stroke in [wall, pole, line([(9, 9)]), line(roof), line(roof + [roof[0]]), shape(roof)] {
-    expect not is_changed_by_a_flip(scene_of([stroke]))
+    expect not is_changed_by_a_flip(one_object([stroke]))
   }
 
-  expect not is_changed_by_a_flip(scene_of([wall, door]))
-  expect is_changed_by_a_flip(scene_of([wall, door.shifted(1, 0)]))
-  expect is_changed_by_a_flip(scene_of([wall, door.shifted(-30, 0), door.shifted(30, 0)]))
+  expect not is_changed_by_a_flip(one_object([wall, door]))
+  expect is_changed_by_a_flip(one_object([wall, door.shifted(1, 0)]))
+  expect is_changed_by_a_flip(one_object([wall, door.shifted(-30, 0), door.shifted(30, 0)]))
 
   // An outline that's open on its left has a block's corners.
-  expect is_changed_by_a_flip(scene_of([Stroke { ..wall, kind: :line }]))
+  expect is_changed_by_a_flip(one_object([Stroke { ..wall, kind: :line }]))
 
-  var scene = scene_of([wall])
+  var scene = one_object([wall])
   scene.set_waterline(1, through([(100, 400), (201, 400)]))
   expect not is_changed_by_a_flip(scene)
   scene.set_waterline(1, through([(100, 400), (201, 401)]))
@@ -129,7 +129,7 @@ test "flipping twice gives back the very sketch that was saved" (
   other: Stroke,
   course: Course?,
 ) {
-  var scene = scene_of([first] + rest)
+  var scene = one_object([first] + rest)
   if course is some(set) { scene.set_waterline(1, set.line()) }
   scene.set_waterline(scene.add(other), through([(5, 400), (60, 410)]))
   saved = json.encode(scene)
@@ -139,7 +139,7 @@ test "flipping twice gives back the very sketch that was saved" (
 
 test "a copy goes 40 to the right, or else to the left, or else stays, by its points and not its ink" {
   for (left, right, shift) in [(0, 1160, 40), (40, 1160, 40), (40, 1161, -40), (39, 1161, 0)] {
-    var scene = scene_of([line([(left, 400), (500, 400)]), block(500, 300, right, 400)])
+    var scene = one_object([line([(left, 400), (500, 400)]), block(500, 300, right, 400)])
     expect scene.duplicate(1) == 2
     expect scene.strokes_of(2) == [
       line([(left + shift, 400), (500 + shift, 400)]),
@@ -149,7 +149,7 @@ test "a copy goes 40 to the right, or else to the left, or else stays, by its po
 }
 
 test "a copy has a name and a hand-set line of its own, even one that runs off the sheet" {
-  var scene = scene_of([block(100, 300, 200, 400)])
+  var scene = one_object([block(100, 300, 200, 400)])
   scene.rename(1, "Palace")
   expect scene.duplicate(1) == 2 and scene.hand_line(2) is none
   scene.set_waterline(1, through([(50, 380), (1200, 700)]))
@@ -160,7 +160,7 @@ test "a copy has a name and a hand-set line of its own, even one that runs off t
 }
 
 test "an object that isn't there is neither flipped nor copied" {
-  before = scene_of([line([(100, 300), (200, 400)])])
+  before = one_object([line([(100, 300), (200, 400)])])
   var scene = copy before
   scene.flip(2)
   expect scene.duplicate(2) is none and scene == before
@@ -168,7 +168,7 @@ test "an object that isn't there is neither flipped nor copied" {
 
 test "a large object doesn't take long to copy or flip" {
   set_time_limit(30s)
-  var scene = helpers.hatched_wall(5)
+  var scene = hatched_wall(5)
   twin = try scene.duplicate(1)
   scene.flip(twin)
   expect scene.strokes_of(twin).size == 1001 and scene.strokes_of(twin)[0] == line([(1133, 100)])
