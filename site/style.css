@@ -45,7 +45,7 @@ main { min-width: 0; }
 .using-move { cursor: grab; }
 .using-move:active { cursor: grabbing; }
 .surface * { pointer-events: none; }
-.outline { fill: none; stroke: #fffa; stroke-width: 1.5; stroke-dasharray: 3 6; stroke-linecap: round; }
+.selection-box { fill: none; stroke: #fffa; stroke-width: 1.5; stroke-dasharray: 3 6; stroke-linecap: round; }
 .using-eraser { cursor: cell; }
 .using-waterline { cursor: ns-resize; }
 .waterline, .knots { color: #fff; filter: drop-shadow(0 1px 1px #000a); }

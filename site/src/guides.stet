@@ -14,7 +14,7 @@ pub view Guides() {
 
   selected = sketch.selected else return
 
-  if tool == :move or tool == :waterline { <Outline bounds={selected.bounds().grown(6)}/> }
+  if tool == :move or tool == :waterline { <SelectionBox bounds={selected.bounds().grown(6)}/> }
   if tool != :waterline { <Waterline object={selected} class="faint"/> }
 
   // With other tools, the knots show only if the line has a shape to see.
@@ -23,9 +23,9 @@ pub view Guides() {
   }
 }
 
-view Outline(bounds: Bounds) {
+view SelectionBox(bounds: Bounds) {
   <rect
-    class="outline"
+    class="selection-box"
     x={bounds.left}
     y={bounds.top}
     width={bounds.width()}

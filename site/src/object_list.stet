@@ -1,6 +1,6 @@
 // The list of the objects that the page has found, with the controls for the selected one.
 import icons { Icon }
-import ./paint/outline
+import ./paint/svg_path
 import ./rules/bending
 import ./rules/geometry
 import ./rules/objects { Object }
@@ -10,11 +10,11 @@ import ./sketch
 pub view ObjectList() {
   <section class="objects" aria-label="Objects">
     <h2>"Objects" <small>"nearest first"</small></h2>
-    if sketch.kept_objects.is_empty() {
+    if sketch.objects_on_sheet.is_empty() {
       <p class="muted">"Nothing yet. Whatever you draw is listed here, with its waterline."</p>
     }
     <ul tabindex="-1">
-      for object in sketch.kept_objects.reversed() { <Row object={object}/> }
+      for object in sketch.objects_on_sheet.reversed() { <Row object={object}/> }
     </ul>
   </section>
 }
@@ -95,7 +95,7 @@ view Thumbnail(object: Object) {
     for i, stroke in object.strokes key i {
       <path
         class.filled={stroke.kind == :shape}
-        d={outline.of(stroke)}
+        d={svg_path.of(stroke)}
         stroke-width={stroke.radius * 2}
         style.color="rgb({stroke.color.red} {stroke.color.green} {stroke.color.blue})"
       />

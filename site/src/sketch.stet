@@ -43,7 +43,7 @@ const longest_pause = 1s
 var burst: Burst? = none
 var changed_at = Clock.monotonic()
 
-pub live kept_objects = objects.of(@scene)
+pub live objects_on_sheet = objects.of(@scene)
 
 // The picture shows how things would be if the pointer were let go now.
 live outcome: Outcome? = @press.map(press => press.gesture.outcome(@scene))
@@ -51,7 +51,7 @@ live outcome: Outcome? = @press.map(press => press.gesture.outcome(@scene))
 pub live shown_objects = if @outcome is some(outcome) {
   objects.of(outcome.scene)
 } else {
-  @kept_objects
+  @objects_on_sheet
 }
 
 pub live shown_land = @outcome?.scene.land else @scene.land
@@ -128,19 +128,19 @@ pub fn let_go() {
 
 // Shifts all of an object's waterline, to bring its lowest point to this row.
 pub fn slide_waterline(id: Int, lowest: Level) {
-  line = (kept_object(id) else return).waterline
+  line = (object_on_sheet(id) else return).waterline
   set_waterline(id, line.shifted(0, lowest - line.lowest()), burst: :sliding(id))
 }
 
 pub fn add_bend(id: Int) {
-  set_waterline(id, bending.with_bend_added(kept_object(id) else return) else return)
+  set_waterline(id, bending.with_bend_added(object_on_sheet(id) else return) else return)
 }
 
 pub fn make_level(id: Int) {
-  set_waterline(id, :level((kept_object(id) else return).waterline.lowest()))
+  set_waterline(id, :level((object_on_sheet(id) else return).waterline.lowest()))
 }
 
-fn kept_object(id: Int) -> Object? { @kept_objects.first_where(object => object.id == id) }
+fn object_on_sheet(id: Int) -> Object? { @objects_on_sheet.first_where(object => object.id == id) }
 
 fn set_waterline(id: Int, line: Waterline, burst: Burst? = none) {
   var next = copy @scene
@@ -179,7 +179,7 @@ pub fn begin(pointer: Int, at: Point, keeps_apart: Bool, blur: Int) {
   // A save that was missed is better taken in now than once the stroke has been drawn.
   @saved.read_again()
   linking: grouping.Linking = if keeps_apart { :apart } else { :guessed }
-  match gesture.begin(@brush, at, linking, @scene, @kept_objects, hand: Hand {
+  match gesture.begin(@brush, at, linking, @scene, @objects_on_sheet, hand: Hand {
     selected: @selected_id,
     blur,
   }) {
@@ -190,7 +190,7 @@ pub fn begin(pointer: Int, at: Point, keeps_apart: Bool, blur: Int) {
 
 pub fn reach(pointer: Int, to: Point) {
   if @press?.pointer != pointer { return }
-  (before, shown) = (@scene, @kept_objects)
+  (before, shown) = (@scene, @objects_on_sheet)
   if edit @press is some(press) { press.gesture.reach(to, before, shown) }
 }
 

@@ -78,9 +78,9 @@ test "the sketch is kept where it outlasts a browser that's killed" {
 
 test "a sketch that an earlier version of the page kept is opened, and can be changed for good" {
   tab = open_blank_tab()
-  var kept = Scene()
-  kept.set_waterline(kept.add(helpers.block(100, 200, 400, 380)), :level(420))
-  tab.store(:local, "scene", json.encode(kept))
+  var older = Scene()
+  older.set_waterline(older.add(helpers.block(100, 200, 400, 380)), :level(420))
+  tab.store(:local, "scene", json.encode(older))
   tab.visit("/")
   expect listed(tab) == ["Sketch 1 1 stroke · set by hand"]
   tab.click("Empty canal")
@@ -235,10 +235,10 @@ test "in the middle of a stroke, no control changes the scene or costs that stro
   set_time_limit(3m)
   control = each(Control.all.filter(it => it != :undo))
   tab = open_canal_for(control)
-  (before, level) = (listed(tab), waterline(tab))
+  (before, row) = (listed(tab), waterline(tab))
   hold(tab, [(600, 400), (700, 500)])
   use(tab, control)
-  expect listed(tab) == before and waterline(tab) == level
+  expect listed(tab) == before and waterline(tab) == row
   tab.pointer_up()
   expect listed(tab) == ["Sketch 2 1 stroke · guessed"] + before
 }

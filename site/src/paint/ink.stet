@@ -5,7 +5,7 @@ import ../rules/color { Color }
 import ../rules/geometry { Bounds }
 import ../rules/stroke { Stroke }
 import ../water/lamp { Lamp }
-import ./outline
+import ./svg_path
 
 const wire = color.rgb(0x2a2530)
 
@@ -34,7 +34,7 @@ pub type Traced { pub readonly stroke: Stroke, pub readonly area: Bounds, path: 
 pub fn Traced.new(stroke: Stroke) -> Traced {
   area =
     stroke.bounds().grown(if stroke.kind == :lamps { 2 + glow_reach * stroke.radius } else { 2 })
-  Traced { stroke, area, path: Path2D(outline.of(stroke)) }
+  Traced { stroke, area, path: Path2D(svg_path.of(stroke)) }
 }
 
 // Whether drawing it may change any column between these.

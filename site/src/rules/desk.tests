@@ -10,11 +10,11 @@ fn palace() -> Scene {
 }
 
 test "land alone is a drawing, and so is the sample once anything in it has changed" {
-  var quay = Scene(), leveled = sample.venice(), moved = sample.venice()
+  var quay = Scene(), set_by_hand = sample.venice(), moved = sample.venice()
   quay.add_land(block(700, 500, 900, 600))
-  leveled.set_waterline(1, :level(323))
+  set_by_hand.set_waterline(1, :level(323))
   moved.move(1, 1, 0)
-  drawing = each(quay, leveled, moved)
+  drawing = each(quay, set_by_hand, moved)
   expect Desk(drawing).started_over(Scene()).brought_back()?.sheet() == drawing
 }
 
@@ -24,7 +24,7 @@ type Id = Int where 1 <= it <= 11
 type Detour =
   | copy_and_remove(Id)
   | draw_and_erase(Stroke)
-  | level_and_erase
+  | set_line_and_erase
   | split_and_join(Id)
   | redraw_lamp(is_first: Bool)
   | redraw_quay
@@ -37,7 +37,7 @@ fn Detour.follow(self, edit scene: Scene) {
       _ = grouping.place(edit scene, stroke, :apart)
       scene.erase(end)
     }
-    :level_and_erase => {
+    :set_line_and_erase => {
       scene.set_waterline(scene.add(line([(500, 700)])), :level(720))
       scene.erase(end)
     }
@@ -68,7 +68,7 @@ fn redraw(edit scene: Scene, stroke: Stroke) {
 // Each of these leaves something different.
 type Touch =
   | nudge(Id)
-  | level(Id)
+  | set_line(Id)
   | rename(Id)
   | regroup(Id)
   | cover(Id)
@@ -78,7 +78,7 @@ type Touch =
 fn Touch.make(self, edit scene: Scene) {
   match self {
     :nudge(id) => scene.move(id, 0, 1)
-    :level(id) => scene.set_waterline(id, guess.of(scene.strokes_of(id)))
+    :set_line(id) => scene.set_waterline(id, guess.of(scene.strokes_of(id)))
     :rename(id) => scene.rename(id, "Sketch 12")
     :regroup(id) => scene.split(id, [
       scene.marks.find_where(it => it.owner == id) else panic("the sample has it"),

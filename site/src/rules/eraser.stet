@@ -86,7 +86,7 @@ spec fn lost_marks(before: Scene, after: Scene, taken: [Int]) -> Bool {
 }
 
 // Of the strokes that remain, those that were in different objects still are.
-spec fn joined_nothing(before: Scene, after: Scene, taken: [Int]) -> Bool {
+spec fn keeps_the_rest_apart(before: Scene, after: Scene, taken: [Int]) -> Bool {
   every i, a in before.marks {
     every j, b in before.marks {
       taken.has(i)
@@ -108,7 +108,7 @@ spec fn lost_land(before: Scene, after: Scene, taken: [Int]) -> Bool {
 // A sweep that took any stroke leaves the land, which it was only crossing.
 pub spec fn Sweep.has_erased(self, before: Scene, after: Scene) -> Bool {
   lost_marks(before, after, @marks)
-    and joined_nothing(before, after, @marks)
+    and keeps_the_rest_apart(before, after, @marks)
     and if @marks.is_empty() {
       lost_land(before, after, @patches)
     } else {
@@ -126,7 +126,7 @@ pub fn Sweep.erase(self, edit scene: Scene) {
 fn erase_marks(edit scene: Scene, taken: [Int]) {
   proved require has_no_repeats(taken)
   claim lost_marks(old scene, scene, taken) and scene.land == old scene.land
-  claim joined_nothing(old scene, scene, taken)
+  claim keeps_the_rest_apart(old scene, scene, taken)
 
   grouping.loosen(edit scene, taken)
   spec loosened = scene.marks

@@ -116,11 +116,11 @@ pub fn Segment.crossing(self, y: Int) -> F64? {
   F64(@from.x) + F64((y - @from.y) * (@to.x - @from.x)) / F64(@to.y - @from.y)
 }
 
-// Whether a closed outline winds round the point. A canvas fills a path by the same rule, so a loop
+// Whether a closed path winds round the point. A canvas fills a path by the same rule, so a loop
 // that's drawn twice over is still solid.
-pub fn encloses(outline: [Segment], point: Point) -> Bool {
+pub fn encloses(edges: [Segment], point: Point) -> Bool {
   var turns = 0
-  for edge in outline {
+  for edge in edges {
     x = edge.crossing(point.y) else continue
     if x > F64(point.x) {
       turns += if edge.to.y > edge.from.y { 1 } else { -1 }

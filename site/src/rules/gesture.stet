@@ -6,7 +6,7 @@ import ./geometry { Point }
 import ./grouping { Linking }
 import ./objects { Object }
 import ./scene {
-  Scene, has_room, has_same_hand_lines, invents_no_waterline, is_carried, is_leveled, keeps_work,
+  Scene, has_room, has_same_hand_lines, invents_no_waterline, is_carried, is_given_line, keeps_work,
 }
 import ./stroke { Kind, Stroke }
 import ./tools { Brush }
@@ -33,7 +33,7 @@ pub type Gesture =
   | blocking(Stroke, Linking)
   | marking_land(Stroke)
   | moving(id: Int, from: Point, to: Point)
-  | leveling(id: Int, from: Point, to: Point, line: Waterline)
+  | shifting_line(id: Int, from: Point, to: Point, line: Waterline)
   | bending(id: Int, from: Point, to: Point, knots: Knots, index: Int)
   | erasing(Sweep)
 
@@ -56,7 +56,7 @@ pub fn begin(
     :waterline => {
       if bending_at(shown, at, hand) is some(gesture) { return gesture }
       object = try with_waterline_at(shown, at, hand)
-      :leveling(object.id, at, at, object.waterline)
+      :shifting_line(object.id, at, at, object.waterline)
     }
     :eraser => :erasing(Sweep(at, scene, shown))
   }
@@ -118,7 +118,7 @@ pub fn Gesture.reach(edit self, to: Point, scene: Scene, shown: [Object]) {
     :drawing(stroke, _) if stroke.kind == :lamps => string_lamps(edit stroke, to)
     :drawing(stroke, _) | :marking_land(stroke) => extend(edit stroke, to)
     :blocking(stroke, _) => stroke.points = corners(stroke.points[0], to)
-    :moving(_, _, end) | :leveling(_, _, end, _) | :bending(_, _, end, _, _) => end = to
+    :moving(_, _, end) | :shifting_line(_, _, end, _) | :bending(_, _, end, _, _) => end = to
     :erasing(sweep) => sweep.go_to(to, scene, shown)
   }
 }
@@ -161,7 +161,7 @@ spec fn is_drawn(before: Scene, after: Scene, stroke: Stroke) -> Bool {
   keeps_work(before, after)
     and invents_no_waterline(before, after)
     and grouping.links_only_what_it_touches(before, after, stroke)
-    and grouping.levels_only_what_it_touches(before, after, stroke)
+    and grouping.gives_lines_only_to_what_it_touches(before, after, stroke)
     and after.land == before.land
     and after.marks.size == before.marks.size + 1
     and after.marks[before.marks.size].stroke == stroke
@@ -184,14 +184,14 @@ spec fn Gesture.is_done(self, before: Scene, after: Scene) -> Bool {
         any down in min(0, dy)..=max(0, dy) { is_carried(before, after, id, across, down) }
       }
     }
-    :leveling(id, from, to, line) => {
+    :shifting_line(id, from, to, line) => {
       if to.y == from.y { return identical(after, before) }
-      is_leveled(before, after, id, line.shifted(0, to.y - from.y))
+      is_given_line(before, after, id, line.shifted(0, to.y - from.y))
     }
     :bending(id, from, to, knots, index) => {
       if to == from { return identical(after, before) }
       (x, y) = bending.pulled(knots[index], from, to)
-      is_leveled(before, after, id, :through(bending.with_knot_at(knots, index, x, y)))
+      is_given_line(before, after, id, :through(bending.with_knot_at(knots, index, x, y)))
     }
   }
 }
@@ -239,7 +239,7 @@ pub fn Gesture.outcome(self, before: Scene) -> Outcome {
       scene.move(id, to.x - from.x, to.y - from.y)
       Outcome { scene, subject: id }
     }
-    :leveling(id, from, to, line) => {
+    :shifting_line(id, from, to, line) => {
       // A click only selects the object, and leaves its waterline to be guessed.
       if to.y != from.y { scene.set_waterline(id, line.shifted(0, to.y - from.y)) }
       Outcome { scene, subject: id }

@@ -41,7 +41,11 @@ pub spec fn links_only_what_it_touches(before: Scene, after: Scene, stroke: Stro
 }
 
 // An object that the stroke doesn't touch isn't given some other object's waterline.
-pub spec fn levels_only_what_it_touches(before: Scene, after: Scene, stroke: Stroke) -> Bool {
+pub spec fn gives_lines_only_to_what_it_touches(
+  before: Scene,
+  after: Scene,
+  stroke: Stroke,
+) -> Bool {
   before.marks.size <= after.marks.size and every i, mark in before.marks {
     after.hand_line_at(i) == before.hand_line_at(i) or is_touched(before, mark.owner, stroke)
   }
@@ -53,7 +57,7 @@ pub fn place(edit scene: Scene, stroke: Stroke, linking: Linking) -> Placement {
   claim keeps_work(old scene, scene) and scene.land == old scene.land
   claim invents_no_waterline(old scene, scene)
   claim links_only_what_it_touches(old scene, scene, stroke)
-  claim levels_only_what_it_touches(old scene, scene, stroke)
+  claim gives_lines_only_to_what_it_touches(old scene, scene, stroke)
 
   middle = stroke.bounds().center().x
   shown = objects.of(scene).sorted_by(object => object.nearness_at(middle)).reversed()
@@ -159,7 +163,7 @@ fn role_of(stroke: Stroke, outlines: [Object], hosts: [Object]) -> Role {
 }
 
 // Strokes that were in different objects still are.
-spec fn joins_nothing(before: Scene, after: Scene) -> Bool {
+spec fn only_splits(before: Scene, after: Scene) -> Bool {
   before.marks.size == after.marks.size and every i, a in before.marks {
     every j, b in before.marks {
       a.owner == b.owner or after.marks[i].owner != after.marks[j].owner
@@ -175,7 +179,7 @@ pub fn loosen(edit scene: Scene, taken: [Int]) {
     scene.marks[i].stroke == mark.stroke and scene.hand_line_at(i) == (old scene).hand_line_at(i)
   }
 
-  claim joins_nothing(old scene, scene)
+  claim only_splits(old scene, scene)
 
   for id in Set.of(taken.map(i => scene.marks[i].owner)) {
     for piece in loose_pieces(scene, id, taken) { scene.split(id, piece) }

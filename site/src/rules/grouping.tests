@@ -398,14 +398,14 @@ test "a far boat under a near arch joins it, and a window that's drawn first sta
 }
 
 type Span = Int where 0 <= it <= 200
-type Outline = filled | open | gabled
+type Form = filled | open | gabled
 
 // Something that's at least 100 wide, and reaches from above the horizon to below it.
-data Building { outline: Outline, width: Span, rise: Span, drop: Span }
+data Building { form: Form, width: Span, rise: Span, drop: Span }
 
 fn Building.stroke(self) -> Stroke {
   (left, right, top, foot) = (452 - @width, 548 + @width, 307 - @rise, 309 + @drop)
-  match @outline {
+  match @form {
     :filled => block(left, top, right, foot)
     :open => line([(left, foot), (left, top), (right, top), (right, foot)])
     :gabled => line([(left, foot), (500, top), (right, foot), (left, foot)])

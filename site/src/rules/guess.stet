@@ -71,7 +71,7 @@ fn knots_needed(string: [Knot]) -> List<Knot> {
   chord = Waterline.through([string[0], last])
 
   // The knot that sags most is needed. A tie goes to the one that's nearest the middle, or else to
-  // both, so that the line of a mirror image is the mirror image of the line.
+  // both, so that flipping an object just flips its line.
   needs = string.map(knot => {
     (knot.y - chord.row_at(knot.x), -(2 * knot.x - string[0].x - last.x).abs())
   })

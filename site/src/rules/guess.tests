@@ -123,23 +123,23 @@ test "a building's line is within 3 rows of what a plain model of the string giv
   expect kept.all(((x, row)) => (F64(guessed.row_at(x)) - row).abs() <= 3.0)
 }
 
-fn is_guessed_alike_in_a_mirror(strokes: [Stroke]) -> Bool {
-  mirrored = strokes.map(stroke => {
+fn is_guessed_alike_when_flipped(strokes: [Stroke]) -> Bool {
+  flipped = strokes.map(stroke => {
     Stroke { ..stroke, points: stroke.points.map(it => helpers.at(1200 - it.x, it.y)) }
   })
 
   match of(strokes) {
-    :level(row) => of(mirrored) == :level(row)
-    :through(knots) => of(mirrored) == through(knots.reversed().map(it => (1200 - it.x, it.y)))
+    :level(row) => of(flipped) == :level(row)
+    :through(knots) => of(flipped) == through(knots.reversed().map(it => (1200 - it.x, it.y)))
   }
 }
 
 test "a round foot, whose deepest corners tie, gets the same line whichever way it faces" {
   (bulge, fall) = (each(20, 25, 45, 80), each(0..3))
   foot = List.filled_by(101, i => (100 + 4 * i, 500 + fall * i / 2 - (i - 50) * (i - 50) / bulge))
-  expect is_guessed_alike_in_a_mirror([shape(foot + [(500, 100), (100, 100)])])
+  expect is_guessed_alike_when_flipped([shape(foot + [(500, 100), (100, 100)])])
 }
 
 test "any ink gets the same line whichever way it faces" (first: Stroke, rest: List<Stroke>) {
-  expect is_guessed_alike_in_a_mirror([first] + rest)
+  expect is_guessed_alike_when_flipped([first] + rest)
 }

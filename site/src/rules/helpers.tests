@@ -19,7 +19,7 @@ pub fn block(left: Int, top: Int, right: Int, bottom: Int) -> Stroke {
   Stroke { ..line([(left, top), (right, top), (right, bottom), (left, bottom)]), kind: :shape }
 }
 
-// A filled outline, as the Shape tool draws it.
+// A filled shape, as the Shape tool draws it.
 pub fn shape(corners: [(Int, Int)]) -> Stroke {
   Stroke { ..line(corners), kind: :shape, radius: 1 }
 }

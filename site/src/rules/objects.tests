@@ -45,7 +45,7 @@ test "a press finds what's nearer in its own column, and what was begun later wh
     == [true, is_wall_first, false]
 }
 
-test "a flip mirrors an object's waterline, guessed or not, and leaves its hull as it was" (
+test "a flip turns over an object's waterline, guessed or not, and leaves its hull as it was" (
   first: Stroke,
   rest: List<Stroke>,
   course: Course?,

@@ -169,14 +169,14 @@ pub fn Scene.join(edit self, keeper: Int, other: Int) -> ignorable Bool {
 
 // The object has been given this waterline by hand. Every stroke and quay, and every other
 // waterline, is as it was.
-pub spec fn is_leveled(before: Scene, after: Scene, id: Int, line: Waterline) -> Bool {
+pub spec fn is_given_line(before: Scene, after: Scene, id: Int, line: Waterline) -> Bool {
   after.marks == before.marks and after.land == before.land and every i, mark in before.marks {
     after.hand_line_at(i) == if mark.owner == id { some(line) } else { before.hand_line_at(i) }
   }
 }
 
 pub fn Scene.set_waterline(edit self, id: Int, line: Waterline) {
-  claim is_leveled(old self, self, id, line)
+  claim is_given_line(old self, self, id, line)
 
   if @has(id) { @put_hand_line(id, line) }
 }
@@ -312,11 +312,11 @@ spec fn leaves_others(before: Scene, after: Scene, id: Int) -> Bool {
 // these columns.
 spec fn is_flipped(before: Scene, after: Scene, id: Int, left: Int, right: Int) -> Bool {
   (every i, mark in before.marks {
-    mark.owner != id or stroke.is_mirrored(mark.stroke, after.marks[i].stroke, left, right)
+    mark.owner != id or stroke.is_flipped(mark.stroke, after.marks[i].stroke, left, right)
   })
     and match before.hand_line(id) {
       some(line) =>
-        after.hand_line(id) is some(now) and waterline.is_mirrored(line, now, left, right)
+        after.hand_line(id) is some(now) and waterline.is_flipped(line, now, left, right)
       none => after.hand_line(id) is none
     }
 }

@@ -5,7 +5,7 @@ import ./geometry { Bounds, Point, Segment }
 // Marks that miss each other by no more than this were meant to touch.
 const slack = 3
 
-// A shape is an outline that's closed and filled in. Lamps are a wire with a light at each point.
+// A shape is a path that's closed and filled in. Lamps are a wire with a light at each point.
 pub type Kind = line | shape | lamps
 
 pub type Radius = Int where 1 <= it <= 20
@@ -89,7 +89,7 @@ pub fn Stroke.shifted(self, dx: Int, dy: Int) -> Stroke {
 }
 
 // It's the same stroke, with every point on its row, and as far from `right` as it was from `left`.
-pub spec fn is_mirrored(before: Stroke, after: Stroke, left: Int, right: Int) -> Bool {
+pub spec fn is_flipped(before: Stroke, after: Stroke, left: Int, right: Int) -> Bool {
   (after.kind, after.color, after.radius) == (before.kind, before.color, before.radius)
     and after.points.size == before.points.size
     and every i, point in before.points {
@@ -99,7 +99,7 @@ pub spec fn is_mirrored(before: Stroke, after: Stroke, left: Int, right: Int) ->
 
 // The same stroke, turned over from left to right between these edges.
 pub fn Stroke.flipped(self, edges: Bounds) -> Stroke {
-  claim is_mirrored(self, result, edges.left, edges.right)
+  claim is_flipped(self, result, edges.left, edges.right)
 
   Stroke { ..self, points: @points.map(point => Point { ..point, x: edges.opposite(point.x) }) }
 }

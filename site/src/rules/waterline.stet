@@ -179,7 +179,7 @@ pub fn Waterline.shifted(self, dx: Int, dy: Int) -> Waterline {
 }
 
 // It's the same line, with every point on its row, and as far from `right` as it was from `left`.
-pub spec fn is_mirrored(before: Waterline, after: Waterline, left: Int, right: Int) -> Bool {
+pub spec fn is_flipped(before: Waterline, after: Waterline, left: Int, right: Int) -> Bool {
   match before {
     :level(_) => after == before
     :through(knots) => after is :through(turned)
@@ -193,7 +193,7 @@ pub spec fn is_mirrored(before: Waterline, after: Waterline, left: Int, right: I
 
 // A line's knots, turned over from left to right between these edges.
 pub fn flipped(knots: Knots, edges: Bounds) -> Knots {
-  claim is_mirrored(:through(knots), :through(result), edges.left, edges.right)
+  claim is_flipped(:through(knots), :through(result), edges.left, edges.right)
 
   knots.reversed().map(knot => Knot { ..knot, x: edges.opposite(knot.x) })
 }

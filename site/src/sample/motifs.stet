@@ -82,7 +82,7 @@ pub fn palace(paint: u32, walls: Bounds, bays: Int) -> List<Stroke> {
     block(0x5d5a4c, left, bottom - 9, right, bottom),
   ]
 
-  for level in 0..3 { strokes += story(walls, level, bays) }
+  for floor in 0..3 { strokes += story(walls, floor, bays) }
   strokes
 }
 
@@ -91,15 +91,15 @@ fn chimney(paint: u32, x: Int, y: Int) -> List<Stroke> {
   [block(paint, x - 4, y - 40, x + 4, y), shape(paint, pot)]
 }
 
-// Levels count down from the top, and the last has a door on the water.
-fn story(walls: Bounds, level: Int, bays: Int) -> List<Stroke> {
+// Floors count down from the top, and the last has a door on the water.
+fn story(walls: Bounds, floor: Int, bays: Int) -> List<Stroke> {
   height = walls.height() / 3
-  ledge = walls.top + level * height
+  ledge = walls.top + floor * height
   var strokes: List<Stroke> = [line(stone, 2, [(walls.left, ledge + 2), (walls.right, ledge + 2)])]
   for bay in 0..bays {
     x = walls.left + walls.width() * (bay + 1) / (bays + 1)
-    glass: u32 = if (bay * 2 + level + walls.left) % 3 == 0 { lit } else { shadow }
-    strokes += if level == 2 and bay == bays / 2 {
+    glass: u32 = if (bay * 2 + floor + walls.left) % 3 == 0 { lit } else { shadow }
+    strokes += if floor == 2 and bay == bays / 2 {
       window(shadow, x, walls.bottom - 2, height / 7, height * 4 / 5)
     } else {
       window(glass, x, ledge + height * 3 / 4, height / 11, height / 2)
