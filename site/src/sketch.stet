@@ -5,7 +5,7 @@ import ./rules/bending
 import ./rules/desk { Desk }
 import ./rules/geometry { Level, Point }
 import ./rules/gesture { Gesture, Hand, Meeting, Outcome }
-import ./rules/grouping
+import ./rules/placing
 import ./rules/objects { Object }
 import ./rules/scene { Scene }
 import ./rules/selection { Selection }
@@ -178,7 +178,7 @@ pub fn begin(pointer: Int, at: Point, keeps_apart: Bool, blur: Int) {
 
   // A save that was missed is better taken in now than once the stroke has been drawn.
   @saved.read_again()
-  linking: grouping.Linking = if keeps_apart { :apart } else { :guessed }
+  linking: placing.Linking = if keeps_apart { :apart } else { :guessed }
   match gesture.begin(@brush, at, linking, @scene, @objects_on_sheet, hand: Hand {
     selected: @selected_id,
     blur,

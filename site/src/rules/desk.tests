@@ -1,4 +1,4 @@
-import ./grouping
+import ./placing
 import ./guess
 import ./helpers { block, line }
 import ./stroke { Stroke }
@@ -34,7 +34,7 @@ fn Detour.follow(self, edit scene: Scene) {
   match self {
     :copy_and_remove(id) => scene.remove(scene.duplicate(id) else panic("the sample has it"))
     :draw_and_erase(stroke) => {
-      _ = grouping.place(edit scene, stroke, :apart)
+      _ = placing.place(edit scene, stroke, :apart)
       scene.erase(end)
     }
     :set_line_and_erase => {

@@ -1,8 +1,8 @@
 // Rubbing out whole strokes and patches of land.
 import ./geometry { Bounds, Point }
-import ./grouping
 import ./objects { Object }
 import ./scene { Scene, has_same_hand_lines }
+import ./splitting
 
 const reach = 6
 
@@ -128,7 +128,7 @@ fn erase_marks(edit scene: Scene, taken: [Int]) {
   claim lost_marks(old scene, scene, taken) and scene.land == old scene.land
   claim keeps_the_rest_apart(old scene, scene, taken)
 
-  grouping.loosen(edit scene, taken)
+  splitting.loosen(edit scene, taken)
   spec loosened = scene.marks
   in_order = taken.sorted()
   for at, index in reverse in_order {

@@ -3,7 +3,7 @@
 import ./bending
 import ./eraser { Sweep }
 import ./geometry { Point }
-import ./grouping { Linking }
+import ./placing { Linking }
 import ./objects { Object }
 import ./scene {
   Scene, has_room, has_same_hand_lines, invents_no_waterline, is_carried, is_given_line, keeps_work,
@@ -160,8 +160,8 @@ pub fn Meeting.overruled(self) -> Outcome {
 spec fn is_drawn(before: Scene, after: Scene, stroke: Stroke) -> Bool {
   keeps_work(before, after)
     and invents_no_waterline(before, after)
-    and grouping.links_only_what_it_touches(before, after, stroke)
-    and grouping.gives_lines_only_to_what_it_touches(before, after, stroke)
+    and placing.links_only_what_it_touches(before, after, stroke)
+    and placing.gives_lines_only_to_what_it_touches(before, after, stroke)
     and after.land == before.land
     and after.marks.size == before.marks.size + 1
     and after.marks[before.marks.size].stroke == stroke
@@ -220,7 +220,7 @@ pub fn Gesture.outcome(self, before: Scene) -> Outcome {
   var scene = copy before
   match self {
     :drawing(stroke, linking) | :blocking(stroke, linking) => {
-      placement = grouping.place(edit scene, stroke, linking)
+      placement = placing.place(edit scene, stroke, linking)
       meeting = placement.neighbor.map(neighbor => {
         Meeting { before, stroke, neighbor, has_joined: neighbor == placement.id }
       })

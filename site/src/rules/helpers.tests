@@ -1,7 +1,8 @@
 // Short ways for tests to write strokes, scenes and waterlines.
 import ./color
 import ./geometry { Column, Level, Point }
-import ./grouping
+import ./objects
+import ./placing
 import ./scene { Scene }
 import ./stroke { Stroke }
 import ./waterline { Knot, Waterline }
@@ -30,6 +31,11 @@ pub fn pen_line(corners: [(Int, Int)]) -> Stroke { Stroke { ..line(corners), rad
 // It runs away to the left, and its waterline is guessed from (760, 361) to (1200, 621).
 pub const receding_wall = shape([(760, 100), (760, 360), (1200, 620), (1200, 0)])
 
+// These three make an arch, whose waterline is guessed at 502.
+pub const left_post = line([(100, 400), (100, 500)])
+pub const right_post = line([(300, 400), (300, 500)])
+pub const lintel = line([(100, 400), (300, 400)])
+
 // A scene in which each stroke is an object, whatever it touches. Their ids count up from 1.
 pub fn separate_objects(strokes: [Stroke]) -> Scene {
   var scene = Scene()
@@ -52,7 +58,7 @@ pub fn drawn(strokes: [Stroke]) -> Scene {
 }
 
 pub fn draw(edit scene: Scene, strokes: [Stroke]) {
-  for stroke in strokes { _ = grouping.place(edit scene, stroke, :guessed) }
+  for stroke in strokes { _ = placing.place(edit scene, stroke, :guessed) }
 }
 
 // One wall that's shaded with rows of 200 short, slanting strokes, each of which touches others.
@@ -65,6 +71,17 @@ pub fn hatched_wall(rows: Int) -> Scene {
   }
 
   scene
+}
+
+// How many strokes each object has, and its waterline, from far to near.
+pub fn summary(scene: Scene) -> List<(Int, Int)> {
+  objects.of(scene).map(object => (object.strokes.size, Int(object.waterline.lowest())))
+}
+
+// Whether a block that's drawn next joins the object that's there. Its ink reaches just to these
+// edges.
+pub fn joins(strokes: [Stroke], left: Int, top: Int, right: Int, bottom: Int) -> Bool {
+  objects.of(drawn(strokes + [block(left + 2, top + 2, right - 2, bottom - 2)])).size == 1
 }
 
 pub fn through(places: [(Int, Int)]) -> Waterline {
