@@ -3,6 +3,7 @@ import ./helpers {
   block, drawn, joins, left_post, line, lintel, right_post, separate_objects, summary,
 }
 import ./placing { place }
+import ./objects
 
 test "a window belongs to the outline round it, but a boat under an arch doesn't" {
   arch = [left_post, lintel, right_post]

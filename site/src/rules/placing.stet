@@ -1,10 +1,10 @@
 // Deciding which object a new stroke belongs to. These are only judgments about what the traveler
 // meant, and `Scene` keeps its rules whichever way they go.
-import ./enclosure
+import ./enclosure { Enclosure, Outline }
 import ./geometry { Bounds }
 import ./guess
 import ./objects { Object }
-import ./scene { Role, Scene, invents_no_waterline, keeps_work }
+import ./scene { Scene, invents_no_waterline, keeps_work }
 import ./silhouette
 import ./stroke { Stroke }
 import ./waterline { Waterline }
@@ -71,8 +71,8 @@ pub fn place(edit scene: Scene, stroke: Stroke, linking: Linking) -> Placement {
     not object.touches(stroke) or is_touched(scene, object.id, stroke)
   }
 
-  outlines = enclosure.outlines_round(stroke, shown)
-  neighbors = neighbors_of(stroke, shown, outlines)
+  round = Enclosure(stroke, shown.map(outline_of))
+  neighbors = neighbors_of(stroke, shown, round)
   likely = apart_from_each_other(neighbors.filter(object => not stands_apart(stroke, object)))
 
   // The page names just one neighbor, so overruling adds no others to those that it would guess.
@@ -85,7 +85,7 @@ pub fn place(edit scene: Scene, stroke: Stroke, linking: Linking) -> Placement {
 
   prove hosts.size <= 1 or every host in hosts { is_touched(scene, host.id, stroke) }
 
-  var id = scene.add(stroke, role: role_of(stroke, outlines, hosts))
+  var id = scene.add(stroke, role: round.role_when_drawn(hosts.map(host => host.id)))
   if hosts.first() is some(host) and scene.join(host.id, id) {
     id = host.id
     for other in hosts[1..] { scene.join(id, other.id) }
@@ -95,14 +95,19 @@ pub fn place(edit scene: Scene, stroke: Stroke, linking: Linking) -> Placement {
   Placement { id, neighbor: neighbor.id }
 }
 
+fn outline_of(object: Object) -> Outline {
+  Outline { owner: object.id, strokes: object.strokes, waterline: object.waterline }
+}
+
 // The objects that the stroke touches, beginning with the one that has most of it, or else the
 // first in `shown`, which is the nearer. If there are none, it may still be a window in an outline.
-fn neighbors_of(stroke: Stroke, shown: [Object], outlines: [Object]) -> List<Object> {
+fn neighbors_of(stroke: Stroke, shown: [Object], round: Enclosure) -> List<Object> {
   claim result.size <= 1 or every object in result { shown.has(object) and object.touches(stroke) }
 
   touched = shown.filter(object => object.touches(stroke))
   if touched.is_empty() {
-    return [outlines.first_where(it => is_clear_of(stroke, it)) else return []]
+    owner = round.owner_when_drawn() else return []
+    return [shown.first_where(it => it.id == owner) else panic("each outline is an object's")]
   }
 
   if touched.size == 1 { return touched }
@@ -146,18 +151,4 @@ fn apart_from_each_other(objects: [Object]) -> List<Object> {
   }
 
   chosen
-}
-
-// A boat under an arch isn't a window in it, since it's on the arch's water.
-pub fn is_clear_of(stroke: Stroke, outline: Object) -> Bool {
-  silhouette.of([stroke]).all(it => it.bottom <= outline.waterline.row_at(it.x) - least_rise)
-}
-
-fn role_of(stroke: Stroke, outlines: [Object], hosts: [Object]) -> Role {
-  innermost = outlines.first() else return :plain
-  match (hosts.any(host => host.id == innermost.id), is_clear_of(stroke, innermost)) {
-    (true, true) => :window
-    (false, false) => :boat
-    else => :plain
-  }
 }

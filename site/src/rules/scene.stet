@@ -2,17 +2,13 @@
 // were set by hand, and the land. Only this file can change a scene, so its claims hold whatever
 // the page does.
 import json { Json }
+import ./enclosure { Role }
 import ./geometry { Bounds, Level }
 import ./stroke { Stroke }
 import ./waterline { Knots, Waterline }
 
 // A copy stands this far to one side of its original.
 const copy_gap = 40
-
-// What a stroke was to the innermost outline round it, when it was drawn. A window joined that, and
-// was clear of its water, and a boat did neither. This can't be worked out later, since a low
-// window and a boat differ only in where the waterline then was.
-pub type Role = plain | window | boat
 
 // Each stroke is kept once, with the id of its one object. An object is just the strokes that have
 // its id, so it can't be empty or share one.

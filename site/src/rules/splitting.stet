@@ -1,10 +1,9 @@
 // Deciding which pieces an object falls into, when some of its strokes are erased.
-import ./enclosure
+import ./enclosure { Enclosure, Outline, Role }
 import ./geometry { Bounds }
 import ./guess
-import ./objects { Object }
-import ./placing { is_clear_of }
-import ./scene { Mark, Scene }
+import ./scene { Scene }
+import ./stroke { Stroke }
 
 // Strokes that were in different objects still are.
 spec fn only_splits(before: Scene, after: Scene) -> Bool {
@@ -33,9 +32,12 @@ pub fn loosen(edit scene: Scene, taken: [Int]) {
 // The marks of each piece of an object that would lose its link with a larger one.
 fn loose_pieces(scene: Scene, id: Int, taken: [Int]) -> List<List<Int>> {
   own = List.filled_by(scene.marks.size, i => i).filter(i => scene.marks[i].owner == id)
-  var pieces = with_windows(scene, connected(scene, own.filter(i => not taken.has(i))), taken)
+  var pieces = pieces_of(scene, own.filter(i => not taken.has(i)), taken)
   if pieces.size <= 1 { return [] }
 
+  // An object may already have had parts that don't touch, such as the windows of an outline that's
+  // gone, and erasing elsewhere mustn't scatter those. So this connects the marks again, with the
+  // erased ones, to find what was whole before. The largest piece of each whole stays.
   pieces.sort_by(piece => piece.size)
   var loose = List<List<Int>>()
   for whole in connected(scene, own) {
@@ -47,58 +49,58 @@ fn loose_pieces(scene: Scene, id: Int, taken: [Int]) -> List<List<Int>> {
   loose
 }
 
-// Puts each group that's a window into the same piece as its outline, which is an earlier group if
-// it can be.
-fn with_windows(scene: Scene, groups: [List<Int>], taken: [Int]) -> List<List<Int>> {
-  var pieces = List<List<Int>>(), outlines = List<Object>()
-  var queue = Deque.of(groups.map(group => (group, true)))
-  while queue.pop_front() is some((group, can_wait)) {
-    outline = outline_holding(scene, group, outlines, taken)
+// Marks that touch each other, by their indexes and as their strokes. The earliest comes first, and
+// stands for them all, as a window does for its bars.
+data Group { marks: List<Int>, strokes: List<Stroke>, role: Role }
 
-    // A window's outline may have been drawn again since, and so be still to come.
-    is_stray =
-      outline is none and scene.marks[group[0]].role == :window and not is_tied(scene, group, taken)
-    if is_stray and can_wait {
-      queue.push_back((group, false))
-      continue
-    }
+// A piece is a group of marks that touch, and then the groups that are windows in it. Each group
+// that has been given a piece is an outline for those that come later, and its owner is that
+// piece's index.
+type Pieces { marks: List<List<Int>> = [], outlines: List<Outline> = [] }
 
-    id = outline?.id else pieces.size
-    if outline is none { pieces.push([]) }
-    pieces[id].extend(group)
-    strokes = group.map(i => scene.marks[i].stroke)
-    outlines.push(Object {
-      id,
-      strokes,
-      waterline: guess.of(strokes),
-      is_set_by_hand: false,
-      rank: id,
-    })
+// Sorts the marks that are left into pieces.
+fn pieces_of(scene: Scene, left: [Int], taken: [Int]) -> List<List<Int>> {
+  groups = connected(scene, left).map(marks => Group {
+    marks,
+    strokes: marks.map(i => scene.marks[i].stroke),
+    role: scene.marks[marks[0]].role,
+  })
+
+  var pieces = Pieces {}, strays = List<Int>()
+  for i, group in groups {
+    holder = pieces.holder_of(group, scene, taken)
+    is_stray = holder is none and group.role == :window and not group.is_tied(scene, taken)
+    if is_stray { strays.push(i) } else { pieces.add(group, holder) }
   }
 
-  pieces
-}
-
-// The innermost outline keeps its window and lets its boat go, wherever a line has been set since.
-// Otherwise it goes by each outline's guessed line.
-fn outline_holding(scene: Scene, group: [Int], outlines: [Object], taken: [Int]) -> Object? {
-  Mark { stroke, role, .. } = scene.marks[group[0]]
-  round = enclosure.outlines_round(stroke, outlines)
-  innermost = try round.first()
-  holders = match role {
-    :window => return innermost
-    :boat => round[1..]
-    :plain => round[..]
+  // An outline is usually earlier than its window, but it may have been drawn again since. So a
+  // window that found none, and hung by no erased stroke, looks again now that all are there.
+  for i in strays {
+    pieces.add(groups[i], pieces.holder_of(groups[i], scene, taken))
   }
 
-  if holders.first_where(it => is_clear_of(stroke, it)) is some(outline) { return outline }
-
-  // What nothing tied here must have come as a window, perhaps before the page kept roles.
-  if is_tied(scene, group, taken) { none } else { innermost }
+  pieces.marks
 }
 
-fn is_tied(scene: Scene, group: [Int], ropes: [Int]) -> Bool {
-  ropes.any(rope => group.any(i => scene.marks[i].stroke.touches(scene.marks[rope].stroke)))
+// The index of the piece that the group is a window in, if there is one.
+fn Pieces.holder_of(self, group: Group, scene: Scene, taken: [Int]) -> Int? {
+  Enclosure(group.strokes[0], @outlines)
+    .owner_when_split(group.role, () => group.is_tied(scene, taken))
+}
+
+// Puts the group in its holder, or else makes it a new piece.
+fn Pieces.add(edit self, group: Group, holder: Int?) {
+  from group
+
+  owner = holder else @marks.size
+  if holder is none { @marks.push([]) }
+  @marks[owner].extend(group.marks)
+  @outlines.push(Outline { owner, strokes: group.strokes, waterline: guess.of(group.strokes) })
+}
+
+// Whether it touches a stroke that's being erased.
+fn Group.is_tied(self, scene: Scene, taken: [Int]) -> Bool {
+  taken.any(rope => @strokes.any(stroke => stroke.touches(scene.marks[rope].stroke)))
 }
 
 // Sorts marks into the groups that touch. Each group starts with its earliest mark, and they're in

@@ -1,7 +1,7 @@
 import json
 import ./helpers { block, draw, drawn, left_post, line, lintel, right_post, summary, through }
 import ./placing { place }
-import ./stroke { Stroke }
+import ./objects
 
 fn erase(edit scene: Scene, index: Int) {
   loosen(edit scene, [index])
