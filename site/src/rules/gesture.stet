@@ -214,9 +214,6 @@ pub fn Gesture.outcome(self, before: Scene) -> Outcome {
     identical(meeting.before, before) and is_drawn(before, after, meeting.stroke)
   }
 
-  // Drawing never costs a stroke, or a waterline that was set by hand.
-  claim if self is :drawing(_, _) | :blocking(_, _) | :marking_land(_) { keeps_work(before, after) }
-
   var scene = copy before
   match self {
     :drawing(stroke, linking) | :blocking(stroke, linking) => {
