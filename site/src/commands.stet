@@ -31,8 +31,8 @@ pub fn hear(event: KeyEvent) {
   order = @listener.press(event, commands) else return
   match order {
     :choose(tool) => sketch.set_brush(Brush { ..sketch.brush, tool })
-    :move(dx, dy) => sketch.move_selected(dx, dy)
-    :remove => sketch.remove_selected()
+    :move(dx, dy) => sketch.move(dx, dy)
+    :remove => sketch.remove()
     :escape => sketch.let_go()
     :undo => sketch.undo()
     :redo => sketch.redo()

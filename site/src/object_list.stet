@@ -54,14 +54,14 @@ view Controls(object: Object) {
         max={geometry.height}
         value={Int(object.waterline.lowest())}
         on.keydown={commands.keep_arrows(event)}
-        on.input={sketch.slide_waterline(object.id, geometry.level_near(value))}
+        on.input={sketch.slide_waterline(geometry.level_near(value))}
       />
     </label>
     <button
       class="ghost icon small"
       aria-label="Remove"
       data-tip="Remove"
-      on.click={sketch.remove_selected()}
+      on.click={sketch.remove()}
     >
       <Icon name={icons.trash_2}/>
     </button>
@@ -70,18 +70,18 @@ view Controls(object: Object) {
     <button
       class="small"
       disabled={bending.with_bend_added(object) is none}
-      on.click={sketch.add_bend(object.id)}
+      on.click={sketch.add_bend()}
     >
       "Add a bend"
     </button>
-    <button class="small" on.click={sketch.make_level(object.id)}>"Make level"</button>
+    <button class="small" on.click={sketch.make_level()}>"Make level"</button>
   </div>
   <div class="controls shaping">
-    <button class="small" on.click={sketch.flip_selected()}>
+    <button class="small" on.click={sketch.flip()}>
       <Icon name={icons.arrow_left_right}/>
       "Flip"
     </button>
-    <button class="small" on.click={sketch.copy_selected()}>
+    <button class="small" on.click={sketch.duplicate()}>
       <Icon name={icons.copy_icon}/>
       "Copy"
     </button>

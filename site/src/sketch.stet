@@ -10,7 +10,6 @@ import ./rules/objects { Object }
 import ./rules/scene { Scene }
 import ./rules/selection { Selection }
 import ./rules/tools { Brush }
-import ./rules/waterline { Waterline }
 import ./sample/sample
 import ./water/wake { Hull }
 
@@ -38,7 +37,8 @@ pub var history = History<Desk>.new(max_steps: 200)
 
 // Changes that come one after another in the same burst, as from a slider, are one step to undo.
 // A pause ends the burst, so that Undo can come back to wherever things were left.
-type Burst = sliding(id: Int) | nudging(id: Int)
+data Burst { input: Input, id: Int }
+type Input = slider | arrow_keys
 const longest_pause = 1s
 var burst: Burst? = none
 var changed_at = Clock.monotonic()
@@ -69,8 +69,11 @@ pub fn set_brush(brush: Brush) {
 
 pub fn select(id: Int?) { @selection = id.map(it => Selection(@desk, it)) }
 
-fn commit(next: Scene, burst: Burst? = none) {
+// Returns whether the sheet now shows this scene. It doesn't during a gesture, or if this tab had
+// missed another's save.
+fn commit(next: Scene, burst: Burst? = none) -> Bool {
   if next != @scene { take_step(@desk.revised(next), burst: burst) }
+  @scene == next
 }
 
 // A gesture can't outlive a change to the scene, so nothing else changes it while one is under way.
@@ -126,51 +129,50 @@ pub fn let_go() {
   @press = none
 }
 
-// Shifts all of an object's waterline, to bring its lowest point to this row.
-pub fn slide_waterline(id: Int, lowest: Level) {
-  line = (object_on_sheet(id) else return).waterline
-  set_waterline(id, line.shifted(0, lowest - line.lowest()), burst: :sliding(id))
+// Shifts all of the selected object's waterline, to bring its lowest point to this row.
+pub fn slide_waterline(lowest: Level) {
+  change_selected((edit scene, object) => {
+    line = object.waterline
+    scene.set_waterline(object.id, line.shifted(0, lowest - line.lowest()))
+  }, input: :slider)
 }
 
-pub fn add_bend(id: Int) {
-  set_waterline(id, bending.with_bend_added(object_on_sheet(id) else return) else return)
+pub fn add_bend() {
+  change_selected((edit scene, object) => {
+    if bending.with_bend_added(object) is some(line) { scene.set_waterline(object.id, line) }
+  })
 }
 
-pub fn make_level(id: Int) {
-  set_waterline(id, :level((object_on_sheet(id) else return).waterline.lowest()))
+pub fn make_level() {
+  change_selected((edit scene, object) => {
+    scene.set_waterline(object.id, :level(object.waterline.lowest()))
+  })
 }
 
-fn object_on_sheet(id: Int) -> Object? { @objects_on_sheet.first_where(object => object.id == id) }
+pub fn move(dx: Int, dy: Int) {
+  change_selected((edit scene, object) => scene.move(object.id, dx, dy), input: :arrow_keys)
+}
 
-fn set_waterline(id: Int, line: Waterline, burst: Burst? = none) {
+pub fn flip() {
+  change_selected((edit scene, object) => scene.flip(object.id))
+}
+
+pub fn duplicate() {
+  var twin: Int? = none
+  is_copied = change_selected((edit scene, object) => twin = scene.duplicate(object.id))
+  if is_copied { select(twin) }
+}
+
+pub fn remove() {
+  change_selected((edit scene, object) => scene.remove(object.id))
+}
+
+// Makes a change to the selected object, as a step to undo. Returns whether the sheet now shows it.
+fn change_selected(change: fn(edit Scene, Object), input: Input? = none) -> ignorable Bool {
+  object = @objects_on_sheet.first_where(it => it.id == @selected_id) else return false
   var next = copy @scene
-  next.set_waterline(id, line)
-  commit(next, burst: burst)
-}
-
-pub fn move_selected(dx: Int, dy: Int) {
-  id = @selected_id else return
-  var next = copy @scene
-  next.move(id, dx, dy)
-  commit(next, burst: :nudging(id))
-}
-
-pub fn flip_selected() {
-  var next = copy @scene
-  next.flip(@selected_id else return)
-  commit(next)
-}
-
-pub fn copy_selected() {
-  var next = copy @scene
-  twin = next.duplicate(@selected_id else return) else return
-  accept(Outcome { scene: next, subject: twin })
-}
-
-pub fn remove_selected() {
-  var next = copy @scene
-  next.remove(@selected_id else return)
-  commit(next)
+  change(edit next, object)
+  commit(next, burst: input.map(it => Burst { input: it, id: object.id }))
 }
 
 pub fn begin(pointer: Int, at: Point, keeps_apart: Bool, blur: Int) {
@@ -205,8 +207,7 @@ pub fn finish(pointer: Int) {
 pub fn overrule() { accept((@meeting else return).overruled()) }
 
 fn accept(outcome: Outcome) {
-  commit(outcome.scene)
-  if @scene != outcome.scene { return }
+  if not commit(outcome.scene) { return }
   select(outcome.subject)
   @meeting = outcome.meeting
 }
