@@ -6,10 +6,12 @@ import ./rules/eraser { Sweep }
 import ./rules/gesture { Gesture }
 import ./rules/scene { Scene }
 import ./sample/sample
+import ./state/edits
+import ./state/history
+import ./state/sketch
 import ./commands
 import ./hint { Hint }
 import ./object_list { ObjectList }
-import ./sketch
 import ./stage { Stage }
 import ./still
 import ./toolbar { Toolbar }
@@ -21,9 +23,9 @@ const config = site.Config { base: "./", wasm: ["site/src/water/water"] }
 // unmarks a quay.
 claim never uses Scene.set_waterline except [
   Gesture.outcome,
-  sketch.slide_waterline,
-  sketch.add_bend,
-  sketch.make_level,
+  edits.slide_waterline,
+  edits.add_bend,
+  edits.make_level,
 ]
 
 claim never uses Scene.erase_land except [Sweep.erase]
@@ -54,36 +56,36 @@ view Header() {
       <HeaderButton
         label="Bring back last sketch"
         icon={icons.archive_restore}
-        on.click={sketch.bring_back()}
+        on.click={edits.bring_back()}
       />
     }
     <HeaderButton
       label="Undo"
       icon={icons.undo_2}
       class="ghost"
-      disabled={not sketch.history.can_undo()}
-      on.click={sketch.undo()}
+      disabled={not history.can_undo}
+      on.click={history.undo()}
     />
     <HeaderButton
       label="Redo"
       icon={icons.redo_2}
       class="ghost"
-      disabled={not sketch.history.can_redo()}
-      on.click={sketch.redo()}
+      disabled={not history.can_redo}
+      on.click={history.redo()}
     />
     if sketch.scene.is_empty() {
       <HeaderButton
         label="Show the sample"
         icon={icons.landmark}
         class="start-over"
-        on.click={sketch.start_over(sample.venice())}
+        on.click={edits.start_over(sample.venice())}
       />
     } else {
       <HeaderButton
         label="Empty canal"
         icon={icons.file}
         class="start-over"
-        on.click={sketch.start_over(Scene())}
+        on.click={edits.start_over(Scene())}
       />
     }
     <HeaderButton

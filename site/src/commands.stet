@@ -1,7 +1,10 @@
 // What the keyboard can do.
 import widgets/shortcuts { Command }
 import ./rules/tools { Brush, Tool }
-import ./sketch
+import ./state/edits
+import ./state/history
+import ./state/pointer
+import ./state/selection
 
 // An arrow key moves the selected object this far.
 const nudge = 10
@@ -27,15 +30,15 @@ const general: List<Command<Order>> = [
 var listener = shortcuts.Listener()
 
 pub fn hear(event: KeyEvent) {
-  commands = if sketch.selected is none { general } else { general + for_selection }
+  commands = if pointer.subject is none { general } else { general + for_selection }
   order = @listener.press(event, commands) else return
   match order {
-    :choose(tool) => sketch.set_brush(Brush { ..sketch.brush, tool })
-    :move(dx, dy) => sketch.move(dx, dy)
-    :remove => sketch.remove()
-    :escape => sketch.let_go()
-    :undo => sketch.undo()
-    :redo => sketch.redo()
+    :choose(tool) => pointer.set_brush(Brush { ..pointer.brush, tool })
+    :move(dx, dy) => edits.move(dx, dy)
+    :remove => edits.remove()
+    :escape => if pointer.is_pressed { pointer.give_up() } else { selection.select(none) }
+    :undo => history.undo()
+    :redo => history.redo()
   }
 }
 

@@ -3,16 +3,16 @@ import ./rules/bending
 import ./rules/geometry { Bounds }
 import ./rules/gesture
 import ./rules/objects { Object }
-import ./sketch
+import ./state/pointer
 
 pub view Guides() {
-  tool = sketch.brush.tool
+  tool = pointer.brush.tool
 
   if tool == :waterline {
-    for object in sketch.shown_objects { <Waterline object={object}/> }
+    for object in pointer.shown_objects { <Waterline object={object}/> }
   }
 
-  selected = sketch.selected else return
+  selected = pointer.subject else return
 
   if tool == :move or tool == :waterline { <SelectionBox bounds={selected.bounds().grown(6)}/> }
   if tool != :waterline { <Waterline object={selected} class="faint"/> }

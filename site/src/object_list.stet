@@ -4,8 +4,10 @@ import ./paint/svg_path
 import ./rules/bending
 import ./rules/geometry
 import ./rules/objects { Object }
+import ./state/edits
+import ./state/selection
+import ./state/sketch
 import ./commands
-import ./sketch
 
 pub view ObjectList() {
   <section class="objects" aria-label="Objects">
@@ -21,14 +23,14 @@ pub view ObjectList() {
 
 view Row(object: Object) {
   live name = sketch.scene.name_of(object.id)
-  live is_selected = sketch.selected_id == object.id
+  live is_selected = selection.id == object.id
 
   <li class.selected={@is_selected}>
     <button
       class="plain"
       aria-label={@name}
       aria-pressed={@is_selected}
-      on.click={sketch.select(if @is_selected { none } else { object.id })}
+      on.click={selection.select(if @is_selected { none } else { object.id })}
     >
       <Thumbnail object={object}/>
       <span>
@@ -54,14 +56,14 @@ view Controls(object: Object) {
         max={geometry.height}
         value={Int(object.waterline.lowest())}
         on.keydown={commands.keep_arrows(event)}
-        on.input={sketch.slide_waterline(geometry.level_near(value))}
+        on.input={edits.slide_waterline(geometry.level_near(value))}
       />
     </label>
     <button
       class="ghost icon small"
       aria-label="Remove"
       data-tip="Remove"
-      on.click={sketch.remove()}
+      on.click={edits.remove()}
     >
       <Icon name={icons.trash_2}/>
     </button>
@@ -70,18 +72,18 @@ view Controls(object: Object) {
     <button
       class="small"
       disabled={bending.with_bend_added(object) is none}
-      on.click={sketch.add_bend()}
+      on.click={edits.add_bend()}
     >
       "Add a bend"
     </button>
-    <button class="small" on.click={sketch.make_level()}>"Make level"</button>
+    <button class="small" on.click={edits.make_level()}>"Make level"</button>
   </div>
   <div class="controls shaping">
-    <button class="small" on.click={sketch.flip()}>
+    <button class="small" on.click={edits.flip()}>
       <Icon name={icons.arrow_left_right}/>
       "Flip"
     </button>
-    <button class="small" on.click={sketch.duplicate()}>
+    <button class="small" on.click={edits.duplicate()}>
       <Icon name={icons.copy_icon}/>
       "Copy"
     </button>

@@ -3,8 +3,8 @@ import browser
 import ./paint/ink
 import ./paint/painter { Painter, Subject }
 import ./rules/geometry { Point, height, width }
+import ./state/pointer
 import ./guides { Guides }
-import ./sketch
 import ./still
 import ./weather
 
@@ -19,13 +19,13 @@ pub view Stage() {
   <div class="stage">
     <canvas role="img" aria-label="The canal" on.mount={await animate(element)}></canvas>
     <svg
-      class="surface using-{sketch.brush.tool.name}"
+      class="surface using-{pointer.brush.tool.name}"
       viewBox="0 0 {width} {height}"
       aria-hidden="true"
       on.pointerdown={if event.button == 0 { press(event) }}
       on.pointermove={follow(event)}
-      on.pointerup={sketch.finish(event.id)}
-      on.pointercancel={sketch.interrupt(event.id)}
+      on.pointerup={pointer.finish(event.id)}
+      on.pointercancel={pointer.interrupt(event.id)}
     >
       <Guides/>
     </svg>
@@ -34,7 +34,7 @@ pub view Stage() {
 
 fn press(event: PointerEvent) {
   blur = (if event.touch { finger_blur } else { mouse_blur }) * F64(width) / event.width
-  sketch.begin(event.id, point_of(event), event.shift, blur.to_int_clamped())
+  pointer.begin(event.id, point_of(event), event.shift, blur.to_int_clamped())
 }
 
 // A browser sends one move for each frame, with the ones in between folded into it. Without those,
@@ -42,10 +42,10 @@ fn press(event: PointerEvent) {
 fn follow(event: PointerEvent) {
   for step in folded_into(event) {
     (x, y) = (event.x + step.client_x - event.client_x, event.y + step.client_y - event.client_y)
-    sketch.reach(event.id, point_of(PointerEvent { ..event, x, y }))
+    pointer.reach(event.id, point_of(PointerEvent { ..event, x, y }))
   }
 
-  sketch.reach(event.id, point_of(event))
+  pointer.reach(event.id, point_of(event))
 }
 
 // Some browsers don't offer these, and nor does a page that's served without HTTPS.
@@ -77,9 +77,9 @@ fn animate(canvas: HTMLCanvasElement) {
     pixels = sharp_width(canvas)
     if canvas.width != pixels or @is_wiped { ink.start_sheet(pen, pixels) }
     if replace(edit @is_wiped, false) { painter.forget_layers() }
-    (objects, land) = (sketch.shown_objects, sketch.shown_land)
+    (objects, land) = (pointer.shown_objects, pointer.shown_land)
     painter.show(Subject { objects, land, light: weather.light, pixels })
-    painter.advance(seconds, weather.breeze, sketch.hull)
+    painter.advance(seconds, weather.breeze, pointer.hull)
     painter.paint(pen)
     still.save_if_wanted(painter)
   }

@@ -2,7 +2,7 @@
 import icons { Icon }
 import ./rules/color { Color }
 import ./rules/tools { Brush, Nib, Paint, Tool }
-import ./sketch
+import ./state/pointer
 
 table icon_of(tool: Tool) -> icons.Drawing {
   :pen       => icons.pen_line
@@ -21,11 +21,11 @@ pub view Toolbar() {
       for tool in Tool.all {
         <button
           class="plain"
-          aria-pressed={sketch.brush.tool == tool}
+          aria-pressed={pointer.brush.tool == tool}
           data-tip={tool.hint}
           data-tip-keys={tool.keys.upper_ascii()}
           data-tip-side="top"
-          on.click={sketch.set_brush(Brush { ..sketch.brush, tool })}
+          on.click={pointer.set_brush(Brush { ..pointer.brush, tool })}
         >
           <Icon name={icon_of(tool)}/>
           {tool.label}
@@ -37,7 +37,7 @@ pub view Toolbar() {
   </div>
 }
 
-fn choose_color(color: Color) { sketch.set_brush(Brush { ..sketch.brush, color }) }
+fn choose_color(color: Color) { pointer.set_brush(Brush { ..pointer.brush, color }) }
 
 view Paints() {
   <div class="paints" role="group" aria-label="Color">
@@ -45,7 +45,7 @@ view Paints() {
       <button
         class="plain"
         aria-label={paint.label}
-        aria-pressed={sketch.brush.color == paint.color}
+        aria-pressed={pointer.brush.color == paint.color}
         style.background-color="rgb({paint.color.red} {paint.color.green} {paint.color.blue})"
         on.click={choose_color(paint.color)}
       ></button>
@@ -53,7 +53,7 @@ view Paints() {
     <input
       type="color"
       aria-label="Any color"
-      value={sketch.brush.color.hex()}
+      value={pointer.brush.color.hex()}
       on.input={if color.parse(value) is some(chosen) { choose_color(chosen) }}
     />
   </div>
@@ -65,8 +65,8 @@ view Nibs() {
       <button
         class="plain"
         aria-label={nib.label}
-        aria-pressed={sketch.brush.nib == nib}
-        on.click={sketch.set_brush(Brush { ..sketch.brush, nib })}
+        aria-pressed={pointer.brush.nib == nib}
+        on.click={pointer.set_brush(Brush { ..pointer.brush, nib })}
       >
         <span style.width="{nib.radius * 2 + 2}px"></span>
       </button>

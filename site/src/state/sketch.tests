@@ -1,7 +1,8 @@
 import json
 import test_tabs { BrowserTab, css, open_blank_tab, open_tab }
-import ./rules/helpers
-import ./traveler {
+import ../rules/helpers
+import ../rules/scene { Scene }
+import ../traveler {
   draw_block, drawn_line, hold, listed, open_empty_canal, open_still_canal, waterline,
 }
 

@@ -1,7 +1,7 @@
 // What's selected after a press, and once the sketch has changed by Undo, by Redo, by a button or
 // in another tab.
 import test_tabs { BrowserTab, css }
-import ./traveler {
+import ../traveler {
   drag, draw_palace, draw_pole, listed, open_calm_canal, open_pole_over_palace, open_still_canal,
   open_still_tab, selected, waterlines,
 }
