@@ -1,11 +1,33 @@
 import test_tabs { css }
 import ./rules/color
 import ./rules/tools { Paint }
-import ./traveler { color_at, drag, draw_block, hold, look, open_empty_canal, open_still_canal }
+import ./traveler {
+  color_at, color_in, drag, draw_block, draw_palace, draw_pole, hold, is_reflection_of, listed,
+  look, open_calm_canal, open_empty_canal, open_still_canal, saved_picture,
+}
 
 with test_tabs
 
 const quay_wall = color.rgb(0x6d5a55)
+
+test "the first scene in README.md comes out as it says" {
+  set_time_limit(3m)
+  tab = open_calm_canal()
+  draw_palace(tab)
+  expect listed(tab) == ["Sketch 1 1 stroke · guessed"]
+  draw_pole(tab)
+  expect tab.is_visible("That mark stands apart from Sketch 1.")
+  tab.click("Gold")
+  drag(tab, "Lamp", [(250, 350)])
+  expect tab.is_visible("That mark joined Sketch 2.")
+  expect listed(tab) == ["Sketch 2 2 strokes · guessed", "Sketch 1 1 stroke · guessed"]
+
+  // The palace is reflected from its own foot, and the pole and its lamp from further down.
+  picture = saved_picture(tab)
+  expect is_reflection_of(Paint.rose.color, color_in(picture, 350, 440))
+  expect color_in(picture, 250, 590) == Paint.walnut.color
+  expect color_in(picture, 250, 720).red > Int(color_in(picture, 600, 720).red) + 100
+}
 
 test "a line, a shape and a block are drawn where the pointer went, in the chosen color" {
   tab = open_empty_canal()
